@@ -1,0 +1,38 @@
+# Notes
+
+## Open questions
+- **Is a fourth cost all right?** The brief names three: stretches, thumb crossings and thumbs on black keys. With only those, hopping along on one finger, or crossing 3 over 2, would be free, and would beat every real fingering. So the teacher also sets a cost for a *lift*, which is any move that can't be played without letting go.
+- **Does "nobody" include the teacher?** We took it that it does. Until the day ends she sees who has handed in, but no entry and no cheapest fingering.
+- **How do days add up in the standings?** The brief only says who came closest. A plain sum of how far off someone was would reward staying away, so each day earns stars instead (below).
+
+## Rules that always hold
+Who may see and do what:
+- A visitor can sign in or join, and nothing else.
+- Someone who has joined sees nothing of the studio until a teacher has recorded their reach.
+- A pupil sees today's melody and earlier ones, the costs, their own reach and entry, how many have handed in, the standings, and everyone's results for days that are over. They never see a later day's melody, or anyone's email address.
+- Only a teacher records a reach, sets the costs and the time zone, enters melodies, and invites or disables people. A teacher doesn't play.
+
+The game:
+- Each pupil is measured against the cheapest fingering for their own reach, and no fingering is cheaper than that one.
+- The costs that are listed for a fingering add up exactly to its total.
+- Until the day ends, nobody sees the cheapest fingering, a score, or anyone else's entry.
+- Only a pupil can hand in or change their entry, and only during its day. It has one finger for every note.
+- Once someone has handed in, or the day is over, that day's melody, costs and deadline don't change.
+- When the day ends, every entry gets one result, which never changes afterward.
+
+## Other rules
+- A melody has 4 to 24 notes, for one hand, and no rhythm. The right hand plays from F3 to C6, and the left from C2 to G4. There's one melody a day at most.
+- A reach is five distances, in half steps: between each two neighboring fingers, and from the thumb to the little finger. Two fingers reach as far as the gaps between them add up to, but never further than the whole hand. It's used for both hands.
+- A stretch costs the teacher's price for each half step beyond the reach of that move.
+- A thumb crossing is the thumb passing under finger 2, 3 or 4, or one of those passing over it. It reaches half as far as the thumb and finger 2 do, rounded up.
+- A lift is the same finger on a new key, or any other crossing. It reaches as far as the whole hand.
+- Playing the same key again is free with any finger. A thumb on a black key is charged each time, even on the first note.
+- Each cost is a whole number from 0 to 20.
+- Where several fingerings are cheapest, all count as perfect, and the one that's shown is the one that keeps closest to a finger for each white key.
+- A day runs from midnight to midnight in the studio's time zone, which is UTC until a teacher sets it. New costs or a new zone apply to each day that isn't over and has no entries yet.
+- A pupil may hand in again until the day ends, and the last entry counts. It's scored with the reach that they had when they handed it in.
+- A day's places go by how far each entry was over its own cheapest fingering. Ties share a place, as in 1, 1, 3.
+- A day earns 10 stars for matching the cheapest fingering, one fewer for each point over it, and at least 1 for handing in. The standings go by stars, over the last 7 days, the last 30, or all time.
+- A pupil who missed a day can still see the cheapest fingering for their present reach, once it's over.
+- A teacher may set a melody again, but is warned that its answer will have been seen.
+- A pupil who is disabled keeps their results, and an entry that they had handed in is still scored.
