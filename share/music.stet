@@ -1,0 +1,99 @@
+// Notes and melodies, and how they're typed.
+
+// `pitch` counts half steps up from C.
+pub table Letter | pitch: Int | label: Str {
+  c              | 0          | "C"
+  d              | 2          | "D"
+  e              | 4          | "E"
+  f              | 5          | "F"
+  g              | 7          | "G"
+  a              | 9          | "A"
+  b              | 11         | "B"
+}
+
+pub table Accidental | shift: Int | sign: Str | typed: Str {
+  natural            | 0          | ""        | ""
+  sharp              | 1          | "♯"       | "#"
+  flat               | -1         | "♭"       | "b"
+}
+
+pub type Octave = Int where 0 <= it <= 8
+
+// A note keeps its spelling, since F♯ and G♭ share a key but not a place on the staff.
+pub data Note { letter: Letter, accidental: Accidental = :natural, octave: Octave }
+
+// The key's MIDI number. Middle C, which is C4, is 60.
+pub fn Note.pitch(self) -> Int { 12 * (@octave + 1) + @letter.pitch + @accidental.shift }
+
+// Counts lines and spaces on the staff, or white keys, up from C0.
+pub fn Note.degree(self) -> Int { 7 * @octave + Int(@letter) }
+
+pub fn Note.is_black(self) -> Bool { @pitch() % 12 is 1 | 3 | 6 | 8 | 10 }
+
+pub fn Note.name(self) -> Text { "{@letter.label}{@accidental.sign}{@octave}" }
+
+// Reads a note such as "C4", "f#3" or "B♭4".
+pub fn Note.parse(word: Str) -> Note? {
+  typed = word.replace("♯", "#").replace("♭", "b").lower_ascii()
+  for letter in Letter.all {
+    for accidental in Accidental.all {
+      rest = typed.strip_prefix("{letter.name}{accidental.typed}") else continue
+      number = rest.parse_digits(10) else continue
+      return Note { letter, accidental, octave: try Octave.of(number) }
+    }
+  }
+
+  none
+}
+
+// Each hand's range is what its staff can show with three ledger lines.
+pub table Hand | label: Str   | lowest: Note                   | highest: Note {
+  right        | "Right hand" | Note { letter: :f, octave: 3 } | Note { letter: :c, octave: 6 }
+  left         | "Left hand"  | Note { letter: :c, octave: 2 } | Note { letter: :g, octave: 4 }
+}
+
+pub fn Hand.can_play(self, note: Note) -> Bool {
+  @lowest.pitch() <= note.pitch() <= @highest.pitch()
+}
+
+pub const min_notes = 4
+pub const max_notes = 24
+
+pub data Melody { hand: Hand, notes: List<Note> }
+  where min_notes <= notes.size <= max_notes and notes.all(note => hand.can_play(note))
+
+// What's wrong with a melody that was typed, in words for the teacher.
+pub data Unplayable { reason: Text }
+
+// Reads notes that have spaces or commas between them.
+pub fn read_notes(hand: Hand, text: Str) -> List<Note> {
+  var notes = List<Note>()
+  for word in text.replace(",", " ").words() {
+    note = Note.parse(word)
+      else fail Unplayable { reason: "“{word}” isn't a note. Write notes like C4, F#4 or Bb3." }
+    if not hand.can_play(note) {
+      range = "{hand.lowest.name()} to {hand.highest.name()}"
+      fail Unplayable { reason: "{note.name()} is outside the {hand.name} hand's keys, {range}." }
+    }
+
+    notes.push(note)
+  }
+
+  notes
+}
+
+pub fn Melody.read(hand: Hand, text: Str) -> Melody {
+  notes = read_notes(hand, text)
+  if notes.size < min_notes or notes.size > max_notes {
+    fail Unplayable {
+      reason: "A melody needs {min_notes} to {max_notes} notes, and this has {notes.size}.",
+    }
+  }
+
+  Melody { hand, notes }
+}
+
+// The opposite of `read_notes`.
+pub fn write_notes(notes: [Note]) -> Text {
+  notes.map(note => "{note.letter.label}{note.accidental.typed}{note.octave}").join(" ")
+}

@@ -1,0 +1,36 @@
+fn pitches(text: Str) -> List<Int> { read_notes(:right, text).map(note => note.pitch()) }
+
+test "notes can be typed in either case, with any kind of sharp or flat" {
+  expect pitches("C4 c#4, Bb4  b4\nbb3 F♯5 E♭4") == [60, 61, 70, 71, 58, 78, 63]
+}
+
+test "a key's color goes by its pitch, and not by its spelling" {
+  notes = read_notes(:right, "C4 C#4 D4 Eb4 E4 F4 F#4 G4 Ab4 A4 Bb4 B4 E#4 Cb5")
+  black = notes.filter(note => note.is_black()).map(note => note.name())
+  expect black == ["C♯4", "E♭4", "F♯4", "A♭4", "B♭4"]
+  expect pitches("E#4 Cb5 B#4") == pitches("F4 B4 C5")
+}
+
+test "a word that isn't a note is refused" {
+  expect Note.parse(each("", "C", "H4", "C##4", "C9", "C-1", "4C", "é4", "C4x")) is none
+  expect Melody.read(:right, "C4 D4 H4 F4") fails e and e.reason.starts_with("“H4” isn't a note.")
+}
+
+test "each hand has its own range" {
+  expect Melody.read(:right, "F3 C6 C4 C4").notes.size == 4
+  expect Melody.read(:left, "C2 G4 C4 C4").notes.size == 4
+  expect read_notes(:right, each("E3", "C#6")) fails _
+  expect read_notes(:left, "Ab4") fails e
+    and e.reason == "A♭4 is outside the left hand's keys, C2 to G4."
+}
+
+test "a melody has 4 to 24 notes" {
+  expect Melody.read(:right, "C4 ".repeat(24)).notes.size == 24
+  expect Melody.read(:right, "C4 ".repeat(each(0, 3, 25))) fails e
+    and e.reason.starts_with("A melody needs 4 to 24 notes")
+}
+
+test "what's written can be read back" (hand: Hand, notes: List<Note>) {
+  playable = notes.filter(note => hand.can_play(note))
+  expect read_notes(hand, write_notes(playable)) == playable
+}
