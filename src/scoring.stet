@@ -1,0 +1,83 @@
+// What a fingering costs. scoring_spec.stet says the same in another way, and the claims here tie
+// the two together.
+import ../share/costs { Charge, Costs, Scored }
+import ../share/music { Hand, Melody, Note }
+import ../share/reach { Finger, little_finger, Reach, thumb }
+import ./scoring_spec { cost_at, cost_of }
+
+// A melody, as it's set for one pupil's hand.
+pub data Exercise { melody: Melody, costs: Costs, reach: Reach }
+
+// How the hand gets from one key to the next.
+type Move = repeat | in_order | crossing | lift
+
+// `outward` counts half steps toward the little finger's side of the hand.
+fn classify(outward: Int, previous: Finger, finger: Finger) -> Move {
+  if outward == 0 { return :repeat }
+  if finger == previous { return :lift }
+  if (outward > 0) == (finger > previous) { return :in_order }
+  if min(previous, finger) == thumb and max(previous, finger) != little_finger {
+    :crossing
+  } else {
+    :lift
+  }
+}
+
+pub fn outward_steps(hand: Hand, from: Note, to: Note) -> Int {
+  match hand {
+    :right => to.pitch() - from.pitch()
+    :left => from.pitch() - to.pitch()
+  }
+}
+
+// The charges for playing the note at `at` with `finger`, when the one before had `previous`. The
+// first note has none before it, so there `previous` is ignored.
+pub fn Exercise.charges_at(self, at: Size, previous: Finger, finger: Finger) -> List<Charge> {
+  require at < @melody.notes.size
+  claim result.sum(charge => charge.cost) == cost_at(self, at, previous, finger)
+
+  notes = @melody.notes
+  outward = if at == 0 { 0 } else { outward_steps(@melody.hand, notes[at - 1], notes[at]) }
+  move = classify(outward, previous, finger)
+  comfortable = match move {
+    :repeat | :in_order => @reach.between(previous, finger)
+    :crossing => @reach.crossing()
+    :lift => @reach.span
+  }
+
+  var charges = List<Charge>()
+  if move is :crossing {
+    charges.push(Charge { at, reason: :crossing, cost: @costs.crossing })
+  }
+
+  if move is :lift {
+    charges.push(Charge { at, reason: :lift, cost: @costs.lift })
+  }
+
+  excess = outward.abs() - comfortable
+  if excess > 0 {
+    charges.push(Charge { at, reason: :stretch(excess), cost: excess * @costs.stretch })
+  }
+
+  if finger == thumb and notes[at].is_black() {
+    charges.push(Charge { at, reason: :black_thumb, cost: @costs.black_thumb })
+  }
+
+  charges
+}
+
+pub fn Exercise.score(self, fingers: List<Finger>) -> Scored {
+  require fingers.size == @melody.notes.size
+  claim result.fingers == fingers
+  claim result.total == cost_of(self, fingers)
+
+  var charges = List<Charge>()
+  for at, finger in fingers {
+    invariant charges.sum(charge => charge.cost) == cost_of(self, fingers[..at])
+
+    charges.append(@charges_at(at, fingers[max(at - 1, 0)], finger))
+  }
+
+  total = charges.sum(charge => charge.cost)
+  Scored { fingers, charges, total }
+}

@@ -1,0 +1,47 @@
+// The rules of scoring, as NOTES.md gives them. These are only for proofs, and are kept apart from
+// the code that they check.
+import ../share/reach { Finger }
+import ./scoring { Exercise }
+
+// The cost of a fingering of the whole melody, or of its first few notes.
+pub spec fn cost_of(exercise: Exercise, fingers: [Finger]) -> Int {
+  require fingers.size <= exercise.melody.notes.size
+  decreases fingers.size
+  claim result >= 0
+
+  if fingers.is_empty() { return 0 }
+  last = fingers.size - 1
+  cost_of(exercise, fingers[..last])
+    + cost_at(exercise, last, fingers[max(last - 1, 0)], fingers[last])
+}
+
+// The cost of getting to one note, and of playing it.
+pub spec fn cost_at(exercise: Exercise, at: Int, previous: Finger, finger: Finger) -> Int {
+  require 0 <= at < exercise.melody.notes.size
+  claim result >= 0
+
+  notes = exercise.melody.notes
+  playing = if finger == 1 and notes[at].is_black() { exercise.costs.black_thumb } else { 0 }
+  if at == 0 { return playing }
+
+  // The left hand is the right hand's mirror image, so it goes up as the right hand goes down.
+  rise = notes[at].pitch() - notes[at - 1].pitch()
+  if rise == 0 { return playing }
+  if (rise > 0) == (exercise.melody.hand is :right) {
+    playing + move_cost(exercise, rise.abs(), previous, finger)
+  } else {
+    playing + move_cost(exercise, rise.abs(), finger, previous)
+  }
+}
+
+// The cost of moving between two keys. `inner` plays the one that's on the thumb's side.
+spec fn move_cost(exercise: Exercise, distance: Int, inner: Finger, outer: Finger) -> Int {
+  (costs, reach) = (exercise.costs, exercise.reach)
+  if inner < outer {
+    costs.stretch * max(0, distance - reach.between(inner, outer))
+  } else if outer == 1 and 2 <= inner <= 4 {
+    costs.crossing + costs.stretch * max(0, distance - reach.crossing())
+  } else {
+    costs.lift + costs.stretch * max(0, distance - reach.span)
+  }
+}
