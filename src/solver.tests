@@ -1,0 +1,49 @@
+import ../share/costs { Costs }
+import ../share/music { Hand, Melody, Note }
+import ../share/reach { Reach }
+import ./scoring { exercise }
+
+fn least_cost(given: Exercise) -> Int { given.score(cheapest(given)).total }
+
+test "of the fingerings that are free, it picks the one that a teacher would write" {
+  ode_to_joy = "E4 E4 F4 G4 G4 F4 E4 D4 C4 C4 D4 E4"
+  expect cheapest(exercise(ode_to_joy, :large)) == [3, 3, 4, 5, 5, 4, 3, 2, 1, 1, 2, 3]
+  expect cheapest(exercise("C3 D3 E3 F3 G3", hand: :left)) == [5, 4, 3, 2, 1]
+}
+
+test "a scale gets its usual fingering" {
+  expect cheapest(exercise("D4 E4 F#4 G4 A4 B4 C#5 D5")) == [1, 2, 3, 1, 2, 3, 4, 5]
+  expect cheapest(exercise("C3 D3 E3 F3 G3 A3 B3 C4", hand: :left)) == [5, 4, 3, 2, 1, 3, 2, 1]
+}
+
+test "the same melody can be free for a large hand, and not for a small one" {
+  arpeggio = "C4 E4 G4 C5"
+  expect least_cost(exercise(arpeggio, :large)) == 0
+
+  // With 1 2 3 5, each of the last two moves is a half step too far.
+  expect least_cost(exercise(arpeggio, :small)) == 4
+}
+
+// Tries all 3,125 fingerings of five notes.
+fn least_cost_by_trying_all(given: Exercise) -> Int {
+  var least = Int.max_value()
+  for code in 0..3125 {
+    fingers = [1, 5, 25, 125, 625].map(place => Finger.of(code / place % 5 + 1) else never)
+    least = min(least, given.score(fingers).total)
+  }
+
+  least
+}
+
+test "it costs no more than trying every fingering does" (
+  hand: Hand,
+  drawn: [Note; 5],
+  costs: Costs,
+  reach: Reach,
+) {
+  octave = if hand is :right { 4 } else { 2 }
+  notes = drawn.map(note => Note { ..note, octave: octave + note.octave % 2 })
+  if not notes.all(note => hand.can_play(note)) { return }
+  given = Exercise { melody: Melody { hand, notes }, costs, reach }
+  expect least_cost(given) == least_cost_by_trying_all(given)
+}
