@@ -15,3 +15,14 @@
 .sign-in-again > .row { order: -1 }
 .sign-in-again::backdrop { background: var(--background) }
 fieldset[name=code] { display: contents }
+
+/* ## Layouts that several screens use */
+
+.with-aside { display: grid; grid-template-columns: minmax(0, 1fr) 20rem; gap: 1.5rem; align-items: start }
+.pairs { display: grid; grid-template-columns: repeat(auto-fit, minmax(min(13rem, 100%), 1fr)); gap: 1rem }
+.person { display: inline-flex; align-items: center; gap: 0.6rem; font-weight: 500 }
+.back-link { display: inline-flex; align-items: center; gap: 0.25rem; justify-self: start; text-decoration: none }
+
+@media (width < 58rem) {
+  .with-aside { grid-template-columns: minmax(0, 1fr) }
+}

@@ -38,24 +38,33 @@ pub data Person {
   may_change: Bool,
 }
 
-export query list(staff: Staff) -> List<Person> {
-  database.members().list().items.map(member => Person {
+fn Person.new(db: State, staff: Staff, member: members.Member) -> Person {
+  Person {
     id: member.id,
-    name: account.name_of(database.state(), member.id),
+    name: account.name_of(db, member.id),
     email: member.name,
     role: roles.with_rank(member.role),
-    reach: database.state().pupils.get(member.id)?.reach,
+    reach: db.pupils.get(member.id)?.reach,
     is_invited: member.invited,
     is_disabled: member.disabled,
     may_change: member.id != staff.id,
-  })
+  }
 }
+
+export query list(staff: Staff) -> List<Person> {
+  database.members().list().items.map(member => Person(database.state(), staff, member))
+}
+
+export query one(staff: Staff, id: Text) -> Person {
+  member = database.members().get(id) else fail calls.not_found(gone)
+  Person(database.state(), staff, member)
+}
+
+const gone = "That person is no longer in the studio."
 
 // The Edit begins from none the first time, and that lets the pupil into the studio.
 export mutation record_reach(_: Staff, edit db: State, id: Text, change: Edit<Reach?>) -> Reach? {
-  if not db.names.has(id) {
-    fail calls.not_found("That pupil is no longer in the studio.")
-  }
+  if not db.names.has(id) { fail calls.not_found(gone) }
 
   reach = change.over(db.pupils.get(id)?.reach) else fail calls.invalid("Choose a reach first.")
   db.pupils.put(id, Pupil { reach })

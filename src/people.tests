@@ -1,5 +1,5 @@
-import test_tabs { open_tab }
-import server/scenarios { TestClient, anonymous, checkpoint }
+import test_tabs { css, open_tab }
+import server/scenarios { TestClient, anonymous, becomes_true, checkpoint }
 import ../share/reach { HandSize }
 import ./account { joined, mailed_code, signed_in }
 import ./main { play }
@@ -45,9 +45,11 @@ test "a teacher invites another, demotes them, and disables them" with scenarios
 
     ann = signed_in("ann")
     expect ann.send(Server.people.list()).size == 2
-    office.click("Make ann@example.com pupil")
+    expect becomes_true(5s, () => office.texts(css("td .badge")) == ["Teacher", "Teacher"])
+    office.click("ann")
+    office.click("Make them a pupil")
     expect ann.send(Server.people.list()) fails e and e.kind is :forbidden
-    office.click("Disable ann@example.com")
+    office.click("Disable")
     expect ann.send(Server.people.list()) fails e and e.kind is :signed_out
   })
 }
@@ -70,6 +72,32 @@ test "a teacher can disable another, even the first, but not themselves" with sc
     ann.send(Server.people.set_disabled(id_of(ann, "teacher"), true))
     expect first.send(Server.people.list()) fails e and e.kind is :signed_out
     expect ann.send(Server.people.set_disabled(ann_id, true)) fails e and e.kind is :forbidden
+  })
+}
+
+test "a newcomer waits until the teacher has recorded their reach" with scenarios, test_tabs {
+  play(() => {
+    ann = joined("ann")
+    (home, office) = (ann.open_tab("/"), signed_in("teacher").open_tab("/pupils"))
+    expect home.has_text(css("main"), "as soon as your teacher")
+    expect office.texts(css("td .badge")) == ["Needs measuring", "Teacher"]
+
+    office.click("ann")
+    office.click("Small hand")
+    office.type("Whole hand, 1 to 5", "9")
+    office.type("Fingers 1 to 2", "10")
+    office.click("Save reach")
+    expect office.has_text(css("form"), "The whole hand has to reach at least as far")
+    office.type("Fingers 1 to 2", "5")
+    office.type("Fingers 2 to 3", "4")
+    office.type("Fingers 3 to 4", "1")
+    office.type("Fingers 4 to 5", "3")
+    office.click("Save reach")
+
+    expect office.is_visible("Major 6th") and office.texts(css("td .badge")) == ["Pupil", "Teacher"]
+    expect ann.send(Server.account.me()).reach
+      == Reach { one_two: 5, two_three: 4, three_four: 1, four_five: 3, span: 9 }
+    expect becomes_true(5s, () => not home.has_text(css("main"), "as soon as your teacher"))
   })
 }
 

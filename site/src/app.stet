@@ -3,7 +3,8 @@ import calls { CallError }
 import site
 import ./layout { Layout }
 import ./account_screen
-import ./people_screen
+import ./pupil_screen
+import ./pupils_screen
 import ./reset_screens
 import ./today_screen
 import ./sign_in { SignInForm }

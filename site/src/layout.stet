@@ -2,6 +2,8 @@
 import avatar { Avatar }
 import icons { Icon }
 import router
+import widgets/dialog
+import widgets/toasts
 import ../../src/account
 import ./sign_in { SignInAgain }
 
@@ -48,6 +50,12 @@ pub view Shell(children: view()) in Layout {
     </header>
     children()
   </div>
+  <toasts.ToastList/>
+  <dialog.ConfirmDialog/>
+}
+
+pub view BackLink(href: Href, label: Str) {
+  <a class="back-link" href={href}><Icon name={icons.chevron_left}/>{label}</a>
 }
 
 // An input and its label. If what's typed is refused, Stet puts the reason after the label, inside
