@@ -3,6 +3,7 @@
 import server/members
 import server/saved_state
 import server/store
+import ../share/costs { Costs, usual_costs }
 import ../share/reach { Reach }
 import ./roles { Role }
 
@@ -13,7 +14,11 @@ pub type UserName = Text
 // Someone becomes a pupil of the studio when a teacher records their reach.
 pub data Pupil { reach: Reach }
 
+pub data Studio { costs: Costs, zone_name: Text }
+
 pub type State {
+  pub studio: Studio = Studio { costs: usual_costs, zone_name: "UTC" },
+
   // By user id. Show these to others, and not email addresses.
   pub names: store.Table<Text, UserName> = store.Table(),
   pub pupils: store.Table<Text, Pupil> = store.Table(),  // by user id
@@ -40,7 +45,7 @@ pub State is saved_state.Stored {
   // This runs after every change, whichever mutation, job or sign-up made it. If a rule is broken,
   // nothing is saved. Each `proved require` shows that no code here ever breaks its rule.
   fn rules(before: State, after: State, edit tx: saved_state.Tx) {
-    State { names, pupils } = after
+    State { studio, names, pupils } = after
     is_teacher = tx.role >= Role.teacher.rank()
 
     only_own_name = names.all_changes(before.names, (id, _, _) => id == tx.user_id)
@@ -49,5 +54,9 @@ pub State is saved_state.Stored {
     same_reaches = pupils.all_changes(before.pupils, (_, _, _) => false)
     kept_reaches = tx.keeps_rule("only a teacher records a reach", same_reaches or is_teacher)
     proved require kept_reaches
+
+    kept_studio =
+      tx.keeps_rule("only a teacher changes the settings", studio == before.studio or is_teacher)
+    proved require kept_studio
   }
 }

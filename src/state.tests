@@ -31,3 +31,9 @@ test "only a teacher records a reach" {
   expect not is_allowed(each("ann", "bo", ""), db => db.pupils.put("ann", large_hand))
   expect not is_allowed("bo", db => db.pupils.remove("ann"))
 }
+
+test "only a teacher changes the settings" {
+  expect is_allowed("teacher", db => db.studio.costs.lift = 0)
+  expect not is_allowed(each("ann", ""), db => db.studio.costs.lift = 0)
+  expect not is_allowed("ann", db => db.studio.zone_name = "Asia/Tokyo")
+}

@@ -6,6 +6,7 @@ import ./account_screen
 import ./pupil_screen
 import ./pupils_screen
 import ./reset_screens
+import ./scoring_screen
 import ./today_screen
 import ./sign_in { SignInForm }
 

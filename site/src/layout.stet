@@ -25,26 +25,25 @@ pub view Doorway(children: view()) in Layout { <main class="flow narrow">childre
 // Goes around the screens that need an account.
 pub view Shell(children: view()) in Layout {
   live me = await Server.account.me()
-  live section = router.segments().first() else ""
 
+  <Frame me={@me}>children()</Frame>
+}
+
+pub view Frame(me: account.Me, children: view()) {
   task live { await Server.follow_changes() }
 
   <div class="shell">
     <header>
       <a class="brand" href="/"><Icon name={icons.piano}/>"Fingerwork"</a>
       <nav>
-        <a href="/" aria-current={if @section == "" { "page" }}>
-          <Icon name={icons.music}/>"Today"
-        </a>
-        if @me.role is :teacher {
-          <a href="/pupils" aria-current={if @section == "pupils" { "page" }}>
-            <Icon name={icons.users}/>
-            "Pupils"
-          </a>
+        <NavLink section=""><Icon name={icons.music}/>"Today"</NavLink>
+        <NavLink section="scoring"><Icon name={icons.scale}/>"Scoring"</NavLink>
+        if me.role is :teacher {
+          <NavLink section="pupils"><Icon name={icons.users}/>"Pupils"</NavLink>
         }
       </nav>
       <div class="row">
-        <a href="/account" aria-label="Your account"><Avatar name={@me.name}/></a>
+        <a href="/account" aria-label="Your account"><Avatar name={me.name}/></a>
         <button class="ghost small" on.click={Server.sign_out("/")}>"Sign out"</button>
       </div>
     </header>
@@ -52,6 +51,14 @@ pub view Shell(children: view()) in Layout {
   </div>
   <toasts.ToastList/>
   <dialog.ConfirmDialog/>
+}
+
+view NavLink(section: Str, children: view()) {
+  live is_current = (router.segments().first() else "") == section
+
+  <a href="/{section}" aria-current={if @is_current { "page" }}>
+    children()
+  </a>
 }
 
 pub view BackLink(href: Href, label: Str) {

@@ -1,0 +1,61 @@
+import test_tabs { css }
+import server/scenarios { anonymous, becomes_true }
+import ./account { joined, signed_in }
+import ./main { play }
+import ./people { enrolled }
+
+pub fn change_settings(costs: Costs? = none, zone_name: Str? = none) {
+  teacher = signed_in("teacher")
+  was = teacher.send(Server.studio.settings())
+  wanted = Settings { costs: costs else was.costs, zone_name: zone_name else was.zone_name }
+  _ = teacher.send(Server.studio.update(Edit.of(was, wanted)))
+}
+
+test "a pupil sees the costs that the teacher sets, and their own reach" with scenarios, test_tabs {
+  play(() => {
+    (ann, office) =
+      (enrolled("ann").open_tab("/scoring"), signed_in("teacher").open_tab("/scoring"))
+    expect ann.texts(css(".price")) == ["2", "2", "3", "5"]
+    expect not ann.is_visible("Save")
+
+    office.type("Stretch", "1")
+    office.type("Thumb crossing", "4")
+    office.type("Thumb on a black key", "0")
+    office.type("Lift", "21")
+    office.click("Save")
+    expect office.is_visible("Choose a cost from 0 to 20.")
+    office.type("Lift", "20")
+    office.click("Save")
+    expect becomes_true(5s, () => ann.texts(css(".price")) == ["1", "4", "0", "20"])
+
+    // A medium hand has gaps of 6, 3, 2 and 2, and spans 10.
+    expect ann.texts(css(".reaches dt"))
+      == ["1–2", "1–3", "1–4", "1–5", "2–3", "2–4", "2–5", "3–4", "3–5", "4–5", "Crossing", "Lift"]
+    expect ann.texts(css(".reaches dd"))
+      == ["6", "9", "10", "10", "3", "5", "7", "2", "4", "2", "3", "10"]
+  })
+}
+
+test "the teacher picks a time zone, which has to be a real one" with scenarios, test_tabs {
+  play(() => {
+    teacher = signed_in("teacher")
+    office = teacher.open_tab("/scoring")
+    office.type("Time zone", "new y")
+    office.click("America/New_York")
+    office.click("Save")
+    expect teacher.send(Server.studio.settings()).zone_name == "America/New_York"
+    expect change_settings(zone_name: each("", "Mars/Olympus", "../UTC")) fails e
+      and e.message.contains("isn't a time zone")
+  })
+}
+
+test "only the studio sees its settings, and only a teacher changes them" with scenarios {
+  play(() => {
+    ann = enrolled("ann")
+    was = ann.send(Server.studio.settings())
+    change = Edit.of(was, Settings { ..was, zone_name: "Asia/Tokyo" })
+    expect ann.send(Server.studio.update(change)) fails e and e.kind is :forbidden
+    expect joined("mal").send(Server.studio.settings()) fails e and e.kind is :forbidden
+    expect anonymous().send(Server.studio.settings()) fails e and e.kind is :signed_out
+  })
+}
