@@ -1,10 +1,11 @@
 // Who may see and do what. Queries and mutations get their rows from these functions, and don't
 // test the user themselves. What's only for teachers takes `Staff` instead.
 import calls
+import time { Date }
 import server/backend { User }
 import ../share/reach { Reach }
 import ./roles
-import ./state { State }
+import ./state { Puzzle, State }
 
 pub fn is_teacher(user: User) -> Bool { roles.with_rank(user.role) is :teacher }
 
@@ -18,4 +19,11 @@ pub fn check_in_studio(db: State, user: User) {
   if not is_teacher(user) and not db.pupils.has(user.id) {
     fail calls.forbidden("You can play as soon as your teacher has recorded your reach.")
   }
+}
+
+// To a pupil, a day that hasn't begun looks like one that has no puzzle.
+pub fn puzzle(db: State, user: User, now: Moment, date: Date) -> Puzzle? {
+  check_in_studio(db, user)
+  found = try db.puzzles.get(date)
+  if is_teacher(user) or found.opens <= now { found } else { none }
 }

@@ -4,6 +4,7 @@ import server/two_worlds
 import ./account { joined, signed_in }
 import ./main { play }
 import ./people { enrolled, invited }
+import ./planning { march, set_melody }
 
 // This fails if a pupil can see or change what's another's, or use what's only for teachers. It
 // finds each export by itself.
@@ -35,10 +36,14 @@ fn set_up_users(name: Str) -> Customer {
   (pupil, signed_out, teacher) = (enrolled(name), joined("old-{name}"), signed_in("teacher"))
   expect signed_out.post("/_calls/sign_out", "").status() == 204
   (leaver, leaver_id) = invited("left-{name}", :teacher)
+  set_melody(march(1))
   Customer {
     people: [pupil],
     staff: [copy teacher],
-    staff_only: ["/_calls/people/*", "/_calls/studio/update", "/_calls/studio/zone_names"],
+    staff_only: [
+      "/_calls/people/*", "/_calls/planning/*", "/_calls/studio/update",
+      "/_calls/studio/zone_names",
+    ],
     refused: [(signed_out, "/_calls/account/me")],
     leavers: [(leaver, teacher.new_call(Server.people.set_disabled(leaver_id, true)))],
   }

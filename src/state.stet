@@ -1,9 +1,11 @@
 // What the server saves, and the rules that it follows. Rows are held in memory, and each change is
 // synced to a log on disk before the reply is sent.
+import time { Date }
 import server/members
 import server/saved_state
 import server/store
 import ../share/costs { Costs, usual_costs }
+import ../share/music { Melody }
 import ../share/reach { Reach }
 import ./roles { Role }
 
@@ -16,12 +18,23 @@ pub data Pupil { reach: Reach }
 
 pub data Studio { costs: Costs, zone_name: Text }
 
+pub type Title = Text
+  where not it.is_blank() and it.char_count() <= 60, "Enter a title of up to 60 characters."
+
+// A puzzle has its own copy of what the studio's settings decide, so that changing those can't
+// alter a day that has been played.
+pub data Puzzle { title: Title, melody: Melody, costs: Costs, opens: Moment, closes: Moment }
+
+pub fn Puzzle.is_open(self, now: Moment) -> Bool { @opens <= now and not @is_over(now) }
+pub fn Puzzle.is_over(self, now: Moment) -> Bool { @closes <= now }
+
 pub type State {
   pub studio: Studio = Studio { costs: usual_costs, zone_name: "UTC" },
 
   // By user id. Show these to others, and not email addresses.
   pub names: store.Table<Text, UserName> = store.Table(),
   pub pupils: store.Table<Text, Pupil> = store.Table(),  // by user id
+  pub puzzles: store.Table<Date, Puzzle> = store.Table(),
 }
 
 pub State is store.Tables
@@ -45,7 +58,7 @@ pub State is saved_state.Stored {
   // This runs after every change, whichever mutation, job or sign-up made it. If a rule is broken,
   // nothing is saved. Each `proved require` shows that no code here ever breaks its rule.
   fn rules(before: State, after: State, edit tx: saved_state.Tx) {
-    State { studio, names, pupils } = after
+    State { studio, names, pupils, puzzles } = after
     is_teacher = tx.role >= Role.teacher.rank()
 
     only_own_name = names.all_changes(before.names, (id, _, _) => id == tx.user_id)
@@ -58,5 +71,13 @@ pub State is saved_state.Stored {
     kept_studio =
       tx.keeps_rule("only a teacher changes the settings", studio == before.studio or is_teacher)
     proved require kept_studio
+
+    only_teachers_plan = puzzles.all_changes(before.puzzles, (_, _, _) => is_teacher)
+    kept_planning = tx.keeps_rule("only a teacher sets a melody", only_teachers_plan)
+    proved require kept_planning
+
+    only_unplayed = puzzles.all_old_rows(before.puzzles, puzzle => tx.now < puzzle.closes)
+    kept_puzzles = tx.keeps_rule("a puzzle doesn't change once its day is over", only_unplayed)
+    proved require kept_puzzles
   }
 }

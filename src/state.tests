@@ -4,18 +4,30 @@ import ../share/reach { HandSize }
 
 const large_hand = Pupil { reach: HandSize.large.reach }
 
-// Ann and Bo are pupils with small hands.
+const monday = Date { year: 2027, month: 3, day: 1 }
+const tuesday = Date { year: 2027, month: 3, day: 2 }
+const midnight = tuesday.start_of_day()
+const noon = midnight - 12h
+
+fn puzzle_for(date: Date) -> Puzzle {
+  melody = Melody.read(:right, "C4 E4 G4 C5") catch _ { never }
+  opens = date.start_of_day()
+  Puzzle { title: "Arpeggio", melody, costs: usual_costs, opens, closes: opens + 24h }
+}
+
+// Ann and Bo are pupils with small hands, and there's a puzzle for Monday and for Tuesday.
 fn sample_state() -> State {
   var sample = State {}
   for id in ["ann", "bo"] { sample.pupils.put(id, Pupil { reach: HandSize.small.reach }) }
+  for date in [monday, tuesday] { sample.puzzles.put(date, puzzle_for(date)) }
   sample
 }
 
 // Returns whether the rules let `user_id` make this edit. Only "teacher" is a teacher.
-fn is_allowed(user_id: Str, make_edit: fn(edit State)) -> Bool {
+fn is_allowed(user_id: Str, now: Moment = noon, make_edit: fn(edit State)) -> Bool {
   before = sample_state()
   role = if user_id == "teacher" { Role.teacher } else { Role.pupil }
-  var after = copy before, tx = saved_state.fake_tx(user_id, Moment.epoch(), role.rank())
+  var after = copy before, tx = saved_state.fake_tx(user_id, now, role.rank())
   make_edit(edit after)
   saved_state.run_rules(before, after, edit tx)
   tx.broken_rule is none
@@ -36,4 +48,21 @@ test "only a teacher changes the settings" {
   expect is_allowed("teacher", db => db.studio.costs.lift = 0)
   expect not is_allowed(each("ann", ""), db => db.studio.costs.lift = 0)
   expect not is_allowed("ann", db => db.studio.zone_name = "Asia/Tokyo")
+}
+
+fn retitle(edit db: State, date: Date) {
+  _ = db.puzzles.update(date, it => { it.title = "New" })
+}
+
+test "only a teacher sets a melody" {
+  expect is_allowed("teacher", db => retitle(edit db, tuesday))
+  expect not is_allowed(each("ann", ""), db => retitle(edit db, tuesday))
+  expect not is_allowed("ann", db => db.puzzles.remove(tuesday))
+}
+
+test "a puzzle doesn't change once its day is over" {
+  last_moment = midnight + 24h - 1ms
+  expect is_allowed("teacher", last_moment, db => retitle(edit db, tuesday))
+  expect not is_allowed("teacher", last_moment + 1ms, db => retitle(edit db, tuesday))
+  expect not is_allowed("teacher", last_moment + 1ms, db => db.puzzles.remove(tuesday))
 }

@@ -3,10 +3,10 @@ import calls { Edit }
 import time { Date }
 import tzdata
 import zone { Zone }
-import server/backend { Now, Staff, User }
+import server/backend { Staff, Tx, User }
 import ../share/costs { Costs }
 import ./access
-import ./state { State, Studio }
+import ./state { Puzzle, State, Studio }
 
 pub data Settings { costs: Costs, zone_name: Text }
 
@@ -21,14 +21,29 @@ export query settings(user: User, db: State) -> Settings {
 
 export query zone_names(_: Staff) -> List<Text> { tzdata.names() }
 
-export mutation update(_: Staff, edit db: State, change: Edit<Settings>) -> Settings {
+export mutation update(_: Staff, edit db: State, edit tx: Tx, change: Edit<Settings>) -> Settings {
   Settings { costs, zone_name } = change.over(Settings(db.studio))
   if tzdata.load(zone_name) is none {
     fail calls.invalid("“{zone_name}” isn't a time zone. Pick one from the list.")
   }
 
   db.studio = Studio { costs, zone_name }
+  for date in db.puzzles.all().keys() { apply_settings(edit db, date, tx.now) }
   Settings(db.studio)
+}
+
+fn apply_settings(edit db: State, date: Date, now: Moment) {
+  puzzle = db.puzzles.get(date) else return
+  if puzzle.is_over(now) { return }
+  (opens, closes) = hours_of(db.studio, date)
+  db.puzzles.put(date, Puzzle { ..puzzle, costs: db.studio.costs, opens, closes })
+}
+
+// When a day begins and ends. That's 23 or 25 hours apart if the clocks change.
+pub fn hours_of(studio: Studio, date: Date) -> (Moment, Moment) {
+  next = date.plus_days(1) else fail calls.invalid("That day is too far off.")
+  local = zone_of(studio)
+  (local.start_of_day(date), local.start_of_day(next))
 }
 
 pub fn today(studio: Studio, now: Moment) -> Date { zone_of(studio).to_local(now).date }

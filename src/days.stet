@@ -1,0 +1,35 @@
+// A day's puzzle, as it's shown.
+import time { Date }
+import server/backend { Now, User }
+import ../share/costs { Costs }
+import ../share/music { Melody }
+import ./access
+import ./state { Puzzle, State }
+import ./studio
+
+pub type Phase = upcoming | open | over
+
+pub data Shown { title: Text, melody: Melody, costs: Costs, closes: Moment, phase: Phase }
+
+// `puzzle` is none if the day has none that this user may see.
+pub data Day { key date: Date, today: Date, puzzle: Shown? }
+
+// With no date, this gives the studio's today.
+export query show(user: User, db: State, now: Now, wanted: Date?) -> Day {
+  today = studio.today(db.studio, now)
+  date = wanted else today
+  puzzle = access.puzzle(db, user, now, date) else return Day { date, today, puzzle: none }
+  shown = Shown {
+    title: puzzle.title,
+    melody: puzzle.melody,
+    costs: puzzle.costs,
+    closes: puzzle.closes,
+    phase: phase_of(puzzle, now),
+  }
+
+  Day { date, today, puzzle: shown }
+}
+
+pub fn phase_of(puzzle: Puzzle, now: Moment) -> Phase {
+  if puzzle.is_over(now) { :over } else if puzzle.is_open(now) { :open } else { :upcoming }
+}

@@ -1,0 +1,100 @@
+import server/scenarios { wait }
+import ../share/costs { Costs, usual_costs }
+import ./account { joined, signed_in }
+import ./main { play }
+import ./people { enrolled }
+import ./studio { change_settings }
+import ./days
+
+// A scene starts on the first of March 2027, just after 09:00 UTC.
+pub fn march(day: Int) -> Date { Date.of(2027, 3, day) else panic("March has no such day") }
+
+pub const arpeggio = "C4 E4 G4 C5"
+
+pub fn set_melody(
+  date: Date,
+  notes: Str = arpeggio,
+  title: Title = "Arpeggio",
+  hand: Hand = :right,
+) {
+  teacher = signed_in("teacher")
+  was = teacher.send(Server.planning.plan(date)).tune
+  _ = teacher.send(Server.planning.save(date, Edit.of(was, some(Tune { title, hand, notes }))))
+}
+
+test "a pupil sees a melody from the start of its day, and not before" with scenarios {
+  play(() => {
+    ann = enrolled("ann")
+    set_melody(march(2))
+    expect ann.send(Server.days.show(march(2))).puzzle is none
+    expect signed_in("teacher").send(Server.days.show(march(2))).puzzle?.phase == :upcoming
+    wait(15h)
+    expect ann.send(Server.days.show(none)).puzzle?.phase == :open
+    expect joined("mal").send(Server.days.show(none)) fails e and e.kind is :forbidden
+  })
+}
+
+test "a melody that can't be played, or a day that can't have one, is refused" with scenarios {
+  play(() => {
+    expect set_melody(march(1), "C4 D4") fails e and e.message.contains("needs 4 to 24 notes")
+    expect set_melody(march(1), "C2 D4 E4 F4") fails e and e.message.contains("C2 is outside")
+    expect set_melody(Date { year: 2027, month: 2, day: 28 }) fails e
+      and e.message.contains("That day is over")
+    expect set_melody(Date { year: 9999, month: 12, day: 31 }) fails e and e.kind is :invalid
+  })
+}
+
+test "a melody can be changed or removed until its day is over" with scenarios {
+  play(() => {
+    teacher = signed_in("teacher")
+    for day in [1, 2] { set_melody(march(day)) }
+    first = teacher.send(Server.planning.plan(march(1))).tune else never
+    set_melody(march(2), title: "Broken chord")
+    wait(15h)
+
+    expect set_melody(march(1), title: "Too late") fails e and e.kind is :forbidden
+    expect teacher.send(Server.planning.remove(march(1), Seen.of(first))) fails e
+      and e.kind is :forbidden
+    expect teacher.send(Server.planning.remove(march(2), Seen.of(first))) fails e
+      and e.code == "changed_elsewhere"
+    teacher.send(Server.planning.remove(march(2), Seen.of(Tune { ..first, title: "Broken chord" })))
+    expect teacher.send(Server.days.show(none)).puzzle is none
+  })
+}
+
+test "a pupil can't plan a day" with scenarios {
+  play(() => {
+    (ann, tune) = (enrolled("ann"), Tune { title: "Arpeggio", notes: arpeggio })
+    set_melody(march(2))
+    expect ann.send(Server.planning.plan(march(2))) fails e and e.kind is :forbidden
+    expect ann.send(Server.planning.save(march(1), Edit.of(none, some(tune)))) fails e
+      and e.kind is :forbidden
+    expect ann.send(Server.planning.remove(march(2), Seen.of(tune))) fails e
+      and e.kind is :forbidden
+  })
+}
+
+test "new settings apply to days that aren't over, even where the clocks change" with scenarios {
+  play(() => {
+    for day in [1, 13, 14] { set_melody(march(day)) }
+    wait(24h)
+    dearer = Costs { ..usual_costs, lift: 9 }
+    change_settings(costs: dearer, zone_name: "America/New_York")
+
+    teacher = signed_in("teacher")
+    shown = [1, 13, 14].map(day => teacher.send(Server.days.show(march(day))).puzzle else never)
+    expect shown.map(puzzle => puzzle.costs) == [usual_costs, dearer, dearer]
+    expect shown.map(puzzle => time.format(puzzle.closes))
+      == ["2027-03-02T00:00:00.000Z", "2027-03-14T05:00:00.000Z", "2027-03-15T04:00:00.000Z"]
+  })
+}
+
+test "today is the studio's date" with scenarios {
+  play(() => {
+    change_settings(zone_name: "Pacific/Honolulu")
+    yesterday = Date { year: 2027, month: 2, day: 28 }
+    set_melody(yesterday)
+    shown = signed_in("teacher").send(Server.days.show(none))
+    expect shown.date == yesterday and shown.puzzle?.phase == :open
+  })
+}
