@@ -1,0 +1,81 @@
+// A stretch of piano keyboard. Its keys sound when they're pressed, and some can be marked.
+import ../../share/music { Letter, Note, Octave }
+import ./piano
+
+pub type Emphasis = used | previous | current
+
+// `label` is drawn on the key. If a key has several marks, the last one wins.
+pub data Mark { pitch: Int, emphasis: Emphasis, label: Text = "" }
+
+// `place` counts white keys from the left edge to the key's middle.
+data Key { note: Note, place: F64 }
+
+// `low` and `high` are the degrees of the white keys at each end.
+pub view Keyboard(low: Int, high: Int, marks: [Mark], on.press: Note, ...div) {
+  live white_width = 100.0 / F64(high - low + 1)
+
+  <div class="keyboard" role="group" aria-label="Keyboard" ...>
+    for Key { note, place } in keys_between(low, high) key note.pitch() {
+      mark = marks.last_where(it => it.pitch == note.pitch())
+      width = if note.is_black() { @white_width * 0.62 } else { @white_width }
+      <button
+        type="button"
+        tabindex="-1"
+        class="plain key"
+        class.black={note.is_black()}
+        class.used={mark?.emphasis == :used}
+        class.previous={mark?.emphasis == :previous}
+        class.current={mark?.emphasis == :current}
+        aria-label="Key {note.name()}"
+        style.left="{place * @white_width - width / 2.0}%"
+        style.width="{width}%"
+        on.click={
+          piano.sound(note)
+          on.press(note)
+        }
+      >
+        if mark is some(it) and not it.label.is_empty() { <span class="key-mark">{it.label}</span> }
+        if not note.is_black() {
+          <span class="key-name">
+            if note.letter is :c { {note.name()} } else { {note.letter.label} }
+          </span>
+        }
+      </button>
+    }
+  </div>
+}
+
+// The ends of a keyboard that has all of these notes, and a little room on each side.
+pub fn ends_around(notes: [Note]) -> (Int, Int) {
+  degrees = notes.map(note => note.degree())
+  (low, high) = (degrees.min() else panic("no notes"), degrees.max() else panic("no notes"))
+  room = max(1, (12 - (high - low)) / 2)
+  (low - room, high + room)
+}
+
+fn keys_between(low: Int, high: Int) -> List<Key> {
+  var keys = List<Key>()
+  for degree in low..=high {
+    white = Note { letter: Letter.all[degree % 7], octave: Octave(degree / 7) }
+    keys.push(Key { note: white, place: F64(degree - low) + 0.5 })
+    sharp = Note { ..white, accidental: :sharp }
+    if sharp.is_black() and degree < high {
+      keys.push(Key { note: sharp, place: F64(degree - low + 1) })
+    }
+  }
+
+  keys
+}
+
+test "the black keys are between the right white ones" {
+  keys = keys_between(26, 31)
+  expect keys.map(it => it.note.name()) == ["A3", "A♯3", "B3", "C4", "C♯4", "D4", "D♯4", "E4", "F4"]
+  expect keys.map(it => it.place) == [0.5, 1.0, 1.5, 2.5, 3.0, 3.5, 4.0, 4.5, 5.5]
+}
+
+test "the keyboard has every note's key, however it's spelled" {
+  notes = music.read_notes(:right, each("Gb3 C4 A#5", "Cb4 B#5", "E4"))
+  (low, high) = ends_around(notes)
+  keys = keys_between(low, high)
+  expect notes.all(note => keys.any(it => it.note.pitch() == note.pitch()))
+}

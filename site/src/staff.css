@@ -1,0 +1,52 @@
+/* Every row is the same height, so the five lines and the clef can repeat down the background. */
+.staff {
+  --line: color-mix(in srgb, var(--foreground) 45%, transparent);
+  --row: calc(150px + var(--below, 0px));
+  position: relative;
+  display: grid;
+  grid-template-columns: repeat(auto-fit, minmax(44px, 1fr));
+  grid-auto-rows: var(--row);
+  min-height: var(--row);
+  padding-left: 44px;
+  direction: ltr;
+  background-image: linear-gradient(
+    transparent 0 40px,
+    var(--line) 0 41px, transparent 0 50px,
+    var(--line) 0 51px, transparent 0 60px,
+    var(--line) 0 61px, transparent 0 70px,
+    var(--line) 0 71px, transparent 0 80px,
+    var(--line) 0 81px, transparent 0
+  );
+  background-size: 100% var(--row);
+}
+
+.staff::before {
+  content: "";
+  position: absolute;
+  inset: 0 auto 0 0;
+  width: 44px;
+  background: var(--foreground);
+  mask: url(./treble.svg) 0 0 / 44px var(--row) repeat-y;
+}
+
+.staff.left::before { mask-image: url(./bass.svg) }
+
+.note {
+  display: flex;
+  flex-direction: column;
+  align-items: center;
+  justify-content: start;
+  gap: 0;
+  padding: 0;
+  border-radius: 0.7rem;
+}
+
+.note:hover { background: color-mix(in srgb, var(--primary) 5%, transparent) }
+.note[aria-current] { background: color-mix(in srgb, var(--primary) 12%, transparent); color: var(--primary-text) }
+
+svg { flex: none; width: 48px; max-width: none; height: 120px; margin-top: 0.5px; fill: currentColor; overflow: visible }
+line { stroke: currentColor; stroke-width: 1.3 }
+text { font-size: 17px; text-anchor: end }
+
+.note-name { font-size: 12px; line-height: 20px; color: var(--muted-foreground) }
+.below { display: grid; justify-items: center; gap: 4px }
