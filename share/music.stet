@@ -32,6 +32,12 @@ pub fn Note.is_black(self) -> Bool { @pitch() % 12 is 1 | 3 | 6 | 8 | 10 }
 
 pub fn Note.name(self) -> Text { "{@letter.label}{@accidental.sign}{@octave}" }
 
+// The same key, spelled with a flat if it had a sharp.
+pub fn Note.with_flat(self) -> Note {
+  if @accidental is not :sharp or not @is_black() { return self }
+  Note { letter: Letter.all[Int(@letter) + 1], accidental: :flat, octave: @octave }
+}
+
 // Reads a note such as "C4", "f#3" or "B♭4".
 pub fn Note.parse(word: Str) -> Note? {
   typed = word.replace("♯", "#").replace("♭", "b").lower_ascii()

@@ -11,6 +11,11 @@ test "a key's color goes by its pitch, and not by its spelling" {
   expect pitches("E#4 Cb5 B#4") == pitches("F4 B4 C5")
 }
 
+test "a black key can be spelled with a flat" {
+  flats = read_notes(:right, "C#4 A#4 D4 Eb4 B#4").map(note => note.with_flat())
+  expect write_notes(flats) == "Db4 Bb4 D4 Eb4 B#4"
+}
+
 test "a word that isn't a note is refused" {
   expect Note.parse(each("", "C", "H4", "C##4", "C9", "C-1", "4C", "é4", "C4x")) is none
   expect Melody.read(:right, "C4 D4 H4 F4") fails e and e.reason.starts_with("“H4” isn't a note.")

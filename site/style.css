@@ -21,6 +21,8 @@ fieldset[name=code] { display: contents }
 .with-aside { display: grid; grid-template-columns: minmax(0, 1fr) 20rem; gap: 1.5rem; align-items: start }
 .pairs { display: grid; grid-template-columns: repeat(auto-fit, minmax(min(13rem, 100%), 1fr)); gap: 1rem }
 .person { display: inline-flex; align-items: center; gap: 0.6rem; font-weight: 500 }
+.scrolls { overflow-x: auto }
+.eyebrow { font-size: 0.8rem; font-weight: 600; letter-spacing: 0.06em; text-transform: uppercase; color: var(--primary-text) }
 .back-link { display: inline-flex; align-items: center; gap: 0.25rem; justify-self: start; text-decoration: none }
 
 @media (width < 58rem) {

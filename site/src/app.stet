@@ -1,13 +1,16 @@
 // The page. Each screen is a view with an address, in one of the files that are imported here.
 import calls { CallError }
+import icons { Icon }
 import site
-import ./layout { Layout }
+import ../../src/account
+import ./layout { Frame, Layout }
 import ./account_screen
 import ./pupil_screen
 import ./pupils_screen
 import ./reset_screens
 import ./scoring_screen
-import ./today_screen
+import ./day_screen
+import ./plan_screen
 import ./sign_in { SignInForm }
 
 const config = site.Config {}
@@ -19,9 +22,30 @@ view ErrorPage(error: CallError) at else in Layout {
   if error.kind is :signed_out and not Server.session_ended {
     <main class="flow narrow"><SignInForm/></main>
   } else {
-    <main class="flow narrow">
+    <Refusal error={error}/>
+  }
+}
+
+view Refusal(error: CallError) {
+  live me = Server.account.me()
+
+  match @me {
+    none => <main class="flow narrow"><h1>{error.message}</h1></main>
+    some(person) => <Frame me={person}><Explanation me={person} error={error}/></Frame>
+  }
+}
+
+view Explanation(me: account.Me, error: CallError) {
+  <main class="flow narrow">
+    if me.role is :pupil and me.reach is none {
+      <h1>"Welcome, {me.name}"</h1>
+      <div class="empty">
+        <Icon name={icons.hand}/>
+        <p>"You can play as soon as your teacher has recorded how far your hand reaches."</p>
+      </div>
+    } else {
       <h1>{error.message}</h1>
       <a href="/">"Go to today's puzzle"</a>
-    </main>
-  }
+    }
+  </main>
 }

@@ -1,5 +1,6 @@
 // A stretch of piano keyboard. Its keys sound when they're pressed, and some can be marked.
 import ../../share/music { Letter, Note, Octave }
+import ../../share/reach { Finger }
 import ./piano
 
 pub type Emphasis = used | previous | current
@@ -43,6 +44,19 @@ pub view Keyboard(low: Int, high: Int, marks: [Mark], on.press: Note, ...div) {
       </button>
     }
   </div>
+}
+
+// Shades each key of a melody, and picks out the note at `at` and the one before it. `fingers` has
+// what to write on those two, by position.
+pub fn marks_for(notes: [Note], at: Int, fingers: [Finger?] = []) -> List<Mark> {
+  var marks = notes.map(note => Mark { pitch: note.pitch(), emphasis: :used })
+  for (position, emphasis) in [(at - 1, Emphasis.previous), (at, Emphasis.current)] {
+    note = notes.get(position) else continue
+    label = if fingers.get(position) is some(some(finger)) { "{finger}" } else { "" }
+    marks.push(Mark { pitch: note.pitch(), emphasis, label })
+  }
+
+  marks
 }
 
 // The ends of a keyboard that has all of these notes, and a little room on each side.

@@ -38,10 +38,24 @@ pub view Listen(notes: List<Note>, on.note: Int) {
   }
 
   <div class="row">
-    <button type="button" disabled={notes.is_empty()} on.click={if play.running { play.stop() } else { play() }}>
-      if play.running { <Icon name={icons.square}/>"Stop" } else { <Icon name={icons.play}/>"Listen" }
+    <button
+      type="button"
+      disabled={notes.is_empty()}
+      on.click={if play.running { play.stop() } else { play() }}
+    >
+      if play.running {
+        <Icon name={icons.square}/>"Stop"
+      } else {
+        <Icon name={icons.play}/>"Listen"
+      }
     </button>
-    <button type="button" class="ghost icon" aria-label="Mute" aria-pressed={@is_muted} on.click={@is_muted = not @is_muted}>
+    <button
+      type="button"
+      class="ghost icon"
+      aria-label="Mute"
+      aria-pressed={@is_muted}
+      on.click={@is_muted = not @is_muted}
+    >
       if @is_muted { <Icon name={icons.volume_x}/> } else { <Icon name={icons.volume_2}/> }
     </button>
   </div>

@@ -1,0 +1,166 @@
+// Where the teacher enters a day's melody.
+import calls
+import editing { Draft }
+import icons { Icon }
+import locale
+import router
+import time { Date }
+import widgets/dialog
+import widgets/toasts
+import ../../share/music { Hand, max_notes, Note }
+import ../../src/planning { Tune }
+import ./keyboard { Keyboard, Mark }
+import ./layout { BackLink, Field, Shell }
+import ./piano { Listen }
+import ./songbook
+import ./staff { Staff }
+
+view PlanScreen(date: Date) at "/plan/{date}" in Shell {
+  live plan = await Server.planning.plan(date)
+
+  <title>"Melody for {locale.date(date)}"</title>
+  <main class="flow">
+    <BackLink href="/days/{date}" label="Back to the day"/>
+    <h1>"Melody for {locale.date(date, :full)}"</h1>
+    if @plan.refusal is some(reason) {
+      <p class="alert warning">{reason}</p>
+    } else {
+      <TuneForm date={date} saved={@plan.tune}/>
+    }
+  </main>
+}
+
+view TuneForm(date: Date, saved: Tune?) {
+  var draft = Draft.of(saved)
+  live hand = @draft.hand.value() else Hand.right
+  live repeated_on = Server.planning.repeat_of(date, @hand, @draft.notes.text())
+
+  <form
+    class="card"
+    edits={edit @draft}
+    key={date}
+    on.submit={
+      await Server.planning.save(date, form)
+      toasts.show("The melody is saved.", kind: :success)
+      router.push("/days/{date}")
+    }
+  >
+    <div class="pairs">
+      <Field label="Title" value={edit @draft.title} required autocomplete="off"/>
+      <label>
+        "Hand"
+        <select value={edit @draft.hand}>
+          for choice in Hand.all { <option value={choice}>{choice.label}</option> }
+        </select>
+      </label>
+      <SongbookPicker on.pick={@draft.set(value)}/>
+    </div>
+    <NotesField hand={@hand} text={edit @draft.notes}/>
+    if @repeated_on is some(some(other)) {
+      <p class="alert warning">
+        "These notes are also set for {locale.date(other)}, so the first day's answer gives away the second's."
+      </p>
+    }
+    <footer>
+      <button class="primary">"Save melody"</button>
+      if saved is some(tune) { <RemoveButton date={date} tune={tune}/> }
+    </footer>
+  </form>
+}
+
+view SongbookPicker(on.pick: Tune) {
+  <label>
+    "Or start from"
+    <select
+      value=""
+      on.change={
+        if songbook.tunes.first_where(it => it.title == value) is some(tune) { on.pick(tune) }
+      }
+    >
+      <option value="">"A well-known tune…"</option>
+      for tune in songbook.tunes key tune.title { <option value={tune.title}>{tune.title}</option> }
+    </select>
+  </label>
+}
+
+// The notes can be typed or played in, and the staff shows them either way.
+view NotesField(hand: Hand, edit text: Draft<Text>) {
+  var selected: Int? = none
+  var uses_flats = false
+  live reading = read_so_far(hand, @text.text())
+  live notes = @reading.notes
+
+  fn add(pressed: Note) {
+    note = if @uses_flats { pressed.with_flat() } else { pressed }
+    @text.set("{@text.text().trim()} {music.write_notes([note])}".trim())
+    @selected = none
+  }
+
+  fn remove_last() {
+    (before, last) = @text.text().trim().cut_last(' ')
+    @text.set(if last is none { "" } else { before })
+  }
+
+  <Staff hand={hand} notes={@notes} selected={@selected} on.select={@selected = value}/>
+  <div class="scrolls">
+    <Keyboard
+      low={hand.lowest.degree()}
+      high={hand.highest.degree()}
+      marks={keyboard.marks_for(@notes, @selected else @notes.size - 1)}
+      style.min-width="38rem"
+      on.press={add(value)}
+    />
+  </div>
+  <div class="row">
+    <Listen notes={@notes} on.note={@selected = value}/>
+    <button type="button" on.click={remove_last()}>
+      <Icon name={icons.delete}/>"Remove last note"
+    </button>
+    <label><input type="checkbox" checked={edit @uses_flats}/>"Black keys as flats"</label>
+    <span class="end muted" class.danger={@notes.size > max_notes}>
+      "{@notes.size} of {max_notes} notes"
+    </span>
+  </div>
+  <div>
+    <label>
+      "Notes"
+      <input aria-label="Notes" value={edit @text} required autocomplete="off" spellcheck="false"/>
+      <small class.danger={@reading.problem is not none}>
+        {
+          @reading.problem
+            else "Press the keys above, or type notes like C4, F#4 or Bb3. Middle C is C4."
+        }
+      </small>
+    </label>
+  </div>
+}
+
+data Reading { notes: List<Note>, problem: Text? }
+
+// Keeps the notes before the first mistake, so the staff doesn't empty while one is half typed.
+fn read_so_far(hand: Hand, text: Str) -> Reading {
+  var notes = List<Note>()
+  for word in text.words() {
+    more = music.read_notes(hand, word) catch e { return Reading { notes, problem: e.reason } }
+    notes.append(more)
+  }
+
+  Reading { notes, problem: none }
+}
+
+view RemoveButton(date: Date, tune: Tune) {
+  live decision = calls.deciding_on(tune)
+
+  <button
+    type="button"
+    class="ghost danger"
+    on.click={
+      if await dialog.confirm("Remove “{tune.title}”?", accept: "Remove", is_destructive: true) {
+        await Server.planning.remove(date, @decision.seen)
+        router.push("/days/{date}")
+      }
+    }
+  >
+    "Remove melody"
+  </button>
+}
