@@ -2,10 +2,11 @@
 // test the user themselves. What's only for teachers takes `Staff` instead.
 import calls
 import time { Date }
-import server/backend { User }
+import server/backend { Tx, User }
+import server/private_rows
 import ../share/reach { Reach }
-import ./roles
-import ./state { Puzzle, State }
+import ./roles { Role }
+import ./state { Entry, Puzzle, State }
 
 pub fn is_teacher(user: User) -> Bool { roles.with_rank(user.role) is :teacher }
 
@@ -16,9 +17,15 @@ pub fn own_reach(db: State, user: User) -> Reach? {
 
 // Anyone can join, so having an account isn't enough.
 pub fn check_in_studio(db: State, user: User) {
-  if not is_teacher(user) and not db.pupils.has(user.id) {
-    fail calls.forbidden("You can play as soon as your teacher has recorded your reach.")
-  }
+  if not is_teacher(user) and not db.pupils.has(user.id) { fail calls.forbidden(unmeasured) }
+}
+
+const unmeasured = "You can play as soon as your teacher has recorded your reach."
+
+// The reach of the pupil who is making this change.
+pub fn player_reach(db: State, tx: Tx) -> Reach {
+  if tx.role >= Role.teacher.rank() { fail calls.forbidden("Teachers don't hand in entries.") }
+  db.pupils.get(tx.user_id)?.reach else fail calls.forbidden(unmeasured)
 }
 
 // To a pupil, a day that hasn't begun looks like one that has no puzzle.
@@ -26,4 +33,22 @@ pub fn puzzle(db: State, user: User, now: Moment, date: Date) -> Puzzle? {
   check_in_studio(db, user)
   found = try db.puzzles.get(date)
   if is_teacher(user) or found.opens <= now { found } else { none }
+}
+
+pub fn puzzle_to_play(db: State, now: Moment, date: Date) -> Puzzle {
+  if db.puzzles.get(date) is some(found) {
+    if found.is_open(now) { return found }
+    if found.is_over(now) {
+      fail calls.forbidden("That day is over, and its entries are locked.")
+    }
+  }
+
+  fail calls.not_found("There's no puzzle to play on that day.")
+}
+
+pub fn own_entry(db: State, user: User, date: Date) -> Entry? {
+  claim if result is not none { db.entries.row((date, user.id))?.owner == user.id }
+
+  stored = try db.entries.get((date, user.id))
+  copy try stored.read(private_rows.read_as(user.id))
 }

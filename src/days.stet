@@ -3,6 +3,7 @@ import time { Date }
 import server/backend { Now, User }
 import ../share/costs { Costs }
 import ../share/music { Melody }
+import ../share/reach { Finger, Reach }
 import ./access
 import ./state { Puzzle, State }
 import ./studio
@@ -11,14 +12,16 @@ pub type Phase = upcoming | open | over
 
 pub data Shown { title: Text, melody: Melody, costs: Costs, closes: Moment, phase: Phase }
 
+pub data OwnEntry { fingers: List<Finger>, reach: Reach }
+
 // `puzzle` is none if the day has none that this user may see.
-pub data Day { key date: Date, today: Date, puzzle: Shown? }
+pub data Day { key date: Date, today: Date, puzzle: Shown? = none, entry: OwnEntry? = none }
 
 // With no date, this gives the studio's today.
 export query show(user: User, db: State, now: Now, wanted: Date?) -> Day {
   today = studio.today(db.studio, now)
   date = wanted else today
-  puzzle = access.puzzle(db, user, now, date) else return Day { date, today, puzzle: none }
+  puzzle = access.puzzle(db, user, now, date) else return Day { date, today }
   shown = Shown {
     title: puzzle.title,
     melody: puzzle.melody,
@@ -27,7 +30,9 @@ export query show(user: User, db: State, now: Now, wanted: Date?) -> Day {
     phase: phase_of(puzzle, now),
   }
 
-  Day { date, today, puzzle: shown }
+  entry =
+    access.own_entry(db, user, date).map(it => OwnEntry { fingers: it.fingers, reach: it.reach })
+  Day { date, today, puzzle: shown, entry }
 }
 
 pub fn phase_of(puzzle: Puzzle, now: Moment) -> Phase {

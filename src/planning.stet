@@ -35,6 +35,10 @@ fn refusal(db: State, date: Date, now: Moment) -> Text? {
   }
 
   if is_over { return "That day is over, so its melody can't be changed." }
+  if db.has_entries(date) {
+    return "A pupil has handed in, so that day's melody can't be changed."
+  }
+
   none
 }
 

@@ -4,6 +4,7 @@ import server/http
 import ./account
 import ./account_mail
 import ./days
+import ./entries
 import ./people
 import ./planning
 import ./reset
@@ -21,6 +22,7 @@ pub fn config() -> http.Config {
 pub fn add(edit router: backend.Router) {
   account.add_routes(edit router)
   days.add_routes(edit router)
+  entries.add_routes(edit router)
   people.add_routes(edit router)
   planning.add_routes(edit router)
   reset.add_routes(edit router)

@@ -2,11 +2,12 @@
 // synced to a log on disk before the reply is sent.
 import time { Date }
 import server/members
+import server/private_rows { Private }
 import server/saved_state
 import server/store
 import ../share/costs { Costs, usual_costs }
 import ../share/music { Melody }
-import ../share/reach { Reach }
+import ../share/reach { Finger, Reach }
 import ./roles { Role }
 
 // A form shows the message that follows each `where`.
@@ -28,6 +29,9 @@ pub data Puzzle { title: Title, melody: Melody, costs: Costs, opens: Moment, clo
 pub fn Puzzle.is_open(self, now: Moment) -> Bool { @opens <= now and not @is_over(now) }
 pub fn Puzzle.is_over(self, now: Moment) -> Bool { @closes <= now }
 
+// An entry keeps the reach that it was chosen for, since hands grow.
+pub data Entry { fingers: List<Finger>, reach: Reach }
+
 pub type State {
   pub studio: Studio = Studio { costs: usual_costs, zone_name: "UTC" },
 
@@ -35,9 +39,14 @@ pub type State {
   pub names: store.Table<Text, UserName> = store.Table(),
   pub pupils: store.Table<Text, Pupil> = store.Table(),  // by user id
   pub puzzles: store.Table<Date, Puzzle> = store.Table(),
+
+  // By day and pupil. Each is private to that pupil.
+  pub entries: store.Table<(Date, Text), Private<Entry>> = store.Table(),
 }
 
 pub State is store.Tables
+
+pub fn State.has_entries(self, date: Date) -> Bool { @entries.count_under(date) > 0 }
 
 pub const database = saved_state.Database<State>.new()
 
@@ -58,7 +67,7 @@ pub State is saved_state.Stored {
   // This runs after every change, whichever mutation, job or sign-up made it. If a rule is broken,
   // nothing is saved. Each `proved require` shows that no code here ever breaks its rule.
   fn rules(before: State, after: State, edit tx: saved_state.Tx) {
-    State { studio, names, pupils, puzzles } = after
+    State { studio, names, pupils, puzzles, entries } = after
     is_teacher = tx.role >= Role.teacher.rank()
 
     only_own_name = names.all_changes(before.names, (id, _, _) => id == tx.user_id)
@@ -76,8 +85,39 @@ pub State is saved_state.Stored {
     kept_planning = tx.keeps_rule("only a teacher sets a melody", only_teachers_plan)
     proved require kept_planning
 
-    only_unplayed = puzzles.all_old_rows(before.puzzles, puzzle => tx.now < puzzle.closes)
-    kept_puzzles = tx.keeps_rule("a puzzle doesn't change once its day is over", only_unplayed)
+    only_unplayed = puzzles.all_changes(before.puzzles, (date, old_puzzle, _) => {
+      previous = old_puzzle else return true
+      tx.now < previous.closes and entries.count_under(date) == 0
+    })
+
+    kept_puzzles =
+      tx.keeps_rule("a puzzle doesn't change once it's been played or is over", only_unplayed)
     proved require kept_puzzles
+
+    only_own_entries = entries.all_changes(before.entries, ((_, pupil_id), _, entry) => {
+      not is_teacher and pupil_id == tx.user_id and entry?.owner == pupil_id
+    })
+
+    kept_own_entries =
+      tx.keeps_rule("only a pupil can hand in or change their entry", only_own_entries)
+    proved require kept_own_entries
+
+    in_time = entries.all_changes(before.entries, ((date, _), _, _) => {
+      before.puzzles.get(date) is some(puzzle) and puzzle.opens <= tx.now < puzzle.closes
+    })
+
+    kept_in_time = tx.keeps_rule("an entry only changes during its day", in_time)
+    proved require kept_in_time
+
+    entries_fit = entries.all_changes(before.entries, ((date, pupil_id), _, stored) => {
+      entry = stored?.read(private_rows.read_as(pupil_id)) else return false
+      pupils.get(pupil_id)?.reach == entry.reach
+        and puzzles.get(date) is some(puzzle)
+        and puzzle.melody.notes.size == entry.fingers.size
+    })
+
+    kept_entries_fit =
+      tx.keeps_rule("an entry has its pupil's reach, and a finger for each note", entries_fit)
+    proved require kept_entries_fit
   }
 }

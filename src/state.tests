@@ -15,12 +15,24 @@ fn puzzle_for(date: Date) -> Puzzle {
   Puzzle { title: "Arpeggio", melody, costs: usual_costs, opens, closes: opens + 24h }
 }
 
-// Ann and Bo are pupils with small hands, and there's a puzzle for Monday and for Tuesday.
+// Ann and Bo are pupils with small hands, and there's a puzzle for Monday and for Tuesday. Bo has
+// handed in Monday's.
 fn sample_state() -> State {
   var sample = State {}
   for id in ["ann", "bo"] { sample.pupils.put(id, Pupil { reach: HandSize.small.reach }) }
   for date in [monday, tuesday] { sample.puzzles.put(date, puzzle_for(date)) }
+  put_entry(edit sample, "bo")
   sample
+}
+
+fn put_entry(
+  edit db: State,
+  pupil_id: Str,
+  date: Date = monday,
+  fingers: List<Finger> = [1, 2, 3, 5],
+  size: HandSize = :small,
+) {
+  db.entries.put((date, pupil_id), Private(pupil_id, Entry { fingers, reach: size.reach }))
 }
 
 // Returns whether the rules let `user_id` make this edit. Only "teacher" is a teacher.
@@ -65,4 +77,35 @@ test "a puzzle doesn't change once its day is over" {
   expect is_allowed("teacher", last_moment, db => retitle(edit db, tuesday))
   expect not is_allowed("teacher", last_moment + 1ms, db => retitle(edit db, tuesday))
   expect not is_allowed("teacher", last_moment + 1ms, db => db.puzzles.remove(tuesday))
+}
+
+test "a puzzle doesn't change once it's been played" {
+  expect not is_allowed("teacher", db => retitle(edit db, monday))
+  expect not is_allowed("teacher", db => db.puzzles.remove(monday))
+}
+
+test "only a pupil can hand in or change their entry" {
+  expect is_allowed("ann", db => put_entry(edit db, "ann"))
+  expect is_allowed("bo", db => put_entry(edit db, "bo", fingers: [1, 1, 1, 1]))
+  expect not is_allowed(each("ann", "teacher", ""), db => put_entry(edit db, "bo", fingers: [
+    1, 1, 1, 1,
+  ]))
+  expect not is_allowed(each("ann", "teacher"), db => db.entries.remove((monday, "bo")))
+  expect not is_allowed("teacher", db => {
+    db.pupils.put("teacher", large_hand)
+    put_entry(edit db, "teacher", size: :large)
+  })
+}
+
+test "an entry only changes during its day" {
+  expect is_allowed("ann", midnight - 1ms, db => put_entry(edit db, "ann", monday))
+  expect not is_allowed("ann", midnight, db => put_entry(edit db, "ann", monday))
+  expect not is_allowed("ann", midnight - 1ms, db => put_entry(edit db, "ann", tuesday))
+  expect is_allowed("ann", midnight, db => put_entry(edit db, "ann", tuesday))
+}
+
+test "an entry has its pupil's reach, and a finger for each note" {
+  expect not is_allowed("ann", db => put_entry(edit db, "ann", size: :large))
+  expect not is_allowed("ann", db => put_entry(edit db, "ann", fingers: [1, 2, 3]))
+  expect not is_allowed("mal", db => put_entry(edit db, "mal"))
 }

@@ -28,15 +28,24 @@ export mutation update(_: Staff, edit db: State, edit tx: Tx, change: Edit<Setti
   }
 
   db.studio = Studio { costs, zone_name }
-  for date in db.puzzles.all().keys() { apply_settings(edit db, date, tx.now) }
+  apply_to_unplayed_days(edit db, tx.now)
   Settings(db.studio)
 }
 
-fn apply_settings(edit db: State, date: Date, now: Moment) {
-  puzzle = db.puzzles.get(date) else return
-  if puzzle.is_over(now) { return }
-  (opens, closes) = hours_of(db.studio, date)
-  db.puzzles.put(date, Puzzle { ..puzzle, costs: db.studio.costs, opens, closes })
+fn apply_to_unplayed_days(edit db: State, now: Moment) {
+  for date in db.puzzles.all().keys() {
+    invariant every day: Date {
+      identical(db.puzzles.row(day), old db.puzzles.row(day))
+        or (old db.puzzles.row(day) is some(was)
+          and not was.is_over(now)
+          and not db.has_entries(day))
+    }
+
+    puzzle = db.puzzles.get(date) else continue
+    if puzzle.is_over(now) or db.has_entries(date) { continue }
+    (opens, closes) = hours_of(db.studio, date)
+    db.puzzles.put(date, Puzzle { ..puzzle, costs: db.studio.costs, opens, closes })
+  }
 }
 
 // When a day begins and ends. That's 23 or 25 hours apart if the clocks change.

@@ -1,0 +1,44 @@
+// Handing in a fingering.
+import calls { Seen }
+import time { Date }
+import server/backend { Staff, Tx, User }
+import server/private_rows { Private }
+import ../share/costs { Costs }
+import ../share/music { Melody }
+import ../share/reach { Finger, Reach }
+import ./access
+import ./state { Entry, State }
+
+// All that a pupil's choice depends on. If any of it changes while their screen is open, they're
+// told so before they can hand in. `earlier` is what they last handed in, perhaps on another
+// device.
+pub data Terms { melody: Melody, costs: Costs, reach: Reach, earlier: List<Finger>? }
+
+export mutation hand_in(
+  user: User,
+  edit db: State,
+  edit tx: Tx,
+  date: Date,
+  seen: Seen<Terms>,
+  fingers: List<Finger>,
+) {
+  reach = access.player_reach(db, tx)
+  puzzle = access.puzzle_to_play(db, tx.now, date)
+  earlier = access.own_entry(db, user, date)?.fingers
+  seen.check_unchanged(Terms { melody: puzzle.melody, costs: puzzle.costs, reach, earlier })
+  if fingers.size != puzzle.melody.notes.size {
+    fail calls.invalid("Choose one finger for each of the {puzzle.melody.notes.size} notes.")
+  }
+
+  db.entries.put((date, tx.user_id), Private(tx.user_id, Entry { fingers, reach }))
+}
+
+export query count(user: User, db: State, date: Date) -> Int {
+  access.check_in_studio(db, user)
+  db.entries.count_under(date)
+}
+
+// The ids of the pupils who have handed in. What they chose is hidden even from the teacher.
+export query handed_in(_: Staff, db: State, date: Date) -> List<Text> {
+  db.entries.all().under(date).keys().map(key => key.1)
+}

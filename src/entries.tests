@@ -1,0 +1,144 @@
+import calls { Edit, ExportCall }
+import tasks
+import server/scenarios { TestClient, anonymous, kill, start, wait }
+import ../share/costs { usual_costs }
+import ../share/reach { HandSize }
+import ./account { joined, signed_in }
+import ./main { play }
+import ./people { enrolled, measure }
+import ./planning { march, set_melody }
+import ./studio { change_settings }
+import ./days
+
+// What the pupil's screen shows of today's puzzle.
+fn terms_for(pupil: TestClient) -> Terms {
+  day = pupil.send(Server.days.show(none))
+  puzzle = day.puzzle else panic("there's no puzzle today")
+  reach = pupil.send(Server.account.me()).reach else panic("they aren't a pupil")
+  Terms { melody: puzzle.melody, costs: puzzle.costs, reach, earlier: day.entry?.fingers }
+}
+
+pub fn entry_call(pupil: TestClient, fingers: List<Finger>) -> ExportCall<()> {
+  today = pupil.send(Server.days.show(none)).date
+  Server.entries.hand_in(today, Seen.of(terms_for(pupil)), fingers)
+}
+
+pub fn enter(pupil: TestClient, fingers: List<Finger>) { pupil.send(entry_call(pupil, fingers)) }
+
+fn entry_of(pupil: TestClient) -> List<Finger>? {
+  pupil.send(Server.days.show(march(1))).entry?.fingers
+}
+
+test "a pupil can change their entry until midnight, and not after" with scenarios {
+  play(() => {
+    ann = enrolled("ann")
+    set_melody(march(1))
+    enter(ann, [1, 1, 1, 1])
+    wait(14h + 58m)
+    enter(ann, [1, 2, 3, 5])
+    late = entry_call(ann, [1, 2, 4, 5])
+    wait(2m)
+    expect ann.send(late) fails e and e.message == "That day is over, and its entries are locked."
+    expect entry_of(ann) == [1, 2, 3, 5]
+  })
+}
+
+test "an entry needs one finger from 1 to 5 for each note" with scenarios {
+  play(() => {
+    ann = enrolled("ann")
+    set_melody(march(1))
+    for size in [0, 3, 5] {
+      expect enter(ann, List.filled(size, Finger(1))) fails e
+        and e.message.contains("each of the 4 notes")
+    }
+
+    expect entry_of(ann) is none
+  })
+}
+
+test "a teacher, a newcomer and a visitor can't hand in, and nobody can do so early"
+    with scenarios {
+  play(() => {
+    ann = enrolled("ann")
+    for day in [1, 2] { set_melody(march(day)) }
+    call = entry_call(ann, [1, 2, 3, 5])
+    expect signed_in("teacher").send(call) fails e
+      and e.message == "Teachers don't hand in entries."
+    expect joined("mal").send(call) fails e and e.kind is :forbidden
+    expect anonymous().send(call) fails e and e.kind is :signed_out
+    for day in [2, 3] {
+      early = Server.entries.hand_in(march(day), Seen.of(terms_for(ann)), [1, 2, 3, 5])
+      expect ann.send(early) fails e and e.message == "There's no puzzle to play on that day."
+    }
+  })
+}
+
+test "an entry from a screen that's out of date is refused" with scenarios {
+  play(() => {
+    ann = enrolled("ann")
+    set_melody(march(1))
+    stale = entry_call(ann, [1, 2, 3, 5])
+    match each(0..4) {
+      0 => set_melody(march(1), "C5 G4 E4 C4")
+      1 => change_settings(costs: Costs { ..usual_costs, stretch: 9 })
+      2 => measure(ann, HandSize.small.reach)
+      else => enter(ann, [1, 2, 4, 5])
+    }
+
+    expect ann.send(stale) fails e and e.code == "changed_elsewhere"
+  })
+}
+
+test "the first entry fixes the day's melody, costs and deadline" with scenarios {
+  play(() => {
+    (ann, teacher) = (enrolled("ann"), signed_in("teacher"))
+    set_melody(march(1))
+    tune = teacher.send(Server.planning.plan(march(1))).tune else never
+    enter(ann, [1, 2, 3, 5])
+    before = ann.send(Server.days.show(march(1))).puzzle
+
+    expect set_melody(march(1), "C5 G4 E4 C4") fails e and e.message.contains("has handed in")
+    expect teacher.send(Server.planning.remove(march(1), Seen.of(tune))) fails e
+      and e.message.contains("has handed in")
+    change_settings(costs: Costs { ..usual_costs, stretch: 9 }, zone_name: "Asia/Tokyo")
+    expect ann.send(Server.days.show(march(1))).puzzle == before
+  })
+}
+
+test "if pupils hand in as the teacher changes the melody, either they or she are refused"
+    with scenarios {
+  play(() => {
+    (ann, bo, teacher) = (enrolled("ann"), enrolled("bo"), signed_in("teacher"))
+    set_melody(march(1))
+    was = teacher.send(Server.planning.plan(march(1))).tune
+    change = Edit.of(was, some(planning.Tune { title: "Down", notes: "C5 G4 E4 C4" }))
+    call = entry_call(ann, [1, 2, 3, 5])
+    simulate(only: [], () => {
+      accepted = tasks.map_index(3, i => {
+        reply = match i {
+          0 => ann.post_call(call)
+          1 => teacher.post_call(Server.planning.save(march(1), change))
+          else => bo.post_call(call)
+        }
+
+        reply.status() == 200
+      })
+
+      expect accepted == [true, false, true] or accepted == [false, true, false]
+    })
+  })
+}
+
+test "an entry is saved once, even if the server crashes or its disk fails" with scenarios {
+  play(() => {
+    ann = enrolled("ann")
+    set_melody(march(1))
+    (same_call, call) = (ann.with_header("idempotency-key", "k1"), entry_call(ann, [1, 2, 3, 5]))
+    _ = simulate(() => same_call.post_call(call))
+    same_call.send(call)
+    kill()
+    start([])
+    expect entry_of(ann) == [1, 2, 3, 5]
+    expect ann.send(Server.entries.count(march(1))) == 1
+  })
+}
