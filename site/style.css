@@ -5,8 +5,12 @@
 
 :root {
   --font-heading: "Iowan Old Style", "Palatino Linotype", Palatino, Georgia, "Liberation Serif", serif;
+  --font-size: 15px;
   --radius: 0.7rem;
 }
+
+h2 { font-family: var(--font-heading); font-size: 1.25rem }
+form.card { max-width: none }
 
 .sign-in { width: 100%; max-width: 24rem; margin-inline: auto }
 .signed-out { visibility: hidden }
@@ -21,10 +25,14 @@ fieldset[name=code] { display: contents }
 .with-aside { display: grid; grid-template-columns: minmax(0, 1fr) 20rem; gap: 1.5rem; align-items: start }
 .pairs { display: grid; grid-template-columns: repeat(auto-fit, minmax(min(13rem, 100%), 1fr)); gap: 1rem }
 .person { display: inline-flex; align-items: center; gap: 0.6rem; font-weight: 500 }
+.instrument { display: grid; grid-template-columns: minmax(0, 1fr) auto; gap: 1rem 2.5rem; align-items: center }
+.instrument figure { display: grid; gap: 0.5rem; margin: 0; text-align: center }
+.toolbar { padding-top: 1rem; border-top: 1px solid var(--border) }
+.play { outline: none }
 .scrolls { overflow-x: auto }
 .eyebrow { font-size: 0.8rem; font-weight: 600; letter-spacing: 0.06em; text-transform: uppercase; color: var(--primary-text) }
 .back-link { display: inline-flex; align-items: center; gap: 0.25rem; justify-self: start; text-decoration: none }
 
 @media (width < 58rem) {
-  .with-aside { grid-template-columns: minmax(0, 1fr) }
+  .with-aside, .instrument { grid-template-columns: minmax(0, 1fr) }
 }

@@ -1,6 +1,7 @@
 import calls { Edit, ExportCall }
 import tasks
-import server/scenarios { TestClient, anonymous, kill, start, wait }
+import test_tabs { BrowserTab, css }
+import server/scenarios { TestClient, anonymous, becomes_true, kill, start, wait }
 import ../share/costs { usual_costs }
 import ../share/reach { HandSize }
 import ./account { joined, signed_in }
@@ -140,5 +141,97 @@ test "an entry is saved once, even if the server crashes or its disk fails" with
     start([])
     expect entry_of(ann) == [1, 2, 3, 5]
     expect ann.send(Server.entries.count(march(1))) == 1
+  })
+}
+
+// ## Through the page
+
+fn choose(tab: BrowserTab, fingers: [Int]) {
+  for finger in fingers { tab.click("Finger {finger}") }
+}
+
+fn status(tab: BrowserTab) -> Text { tab.texts(css(".toolbar [role=status]")).join("") }
+
+test "a pupil chooses fingers on the hand, hands in, and changes their mind"
+    with scenarios, test_tabs {
+  play(() => {
+    ann = enrolled("ann")
+    set_melody(march(1))
+    tab = ann.open_tab("/")
+    expect tab.texts(css(".note-name")) == ["C4", "E4", "G4", "C5"]
+    choose(tab, [1, 2, 4])
+    expect status(tab) == "1 note to go." and tab.is_disabled("Hand in")
+    choose(tab, [5])
+    expect tab.texts(css("[aria-label='Key G4'].previous .key-mark")) == ["4"]
+    expect tab.texts(css("[aria-label='Key C5'].current .key-mark")) == ["5"]
+    tab.click("Hand in")
+    expect status(tab).starts_with("Handed in.") and entry_of(ann) == [1, 2, 4, 5]
+
+    tab.click("Note 3, G4")
+    choose(tab, [3])
+    tab.click("Scoring")
+    tab.click("Today")
+    expect status(tab) == "Your changes aren't handed in yet."
+    tab.click("Hand in")
+    tab.reload()
+    expect tab.texts(css(".finger-chip")) == ["1", "2", "3", "5"]
+    expect tab.is_visible("1 pupil has handed in so far.")
+  })
+}
+
+test "a pupil can play with the keys alone, and hand in twice running" with scenarios, test_tabs {
+  play(() => {
+    ann = enrolled("ann")
+    set_melody(march(1))
+    tab = ann.open_tab("/")
+    for key in ["2", "left", "left", "1", "4", "backspace", "2", "6", "3", "5", "right"] {
+      tab.press(key)
+    }
+
+    tab.click("Hand in")
+    expect entry_of(ann) == [1, 2, 3, 5]
+    tab.press("4")
+    tab.click("Hand in")
+    expect entry_of(ann) == [1, 2, 3, 4]
+  })
+}
+
+test "an entry gets through, whatever the network does" with scenarios, test_tabs {
+  play(() => {
+    ann = enrolled("ann")
+    set_melody(march(1))
+    tab = ann.open_tab("/")
+    choose(tab, [1, 2, 3, 5])
+    tab.set_network(each(:lost_request(1), :lost_reply(1), :repeat(5s)))
+    tab.click("Hand in")
+    wait(45s)
+    expect status(tab).starts_with("Handed in.") and entry_of(ann) == [1, 2, 3, 5]
+  })
+}
+
+test "a pupil's screen follows a new melody, and a new reach" with scenarios, test_tabs {
+  play(() => {
+    ann = enrolled("ann")
+    set_melody(march(1), "C4 D4 E4 F4 G4 A4")
+    tab = ann.open_tab("/")
+    choose(tab, [1, 2, 3, 1, 2, 3])
+    set_melody(march(1))
+    expect becomes_true(5s, () => status(tab) == "4 notes to go.")
+
+    enter(ann, [1, 2, 3, 5])
+    measure(ann, HandSize.large.reach)
+    expect becomes_true(5s, () => status(tab).starts_with("Your reach has been measured again."))
+  })
+}
+
+test "the teacher sees who has handed in" with scenarios, test_tabs {
+  play(() => {
+    (_, bo, _, _) = (enrolled("ann"), enrolled("bo"), enrolled("cy"), joined("mal"))
+    set_melody(march(1))
+    tab = signed_in("teacher").open_tab("/")
+    enter(bo, [1, 2, 3, 5])
+    expect becomes_true(5s, () => tab.is_visible("1 of 3 handed in"))
+    expect tab.texts(css(".register .status")) == ["Not yet", "Handed in", "Not yet"]
+    expect not tab.is_visible("Change the melody") and tab.count(css(".finger-chip")) == 0
   })
 }

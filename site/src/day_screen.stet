@@ -5,6 +5,7 @@ import time { Date }
 import ../../src/account { Me }
 import ../../src/days { Day, Shown }
 import ./layout { Shell }
+import ./play { Play }
 import ./preview { Preview }
 
 view TodayScreen() at "/" in Shell {
@@ -27,7 +28,15 @@ view DayView(me: Me, day: Day) {
     <DayHeader day={day}/>
     match day.puzzle {
       none => <NoMelody me={me} day={day}/>
-      some(puzzle) => <Preview date={day.date} puzzle={puzzle} may_edit={me.role is :teacher}/>
+      some(puzzle) => {
+        if puzzle.phase is :over {
+          <p>"This day is over."</p>
+        } else if me.reach is some(reach) {
+          <Play date={day.date} puzzle={puzzle} reach={reach} entry={day.entry}/>
+        } else {
+          <Preview date={day.date} puzzle={puzzle}/>
+        }
+      }
     }
   </main>
 }

@@ -1,7 +1,9 @@
 /* A piano is black and white in dark mode too, so these colors don't follow the palette. */
 .keyboard {
   position: relative;
-  height: 10.5rem;
+  width: 100%;
+  height: 11rem;
+  margin-inline: auto;
   border-top: 0.45rem solid #9c2742;
   border-radius: 0.4rem 0.4rem 0 0;
   direction: ltr;

@@ -56,7 +56,8 @@ pub view Frame(me: account.Me, children: view()) {
 view NavLink(section: Str, children: view()) {
   live is_current = (router.segments().first() else "") == section
 
-  <a href="/{section}" aria-current={if @is_current { "page" }}>
+  href: Href = if section.is_empty() { "/" } else { "/{section}" }
+  <a href={href} aria-current={if @is_current { "page" }}>
     children()
   </a>
 }

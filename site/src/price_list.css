@@ -1,3 +1,4 @@
+small { white-space: normal }
 .price { font: 600 1.4rem var(--font-heading); color: var(--primary-text) }
 
 .reaches { display: grid; grid-template-columns: repeat(4, 1fr); gap: 0.4rem; margin: 0 }

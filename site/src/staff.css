@@ -8,6 +8,7 @@
   grid-auto-rows: var(--row);
   min-height: var(--row);
   padding-left: 44px;
+  outline: none;
   direction: ltr;
   background-image: linear-gradient(
     transparent 0 40px,
@@ -39,6 +40,7 @@
   gap: 0;
   padding: 0;
   border-radius: 0.7rem;
+  scroll-margin-inline: 100px;
 }
 
 .note:hover { background: color-mix(in srgb, var(--primary) 5%, transparent) }
@@ -50,3 +52,23 @@ text { font-size: 17px; text-anchor: end }
 
 .note-name { font-size: 12px; line-height: 20px; color: var(--muted-foreground) }
 .below { display: grid; justify-items: center; gap: 4px }
+
+.finger-chip {
+  display: grid;
+  place-items: center;
+  width: 30px;
+  height: 30px;
+  border: 1.5px dashed var(--line, var(--border));
+  border-radius: 50%;
+  font-size: 16px;
+  font-weight: 700;
+}
+
+.finger-chip.chosen { border: 0; background: var(--foreground); color: var(--background) }
+.note[aria-current] .finger-chip:not(.chosen) { border-color: var(--primary-text) }
+
+/* On a phone this keeps the staff, the keyboard and the hand on one screen. */
+@media (width < 40rem) {
+  .staff.one-line { display: flex; width: max-content; min-width: 100% }
+  .staff.one-line .note { flex: 1 0 44px; width: 44px }
+}

@@ -1,5 +1,6 @@
 // A melody on a staff. Each note is a button, and they wrap onto as many lines as they need.
 import ../../share/music { Accidental, Hand, Note }
+import ../../share/reach { Finger }
 
 // `below` draws what goes under the note at a position.
 pub view Staff(
@@ -14,6 +15,7 @@ pub view Staff(
     for at, note in notes key at {
       <button
         type="button"
+        id="note-{at}"
         class="plain note"
         aria-label="Note {at + 1}, {note.name()}"
         aria-describedby="below-{at}"
@@ -26,6 +28,13 @@ pub view Staff(
       </button>
     }
   </div>
+}
+
+// A finger's number, to go under a note.
+pub view FingerChip(finger: Finger?, ...span) {
+  <span class="finger-chip" class.chosen={finger is not none} ...>
+    if finger is some(number) { "{number}" }
+  </span>
 }
 
 // The staff's own lines are the background, in staff.css. They're 10 apart, around y = 60.
