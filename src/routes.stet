@@ -5,6 +5,7 @@ import ./account
 import ./account_mail
 import ./days
 import ./entries
+import ./marking
 import ./people
 import ./planning
 import ./reset
@@ -28,6 +29,7 @@ pub fn add(edit router: backend.Router) {
   reset.add_routes(edit router)
   studio.add_routes(edit router)
   backend.add_sign_out(edit router, database)
+  router.background(() => marking.mark_days_as_they_end())
   router.background(() => account_mail.send_codes(database))
   router.background(() => account_mail.send_links(database))
 }

@@ -5,10 +5,12 @@ import server/members
 import server/private_rows { Private }
 import server/saved_state
 import server/store
-import ../share/costs { Costs, usual_costs }
+import ../share/costs { Costs, Scored, usual_costs }
 import ../share/music { Melody }
 import ../share/reach { Finger, Reach }
 import ./roles { Role }
+import ./rules
+import ./scoring { Exercise }
 
 // A form shows the message that follows each `where`.
 pub type UserName = Text
@@ -24,13 +26,39 @@ pub type Title = Text
 
 // A puzzle has its own copy of what the studio's settings decide, so that changing those can't
 // alter a day that has been played.
-pub data Puzzle { title: Title, melody: Melody, costs: Costs, opens: Moment, closes: Moment }
+pub data Puzzle {
+  title: Title,
+  melody: Melody,
+  costs: Costs,
+  opens: Moment,
+  closes: Moment,
+  is_marked: Bool = false,
+}
 
 pub fn Puzzle.is_open(self, now: Moment) -> Bool { @opens <= now and not @is_over(now) }
-pub fn Puzzle.is_over(self, now: Moment) -> Bool { @closes <= now }
+
+// A day that has been marked stays over, even if the server's clock is set back.
+pub fn Puzzle.is_over(self, now: Moment) -> Bool { @is_marked or @closes <= now }
+
+pub fn Puzzle.exercise_for(self, reach: Reach) -> Exercise {
+  Exercise { melody: @melody, costs: @costs, reach }
+}
+
+pub data PuzzleIndexes { unmarked: store.Due }
+
+pub PuzzleIndexes is store.Indexes<Date, Puzzle> {
+  fn add_keys(edit self, _date: Date, puzzle: Puzzle) {
+    if not puzzle.is_marked { @unmarked.add(puzzle.closes) }
+  }
+}
 
 // An entry keeps the reach that it was chosen for, since hands grow.
 pub data Entry { fingers: List<Finger>, reach: Reach }
+
+// An entry once it has been marked. `best` is the cheapest fingering for `reach`.
+pub data Result { reach: Reach, played: Scored, best: Scored } where best.total <= played.total
+
+pub fn Result.over_best(self) -> Int { @played.total - @best.total }
 
 pub type State {
   pub studio: Studio = Studio { costs: usual_costs, zone_name: "UTC" },
@@ -38,10 +66,13 @@ pub type State {
   // By user id. Show these to others, and not email addresses.
   pub names: store.Table<Text, UserName> = store.Table(),
   pub pupils: store.Table<Text, Pupil> = store.Table(),  // by user id
-  pub puzzles: store.Table<Date, Puzzle> = store.Table(),
+  pub puzzles: store.Table<Date, Puzzle, store.InMemory, PuzzleIndexes> = store.Table(),
 
   // By day and pupil. Each is private to that pupil.
   pub entries: store.Table<(Date, Text), Private<Entry>> = store.Table(),
+
+  // Under the same keys, for the days that are over. The whole studio may see these.
+  pub results: store.Table<(Date, Text), Result> = store.Table(),
 }
 
 pub State is store.Tables
@@ -67,57 +98,60 @@ pub State is saved_state.Stored {
   // This runs after every change, whichever mutation, job or sign-up made it. If a rule is broken,
   // nothing is saved. Each `proved require` shows that no code here ever breaks its rule.
   fn rules(before: State, after: State, edit tx: saved_state.Tx) {
-    State { studio, names, pupils, puzzles, entries } = after
-    is_teacher = tx.role >= Role.teacher.rank()
+    // A new table won't compile until it's listed here, as a reminder to give it a rule.
+    State { studio: _, names: _, pupils: _, puzzles: _, entries: _, results: _ } = after
 
-    only_own_name = names.all_changes(before.names, (id, _, _) => id == tx.user_id)
-    tx.guard_rule("only a teacher can set someone else's name", only_own_name or is_teacher)
-
-    same_reaches = pupils.all_changes(before.pupils, (_, _, _) => false)
-    kept_reaches = tx.keeps_rule("only a teacher records a reach", same_reaches or is_teacher)
-    proved require kept_reaches
-
-    kept_studio =
-      tx.keeps_rule("only a teacher changes the settings", studio == before.studio or is_teacher)
+    kept_studio = tx.keeps_rule(
+      "only a teacher records a reach or changes the settings",
+      rules.only_teachers_run_it(before, after, tx),
+    )
     proved require kept_studio
 
-    only_teachers_plan = puzzles.all_changes(before.puzzles, (_, _, _) => is_teacher)
-    kept_planning = tx.keeps_rule("only a teacher sets a melody", only_teachers_plan)
+    kept_planning =
+      tx.keeps_rule("only a teacher sets a melody", rules.only_teachers_plan(before, after, tx))
     proved require kept_planning
 
-    only_unplayed = puzzles.all_changes(before.puzzles, (date, old_puzzle, _) => {
-      previous = old_puzzle else return true
-      tx.now < previous.closes and entries.count_under(date) == 0
-    })
-
-    kept_puzzles =
-      tx.keeps_rule("a puzzle doesn't change once it's been played or is over", only_unplayed)
+    kept_puzzles = tx.keeps_rule(
+      "a puzzle doesn't change once it's been played or is over",
+      rules.played_puzzles_stay(before, after, tx),
+    )
     proved require kept_puzzles
 
-    only_own_entries = entries.all_changes(before.entries, ((_, pupil_id), _, entry) => {
-      not is_teacher and pupil_id == tx.user_id and entry?.owner == pupil_id
-    })
-
-    kept_own_entries =
-      tx.keeps_rule("only a pupil can hand in or change their entry", only_own_entries)
+    kept_own_entries = tx.keeps_rule(
+      "only a pupil can hand in or change their entry",
+      rules.only_own_entries(before, after, tx),
+    )
     proved require kept_own_entries
 
-    in_time = entries.all_changes(before.entries, ((date, _), _, _) => {
-      before.puzzles.get(date) is some(puzzle) and puzzle.opens <= tx.now < puzzle.closes
-    })
+    kept_deadline = tx.keeps_rule(
+      "an entry only changes during its day",
+      rules.entries_are_in_time(before, after, tx),
+    )
+    proved require kept_deadline
 
-    kept_in_time = tx.keeps_rule("an entry only changes during its day", in_time)
-    proved require kept_in_time
+    kept_fit = tx.keeps_rule(
+      "an entry has its pupil's reach, and a finger for each note",
+      rules.entries_fit(before, after),
+    )
+    proved require kept_fit
 
-    entries_fit = entries.all_changes(before.entries, ((date, pupil_id), _, stored) => {
-      entry = stored?.read(private_rows.read_as(pupil_id)) else return false
-      pupils.get(pupil_id)?.reach == entry.reach
-        and puzzles.get(date) is some(puzzle)
-        and puzzle.melody.notes.size == entry.fingers.size
-    })
+    kept_results = tx.keeps_rule(
+      "a result is only saved once its day is over, and never changes",
+      rules.results_come_afterward(before, after, tx),
+    )
+    proved require kept_results
 
-    kept_entries_fit =
-      tx.keeps_rule("an entry has its pupil's reach, and a finger for each note", entries_fit)
-    proved require kept_entries_fit
+    tx.guard_rule(
+      "when a day is marked, every entry has a result",
+      rules.no_entry_is_skipped(before, after),
+    )
+    tx.guard_rule(
+      "a result is for the pupil's own fingers and reach",
+      rules.results_match_entries(before, after),
+    )
+    tx.guard_rule(
+      "only a teacher can set someone else's name",
+      rules.only_own_name(before, after, tx),
+    )
   }
 }

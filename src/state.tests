@@ -36,8 +36,13 @@ fn put_entry(
 }
 
 // Returns whether the rules let `user_id` make this edit. Only "teacher" is a teacher.
-fn is_allowed(user_id: Str, now: Moment = noon, make_edit: fn(edit State)) -> Bool {
-  before = sample_state()
+fn is_allowed(
+  user_id: Str,
+  now: Moment = noon,
+  from: State? = none,
+  make_edit: fn(edit State),
+) -> Bool {
+  before = from else sample_state()
   role = if user_id == "teacher" { Role.teacher } else { Role.pupil }
   var after = copy before, tx = saved_state.fake_tx(user_id, now, role.rank())
   make_edit(edit after)
@@ -108,4 +113,45 @@ test "an entry has its pupil's reach, and a finger for each note" {
   expect not is_allowed("ann", db => put_entry(edit db, "ann", size: :large))
   expect not is_allowed("ann", db => put_entry(edit db, "ann", fingers: [1, 2, 3]))
   expect not is_allowed("mal", db => put_entry(edit db, "mal"))
+}
+
+fn put_result(edit db: State, fingers: List<Finger> = [1, 2, 3, 5], size: HandSize = :small) {
+  played = puzzle_for(monday).exercise_for(size.reach).score(fingers)
+  db.results.put((monday, "bo"), Result { reach: size.reach, played, best: played })
+}
+
+fn mark(edit db: State, date: Date) {
+  _ = db.puzzles.update(date, it => { it.is_marked = true })
+}
+
+fn mark_monday(edit db: State) {
+  put_result(edit db)
+  mark(edit db, monday)
+}
+
+test "a day isn't marked, and no result is saved, until it's over" {
+  expect is_allowed("", midnight, db => mark_monday(edit db))
+  expect not is_allowed("", midnight - 1ms, db => put_result(edit db))
+  expect not is_allowed(each("", "teacher"), db => mark(edit db, tuesday))
+}
+
+test "every entry gets a result, for the pupil's own fingers and reach" {
+  expect not is_allowed("", midnight, db => mark(edit db, monday))
+  expect not is_allowed("", midnight, db => put_result(edit db, fingers: [1, 1, 1, 1]))
+  expect not is_allowed("", midnight, db => put_result(edit db, size: :large))
+}
+
+test "a day that has been marked stays as it is, even if the clock is set back" {
+  var marked = sample_state()
+  mark_monday(edit marked)
+  expect not is_allowed("ann", from: copy marked, db => put_entry(edit db, "ann"))
+  expect not is_allowed(
+    "teacher",
+    midnight,
+    from: copy marked,
+    db => db.results.remove((monday, "bo")),
+  )
+  expect not is_allowed("", midnight, from: copy marked, db => {
+    _ = db.results.update((monday, "bo"), it => { it.best.fingers = [1, 1, 1, 1] })
+  })
 }

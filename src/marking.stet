@@ -1,0 +1,55 @@
+// At the end of a day, every entry is scored and its result is saved. Queries show those results,
+// and can't read the entries of others, so there's nothing for them to leak before then.
+import time { Date }
+import server/backend { Tx }
+import server/jobs
+import server/private_rows
+import ../share/reach { Finger }
+import ./scoring { Exercise }
+import ./scoring_spec { cost_of }
+import ./solver
+import ./state { database, Entry, Puzzle, Result, State }
+
+// Runs until the server stops. It catches up on any day that ended while the server was down.
+pub fn mark_days_as_they_end() {
+  jobs.when_due(database, db => db.puzzles.times(it => it.unmarked), mark_day)
+}
+
+pub fn mark_day(edit db: State, edit tx: Tx, date: Date) {
+  puzzle = db.puzzles.get(date) else return
+  if puzzle.is_marked or tx.now < puzzle.closes { return }
+
+  for key in db.entries.all().under(date).keys() {
+    invariant every other: (Date, Text) {
+      identical(db.results.row(other), old db.results.row(other))
+        or (other.0 == date and old db.results.row(other) is none)
+    }
+
+    stored = db.entries.get(key) else continue
+    entry = stored.read(private_rows.read_as(stored.owner)) else continue
+    db.results.insert(key, mark(puzzle, entry))
+  }
+
+  db.puzzles.put(date, Puzzle { ..puzzle, is_marked: true })
+}
+
+fn mark(puzzle: Puzzle, entry: Entry) -> Result {
+  require entry.fingers.size == puzzle.melody.notes.size
+  spec own = Exercise { melody: puzzle.melody, costs: puzzle.costs, reach: entry.reach }
+  claim result.reach == entry.reach and result.played.fingers == entry.fingers
+  claim result.played.total == cost_of(own, entry.fingers)
+  claim result.best.fingers.size == entry.fingers.size
+  claim result.best.total == cost_of(own, result.best.fingers)
+
+  // Nobody is measured against a fingering that their own hand could have beaten.
+  claim every other: List<Finger> {
+    if other.size == entry.fingers.size { result.best.total <= cost_of(own, other) }
+  }
+
+  exercise = puzzle.exercise_for(entry.reach)
+  Result {
+    reach: entry.reach,
+    played: exercise.score(entry.fingers),
+    best: exercise.score(solver.cheapest(exercise)),
+  }
+}

@@ -1,0 +1,86 @@
+// What a change to the saved data may do. `State.rules` names each of these, and runs it after
+// every change. Each looks only at the rows that changed.
+import server/private_rows
+import server/saved_state { Tx }
+import ./roles { Role }
+import ./state { Puzzle, State }
+
+fn is_teacher(tx: Tx) -> Bool { tx.role >= Role.teacher.rank() }
+
+// ## The studio
+
+pub fn only_own_name(before: State, after: State, tx: Tx) -> Bool {
+  is_teacher(tx) or after.names.all_changes(before.names, (id, _, _) => id == tx.user_id)
+}
+
+pub fn only_teachers_run_it(before: State, after: State, tx: Tx) -> Bool {
+  is_teacher(tx)
+    or (after.studio == before.studio and after.pupils.all_changes(before.pupils, (_, _, _) => false))
+}
+
+// ## Puzzles
+
+pub fn only_teachers_plan(before: State, after: State, tx: Tx) -> Bool {
+  after.puzzles.all_changes(before.puzzles, (_, old_puzzle, new_puzzle) => {
+    is_marking(old_puzzle, new_puzzle, tx.now) or (is_teacher(tx) and new_puzzle?.is_marked != true)
+  })
+}
+
+pub fn played_puzzles_stay(before: State, after: State, tx: Tx) -> Bool {
+  after.puzzles.all_changes(before.puzzles, (date, old_puzzle, new_puzzle) => {
+    previous = old_puzzle else return true
+    is_marking(old_puzzle, new_puzzle, tx.now)
+      or (not previous.is_marked and tx.now < previous.closes and after.entries.count_under(date) == 0)
+  })
+}
+
+// Whether all that a change does to a puzzle is to mark it, once its day has ended.
+fn is_marking(old_puzzle: Puzzle?, new_puzzle: Puzzle?, now: Moment) -> Bool {
+  previous = old_puzzle else return false
+  previous.closes <= now and new_puzzle == Puzzle { ..previous, is_marked: true }
+}
+
+// ## Entries
+
+pub fn only_own_entries(before: State, after: State, tx: Tx) -> Bool {
+  after.entries.all_changes(before.entries, ((_, pupil_id), _, entry) => {
+    not is_teacher(tx) and pupil_id == tx.user_id and entry?.owner == pupil_id
+  })
+}
+
+pub fn entries_are_in_time(before: State, after: State, tx: Tx) -> Bool {
+  after.entries.all_changes(before.entries, ((date, _), _, _) => {
+    puzzle = before.puzzles.get(date) else return false
+    not puzzle.is_marked and puzzle.opens <= tx.now < puzzle.closes
+  })
+}
+
+pub fn entries_fit(before: State, after: State) -> Bool {
+  after.entries.all_changes(before.entries, ((date, pupil_id), _, stored) => {
+    entry = stored?.read(private_rows.read_as(pupil_id)) else return false
+    puzzle = after.puzzles.get(date) else return false
+    after.pupils.get(pupil_id)?.reach == entry.reach and puzzle.melody.notes.size == entry.fingers.size
+  })
+}
+
+// ## Results
+
+pub fn results_come_afterward(before: State, after: State, tx: Tx) -> Bool {
+  after.results.all_changes(before.results, ((date, _), old_result, _) => {
+    old_result is none and before.puzzles.get(date) is some(puzzle) and puzzle.closes <= tx.now
+  })
+}
+
+pub fn no_entry_is_skipped(before: State, after: State) -> Bool {
+  after.puzzles.all_changes(before.puzzles, (date, _, puzzle) => {
+    puzzle?.is_marked != true or after.results.count_under(date) == after.entries.count_under(date)
+  })
+}
+
+pub fn results_match_entries(before: State, after: State) -> Bool {
+  after.results.all_changes(before.results, (key, _, new_result) => {
+    marked = new_result else return false
+    entry = after.entries.get(key)?.read(private_rows.read_as(key.1)) else return false
+    marked.played.fingers == entry.fingers and marked.reach == entry.reach
+  })
+}
