@@ -46,6 +46,13 @@ pub fn puzzle_to_play(db: State, now: Moment, date: Date) -> Puzzle {
   fail calls.not_found("There's no puzzle to play on that day.")
 }
 
+// Only a day that has been marked has anything to review.
+pub fn marked_puzzle(db: State, user: User, date: Date) -> Puzzle? {
+  check_in_studio(db, user)
+  found = try db.puzzles.get(date)
+  if found.is_marked { found } else { none }
+}
+
 pub fn own_entry(db: State, user: User, date: Date) -> Entry? {
   claim if result is not none { db.entries.row((date, user.id))?.owner == user.id }
 

@@ -16,10 +16,14 @@ import ./access
 import ./marking
 import ./people
 import ./routes
+import ./solver
 import ./state { database }
 
 // Nothing else can look inside a saved entry.
 claim never uses private_rows.read_as except [access.own_entry, marking.mark_day, state.State.rules]
+
+// Nothing else can find a cheapest fingering, and these two wait until the day is over.
+claim never uses solver.cheapest except [marking.mark_day, marking.model_answer]
 
 fn main() {
   system.private_file_modes()  // so that this machine's other users can't read what it saves

@@ -4,7 +4,8 @@ import time { Date }
 import server/backend { Tx }
 import server/jobs
 import server/private_rows
-import ../share/reach { Finger }
+import ../share/costs { Scored }
+import ../share/reach { Finger, Reach }
 import ./scoring { Exercise }
 import ./scoring_spec { cost_of }
 import ./solver
@@ -52,4 +53,12 @@ fn mark(puzzle: Puzzle, entry: Entry) -> Result {
     played: exercise.score(entry.fingers),
     best: exercise.score(solver.cheapest(exercise)),
   }
+}
+
+// The cheapest fingering of a day that's over, for a pupil who missed it.
+pub fn model_answer(puzzle: Puzzle, reach: Reach) -> Scored {
+  proved require puzzle.is_marked
+
+  exercise = puzzle.exercise_for(reach)
+  exercise.score(solver.cheapest(exercise))
 }

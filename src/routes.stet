@@ -9,6 +9,7 @@ import ./marking
 import ./people
 import ./planning
 import ./reset
+import ./results
 import ./state { database }
 import ./studio
 
@@ -27,6 +28,7 @@ pub fn add(edit router: backend.Router) {
   people.add_routes(edit router)
   planning.add_routes(edit router)
   reset.add_routes(edit router)
+  results.add_routes(edit router)
   studio.add_routes(edit router)
   backend.add_sign_out(edit router, database)
   router.background(() => marking.mark_days_as_they_end())

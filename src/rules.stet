@@ -15,7 +15,8 @@ pub fn only_own_name(before: State, after: State, tx: Tx) -> Bool {
 
 pub fn only_teachers_run_it(before: State, after: State, tx: Tx) -> Bool {
   is_teacher(tx)
-    or (after.studio == before.studio and after.pupils.all_changes(before.pupils, (_, _, _) => false))
+    or (after.studio == before.studio
+      and after.pupils.all_changes(before.pupils, (_, _, _) => false))
 }
 
 // ## Puzzles
@@ -30,7 +31,9 @@ pub fn played_puzzles_stay(before: State, after: State, tx: Tx) -> Bool {
   after.puzzles.all_changes(before.puzzles, (date, old_puzzle, new_puzzle) => {
     previous = old_puzzle else return true
     is_marking(old_puzzle, new_puzzle, tx.now)
-      or (not previous.is_marked and tx.now < previous.closes and after.entries.count_under(date) == 0)
+      or (not previous.is_marked
+        and tx.now < previous.closes
+        and after.entries.count_under(date) == 0)
   })
 }
 
@@ -59,7 +62,8 @@ pub fn entries_fit(before: State, after: State) -> Bool {
   after.entries.all_changes(before.entries, ((date, pupil_id), _, stored) => {
     entry = stored?.read(private_rows.read_as(pupil_id)) else return false
     puzzle = after.puzzles.get(date) else return false
-    after.pupils.get(pupil_id)?.reach == entry.reach and puzzle.melody.notes.size == entry.fingers.size
+    after.pupils.get(pupil_id)?.reach == entry.reach
+      and puzzle.melody.notes.size == entry.fingers.size
   })
 }
 

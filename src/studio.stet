@@ -36,7 +36,10 @@ fn apply_to_unplayed_days(edit db: State, now: Moment) {
   for date in db.puzzles.all().keys() {
     invariant every day: Date {
       identical(db.puzzles.row(day), old db.puzzles.row(day))
-        or (old db.puzzles.row(day) is some(was) and not was.is_over(now) and not db.has_entries(day) and db.puzzles.row(day)?.is_marked == false)
+        or (old db.puzzles.row(day) is some(was)
+          and not was.is_over(now)
+          and not db.has_entries(day)
+          and db.puzzles.row(day)?.is_marked == false)
     }
 
     puzzle = db.puzzles.get(date) else continue

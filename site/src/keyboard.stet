@@ -15,7 +15,13 @@ data Key { note: Note, place: F64 }
 pub view Keyboard(low: Int, high: Int, marks: [Mark], on.press: Note, ...div) {
   live white_width = 100.0 / F64(high - low + 1)
 
-  <div class="keyboard" role="group" aria-label="Keyboard" style.max-width="{(high - low + 1) * 60}px" ...>
+  <div
+    class="keyboard"
+    role="group"
+    aria-label="Keyboard"
+    style.max-width="{(high - low + 1) * 60}px"
+    ...
+  >
     for Key { note, place } in keys_between(low, high) key note.pitch() {
       mark = marks.last_where(it => it.pitch == note.pitch())
       width = if note.is_black() { @white_width * 0.62 } else { @white_width }

@@ -57,6 +57,7 @@ view NavLink(section: Str, children: view()) {
   live is_current = (router.segments().first() else "") == section
 
   href: Href = if section.is_empty() { "/" } else { "/{section}" }
+
   <a href={href} aria-current={if @is_current { "page" }}>
     children()
   </a>

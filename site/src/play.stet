@@ -81,13 +81,26 @@ pub view Play(date: Date, puzzle: Shown, reach: Reach, entry: OwnEntry?) {
   >
     <div class="card stack">
       <div class="scrolls">
-        <Staff hand={@melody.hand} notes={@melody.notes} selected={@at} class="one-line" tabindex="-1" autofocus style.--below="34px" on.select={@selected = value}>
+        <Staff
+          hand={@melody.hand}
+          notes={@melody.notes}
+          selected={@at}
+          class="one-line"
+          tabindex="-1"
+          autofocus
+          style.--below="34px"
+          on.select={@selected = value}
+        >
           view below(position) { <FingerChip finger={@fingers.get(position) else none}/> }
         </Staff>
       </div>
       <div class="instrument">
         <figure>
-          <Keyboard low={@ends.0} high={@ends.1} marks={keyboard.marks_for(@melody.notes, @at, @fingers)}/>
+          <Keyboard
+            low={@ends.0}
+            high={@ends.1}
+            marks={keyboard.marks_for(@melody.notes, @at, @fingers)}
+          />
           <figcaption>{wording.move_to(@melody.notes, @at)}</figcaption>
         </figure>
         <FingerPicker hand={@melody.hand} chosen={@fingers[@at]} on.pick={run(:choose(value))}/>
@@ -106,9 +119,12 @@ view HandIn(date: Date, puzzle: Shown, reach: Reach, entry: OwnEntry?, fingers: 
   live chosen = fingers.filter_map(finger => finger)
   live missing = fingers.size - @chosen.size
   live is_saved = entry == OwnEntry { fingers: @chosen, reach }
-  live decision = calls.deciding_on(
-    Terms { melody: puzzle.melody, costs: puzzle.costs, reach, earlier: entry?.fingers },
-  )
+  live decision = calls.deciding_on(Terms {
+    melody: puzzle.melody,
+    costs: puzzle.costs,
+    reach,
+    earlier: entry?.fingers,
+  })
 
   action hand_in() {
     skip if running
@@ -134,7 +150,9 @@ view HandIn(date: Date, puzzle: Shown, reach: Reach, entry: OwnEntry?, fingers: 
         "Ready to hand in."
       }
     </p>
-    <button class="primary" disabled={@missing > 0 or @is_saved} on.click={hand_in()}>"Hand in"</button>
+    <button class="primary" disabled={@missing > 0 or @is_saved} on.click={hand_in()}>
+      "Hand in"
+    </button>
   </div>
 }
 
@@ -144,8 +162,12 @@ view Hints(date: Date, puzzle: Shown, reach: Reach) {
   <div class="columns">
     <div class="card stack">
       <h2>"How to play"</h2>
-      <p>"Choose a finger for each note, so that the melody costs your hand as little as it can. Tap the hand, or type 1 to 5 and move with the arrow keys."</p>
-      <p>"When the day ends, you'll see your awkward moves and the easiest fingering for your reach. Until then, nobody can see your entry."</p>
+      <p>
+        "Choose a finger for each note, so that the melody costs your hand as little as it can. Tap the hand, or type 1 to 5 and move with the arrow keys."
+      </p>
+      <p>
+        "When the day ends, you'll see your awkward moves and the easiest fingering for your reach. Until then, nobody can see your entry."
+      </p>
       if @count is some(so_far) and so_far > 0 {
         <p class="muted">"{so_far.with_noun("pupil has", "pupils have")} handed in so far."</p>
       }

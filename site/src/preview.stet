@@ -17,7 +17,12 @@ pub view Preview(date: Date, puzzle: Shown) {
 
   <div class="stack">
     <div class="card stack">
-      <Staff hand={puzzle.melody.hand} notes={@notes} selected={@selected} on.select={@selected = value}/>
+      <Staff
+        hand={puzzle.melody.hand}
+        notes={@notes}
+        selected={@selected}
+        on.select={@selected = value}
+      />
       <Keyboard low={@ends.0} high={@ends.1} marks={keyboard.marks_for(@notes, @selected)}/>
       <div class="row toolbar">
         <Listen notes={@notes} on.note={@selected = value}/>
