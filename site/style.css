@@ -5,6 +5,7 @@
 
 :root {
   --font-heading: "Iowan Old Style", "Palatino Linotype", Palatino, Georgia, "Liberation Serif", serif;
+  --easiest: light-dark(#1c7a54, #5fce9f);
   --font-size: 15px;
   --radius: 0.7rem;
 }
@@ -26,7 +27,7 @@ fieldset[name=code] { display: contents }
 .pairs { display: grid; grid-template-columns: repeat(auto-fit, minmax(min(13rem, 100%), 1fr)); gap: 1rem }
 .person { display: inline-flex; align-items: center; gap: 0.6rem; font-weight: 500 }
 .instrument { display: grid; grid-template-columns: minmax(0, 1fr) auto; gap: 1rem 2.5rem; align-items: center }
-.instrument figure { display: grid; gap: 0.5rem; margin: 0; text-align: center }
+figure { display: grid; gap: 0.5rem; margin: 0; text-align: center }
 .toolbar { padding-top: 1rem; border-top: 1px solid var(--border) }
 .play { outline: none }
 .scrolls { overflow-x: auto }

@@ -1,4 +1,5 @@
 // What the studio sees of a day once it has been marked.
+import fields
 import time { Date }
 import server/backend { User }
 import ../share/costs { Scored }
@@ -18,6 +19,8 @@ pub data Placing {
   over_best: Int,
   stars: Int,
 }
+
+pub Placing is fields.Fields
 
 // One pupil's fingering beside the cheapest for their reach. `played` is none if they missed the
 // day.

@@ -1,3 +1,4 @@
+import test_tabs { css }
 import server/scenarios { TestClient, anonymous, becomes_true, kill, start, wait }
 import ../share/costs { Costs, usual_costs }
 import ../share/reach { HandSize }
@@ -110,5 +111,77 @@ test "asking for someone who didn't play gives the pupil's own review" with scen
     bo = copy play_first_day()[1]
     wait(15h)
     expect outcome_for(bo, "nobody") == outcome_for(bo)
+  })
+}
+
+// ## Through the page
+
+test "a pupil's awkward moves are listed, and add up to their total" with scenarios, test_tabs {
+  play(() => {
+    ann = enrolled("Ann", :small)
+    set_melody(march(1), "C4 F#4 G4 A4 C5")
+    enter(ann, [2, 1, 2, 2, 4])
+    wait(15h)
+    tab = ann.open_tab("/")
+    expect tab.has_text(
+      css(".news"),
+      "Arpeggio, from yesterday, has been marked. You earned 1 star.",
+    )
+    tab.click("See the results for Arpeggio")
+
+    expect tab.texts(css(".played .reason"))
+      == ["Thumb crossing", "Stretch, 4 half steps too far", "Thumb on a black key", "Lift"]
+    expect tab.texts(css(".played small")) == [
+      "Note 2: C4 to F♯4, finger 2 to 1",
+      "Note 2: C4 to F♯4, finger 2 to 1",
+      "Note 2: F♯4",
+      "Note 4: G4 to A4, finger 2 to 2",
+    ]
+    expect tab.texts(css(".played .cost")) == ["2", "8", "3", "5", "18"]
+    expect tab.texts(css(".toll")) == ["", "+13", "", "+5", ""]
+    expect tab.texts(css(".finger-chip.played")) == ["2", "1", "2", "2", "4"]
+
+    // Finger 3 just reaches F♯ from the thumb, which then has to pass under it.
+    expect tab.texts(css(".finger-chip.easiest")) == ["1", "3", "1", "2", "4"]
+    expect tab.texts(css(".easiest .reason")) == ["Thumb crossing"]
+    expect tab.texts(css(".easiest .cost")) == ["2", "2"]
+    expect tab.texts(css(".stats dd")) == ["18", "2", "Reach: 5th", "+16", "Place 1 of 1", "1", ""]
+
+    expect tab.texts(css("[aria-label='Key F♯4'] .key-mark")) == ["1"]
+    tab.click("Easiest")
+    expect tab.texts(css("[aria-label='Key F♯4'] .key-mark")) == ["3"]
+  })
+}
+
+test "the board has everyone's place, and leads to a classmate's fingering"
+    with scenarios, test_tabs {
+  play(() => {
+    bo = copy play_first_day()[1]
+    wait(15h)
+    tab = bo.open_tab("/days/2027-03-01")
+    expect tab.texts(css("tbody .place")) == ["1", "1", "3", "4"]
+    expect tab.texts(css("tbody .name")) == ["Ann", "Di", "Bo", "Cy"]
+    expect tab.texts(css("tbody .stars")) == ["10", "10", "6", "1"]
+    expect tab.texts(css("tbody td:nth-child(3)")) == ["4", "0", "4", "15"]
+    expect tab.texts(css("tbody td:nth-child(4)")) == ["4", "0", "0", "2"]
+    expect tab.texts(css("tbody td:nth-child(5)")) == ["Perfect", "Perfect", "+4", "+13"]
+    expect tab.is_visible("Your awkward moves") and tab.count(css(".stats .lit")) == 6
+
+    tab.click("Cy's fingering")
+    expect tab.is_visible("Cy's awkward moves") and tab.is_visible("Place 4 of 4")
+    expect tab.texts(css(".finger-chip.played")) == ["3", "3", "3", "3"]
+  })
+}
+
+test "a screen that's open at midnight turns into the results" with scenarios, test_tabs {
+  play(() => {
+    ann = enrolled("Ann")
+    set_melody(march(1))
+    wait(14h + 59m)
+    tab = ann.open_tab("/days/2027-03-01")
+    expect tab.is_visible("Hand in") and tab.count(css(".easiest")) == 0
+    expect becomes_true(70s, () => tab.has_text(css("main"), "You didn't hand in on this day"))
+    expect not tab.is_visible("Hand in") and tab.count(css(".finger-chip.easiest")) == 4
+    expect tab.is_visible("Nobody handed in on this day.")
   })
 }

@@ -2,43 +2,69 @@
 import icons { Icon }
 import locale
 import time { Date }
+import widgets/relative_time { RelativeTime }
 import ../../src/account { Me }
 import ../../src/days { Day, Shown }
+import ../../src/results { Latest }
 import ./layout { Shell }
+import ./outcome { OutcomeView }
 import ./play { Play }
 import ./preview { Preview }
 
 view TodayScreen() at "/" in Shell {
   live me = await Server.account.me()
   live day = await Server.days.show(none)
+  live latest = await Server.results.latest()
 
-  <DayView me={@me} day={@day} key={@day.date}/>
+  <title>"Today"</title>
+  <main class="flow">
+    <DayHeader day={@day}/>
+    if @latest is some(last) { <LatestResults latest={last} today={@day.today}/> }
+    <Unmarked me={@me} day={@day} key={@day.date}/>
+  </main>
 }
 
-view DayScreen(date: Date) at "/days/{date}" in Shell {
+view DayScreen(date: Date, pupil: Text? = none) at "/days/{date}" in Shell {
   live me = await Server.account.me()
   live day = await Server.days.show(date)
+  live outcome = await Server.results.of_day(date, pupil)
 
-  <DayView me={@me} day={@day} key={date}/>
-}
-
-view DayView(me: Me, day: Day) {
-  <title>{day.puzzle?.title else locale.date(day.date)}</title>
-  <main class="flow">
-    <DayHeader day={day}/>
-    match day.puzzle {
-      none => <NoMelody me={me} day={day}/>
-      some(puzzle) => {
-        if puzzle.phase is :over {
-          <p>"This day is over."</p>
-        } else if me.reach is some(reach) {
-          <Play date={day.date} puzzle={puzzle} reach={reach} entry={day.entry}/>
-        } else {
-          <Preview date={day.date} puzzle={puzzle}/>
-        }
-      }
+  <title>{@day.puzzle?.title else locale.date(date)}</title>
+  <main class="flow" id="day">
+    <DayHeader day={@day}/>
+    if @outcome is some(outcome) and @day.puzzle is some(puzzle) {
+      <OutcomeView me={@me} date={date} melody={puzzle.melody} outcome={outcome}/>
+    } else {
+      <Unmarked me={@me} day={@day} key={date}/>
     }
   </main>
+}
+
+// A day whose results aren't on the screen.
+view Unmarked(me: Me, day: Day) {
+  match day.puzzle {
+    none => <NoMelody me={me} day={day}/>
+    some(puzzle) => {
+      if puzzle.phase is :over {
+        <p class="empty">"This day is over, and its entries are locked."</p>
+      } else if me.reach is some(reach) {
+        <Play date={day.date} puzzle={puzzle} reach={reach} entry={day.entry}/>
+      } else {
+        <Preview date={day.date} puzzle={puzzle}/>
+      }
+    }
+  }
+}
+
+view LatestResults(latest: Latest, today: Date) {
+  <a class="news" href="/days/{latest.date}" aria-label="See the results for {latest.title}">
+    <Icon name={icons.award}/>
+    <span>
+      "{latest.title}, from {locale.relative_date(latest.date, today)}, has been marked."
+      if latest.stars is some(stars) { " You earned {stars.with_noun("star", "stars")}." }
+    </span>
+    <strong class="end">"See results"</strong>
+  </a>
 }
 
 view DayHeader(day: Day) {
@@ -72,9 +98,7 @@ view DayHeader(day: Day) {
 view Deadline(puzzle: Shown) {
   match puzzle.phase {
     :upcoming => <span class="badge"><Icon name={icons.eye_off}/>"Hidden from pupils"</span>
-    :open => <span class="badge primary">
-      <Icon name={icons.clock}/>"Locks {locale.date_time(puzzle.closes)}"
-    </span>
+    :open => <span class="badge primary"><Icon name={icons.clock}/><span>"Locks "<RelativeTime at={puzzle.closes}/></span></span>
     :over => <span class="badge"><Icon name={icons.lock}/>"Over"</span>
   }
 }

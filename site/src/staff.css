@@ -65,6 +65,8 @@ text { font-size: 17px; text-anchor: end }
 }
 
 .finger-chip.chosen { border: 0; background: var(--foreground); color: var(--background) }
+.finger-chip.awkward { background: var(--primary); color: var(--primary-foreground) }
+.finger-chip.easiest { background: var(--easiest) }
 .note[aria-current] .finger-chip:not(.chosen) { border-color: var(--primary-text) }
 
 /* On a phone this keeps the staff, the keyboard and the hand on one screen. */

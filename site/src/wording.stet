@@ -14,6 +14,8 @@ pub fn interval(steps: Int) -> Text { intervals[steps] }
 
 pub fn half_steps(steps: Int) -> Text { steps.with_noun("half step", "half steps") }
 
+pub fn over(over_best: Int) -> Text { if over_best == 0 { "Perfect" } else { "+{over_best}" } }
+
 // A distance as it can be tried at the piano.
 pub fn keys_apart(steps: Int) -> Text {
   "C to {if steps >= 12 { "high " } else { "" }}{keys_from_c[steps % 12]}"

@@ -1,0 +1,77 @@
+// A day that's over, with one pupil's review and everyone's places.
+import extra/data_table
+import time { Date }
+import ../../share/music { Melody }
+import ../../src/account { Me }
+import ../../src/results { Outcome, Placing, Review }
+import ./review { ReviewView }
+import ./scores { Named, Place, Stars }
+import ./wording
+
+pub view OutcomeView(me: Me, date: Date, melody: Melody, outcome: Outcome) {
+  <div class="stack">
+    if outcome.review is some(review) {
+      whose: Text = if review.pupil_id == me.id { "Your" } else { "{review.name}'s" }
+      match outcome.board.first_where(placing => placing.pupil_id == review.pupil_id) {
+        some(placing) => <Summary whose={whose} placing={placing} review={review} field_size={outcome.board.size}/>
+        none => <p class="alert">"You didn't hand in on this day, but here's the easiest fingering for your hand."</p>
+      }
+      <ReviewView melody={melody} review={review} whose={whose} key={review.pupil_id}/>
+    }
+    <div class="card stack">
+      <h2>"Who came closest"</h2>
+      <Board me={me} date={date} board={outcome.board} reviewed={outcome.review?.pupil_id}/>
+    </div>
+  </div>
+}
+
+view Summary(whose: Str, placing: Placing, review: Review, field_size: Int) {
+  <dl class="stats">
+    <div><dt>"{whose} total"</dt><dd>"{placing.total}"</dd></div>
+    <div>
+      <dt>"Easiest for this hand"</dt>
+      <dd>"{placing.best_total}"</dd>
+      <dd>"Reach: {wording.interval(review.reach.span)}"</dd>
+    </div>
+    <div>
+      <dt>"Over the easiest"</dt>
+      <dd>{wording.over(placing.over_best)}</dd>
+      <dd>"Place {placing.place} of {field_size}"</dd>
+    </div>
+    <div><dt>"Stars"</dt><dd>"{placing.stars}"</dd><dd><scores.StarRow stars={placing.stars}/></dd></div>
+  </dl>
+}
+
+view Board(me: Me, date: Date, board: List<Placing>, reviewed: Text?) {
+  live columns = [
+    data_table.column("place", "Place", width: 90),
+    data_table.column("name", "Pupil"),
+    data_table.column("total", "Total", cell_class: "wide-only"),
+    data_table.column("best_total", "Easiest for their hand", cell_class: "wide-only"),
+    data_table.column("over_best", "Over"),
+    data_table.column("stars", "Stars"),
+  ]
+  live table = data_table.table(board, row => row.pupil_id, @columns, is_paged: false)
+
+  <data_table.Table table={@table} label="Places for the day" empty="Nobody handed in on this day.">
+    view cell(row, field) {
+      match field {
+        "place" => <Place place={row.place}/>
+        "name" => {
+          <a
+            class="row-link"
+            href="/days/{date}?pupil={row.pupil_id}"
+            aria-label="{row.name}'s fingering"
+            aria-current={if reviewed == row.pupil_id { "true" }}
+            on.click={Window.scroll_to("day")}
+          >
+            <Named name={row.name} is_you={row.pupil_id == me.id}/>
+          </a>
+        }
+        "over_best" => "{wording.over(row.over_best)}"
+        "stars" => <Stars stars={row.stars}/>
+        else => "{@table.cell_text(row, field)}"
+      }
+    }
+  </data_table.Table>
+}

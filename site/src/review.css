@@ -1,0 +1,15 @@
+.legend { gap: 0.4rem; font-size: 0.9rem }
+.dot { width: 0.9rem; height: 0.9rem; border-radius: 50%; background: var(--foreground) }
+.dot.easiest { background: var(--easiest) }
+.dot.easiest:not(:first-child) { margin-inline-start: 0.8rem }
+
+.toll { height: 18px; font-size: 13px; font-weight: 700; line-height: 18px; color: var(--primary-text) }
+
+.bill { align-content: start; gap: 0.5rem }
+.bill ul { margin: 0; padding: 0; list-style: none }
+.bill li { margin: 0; border-top: 1px solid var(--border) }
+.bill button, .total { display: flex; align-items: center; justify-content: space-between; gap: 1rem; width: 100%; padding: 0.5rem 0; text-align: start }
+.bill button:hover .reason { text-decoration: underline }
+.bill small { display: block; color: var(--muted-foreground) }
+.total { max-width: none; margin-top: auto; border-top: 2px solid var(--foreground); font-weight: 700 }
+.cost { font-size: 1.1rem; font-variant-numeric: tabular-nums }

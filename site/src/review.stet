@@ -1,0 +1,113 @@
+// One pupil's fingering of a day that's over, beside the easiest for their hand.
+import widgets/tabs
+import ../../share/costs { Charge, Scored }
+import ../../share/music { Melody }
+import ../../src/results { Review }
+import ./keyboard { Keyboard }
+import ./piano { Listen }
+import ./staff { FingerChip, Staff }
+import ./wording
+
+type Version = played | easiest
+
+// `whose` is "Your" or a possessive, such as "Ann's".
+pub view ReviewView(melody: Melody, review: Review, whose: Str) {
+  var selected = review.played?.charges.first()?.at else 0
+  var version = if review.played is none { Version.easiest } else { Version.played }
+  live shown = if @version is :played and review.played is some(played) { played } else { review.best }
+  live marks = keyboard.marks_for(melody.notes, @selected, @shown.fingers.map(finger => some(finger)))
+  live ends = keyboard.ends_around(melody.notes)
+
+  fn show(which: Version, at: Int) {
+    (@version, @selected) = (which, at)
+    Window.scroll_into_view("review-keys")
+  }
+
+  <div class="card stack">
+    <p class="row legend">
+      if review.played is not none { <span class="dot"></span> "{whose} fingering" }
+      <span class="dot easiest"></span>
+      "Easiest for this hand"
+    </p>
+    <Staff
+      hand={melody.hand}
+      notes={melody.notes}
+      selected={@selected}
+      style.--below={if review.played is none { "34px" } else { "90px" }}
+      on.select={@selected = value}
+    >
+      view below(at) { <Comparison review={review} at={at}/> }
+    </Staff>
+    <tabs.Panel id="versions">
+      <figure id="review-keys">
+        <Keyboard low={@ends.0} high={@ends.1} marks={@marks}/>
+        <figcaption>{wording.move_to(melody.notes, @selected)}</figcaption>
+      </figure>
+    </tabs.Panel>
+    <div class="row toolbar">
+      <Listen notes={melody.notes} on.note={@selected = value}/>
+      <tabs.Tabs
+        id="versions"
+        class="end"
+        aria-label="Fingering on the keyboard"
+        items={Version.all.filter(it => it is :easiest or review.played is not none)}
+        selected={@version}
+        on.select={@version = value}
+      >
+        view label(item) { if item is :played { "As played" } else { "Easiest" } }
+      </tabs.Tabs>
+    </div>
+  </div>
+  <div class="columns">
+    if review.played is some(played) {
+      <Bill title="{whose} awkward moves" class="played" melody={melody} scored={played} on.show={show(:played, value)}/>
+    }
+    <Bill title="The easiest fingering" class="easiest" melody={melody} scored={review.best} on.show={show(:easiest, value)}/>
+  </div>
+}
+
+view Comparison(review: Review, at: Int) {
+  if review.played is some(played) {
+    cost = played.charges.filter(charge => charge.at == at).sum(charge => charge.cost)
+    <span class="toll">if cost > 0 { "+{cost}" }</span>
+    <FingerChip finger={played.fingers[at]} class="played" class.awkward={cost > 0}/>
+  }
+  <FingerChip finger={review.best.fingers[at]} class="easiest"/>
+}
+
+// `on.show` hears the position of the note whose charge was pressed.
+view Bill(title: Str, melody: Melody, scored: Scored, on.show: Int, ...div) {
+  <div class="card stack bill" ...>
+    <h2>{title}</h2>
+    if scored.charges.is_empty() { <p class="muted">"Not one awkward move."</p> }
+    <ul>
+      for i, charge in scored.charges key i {
+        <li>
+          <button class="plain" on.click={on.show(charge.at)}>
+            <span>
+              <span class="reason">{name_of(charge)}</span>
+              <small>{place_of(charge, melody, scored)}</small>
+            </span>
+            <span class="cost">"{charge.cost}"</span>
+          </button>
+        </li>
+      }
+    </ul>
+    <p class="total"><span>"Total"</span><span class="cost">"{scored.total}"</span></p>
+  </div>
+}
+
+fn name_of(charge: Charge) -> Text {
+  match charge.reason {
+    :stretch(steps) => "Stretch, {wording.half_steps(steps)} too far"
+    :crossing => "Thumb crossing"
+    :black_thumb => "Thumb on a black key"
+    :lift => "Lift"
+  }
+}
+
+fn place_of(charge: Charge, melody: Melody, scored: Scored) -> Text {
+  (at, notes, fingers) = (charge.at, melody.notes, scored.fingers)
+  if charge.reason is :black_thumb { return "Note {at + 1}: {notes[at].name()}" }
+  "Note {at + 1}: {notes[at - 1].name()} to {notes[at].name()}, finger {fingers[at - 1]} to {fingers[at]}"
+}
