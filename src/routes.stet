@@ -10,6 +10,7 @@ import ./people
 import ./planning
 import ./reset
 import ./results
+import ./standings
 import ./state { database }
 import ./studio
 
@@ -29,6 +30,7 @@ pub fn add(edit router: backend.Router) {
   planning.add_routes(edit router)
   reset.add_routes(edit router)
   results.add_routes(edit router)
+  standings.add_routes(edit router)
   studio.add_routes(edit router)
   backend.add_sign_out(edit router, database)
   router.background(() => marking.mark_days_as_they_end())

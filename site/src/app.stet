@@ -9,6 +9,7 @@ import ./pupil_screen
 import ./pupils_screen
 import ./reset_screens
 import ./scoring_screen
+import ./standings_screen
 import ./day_screen
 import ./plan_screen
 import ./sign_in { SignInForm }

@@ -1,0 +1,61 @@
+import test_tabs { BrowserTab, css }
+import server/scenarios { TestClient, wait }
+import ./account { joined, signed_in }
+import ./entries { enter }
+import ./main { play }
+import ./people { enrolled }
+import ./planning { march, set_melody }
+import ./results { play_first_day }
+
+// On the first day Ann and Di earn 10 stars, Bo 6 and Cy 1. On the second, Bo earns 10, and Cy, who
+// is 4 over, earns 6.
+fn play_two_days() -> List<TestClient> {
+  pupils = play_first_day()
+  set_melody(march(2))
+  wait(24h)
+  enter(pupils[1], [1, 2, 3, 5])
+  enter(pupils[2], [1, 2, 4, 5])
+  pupils
+}
+
+fn column(tab: BrowserTab, number: Int) -> List<Text> {
+  tab.texts(css("tbody td:nth-child({number})"))
+}
+
+test "the standings add up each pupil's stars for the days that are over"
+    with scenarios, test_tabs {
+  play(() => {
+    ann = copy play_two_days()[0]
+    expect ann.send(Server.standings.list(:ever)).map(it => it.stars) == [10, 10, 6, 1]
+    wait(24h)
+    tab = ann.open_tab("/standings")
+    expect tab.texts(css("tbody .name")) == ["Bo", "Ann", "Di", "Cy"]
+    expect column(tab, 1) == ["1", "2", "2", "4"]
+    expect column(tab, 3) == ["2", "1", "1", "2"]
+    expect column(tab, 4) == ["1", "1", "1", "0"]
+    expect column(tab, 5) == ["2.0", "0.0", "0.0", "8.5"]
+    expect column(tab, 6) == ["16", "10", "10", "7"]
+    expect tab.texts(css(".podium .name")) == ["Bo", "Ann", "Di"]
+  })
+}
+
+test "a day leaves the last 7 days on the eighth day after it" with scenarios, test_tabs {
+  play(() => {
+    ann = copy play_two_days()[0]
+    wait(24h * 6)
+    expect ann.send(Server.standings.list(:week)).size == 4
+    wait(24h)
+    tab = ann.open_tab("/standings")
+    expect tab.texts(css("tbody .name")) == ["Bo", "Cy"] and column(tab, 6) == ["10", "6"]
+    tab.click("Last 30 days")
+    expect column(tab, 6) == ["16", "10", "10", "7"]
+  })
+}
+
+test "the standings start empty, and are only for the studio" with scenarios, test_tabs {
+  play(() => {
+    expect enrolled("ann").open_tab("/standings").has_text(css("main"), "No stars have been earned")
+    expect signed_in("teacher").send(Server.standings.list(:ever)).is_empty()
+    expect joined("mal").send(Server.standings.list(:ever)) fails e and e.kind is :forbidden
+  })
+}
