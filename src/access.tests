@@ -16,6 +16,7 @@ test "each route keeps users apart" with scenarios {
   access_test.run(play_with_puzzle, set_up_users, [
     :shared("/_calls/account/join"),
     :shared("/_calls/reset/*"),
+    :shared_reply("POST /_calls/calendar/month"),  // Both count the whole studio's entries.
     :shared_reply("POST /_calls/entries/count"),
   ])
 }

@@ -10,6 +10,7 @@ import ./pupils_screen
 import ./reset_screens
 import ./scoring_screen
 import ./standings_screen
+import ./calendar_screen
 import ./day_screen
 import ./plan_screen
 import ./sign_in { SignInForm }

@@ -98,7 +98,9 @@ view DayHeader(day: Day) {
 view Deadline(puzzle: Shown) {
   match puzzle.phase {
     :upcoming => <span class="badge"><Icon name={icons.eye_off}/>"Hidden from pupils"</span>
-    :open => <span class="badge primary"><Icon name={icons.clock}/><span>"Locks "<RelativeTime at={puzzle.closes}/></span></span>
+    :open => <span class="badge primary">
+      <Icon name={icons.clock}/><span>"Locks "<RelativeTime at={puzzle.closes}/></span>
+    </span>
     :over => <span class="badge"><Icon name={icons.lock}/>"Over"</span>
   }
 }

@@ -37,6 +37,7 @@ pub view Frame(me: account.Me, children: view()) {
       <a class="brand" href="/"><Icon name={icons.piano}/>"Fingerwork"</a>
       <nav>
         <NavLink section=""><Icon name={icons.music}/>"Today"</NavLink>
+        <NavLink section="calendar"><Icon name={icons.calendar_days}/>"Calendar"</NavLink>
         <NavLink section="standings"><Icon name={icons.trophy}/>"Standings"</NavLink>
         <NavLink section="scoring"><Icon name={icons.scale}/>"Scoring"</NavLink>
         if me.role is :teacher {

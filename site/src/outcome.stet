@@ -1,6 +1,6 @@
 // A day that's over, with one pupil's review and everyone's places.
-import extra/data_table
 import time { Date }
+import extra/data_table
 import ../../share/music { Melody }
 import ../../src/account { Me }
 import ../../src/results { Outcome, Placing, Review }
@@ -13,8 +13,15 @@ pub view OutcomeView(me: Me, date: Date, melody: Melody, outcome: Outcome) {
     if outcome.review is some(review) {
       whose: Text = if review.pupil_id == me.id { "Your" } else { "{review.name}'s" }
       match outcome.board.first_where(placing => placing.pupil_id == review.pupil_id) {
-        some(placing) => <Summary whose={whose} placing={placing} review={review} field_size={outcome.board.size}/>
-        none => <p class="alert">"You didn't hand in on this day, but here's the easiest fingering for your hand."</p>
+        some(placing) => <Summary
+          whose={whose}
+          placing={placing}
+          review={review}
+          field_size={outcome.board.size}
+        />
+        none => <p class="alert">
+          "You didn't hand in on this day, but here's the easiest fingering for your hand."
+        </p>
       }
       <ReviewView melody={melody} review={review} whose={whose} key={review.pupil_id}/>
     }
@@ -38,7 +45,9 @@ view Summary(whose: Str, placing: Placing, review: Review, field_size: Int) {
       <dd>{wording.over(placing.over_best)}</dd>
       <dd>"Place {placing.place} of {field_size}"</dd>
     </div>
-    <div><dt>"Stars"</dt><dd>"{placing.stars}"</dd><dd><scores.StarRow stars={placing.stars}/></dd></div>
+    <div>
+      <dt>"Stars"</dt><dd>"{placing.stars}"</dd><dd><scores.StarRow stars={placing.stars}/></dd>
+    </div>
   </dl>
 }
 

@@ -14,8 +14,14 @@ type Version = played | easiest
 pub view ReviewView(melody: Melody, review: Review, whose: Str) {
   var selected = review.played?.charges.first()?.at else 0
   var version = if review.played is none { Version.easiest } else { Version.played }
-  live shown = if @version is :played and review.played is some(played) { played } else { review.best }
-  live marks = keyboard.marks_for(melody.notes, @selected, @shown.fingers.map(finger => some(finger)))
+  live shown = if @version is :played and review.played is some(played) {
+    played
+  } else {
+    review.best
+  }
+
+  live marks =
+    keyboard.marks_for(melody.notes, @selected, @shown.fingers.map(finger => some(finger)))
   live ends = keyboard.ends_around(melody.notes)
 
   fn show(which: Version, at: Int) {
@@ -54,22 +60,38 @@ pub view ReviewView(melody: Melody, review: Review, whose: Str) {
         selected={@version}
         on.select={@version = value}
       >
-        view label(item) { if item is :played { "As played" } else { "Easiest" } }
+        view label(item) {
+          if item is :played { "As played" } else { "Easiest" }
+        }
       </tabs.Tabs>
     </div>
   </div>
   <div class="columns">
     if review.played is some(played) {
-      <Bill title="{whose} awkward moves" class="played" melody={melody} scored={played} on.show={show(:played, value)}/>
+      <Bill
+        title="{whose} awkward moves"
+        class="played"
+        melody={melody}
+        scored={played}
+        on.show={show(:played, value)}
+      />
     }
-    <Bill title="The easiest fingering" class="easiest" melody={melody} scored={review.best} on.show={show(:easiest, value)}/>
+    <Bill
+      title="The easiest fingering"
+      class="easiest"
+      melody={melody}
+      scored={review.best}
+      on.show={show(:easiest, value)}
+    />
   </div>
 }
 
 view Comparison(review: Review, at: Int) {
   if review.played is some(played) {
     cost = played.charges.filter(charge => charge.at == at).sum(charge => charge.cost)
-    <span class="toll">if cost > 0 { "+{cost}" }</span>
+    <span class="toll">
+      if cost > 0 { "+{cost}" }
+    </span>
     <FingerChip finger={played.fingers[at]} class="played" class.awkward={cost > 0}/>
   }
   <FingerChip finger={review.best.fingers[at]} class="easiest"/>

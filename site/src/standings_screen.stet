@@ -1,7 +1,7 @@
 // Who has come closest over many days.
 import avatar { Avatar }
-import extra/data_table
 import icons { Icon }
+import extra/data_table
 import widgets/tabs
 import ../../src/account
 import ../../src/standings { Period, Standing }
@@ -17,9 +17,17 @@ view StandingsScreen(edit period: Period = :week) at "/standings" in Shell {
     <header>
       <hgroup>
         <h1>"Studio standings"</h1>
-        <p>"The closer you come to the easiest fingering for your hand, the more stars you earn."</p>
+        <p>
+          "The closer you come to the easiest fingering for your hand, the more stars you earn."
+        </p>
       </hgroup>
-      <tabs.Tabs id="periods" aria-label="Period" items={Period.all} selected={@period} on.select={@period = value}>
+      <tabs.Tabs
+        id="periods"
+        aria-label="Period"
+        items={Period.all}
+        selected={@period}
+        on.select={@period = value}
+      >
         view label(item) { {item.label} }
       </tabs.Tabs>
     </header>

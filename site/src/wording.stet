@@ -14,7 +14,9 @@ pub fn interval(steps: Int) -> Text { intervals[steps] }
 
 pub fn half_steps(steps: Int) -> Text { steps.with_noun("half step", "half steps") }
 
-pub fn over(over_best: Int) -> Text { if over_best == 0 { "Perfect" } else { "+{over_best}" } }
+pub fn over(over_best: Int) -> Text {
+  if over_best == 0 { "Perfect" } else { "+{over_best}" }
+}
 
 // A distance as it can be tried at the piano.
 pub fn keys_apart(steps: Int) -> Text {
