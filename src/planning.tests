@@ -142,3 +142,15 @@ test "the teacher starts from a tune, and is warned if it has been set" with sce
     expect tab.is_visible("Left hand") and tab.is_visible("Hidden from pupils")
   })
 }
+
+test "the teacher is reminded of what's left to do" with scenarios, test_tabs {
+  play(() => {
+    tab = signed_in("teacher").open_tab("/")
+    expect tab.texts(css(".reminders span"))
+      == ["The studio has no pupils yet.", "Tomorrow has no melody yet."]
+    _ = (enrolled("ann"), joined("bo"))
+    set_melody(march(2))
+    tab.reload()
+    expect tab.texts(css(".reminders span")) == ["1 pupil is waiting to be measured."]
+  })
+}

@@ -10,6 +10,7 @@ import ./layout { Shell }
 import ./outcome { OutcomeView }
 import ./play { Play }
 import ./preview { Preview }
+import ./reminders { Reminders }
 
 view TodayScreen() at "/" in Shell {
   live me = await Server.account.me()
@@ -19,6 +20,7 @@ view TodayScreen() at "/" in Shell {
   <title>"Today"</title>
   <main class="flow">
     <DayHeader day={@day}/>
+    if @me.role is :teacher { <Reminders today={@day.today}/> }
     if @latest is some(last) { <LatestResults latest={last} today={@day.today}/> }
     <Unmarked me={@me} day={@day} key={@day.date}/>
   </main>
