@@ -30,6 +30,9 @@ fieldset[name=code] { display: contents }
 figure { display: grid; gap: 0.5rem; margin: 0; text-align: center }
 .toolbar { padding-top: 1rem; border-top: 1px solid var(--border) }
 .play { outline: none }
+.back-link + h1 { margin-top: 0.75rem }
+.register li { align-items: center }
+.with-aside .pairs { grid-template-columns: repeat(auto-fit, minmax(min(17rem, 100%), 1fr)) }
 .scrolls { overflow-x: auto }
 .eyebrow { font-size: 0.8rem; font-weight: 600; letter-spacing: 0.06em; text-transform: uppercase; color: var(--primary-text) }
 .back-link { display: inline-flex; align-items: center; gap: 0.25rem; justify-self: start; text-decoration: none }

@@ -218,9 +218,32 @@ test "a pupil's screen follows a new melody, and a new reach" with scenarios, te
     set_melody(march(1))
     expect becomes_true(5s, () => status(tab) == "4 notes to go.")
 
-    enter(ann, [1, 2, 3, 5])
+    choose(tab, [1, 2, 3, 5])
+    tab.click("Hand in")
+    expect entry_of(ann) == [1, 2, 3, 5]
+
     measure(ann, HandSize.large.reach)
     expect becomes_true(5s, () => status(tab).starts_with("Your reach has been measured again."))
+    wait(1s)  // The page ignores a click on a button that has only just appeared under the pointer.
+    tab.click("Hand in")
+    expect status(tab).starts_with("Handed in.")
+    expect ann.send(Server.days.show(none)).entry?.reach == HandSize.large.reach
+  })
+}
+
+test "a pupil is stopped once if the costs change while they're choosing"
+    with scenarios, test_tabs {
+  play(() => {
+    ann = enrolled("ann")
+    set_melody(march(1))
+    tab = ann.open_tab("/")
+    choose(tab, [1, 2, 3, 5])
+    change_settings(costs: Costs { ..usual_costs, stretch: 9 })
+    expect becomes_true(5s, () => tab.texts(css(".price")) == ["9", "2", "3", "5"])
+    tab.click("Hand in")
+    expect tab.has_text(css("body"), "has changed since") and entry_of(ann) is none
+    tab.click("Hand in")
+    expect entry_of(ann) == [1, 2, 3, 5]
   })
 }
 

@@ -80,6 +80,7 @@ test "a newcomer waits until the teacher has recorded their reach" with scenario
     ann = joined("ann")
     (home, office) = (ann.open_tab("/"), signed_in("teacher").open_tab("/pupils"))
     expect home.has_text(css("main"), "as soon as your teacher")
+    expect home.count(css(".brand")) == 1 and home.is_visible("Sign out")
     expect office.texts(css("td .badge")) == ["Needs measuring", "Teacher"]
 
     office.click("ann")
@@ -98,6 +99,15 @@ test "a newcomer waits until the teacher has recorded their reach" with scenario
     expect ann.send(Server.account.me()).reach
       == Reach { one_two: 5, two_three: 4, three_four: 1, four_five: 3, span: 9 }
     expect becomes_true(5s, () => not home.has_text(css("main"), "as soon as your teacher"))
+  })
+}
+
+test "a pupil who opens the teacher's screens is told that they may not" with scenarios, test_tabs {
+  play(() => {
+    tab = enrolled("ann").open_tab(each("/pupils", "/plan/2027-03-02"))
+    expect tab.texts(css("h1")) == ["You don't have permission to do that."]
+    tab.click("Go to today's puzzle")
+    expect tab.texts(css("h1")) == ["No melody"] and not tab.is_visible("Pupils")
   })
 }
 

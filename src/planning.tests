@@ -1,7 +1,7 @@
-import test_tabs { css }
+import test_tabs { css, open_blank_tab }
 import server/scenarios { wait }
 import ../share/costs { Costs, usual_costs }
-import ./account { joined, signed_in }
+import ./account { joined, sign_in_by_form, signed_in }
 import ./main { play }
 import ./people { enrolled }
 import ./studio { change_settings }
@@ -152,5 +152,19 @@ test "the teacher is reminded of what's left to do" with scenarios, test_tabs {
     set_melody(march(2))
     tab.reload()
     expect tab.texts(css(".reminders span")) == ["1 pupil is waiting to be measured."]
+  })
+}
+
+test "a teacher who isn't on UTC is led to set her own time zone" with scenarios, test_tabs {
+  play(() => {
+    tab = open_blank_tab()
+    tab.set_time_zone("Europe/Berlin")
+    tab.visit("/")
+    sign_in_by_form(tab, "teacher", "a-password")
+    tab.click("Set the time zone")
+    tab.click("Use this device's zone, Europe/Berlin")
+    tab.click("Save")
+    tab.click("Today")
+    expect tab.is_visible("Plan tomorrow") and not tab.is_visible("Set the time zone")
   })
 }

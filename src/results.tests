@@ -123,10 +123,7 @@ test "a pupil's awkward moves are listed, and add up to their total" with scenar
     enter(ann, [2, 1, 2, 2, 4])
     wait(15h)
     tab = ann.open_tab("/")
-    expect tab.has_text(
-      css(".news"),
-      "Arpeggio, from yesterday, has been marked. You earned 1 star.",
-    )
+    expect tab.has_text(css(".news"), "You earned 1 star for “Arpeggio”.")
     tab.click("See the results for Arpeggio")
 
     expect tab.texts(css(".played .reason"))
@@ -162,9 +159,9 @@ test "the board has everyone's place, and leads to a classmate's fingering"
     expect tab.texts(css("tbody .place")) == ["1", "1", "3", "4"]
     expect tab.texts(css("tbody .name")) == ["Ann", "Di", "Bo", "Cy"]
     expect tab.texts(css("tbody .stars")) == ["10", "10", "6", "1"]
-    expect tab.texts(css("tbody td:nth-child(3)")) == ["4", "0", "4", "15"]
-    expect tab.texts(css("tbody td:nth-child(4)")) == ["4", "0", "0", "2"]
-    expect tab.texts(css("tbody td:nth-child(5)")) == ["Perfect", "Perfect", "+4", "+13"]
+    expect tab.texts(css("tbody td:nth-child(2)")) == ["4", "0", "4", "15"]
+    expect tab.texts(css("tbody td:nth-child(3)")) == ["4", "0", "0", "2"]
+    expect tab.texts(css("tbody td:nth-child(4)")) == ["Perfect", "Perfect", "+4", "+13"]
     expect tab.is_visible("Your awkward moves") and tab.count(css(".stats .lit")) == 6
 
     tab.click("Cy's fingering")

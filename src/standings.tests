@@ -30,11 +30,11 @@ test "the standings add up each pupil's stars for the days that are over"
     wait(24h)
     tab = ann.open_tab("/standings")
     expect tab.texts(css("tbody .name")) == ["Bo", "Ann", "Di", "Cy"]
-    expect column(tab, 1) == ["1", "2", "2", "4"]
-    expect column(tab, 3) == ["2", "1", "1", "2"]
-    expect column(tab, 4) == ["1", "1", "1", "0"]
-    expect column(tab, 5) == ["2.0", "0.0", "0.0", "8.5"]
-    expect column(tab, 6) == ["16", "10", "10", "7"]
+    expect tab.texts(css("tbody .place")) == ["1", "2", "2", "4"]
+    expect column(tab, 2) == ["2", "1", "1", "2"]
+    expect column(tab, 3) == ["1", "1", "1", "0"]
+    expect column(tab, 4) == ["2.0", "0.0", "0.0", "8.5"]
+    expect column(tab, 5) == ["16", "10", "10", "7"]
     expect tab.texts(css(".podium .name")) == ["Bo", "Ann", "Di"]
   })
 }
@@ -46,9 +46,9 @@ test "a day leaves the last 7 days on the eighth day after it" with scenarios, t
     expect ann.send(Server.standings.list(:week)).size == 4
     wait(24h)
     tab = ann.open_tab("/standings")
-    expect tab.texts(css("tbody .name")) == ["Bo", "Cy"] and column(tab, 6) == ["10", "6"]
+    expect tab.texts(css("tbody .name")) == ["Bo", "Cy"] and column(tab, 5) == ["10", "6"]
     tab.click("Last 30 days")
-    expect column(tab, 6) == ["16", "10", "10", "7"]
+    expect column(tab, 5) == ["16", "10", "10", "7"]
   })
 }
 

@@ -3,7 +3,7 @@ import calls { CallError }
 import icons { Icon }
 import site
 import ../../src/account
-import ./layout { Frame, Layout }
+import ./layout { Layout }
 import ./account_screen
 import ./pupil_screen
 import ./pupils_screen
@@ -31,16 +31,9 @@ view ErrorPage(error: CallError) at else in Layout {
 view Refusal(error: CallError) {
   live me = Server.account.me()
 
-  match @me {
-    none => <main class="flow narrow"><h1>{error.message}</h1></main>
-    some(person) => <Frame me={person}><Explanation me={person} error={error}/></Frame>
-  }
-}
-
-view Explanation(me: account.Me, error: CallError) {
   <main class="flow narrow">
-    if me.role is :pupil and me.reach is none {
-      <h1>"Welcome, {me.name}"</h1>
+    if @me is some(person) and person.role is :pupil and person.reach is none {
+      <h1>"Welcome, {person.name}"</h1>
       <div class="empty">
         <Icon name={icons.hand}/>
         <p>"You can play as soon as your teacher has recorded how far your hand reaches."</p>

@@ -21,7 +21,7 @@ view TodayScreen() at "/" in Shell {
   <main class="flow">
     <DayHeader day={@day}/>
     if @me.role is :teacher { <Reminders today={@day.today}/> }
-    if @latest is some(last) { <LatestResults latest={last} today={@day.today}/> }
+    if @latest is some(last) { <LatestResults latest={last}/> }
     <Unmarked me={@me} day={@day} key={@day.date}/>
   </main>
 }
@@ -50,7 +50,8 @@ view Unmarked(me: Me, day: Day) {
       if puzzle.phase is :over {
         <p class="empty">"This day is over, and its entries are locked."</p>
       } else if me.reach is some(reach) {
-        <Play date={day.date} puzzle={puzzle} reach={reach} entry={day.entry}/>
+        // If the teacher changes the melody, the pupil starts afresh.
+        <Play date={day.date} puzzle={puzzle} reach={reach} entry={day.entry} key={puzzle.melody}/>
       } else {
         <Preview date={day.date} puzzle={puzzle}/>
       }
@@ -58,14 +59,16 @@ view Unmarked(me: Me, day: Day) {
   }
 }
 
-view LatestResults(latest: Latest, today: Date) {
+view LatestResults(latest: Latest) {
   <a class="news" href="/days/{latest.date}" aria-label="See the results for {latest.title}">
     <Icon name={icons.award}/>
     <span>
-      "{latest.title}, from {locale.relative_date(latest.date, today)}, has been marked."
-      if latest.stars is some(stars) { " You earned {stars.with_noun("star", "stars")}." }
+      match latest.stars {
+        some(stars) => "You earned {stars.with_noun("star", "stars")} for “{latest.title}”."
+        none => "“{latest.title}” has been marked."
+      }
     </span>
-    <strong class="end">"See results"</strong>
+    <strong>"See results"</strong>
   </a>
 }
 

@@ -1,6 +1,6 @@
 /* The left hand is the right one drawn from right to left. */
 .hand {
-  --skin: color-mix(in srgb, var(--primary) 11%, var(--card));
+  --skin: color-mix(in srgb, var(--primary-text) 17%, var(--card));
   --tilt: -24deg;
   display: grid;
   grid-template: 7.4rem 3.4rem / repeat(5, 2.9rem);

@@ -26,10 +26,6 @@ pub view Doorway(children: view()) in Layout { <main class="flow narrow">childre
 pub view Shell(children: view()) in Layout {
   live me = await Server.account.me()
 
-  <Frame me={@me}>children()</Frame>
-}
-
-pub view Frame(me: account.Me, children: view()) {
   task live { await Server.follow_changes() }
 
   <div class="shell">
@@ -40,12 +36,12 @@ pub view Frame(me: account.Me, children: view()) {
         <NavLink section="calendar"><Icon name={icons.calendar_days}/>"Calendar"</NavLink>
         <NavLink section="standings"><Icon name={icons.trophy}/>"Standings"</NavLink>
         <NavLink section="scoring"><Icon name={icons.scale}/>"Scoring"</NavLink>
-        if me.role is :teacher {
+        if @me.role is :teacher {
           <NavLink section="pupils"><Icon name={icons.users}/>"Pupils"</NavLink>
         }
       </nav>
       <div class="row">
-        <a href="/account" aria-label="Your account"><Avatar name={me.name}/></a>
+        <a href="/account" aria-label="Your account"><Avatar name={@me.name}/></a>
         <button class="ghost small" on.click={Server.sign_out("/")}>"Sign out"</button>
       </div>
     </header>
@@ -56,7 +52,9 @@ pub view Frame(me: account.Me, children: view()) {
 }
 
 view NavLink(section: Str, children: view()) {
-  live is_current = (router.segments().first() else "") == section
+  live first_segment = router.segments().first() else ""
+  live is_current = section
+    == if @first_segment is "days" | "plan" { "calendar" } else { @first_segment }
 
   href: Href = if section.is_empty() { "/" } else { "/{section}" }
 

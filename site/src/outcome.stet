@@ -5,7 +5,7 @@ import ../../share/music { Melody }
 import ../../src/account { Me }
 import ../../src/results { Outcome, Placing, Review }
 import ./review { ReviewView }
-import ./scores { Named, Place, Stars }
+import ./scores { Placed, StarRow, Stars }
 import ./wording
 
 pub view OutcomeView(me: Me, date: Date, melody: Melody, outcome: Outcome) {
@@ -27,6 +27,9 @@ pub view OutcomeView(me: Me, date: Date, melody: Melody, outcome: Outcome) {
     }
     <div class="card stack">
       <h2>"Who came closest"</h2>
+      if outcome.board.size > 1 {
+        <p class="muted">"Pick a name to see that pupil's fingering."</p>
+      }
       <Board me={me} date={date} board={outcome.board} reviewed={outcome.review?.pupil_id}/>
     </div>
   </div>
@@ -46,17 +49,16 @@ view Summary(whose: Str, placing: Placing, review: Review, field_size: Int) {
       <dd>"Place {placing.place} of {field_size}"</dd>
     </div>
     <div>
-      <dt>"Stars"</dt><dd>"{placing.stars}"</dd><dd><scores.StarRow stars={placing.stars}/></dd>
+      <dt>"Stars"</dt><dd>"{placing.stars}"</dd><dd><StarRow stars={placing.stars}/></dd>
     </div>
   </dl>
 }
 
 view Board(me: Me, date: Date, board: List<Placing>, reviewed: Text?) {
   live columns = [
-    data_table.column("place", "Place", width: 90),
-    data_table.column("name", "Pupil"),
-    data_table.column("total", "Total", cell_class: "wide-only"),
-    data_table.column("best_total", "Easiest for their hand", cell_class: "wide-only"),
+    data_table.column("name", "Pupil", width: 400),
+    data_table.column("total", "Total"),
+    data_table.column("best_total", "Their easiest"),
     data_table.column("over_best", "Over"),
     data_table.column("stars", "Stars"),
   ]
@@ -65,7 +67,6 @@ view Board(me: Me, date: Date, board: List<Placing>, reviewed: Text?) {
   <data_table.Table table={@table} label="Places for the day" empty="Nobody handed in on this day.">
     view cell(row, field) {
       match field {
-        "place" => <Place place={row.place}/>
         "name" => {
           <a
             class="row-link"
@@ -74,7 +75,7 @@ view Board(me: Me, date: Date, board: List<Placing>, reviewed: Text?) {
             aria-current={if reviewed == row.pupil_id { "true" }}
             on.click={Window.scroll_to("day")}
           >
-            <Named name={row.name} is_you={row.pupil_id == me.id}/>
+            <Placed place={row.place} name={row.name} is_you={row.pupil_id == me.id}/>
           </a>
         }
         "over_best" => "{wording.over(row.over_best)}"

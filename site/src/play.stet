@@ -108,7 +108,17 @@ pub view Play(date: Date, puzzle: Shown, reach: Reach, entry: OwnEntry?) {
       <div class="row toolbar">
         <Listen notes={@melody.notes} on.note={@selected = value}/>
         <button class="ghost" on.click={run(:clear)}><Icon name={icons.eraser}/>"Rub out"</button>
-        <HandIn date={date} puzzle={puzzle} reach={reach} entry={entry} fingers={@fingers}/>
+
+        // A change to the terms stops the next press, unless the status line has already told of
+        // it.
+        <HandIn
+          date={date}
+          puzzle={puzzle}
+          reach={reach}
+          entry={entry}
+          fingers={@fingers}
+          key={entry is some(saved) and saved.reach != reach}
+        />
       </div>
     </div>
     <Hints date={date} puzzle={puzzle} reach={reach}/>

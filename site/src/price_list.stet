@@ -3,9 +3,9 @@ import ../../share/costs { Costs }
 import ../../share/reach { Reach }
 
 pub table Item | label: Str             | explanation: Str {
-  stretch      | "Stretch"              | "For each half step that a move goes beyond your reach."
+  stretch      | "Stretch"              | "For each half step that a move goes beyond the hand's reach."
   crossing     | "Thumb crossing"       | "The thumb passes under 2, 3 or 4, or one of them passes over it."
-  black_thumb  | "Thumb on a black key" | "Each time, since the thumb is short and they're far back."
+  black_thumb  | "Thumb on a black key" | "Each time. The thumb is short, and black keys are set back."
   lift         | "Lift"                 | "The same finger plays a new key, or fingers cross in any other way."
 }
 

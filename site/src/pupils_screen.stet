@@ -39,10 +39,10 @@ fn standing(person: Person) -> Text {
 view PupilsScreen() at "/pupils" in Shell {
   live everyone = await Server.people.list()
   live columns = [
-    data_table.column("name", "Name"),
+    data_table.column("name", "Name", width: 250),
     data_table.column("email", "Email"),
-    data_table.column("span", "Whole hand"),
-    data_table.column("standing", "Status"),
+    data_table.column("span", "Whole hand", width: 130),
+    data_table.column("standing", "Status", width: 185),
   ]
   live rows = @everyone.map(person => PersonRow(person))
   live table =

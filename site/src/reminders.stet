@@ -15,7 +15,9 @@ pub view Reminders(today: Date) {
 
   <ul class="reminders">
     if @settings?.zone_name == "UTC" and @device_offset != 0s {
-      <Reminder href="/scoring" action="Set the time zone">"Days now end at midnight UTC, which isn't your midnight."</Reminder>
+      <Reminder href="/scoring" action="Set the time zone">
+        "Days now end at midnight UTC, which isn't your midnight."
+      </Reminder>
     }
     if @everyone is some(accounts) {
       pupils = accounts.filter(person => person.role is :pupil and not person.is_disabled)
@@ -23,11 +25,15 @@ pub view Reminders(today: Date) {
       if pupils.is_empty() {
         <Reminder href="/pupils" action="Invite pupils">"The studio has no pupils yet."</Reminder>
       } else if waiting > 0 {
-        <Reminder href="/pupils" action="Record a reach">"{waiting.with_noun("pupil is", "pupils are")} waiting to be measured."</Reminder>
+        <Reminder href="/pupils" action="Record a reach">
+          "{waiting.with_noun("pupil is", "pupils are")} waiting to be measured."
+        </Reminder>
       }
     }
     if @next_day is some(day) and day.puzzle is none {
-      <Reminder href="/plan/{@tomorrow}" action="Plan tomorrow">"Tomorrow has no melody yet."</Reminder>
+      <Reminder href="/plan/{@tomorrow}" action="Plan tomorrow">
+        "Tomorrow has no melody yet."
+      </Reminder>
     }
   </ul>
 }

@@ -1,7 +1,8 @@
-.legend { gap: 0.4rem; font-size: 0.9rem }
+.legend { display: flex; flex-wrap: wrap; gap: 0.2rem 1.2rem; font-size: 0.9rem }
+.legend > span { display: flex; align-items: center; gap: 0.4rem }
 .dot { width: 0.9rem; height: 0.9rem; border-radius: 50%; background: var(--foreground) }
-.dot.easiest { background: var(--easiest) }
-.dot.easiest:not(:first-child) { margin-inline-start: 0.8rem }
+.dot.awkward { background: var(--primary) }
+.dot.easiest { border: 2px solid var(--easiest); background: none }
 
 .toll { height: 18px; font-size: 13px; font-weight: 700; line-height: 18px; color: var(--primary-text) }
 

@@ -30,11 +30,7 @@ pub view ReviewView(melody: Melody, review: Review, whose: Str) {
   }
 
   <div class="card stack">
-    <p class="row legend">
-      if review.played is not none { <span class="dot"></span> "{whose} fingering" }
-      <span class="dot easiest"></span>
-      "Easiest for this hand"
-    </p>
+    <Legend whose={whose} has_played={review.played is not none}/>
     <Staff
       hand={melody.hand}
       notes={melody.notes}
@@ -84,6 +80,16 @@ pub view ReviewView(melody: Melody, review: Review, whose: Str) {
       on.show={show(:easiest, value)}
     />
   </div>
+}
+
+view Legend(whose: Str, has_played: Bool) {
+  <p class="legend">
+    if has_played {
+      <span><span class="dot"></span>"{whose} fingering"</span>
+      <span><span class="dot awkward"></span>"An awkward move"</span>
+    }
+    <span><span class="dot easiest"></span>"Easiest for this hand"</span>
+  </p>
 }
 
 view Comparison(review: Review, at: Int) {

@@ -8,8 +8,9 @@ pub view Place(place: Int) {
   </span>
 }
 
-pub view Named(name: Str, is_you: Bool) {
+pub view Placed(place: Int, name: Str, is_you: Bool) {
   <span class="person">
+    <Place place={place}/>
     <Avatar name={name}/>
     <span class="name">{name}</span>
     if is_you { <span class="badge primary">"You"</span> }

@@ -36,7 +36,7 @@ view ScoringScreen() at "/scoring" in Shell {
         <div class="card stack">
           <h2>"Stars"</h2>
           <p>
-            "Each entry is compared with the easiest fingering for that pupil's own hand, so small hands lose nothing."
+            "Each entry is compared with the easiest fingering for that pupil's own hand, so a stretch that can't be avoided costs no stars."
           </p>
           <p>
             "Matching it earns 10 stars. Each point over it is one star fewer, but handing in always earns 1."

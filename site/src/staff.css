@@ -44,7 +44,7 @@
 }
 
 .note:hover { background: color-mix(in srgb, var(--primary) 5%, transparent) }
-.note[aria-current] { background: color-mix(in srgb, var(--primary) 12%, transparent); color: var(--primary-text) }
+.note[aria-current] { background: color-mix(in srgb, var(--primary-text) 14%, transparent); color: var(--primary-text) }
 
 svg { flex: none; width: 48px; max-width: none; height: 120px; margin-top: 0.5px; fill: currentColor; overflow: visible }
 line { stroke: currentColor; stroke-width: 1.3 }
@@ -66,7 +66,7 @@ text { font-size: 17px; text-anchor: end }
 
 .finger-chip.chosen { border: 0; background: var(--foreground); color: var(--background) }
 .finger-chip.awkward { background: var(--primary); color: var(--primary-foreground) }
-.finger-chip.easiest { background: var(--easiest) }
+.finger-chip.easiest { border: 2px solid var(--easiest); background: var(--card); color: var(--easiest) }
 .note[aria-current] .finger-chip:not(.chosen) { border-color: var(--primary-text) }
 
 /* On a phone this keeps the staff, the keyboard and the hand on one screen. */

@@ -10,7 +10,7 @@
   width: 100%;
   height: 4.6rem;
   border-radius: var(--radius) var(--radius) 0 0;
-  background: color-mix(in srgb, var(--primary) 11%, var(--card));
+  background: color-mix(in srgb, var(--primary-text) 14%, var(--card));
 }
 
 .step-1 .step { height: 7.4rem }

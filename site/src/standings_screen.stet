@@ -6,7 +6,7 @@ import widgets/tabs
 import ../../src/account
 import ../../src/standings { Period, Standing }
 import ./layout { Shell }
-import ./scores { Named, Place, Stars }
+import ./scores { Place, Placed, Stars }
 
 view StandingsScreen(edit period: Period = :week) at "/standings" in Shell {
   live me = await Server.account.me()
@@ -60,8 +60,7 @@ view Podium(standings: List<Standing>) {
 
 view StandingsTable(my_id: Str, standings: List<Standing>) {
   live columns = [
-    data_table.column("place", "Place", width: 90),
-    data_table.column("name", "Pupil"),
+    data_table.column("name", "Pupil", width: 400),
     data_table.column("days_played", "Days played"),
     data_table.column("perfect_days", "Perfect days"),
     data_table.column("average_over", "Average over"),
@@ -72,8 +71,7 @@ view StandingsTable(my_id: Str, standings: List<Standing>) {
   <data_table.Table table={@table} label="Standings">
     view cell(row, field) {
       match field {
-        "place" => <Place place={row.place}/>
-        "name" => <Named name={row.name} is_you={row.pupil_id == my_id}/>
+        "name" => <Placed place={row.place} name={row.name} is_you={row.pupil_id == my_id}/>
         "average_over" => "{row.average_over.to_fixed(1)}"
         "stars" => <Stars stars={row.stars}/>
         else => "{@table.cell_text(row, field)}"

@@ -14,7 +14,9 @@ pub view Welcome() {
     <div class="stack">
       <p class="eyebrow">"The daily piano puzzle"</p>
       <h1>"Fingerwork"</h1>
-      <p class="lead">"One short melody a day. Choose a finger for every note, and see how close you came to the easiest fingering for your own hand."</p>
+      <p class="lead">
+        "One short melody a day. Choose a finger for every note, and see how close you came to the easiest fingering for your own hand."
+      </p>
       <Keyboard low={28} high={37} marks={chord_marks()}/>
     </div>
     <SignInForm/>
@@ -22,5 +24,9 @@ pub view Welcome() {
 }
 
 fn chord_marks() -> List<keyboard.Mark> {
-  [0, 1, 2].map(i => keyboard.Mark { pitch: chord[i].pitch(), emphasis: :current, label: "{2 * i + 1}" })
+  [0, 1, 2].map(i => keyboard.Mark {
+    pitch: chord[i].pitch(),
+    emphasis: :current,
+    label: "{2 * i + 1}",
+  })
 }
