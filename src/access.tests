@@ -1,5 +1,6 @@
 import calls { Edit }
 import server/access_test { Customer }
+import server/request_search
 import server/scenarios { anonymous }
 import server/two_worlds
 import ./account { joined, signed_in }
@@ -64,6 +65,12 @@ test "a pupil can't tell anything about tomorrow's melody" with scenarios {
     )
     _ = ann.post_call(Server.days.show(march(2)))
   })
+}
+
+// This sends generated requests, moves the clock and restarts the server.
+test "no request breaks a rule or gets a 500" (seed: request_search.Seed) with scenarios {
+  set_time_limit(5m)
+  request_search.run(play_with_puzzle, seed, set_up_users)
 }
 
 fn play_with_puzzle(scene: fn()) {

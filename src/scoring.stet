@@ -23,7 +23,7 @@ fn classify(outward: Int, previous: Finger, finger: Finger) -> Move {
   }
 }
 
-pub fn outward_steps(hand: Hand, from: Note, to: Note) -> Int {
+fn outward_steps(hand: Hand, from: Note, to: Note) -> Int {
   match hand {
     :right => to.pitch() - from.pitch()
     :left => from.pitch() - to.pitch()
