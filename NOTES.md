@@ -9,7 +9,7 @@
 Who may see and do what:
 - A visitor can sign in or join, and nothing else.
 - Someone who has joined sees nothing of the studio until a teacher has recorded their reach.
-- A pupil sees today's melody and earlier ones, the costs, their own reach and entry, how many have handed in, the standings, and everyone's results for days that are over. They never see a later day's melody, or anyone's email address.
+- A pupil sees today's melody and earlier ones, the costs, their own reach and entry, how many have handed in, the standings, and everyone's results for days that are over, which include the reach that each was scored with. They never see a later day's melody, or anyone's email address.
 - Only a teacher records a reach, sets the costs and the time zone, enters melodies, and invites or disables people. A teacher doesn't play.
 
 The game:
@@ -34,5 +34,6 @@ The game:
 - A day's places go by how far each entry was over its own cheapest fingering. Ties share a place, as in 1, 1, 3.
 - A day earns 10 stars for matching the cheapest fingering, one fewer for each point over it, and at least 1 for handing in. The standings go by stars, over the last 7 days, the last 30, or all time.
 - A pupil who missed a day can still see the cheapest fingering for their present reach, once it's over.
+- Fingers that haven't been handed in are kept while a pupil looks at other screens, but not through a reload.
 - A teacher may set a melody again, but is warned that its answer will have been seen.
 - A pupil who is disabled keeps their results, and an entry that they had handed in is still scored.
