@@ -13,7 +13,7 @@ Open http://127.0.0.1:8081 and sign in with those, as the teacher. The first scr
 - Only a pupil can hand in or change their own entry, and only during its day. It has a finger for each note, and the reach that was on record for them.
 - Only a teacher can record a reach, change the settings or set a melody. Once a day has an entry or is over, its melody, costs and deadline don't change.
 - A result is never saved before its day ends, and never changes.
-- A pupil can read their own entry, and nothing else reads entries but the marking and the store's rules. Only the marking, and the review of a day that has been marked, can ask for a cheapest fingering.
+- An entry is only read for its own pupil, by the marking, and by the store's rules. Only the marking, and the review of a day that has been marked, can ask for a cheapest fingering.
 - Coming closer never earns fewer stars, and a better score always has a better place.
 
 Two more rules are checked on every change, but not proved: each entry gets a result, and that result has the pupil's own fingers and reach.
@@ -21,7 +21,7 @@ Two more rules are checked on every change, but not proved: each entry gets a re
 ## What's only tested
 - A note's pitch and color, and how far each pair of fingers reaches. The scoring and its proof share those.
 - The name and the note that each listed cost has, and which of several cheapest fingerings is shown.
-- When midnight is in the studio's zone, and that a day then does get marked, even after a crash.
+- When midnight is in the studio's zone, and that each entry is then marked against that day's puzzle, even after a crash.
 - That no reply gives away an entry, a later day's melody or an email address, and that a newcomer sees nothing.
 - Adding up the day's board and the standings, and everything that the page shows. No test hears the sound.
 
