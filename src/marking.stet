@@ -21,6 +21,7 @@ pub fn mark_day(edit db: State, edit tx: Tx, date: Date) {
   if puzzle.is_marked or tx.now < puzzle.closes { return }
 
   for key in db.entries.all().under(date).keys() {
+    // Results have only been added, and only for this day.
     invariant every other: (Date, Text) {
       identical(db.results.row(other), old db.results.row(other))
         or (other.0 == date and old db.results.row(other) is none)

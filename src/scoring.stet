@@ -73,6 +73,7 @@ pub fn Exercise.score(self, fingers: List<Finger>) -> Scored {
 
   var charges = List<Charge>()
   for at, finger in fingers {
+    // The charges so far are exactly the cost of the notes so far.
     invariant charges.sum(charge => charge.cost) == cost_of(self, fingers[..at])
 
     charges.append(@charges_at(at, fingers[max(at - 1, 0)], finger))

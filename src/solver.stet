@@ -16,6 +16,7 @@ pub fn cheapest(exercise: Exercise) -> List<Finger> {
 
   var routes = ending_on_each(finger => start(exercise, finger))
   for at in 1..exercise.melody.notes.size {
+    // Each route is the cheapest way through the notes so far that ends on its finger.
     invariant are_best(exercise, routes, at)
 
     routes = advance(exercise, routes, at)

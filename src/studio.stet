@@ -34,6 +34,7 @@ export mutation update(_: Staff, edit db: State, edit tx: Tx, change: Edit<Setti
 
 fn apply_to_unplayed_days(edit db: State, now: Moment) {
   for date in db.puzzles.all().keys() {
+    // Only days that are neither over nor played have been changed.
     invariant every day: Date {
       identical(db.puzzles.row(day), old db.puzzles.row(day))
         or (old db.puzzles.row(day) is some(was)
