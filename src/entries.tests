@@ -191,6 +191,9 @@ test "the staff and the keyboard draw each note in its place" with scenarios, te
     expect tab.texts(css(".staff.left svg text")) == ["", "♭", "", "♯"]
     expect tab.count(css(".ledger")) == 1 and tab.count(css("#note-2 .ledger")) == 1
 
+    expect tab.count(css(".hand.left")) == 1
+    expect tab.texts(css(".reaches dd"))[..4] == ["6", "9", "10", "10"]
+
     tab.click("Note 2, B♭2")
     expect tab.attribute(css(".key.black.current"), "aria-label") == "Key A♯2"
     expect tab.attribute(css(".key.previous"), "aria-label") == "Key D3"

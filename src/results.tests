@@ -147,6 +147,12 @@ test "a pupil's awkward moves are listed, and add up to their total" with scenar
     expect tab.texts(css("[aria-label='Key F♯4'] .key-mark")) == ["1"]
     tab.click("Easiest")
     expect tab.texts(css("[aria-label='Key F♯4'] .key-mark")) == ["3"]
+
+    // Pressing a cost shows that move on the keyboard, in the fingering that it belongs to.
+    tab.click(css(".played li:last-child button"))
+    expect tab.texts(css(".key-mark")) == ["2", "2"] and tab.is_visible("G4 to A4, up 2 half steps")
+    tab.click(css(".easiest li button"))
+    expect tab.texts(css(".key-mark")) == ["3", "1"] and tab.is_visible("F♯4 to G4, up 1 half step")
   })
 }
 

@@ -36,6 +36,7 @@ test "the standings add up each pupil's stars for the days that are over"
     expect column(tab, 4) == ["2.0", "0.0", "0.0", "8.5"]
     expect column(tab, 5) == ["16", "10", "10", "7"]
     expect tab.texts(css(".podium .name")) == ["Bo", "Ann", "Di"]
+    expect tab.texts(css(".podium .stars")) == ["16", "10", "10"]
   })
 }
 
