@@ -5,8 +5,9 @@ import time { Date }
 import server/backend { Tx, User }
 import server/private_rows
 import ../share/reach { Reach }
+import ./puzzles { Puzzle }
 import ./roles { Role }
-import ./state { Entry, Puzzle, State }
+import ./state { Entry, State }
 
 pub fn is_teacher(user: User) -> Bool { roles.with_rank(user.role) is :teacher }
 

@@ -5,7 +5,8 @@ import ../share/costs { Costs }
 import ../share/music { Melody }
 import ../share/reach { Finger, Reach }
 import ./access
-import ./state { Puzzle, State }
+import ./puzzles { Puzzle }
+import ./state { State }
 import ./studio
 
 pub type Phase = upcoming | open | over

@@ -15,15 +15,32 @@ import server/saved_state
 import ./access
 import ./marking
 import ./people
+import ./puzzles
 import ./routes
+import ./scoring
 import ./solver
 import ./state { database }
 
-// Nothing else can look inside a saved entry.
-claim never uses private_rows.read_as except [access.own_entry, marking.mark_day, state.State.rules]
+// These claims list the job and not its `mark_day`, which could be handed a State that was made up.
 
-// Nothing else can find a cheapest fingering, and these two wait until the day is over.
-claim never uses solver.cheapest except [marking.mark_day, marking.model_answer]
+// Nothing else can look inside a saved entry.
+claim never uses private_rows.read_as except [
+  access.own_entry,
+  marking.mark_days_as_they_end,
+  state.State.rules,
+]
+
+// Nothing else can find a cheapest fingering, or score one. The job waits until the day is over,
+// and `model_answer` needs a puzzle that's marked.
+claim never uses solver.cheapest except [marking.mark_days_as_they_end, marking.model_answer]
+
+claim never uses scoring.Exercise.charges_at except [
+  marking.mark_days_as_they_end,
+  marking.model_answer,
+]
+
+// Nothing else can mark a puzzle, even a copy that's never saved.
+claim never uses puzzles.Puzzle.marked except [marking.mark_days_as_they_end, state.State.rules]
 
 fn main() {
   system.private_file_modes()  // so that this machine's other users can't read what it saves

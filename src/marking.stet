@@ -6,17 +6,18 @@ import server/jobs
 import server/private_rows
 import ../share/costs { Scored }
 import ../share/reach { Finger, Reach }
+import ./puzzles { Puzzle }
 import ./scoring { Exercise }
 import ./scoring_spec { cost_of }
 import ./solver
-import ./state { database, Entry, Puzzle, Result, State }
+import ./state { database, Entry, Result, State }
 
 // Runs until the server stops. It catches up on any day that ended while the server was down.
 pub fn mark_days_as_they_end() {
   jobs.when_due(database, db => db.puzzles.times(it => it.unmarked), mark_day)
 }
 
-pub fn mark_day(edit db: State, edit tx: Tx, date: Date) {
+fn mark_day(edit db: State, edit tx: Tx, date: Date) {
   puzzle = db.puzzles.get(date) else return
   if puzzle.is_marked or tx.now < puzzle.closes { return }
 
@@ -32,7 +33,7 @@ pub fn mark_day(edit db: State, edit tx: Tx, date: Date) {
     db.results.insert(key, mark(puzzle, entry))
   }
 
-  db.puzzles.put(date, Puzzle { ..puzzle, is_marked: true })
+  db.puzzles.put(date, puzzle.marked())
 }
 
 fn mark(puzzle: Puzzle, entry: Entry) -> Result {
@@ -59,6 +60,12 @@ fn mark(puzzle: Puzzle, entry: Entry) -> Result {
 // The cheapest fingering of a day that's over, for a pupil who missed it.
 pub fn model_answer(puzzle: Puzzle, reach: Reach) -> Scored {
   proved require puzzle.is_marked
+  spec own = Exercise { melody: puzzle.melody, costs: puzzle.costs, reach }
+  claim result.fingers.size == puzzle.melody.notes.size
+  claim result.total == cost_of(own, result.fingers)
+  claim every other: List<Finger> {
+    if other.size == result.fingers.size { result.total <= cost_of(own, other) }
+  }
 
   exercise = puzzle.exercise_for(reach)
   exercise.score(solver.cheapest(exercise))

@@ -3,10 +3,11 @@ import calls { Edit, Seen }
 import time { Date }
 import server/backend { Now, Staff, Tx }
 import ../share/music { Hand, Melody }
-import ./state { Puzzle, State }
+import ./puzzles { Puzzle }
+import ./state { State }
 import ./studio
 
-pub type Title = state.Title
+pub type Title = puzzles.Title
 
 // A melody as the teacher types it.
 pub data Tune { title: Title, hand: Hand = :right, notes: Text }
@@ -57,7 +58,7 @@ export mutation save(
   tune = change.over(saved_tune(db, date)) else fail calls.invalid("Enter a melody first.")
   melody = Melody.read(tune.hand, tune.notes) catch e { fail calls.invalid(e.reason) }
   (opens, closes) = studio.hours_of(db.studio, date)
-  db.puzzles.put(date, Puzzle { title: tune.title, melody, costs: db.studio.costs, opens, closes })
+  db.puzzles.put(date, Puzzle(tune.title, melody, db.studio.costs, opens, closes))
   saved_tune(db, date)
 }
 

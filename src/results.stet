@@ -7,8 +7,9 @@ import ../share/reach { Reach }
 import ./access
 import ./account
 import ./marking
+import ./puzzles { Puzzle }
 import ./ranking
-import ./state { Puzzle, State }
+import ./state { State }
 
 pub data Placing {
   key pupil_id: Text,

@@ -2,8 +2,9 @@
 // every change. Each looks only at the rows that changed.
 import server/private_rows
 import server/saved_state { Tx }
+import ./puzzles { Puzzle }
 import ./roles { Role }
-import ./state { Puzzle, State }
+import ./state { State }
 
 fn is_teacher(tx: Tx) -> Bool { tx.role >= Role.teacher.rank() }
 
@@ -40,7 +41,7 @@ pub fn played_puzzles_stay(before: State, after: State, tx: Tx) -> Bool {
 // Whether all that a change does to a puzzle is to mark it, once its day has ended.
 fn is_marking(old_puzzle: Puzzle?, new_puzzle: Puzzle?, now: Moment) -> Bool {
   previous = old_puzzle else return false
-  previous.closes <= now and new_puzzle == Puzzle { ..previous, is_marked: true }
+  previous.closes <= now and new_puzzle == previous.marked()
 }
 
 // ## Entries

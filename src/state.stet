@@ -6,11 +6,10 @@ import server/private_rows { Private }
 import server/saved_state
 import server/store
 import ../share/costs { Costs, Scored, usual_costs }
-import ../share/music { Melody }
 import ../share/reach { Finger, Reach }
+import ./puzzles { Puzzle }
 import ./roles { Role }
 import ./rules
-import ./scoring { Exercise }
 
 // A form shows the message that follows each `where`.
 pub type UserName = Text
@@ -20,29 +19,6 @@ pub type UserName = Text
 pub data Pupil { reach: Reach }
 
 pub data Studio { costs: Costs, zone_name: Text }
-
-pub type Title = Text
-  where not it.is_blank() and it.char_count() <= 60, "Enter a title of up to 60 characters."
-
-// A puzzle has its own copy of what the studio's settings decide, so that changing those can't
-// alter a day that has been played.
-pub data Puzzle {
-  title: Title,
-  melody: Melody,
-  costs: Costs,
-  opens: Moment,
-  closes: Moment,
-  is_marked: Bool = false,
-}
-
-pub fn Puzzle.is_open(self, now: Moment) -> Bool { @opens <= now and not @is_over(now) }
-
-// A day that has been marked stays over, even if the server's clock is set back.
-pub fn Puzzle.is_over(self, now: Moment) -> Bool { @is_marked or @closes <= now }
-
-pub fn Puzzle.exercise_for(self, reach: Reach) -> Exercise {
-  Exercise { melody: @melody, costs: @costs, reach }
-}
 
 pub data PuzzleIndexes { unmarked: store.Due }
 

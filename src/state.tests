@@ -1,5 +1,6 @@
 // These tests break each rule in `State.rules` on purpose. The mutations never do, so nothing else
 // would notice if a rule were weakened or removed.
+import ../share/music { Melody }
 import ../share/reach { HandSize }
 
 const large_hand = Pupil { reach: HandSize.large.reach }
@@ -12,7 +13,7 @@ const noon = midnight - 12h
 fn puzzle_for(date: Date) -> Puzzle {
   melody = Melody.read(:right, "C4 E4 G4 C5") catch _ { never }
   opens = date.start_of_day()
-  Puzzle { title: "Arpeggio", melody, costs: usual_costs, opens, closes: opens + 24h }
+  Puzzle("Arpeggio", melody, usual_costs, opens, opens + 24h)
 }
 
 // Ann and Bo are pupils with small hands, and there's a puzzle for Monday and for Tuesday. Bo has
@@ -121,7 +122,7 @@ fn put_result(edit db: State, fingers: List<Finger> = [1, 2, 3, 5], size: HandSi
 }
 
 fn mark(edit db: State, date: Date) {
-  _ = db.puzzles.update(date, it => { it.is_marked = true })
+  _ = db.puzzles.update(date, it => { it = it.marked() })
 }
 
 fn mark_monday(edit db: State) {

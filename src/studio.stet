@@ -6,7 +6,8 @@ import zone { Zone }
 import server/backend { Staff, Tx, User }
 import ../share/costs { Costs }
 import ./access
-import ./state { Puzzle, State, Studio }
+import ./puzzles { Puzzle }
+import ./state { State, Studio }
 
 pub data Settings { costs: Costs, zone_name: Text }
 
@@ -46,7 +47,7 @@ fn apply_to_unplayed_days(edit db: State, now: Moment) {
     puzzle = db.puzzles.get(date) else continue
     if puzzle.is_over(now) or db.has_entries(date) { continue }
     (opens, closes) = hours_of(db.studio, date)
-    db.puzzles.put(date, Puzzle { ..puzzle, costs: db.studio.costs, opens, closes })
+    db.puzzles.put(date, Puzzle(puzzle.title, puzzle.melody, db.studio.costs, opens, closes))
   }
 }
 
