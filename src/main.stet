@@ -31,12 +31,17 @@ claim never uses private_rows.read_as except [
 ]
 
 // Nothing else can find a cheapest fingering, or score one. The job waits until the day is over,
-// and `model_answer` needs a puzzle that's marked.
-claim never uses solver.cheapest except [marking.mark_days_as_they_end, marking.model_answer]
+// `model_answer` needs a puzzle that's marked, and the rules only check what the job saves.
+claim never uses solver.cheapest except [
+  marking.mark_days_as_they_end,
+  marking.model_answer,
+  state.State.rules,
+]
 
 claim never uses scoring.Exercise.charges_at except [
   marking.mark_days_as_they_end,
   marking.model_answer,
+  state.State.rules,
 ]
 
 // Nothing else can mark a puzzle, even a copy that's never saved.

@@ -3,10 +3,11 @@
 import time { Date }
 import server/backend { Tx }
 import server/jobs
-import server/private_rows
+import server/private_rows { Private }
 import ../share/costs { Scored }
 import ../share/reach { Finger, Reach }
 import ./puzzles { Puzzle }
+import ./rules
 import ./scoring { Exercise }
 import ./scoring_spec { cost_of }
 import ./solver
@@ -21,19 +22,40 @@ fn mark_day(edit db: State, edit tx: Tx, date: Date) {
   puzzle = db.puzzles.get(date) else return
   if puzzle.is_marked or tx.now < puzzle.closes { return }
 
-  for key in db.entries.all().under(date).keys() {
+  keys = db.entries.all().under(date).keys()
+  for done, key in keys {
     // Results have only been added, and only for this day.
     invariant every other: (Date, Text) {
       identical(db.results.row(other), old db.results.row(other))
         or (other.0 == date and old db.results.row(other) is none)
     }
 
-    stored = db.entries.get(key) else continue
-    entry = stored.read(private_rows.read_as(stored.owner)) else continue
-    db.results.insert(key, mark(puzzle, entry))
+    // Each that's new is fair, and no entry so far has been skipped.
+    invariant every other: (Date, Text) {
+      if old db.results.row(other) is none and db.results.row(other) is some(marked) {
+        is_fair_to(db.entries.row(other), other.1, marked, puzzle)
+      }
+    }
+
+    invariant every i in 0..done { db.results.row(keys[i]) is not none }
+
+    db.results.insert(key, mark_stored(db.entries.get(key), key.1, puzzle))
   }
 
   db.puzzles.put(date, puzzle.marked())
+}
+
+fn mark_stored(stored: Private<Entry>?, pupil_id: Str, puzzle: Puzzle) -> Result {
+  claim is_fair_to(stored, pupil_id, result, puzzle)
+
+  entry = stored?.read(private_rows.read_as(pupil_id))
+    else panic("an entry is only saved under its own pupil's id")
+  mark(puzzle, entry)
+}
+
+spec fn is_fair_to(stored: Private<Entry>?, pupil_id: Str, marked: Result, puzzle: Puzzle) -> Bool {
+  stored?.read(private_rows.read_as(pupil_id)) is some(entry)
+    and rules.is_fair(marked, entry, puzzle)
 }
 
 fn mark(puzzle: Puzzle, entry: Entry) -> Result {

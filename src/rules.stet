@@ -2,9 +2,13 @@
 // every change. Each looks only at the rows that changed.
 import server/private_rows
 import server/saved_state { Tx }
+import ../share/reach { Finger }
 import ./puzzles { Puzzle }
 import ./roles { Role }
-import ./state { State }
+import ./scoring { Exercise }
+import ./scoring_spec { cost_of }
+import ./solver
+import ./state { Entry, Result, State }
 
 fn is_teacher(tx: Tx) -> Bool { tx.role >= Role.teacher.rank() }
 
@@ -70,15 +74,20 @@ pub fn entries_fit(before: State, after: State) -> Bool {
 
 // ## Results
 
+// A result comes with the marking of its day, after which no entry of that day can change.
 pub fn results_come_afterward(before: State, after: State, tx: Tx) -> Bool {
   after.results.all_changes(before.results, ((date, _), old_result, _) => {
-    old_result is none and before.puzzles.get(date) is some(puzzle) and puzzle.closes <= tx.now
+    old_result is none
+      and before.puzzles.get(date) is some(puzzle)
+      and puzzle.closes <= tx.now
+      and after.puzzles.get(date)?.is_marked == true
   })
 }
 
 pub fn no_entry_is_skipped(before: State, after: State) -> Bool {
   after.puzzles.all_changes(before.puzzles, (date, _, puzzle) => {
-    puzzle?.is_marked != true or after.results.count_under(date) == after.entries.count_under(date)
+    puzzle?.is_marked != true
+      or after.entries.all().under(date).keys().all(key => after.results.has(key))
   })
 }
 
@@ -86,6 +95,29 @@ pub fn results_match_entries(before: State, after: State) -> Bool {
   after.results.all_changes(before.results, (key, _, new_result) => {
     marked = new_result else return false
     entry = after.entries.get(key)?.read(private_rows.read_as(key.1)) else return false
-    marked.played.fingers == entry.fingers and marked.reach == entry.reach
+    puzzle = before.puzzles.get(key.0) else return false
+    is_fair(marked, entry, puzzle)
   })
+}
+
+// Any of the cheapest fingerings will do.
+pub fn is_fair(marked: Result, entry: Entry, puzzle: Puzzle) -> Bool {
+  spec played = Exercise { melody: puzzle.melody, costs: puzzle.costs, reach: entry.reach }
+  claim if result {
+    entry.fingers.size == puzzle.melody.notes.size
+      and marked.best.fingers.size == entry.fingers.size
+      and marked.played.total == cost_of(played, entry.fingers)
+      and marked.best.total == cost_of(played, marked.best.fingers)
+      and every other: List<Finger> {
+        if other.size == entry.fingers.size { marked.best.total <= cost_of(played, other) }
+      }
+  }
+
+  own = Exercise { melody: puzzle.melody, costs: puzzle.costs, reach: entry.reach }
+  marked.reach == entry.reach
+    and entry.fingers.size == puzzle.melody.notes.size
+    and marked.best.fingers.size == puzzle.melody.notes.size
+    and marked.played == own.score(entry.fingers)
+    and marked.best == own.score(marked.best.fingers)
+    and marked.best.total == own.score(solver.cheapest(own)).total
 }

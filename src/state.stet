@@ -117,17 +117,22 @@ pub State is saved_state.Stored {
     )
     proved require kept_results
 
-    tx.guard_rule(
+    kept_every_entry = tx.keeps_rule(
       "when a day is marked, every entry has a result",
       rules.no_entry_is_skipped(before, after),
     )
-    tx.guard_rule(
-      "a result is for the pupil's own fingers and reach",
+    proved require kept_every_entry
+
+    kept_marks = tx.keeps_rule(
+      "a result is its entry's bill for that day, beside the cheapest for the same reach",
       rules.results_match_entries(before, after),
     )
-    tx.guard_rule(
+    proved require kept_marks
+
+    kept_names = tx.keeps_rule(
       "only a teacher can set someone else's name",
       rules.only_own_name(before, after, tx),
     )
+    proved require kept_names
   }
 }

@@ -2,6 +2,7 @@
 // would notice if a rule were weakened or removed.
 import ../share/music { Melody }
 import ../share/reach { HandSize }
+import ./scoring { Exercise }
 
 const large_hand = Pupil { reach: HandSize.large.reach }
 
@@ -116,17 +117,29 @@ test "an entry has its pupil's reach, and a finger for each note" {
   expect not is_allowed("mal", db => put_entry(edit db, "mal"))
 }
 
-fn put_result(edit db: State, fingers: List<Finger> = [1, 2, 3, 5], size: HandSize = :small) {
-  played = puzzle_for(monday).exercise_for(size.reach).score(fingers)
-  db.results.put((monday, "bo"), Result { reach: size.reach, played, best: played })
+// Bo's result for Monday, unless it's given something else. His own fingering is the cheapest.
+fn result_for(
+  fingers: List<Finger> = [1, 2, 3, 5],
+  best: List<Finger> = [1, 2, 3, 5],
+  size: HandSize = :small,
+  notes: Str = "C4 E4 G4 C5",
+  costs: Costs = usual_costs,
+) -> Result {
+  melody = Melody.read(:right, notes) catch _ { never }
+  exercise = Exercise { melody, costs, reach: size.reach }
+  Result { reach: size.reach, played: exercise.score(fingers), best: exercise.score(best) }
+}
+
+fn put_result(edit db: State, marked: Result = result_for()) {
+  db.results.put((monday, "bo"), marked)
 }
 
 fn mark(edit db: State, date: Date) {
   _ = db.puzzles.update(date, it => { it = it.marked() })
 }
 
-fn mark_monday(edit db: State) {
-  put_result(edit db)
+fn mark_monday(edit db: State, marked: Result = result_for()) {
+  put_result(edit db, marked: marked)
   mark(edit db, monday)
 }
 
@@ -136,10 +149,59 @@ test "a day isn't marked, and no result is saved, until it's over" {
   expect not is_allowed(each("", "teacher"), db => mark(edit db, tuesday))
 }
 
+test "a result is only saved along with the marking of its day" {
+  expect not is_allowed("", midnight, db => put_result(edit db))
+}
+
+// Whether the job may mark Monday with this result, if Bo handed in these fingers.
+fn may_mark(marked: Result, fingers: List<Finger> = [1, 2, 3, 5]) -> Bool {
+  var before = sample_state()
+  put_entry(edit before, "bo", fingers: fingers)
+  is_allowed("", midnight, from: before, db => mark_monday(edit db, marked: marked))
+}
+
 test "every entry gets a result, for the pupil's own fingers and reach" {
   expect not is_allowed("", midnight, db => mark(edit db, monday))
-  expect not is_allowed("", midnight, db => put_result(edit db, fingers: [1, 1, 1, 1]))
-  expect not is_allowed("", midnight, db => put_result(edit db, size: :large))
+  expect not may_mark(result_for(fingers: [1, 1, 1, 1]))
+  expect not may_mark(result_for(size: :large))
+  expect not may_mark(Result { ..result_for(), reach: HandSize.large.reach })
+}
+
+test "nobody gets a result without an entry" {
+  expect not is_allowed("", midnight, db => {
+    mark_monday(edit db)
+    db.results.put((monday, "ann"), result_for())
+  })
+}
+
+test "a result is for that day's melody and prices" {
+  expect not may_mark(result_for(notes: "C4 D4 E4 G4"))
+  expect not may_mark(result_for(costs: Costs { ..usual_costs, stretch: 1 }))
+
+  // Here only the pupil's own bill is wrong.
+  hops: List<Finger> = [3, 3, 3, 3]
+  expect may_mark(result_for(fingers: hops), fingers: hops)
+  expect not may_mark(
+    result_for(fingers: hops, costs: Costs { ..usual_costs, lift: 4 }),
+    fingers: hops,
+  )
+}
+
+test "a result's listed costs can't be moved to other notes, even if they add up" {
+  var marked = result_for()
+  if each(true, false) { marked.played.charges[0].at = 0 } else { marked.best.charges[0].at = 0 }
+  expect not may_mark(marked)
+}
+
+test "a result is measured against a fingering that's really the cheapest" {
+  hops: List<Finger> = [3, 3, 3, 3]
+  expect not may_mark(result_for(fingers: hops, best: hops), fingers: hops)
+  expect not may_mark(Result { ..result_for(), best: result_for(size: :large).best })
+
+  // This has the cheapest total, beside other fingers.
+  var marked = result_for()
+  marked.best.fingers = hops
+  expect not may_mark(marked)
 }
 
 test "a day that has been marked stays as it is, even if the clock is set back" {
