@@ -9,7 +9,11 @@ import ./account
 import ./marking
 import ./puzzles { Puzzle }
 import ./ranking
-import ./state { State }
+import ./results_spec {
+  has_own_figures, has_right_places, is_board, is_missed_review, is_placed, is_saved_review,
+  lists_each_result,
+}
+import ./state { Result, State }
 
 pub data Placing {
   key pupil_id: Text,
@@ -31,6 +35,15 @@ pub data Outcome { board: List<Placing>, review: Review? }
 
 // Reviews the pupil who is asked for. By default that's the user, or for a teacher, the winner.
 export query of_day(user: User, db: State, date: Date, pupil_id: Text?) -> Outcome? {
+  claim if succeeds {
+    (result is not none) == (db.puzzles.row(date)?.is_marked == true)
+  }
+
+  claim if succeeds and result is some(outcome) { is_board(db, date, outcome.board) }
+  claim if succeeds and result?.review is some(review) {
+    is_saved_review(db, date, review) or is_missed_review(db, date, user.id, review)
+  }
+
   puzzle = try access.marked_puzzle(db, user, date)
   board = board_of(db, date)
   usual = if access.is_teacher(user) { board.first()?.pupil_id } else { some(user.id) }
@@ -42,9 +55,36 @@ export query of_day(user: User, db: State, date: Date, pupil_id: Text?) -> Outco
 }
 
 fn board_of(db: State, date: Date) -> List<Placing> {
-  results = db.results.all().under(date).to_list()
+  claim lists_each_result(db, date, result)
+  claim is_placed(result)
+
+  in_order(placings(db, date, results_of(db, date)))
+}
+
+fn results_of(db: State, date: Date) -> List<((Date, Text), Result)> {
+  claim result.size == db.results.count_under(date)
+  claim every (key, marked) in result { key.0 == date and db.results.row(key) == marked }
+  claim every id: Text {
+    if db.results.row((date, id)) is not none {
+      any (key, _) in result { key.1 == id }
+    }
+  }
+
+  db.results.all().under(date).to_list()
+}
+
+fn placings(db: State, date: Date, results: [((Date, Text), Result)]) -> List<Placing> {
+  proved require every (key, marked) in results { key.0 == date and db.results.row(key) == marked }
+  claim result.size == results.size
+  claim every (key, _) in results {
+    any placing in result { placing.pupil_id == key.1 }
+  }
+
+  claim every placing in result { has_own_figures(db, date, placing) }
+  claim has_right_places(result)
+
   closeness = results.map(((_, marked)) => -marked.over_best())
-  board = results.map((((_, pupil_id), marked)) => Placing {
+  results.map((((_, pupil_id), marked)) => Placing {
     pupil_id,
     name: account.name_of(db, pupil_id),
     place: ranking.place(-marked.over_best(), closeness),
@@ -53,6 +93,12 @@ fn board_of(db: State, date: Date) -> List<Placing> {
     over_best: marked.over_best(),
     stars: ranking.stars(marked.over_best()),
   })
+}
+
+fn in_order(board: [Placing]) -> List<Placing> {
+  proved require has_right_places(board)
+  claim is_permutation(result, board)
+  claim is_placed(result)
 
   board.sorted_by(placing => (placing.place, placing.name[..]))
 }
