@@ -6,6 +6,7 @@ import ./main { play }
 import ./people { enrolled }
 import ./planning { march, set_melody }
 import ./results { play_first_day }
+import ./studio { change_settings }
 
 // On the first day Ann and Di earn 10 stars, Bo 6 and Cy 1. On the second, Bo earns 10, and Cy, who
 // is 4 over, earns 6.
@@ -16,6 +17,10 @@ fn play_two_days() -> List<TestClient> {
   enter(pupils[1], [1, 2, 3, 5])
   enter(pupils[2], [1, 2, 4, 5])
   pupils
+}
+
+fn stars_in(period: Period) -> List<Int> {
+  signed_in("teacher").send(Server.standings.list(period)).map(it => it.stars)
 }
 
 fn column(tab: BrowserTab, number: Int) -> List<Text> {
@@ -50,6 +55,33 @@ test "a day leaves the last 7 days on the eighth day after it" with scenarios, t
     expect tab.texts(css("tbody .name")) == ["Bo", "Cy"] and column(tab, 5) == ["10", "6"]
     tab.click("Last 30 days")
     expect column(tab, 5) == ["16", "10", "10", "7"]
+  })
+}
+
+test "a day leaves the last 30 days on the 31st day after it, and never leaves all time"
+    with scenarios {
+  play(() => {
+    _ = play_two_days()
+    wait(march(31).start_of_day() + 23h + 59m - Clock.now())
+    expect stars_in(:month) == [16, 10, 10, 7]
+    wait(1m)
+    expect stars_in(:month) == [10, 6]
+    wait(24h)
+    expect stars_in(:month).is_empty()
+    wait(24h * 400)
+    expect stars_in(:ever) == [16, 10, 10, 7]
+  })
+}
+
+test "the last 7 days go by the studio's midnight" with scenarios {
+  play(() => {
+    _ = play_two_days()
+    wait(24h)
+    change_settings(zone_name: "Asia/Tokyo")
+    wait(march(8).start_of_day() + 14h + 59m - Clock.now())
+    expect stars_in(:week) == [16, 10, 10, 7]
+    wait(1m)
+    expect stars_in(:week) == [10, 6]
   })
 }
 
