@@ -26,9 +26,12 @@ pub table HandSize | label: Str | reach: Reach {
 pub fn Reach.between(self, a: Finger, b: Finger) -> Int {
   claim 0 <= result <= @span
   claim (result == 0) == (a == b)
+  claim result == min(@gaps()[min(a, b) - 1..max(a, b) - 1].sum(), @span)
 
   min((@from_thumb(a) - @from_thumb(b)).abs(), @span)
 }
+
+spec fn Reach.gaps(self) -> [Int] { [@one_two, @two_three, @three_four, @four_five] }
 
 fn Reach.from_thumb(self, finger: Finger) -> Int {
   match finger {
@@ -41,7 +44,11 @@ fn Reach.from_thumb(self, finger: Finger) -> Int {
 }
 
 // How far the thumb reaches under a finger, or a finger over the thumb.
-pub fn Reach.crossing(self) -> Int { (@one_two + 1) / 2 }
+pub fn Reach.crossing(self) -> Int {
+  claim @one_two <= 2 * result <= @one_two + 1
+
+  (@one_two + 1) / 2
+}
 
 test "two fingers reach as far as the gaps between them, but no further than the hand" {
   reach = Reach { one_two: 7, two_three: 3, three_four: 1, four_five: 2, span: 12 }

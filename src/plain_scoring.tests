@@ -1,0 +1,130 @@
+// A slow, plain version of the scoring in NOTES.md. It calls none of the code that it checks, not
+// even a note's pitch or a hand's reach, which the scoring and its proof share.
+import ../share/costs { Charge, Costs }
+import ../share/music { Hand, Melody, Note }
+import ../share/reach { Finger, Reach }
+import ./scoring { Exercise }
+
+const key_names: [Str] = ["c", "", "d", "", "e", "f", "", "g", "", "a", "", "b"]
+
+// Counts keys up from C0.
+fn key_of(note: Note) -> Int {
+  natural = 12 * note.octave + (key_names.find(note.letter.name) else never)
+  match note.accidental {
+    :natural => natural
+    :sharp => natural + 1
+    :flat => natural - 1
+  }
+}
+
+fn reach_between(reach: Reach, low: Int, high: Int) -> Int {
+  gaps: List<Int> = [reach.one_two, reach.two_three, reach.three_four, reach.four_five]
+  min(gaps[low - 1..high - 1].sum(), reach.span)
+}
+
+fn move_charges(given: Exercise, at: Size, from: Int, to: Int) -> List<Charge> {
+  (notes, costs, reach) = (given.melody.notes, given.costs, given.reach)
+  rise = key_of(notes[at]) - key_of(notes[at - 1])
+  if rise == 0 { return [] }
+
+  // The right hand's fingers count up the keyboard, and the left hand's count down it.
+  (on_lower_key, on_higher_key) = if rise > 0 { (from, to) } else { (to, from) }
+  is_in_order = match given.melody.hand {
+    :right => on_lower_key < on_higher_key
+    :left => on_lower_key > on_higher_key
+  }
+
+  var charges = List<Charge>(), comfortable: Int = reach.span
+  if is_in_order {
+    comfortable = reach_between(reach, min(from, to), max(from, to))
+  } else if (from == 1 and to is 2..=4) or (to == 1 and from is 2..=4) {
+    charges.push(Charge { at, reason: :crossing, cost: costs.crossing })
+    comfortable = Int(reach.one_two).ceil_div(2)
+  } else {
+    charges.push(Charge { at, reason: :lift, cost: costs.lift })
+  }
+
+  too_far = rise.abs() - comfortable
+  if too_far > 0 {
+    charges.push(Charge { at, reason: :stretch(too_far), cost: too_far * costs.stretch })
+  }
+
+  charges
+}
+
+pub fn plain_bill(given: Exercise, fingers: [Finger]) -> List<Charge> {
+  var charges = List<Charge>()
+  for at, note in given.melody.notes {
+    if at > 0 {
+      charges.append(move_charges(given, at, fingers[at - 1], fingers[at]))
+    }
+
+    if fingers[at] == 1 and key_names[key_of(note) % 12] == "" {
+      charges.push(Charge { at, reason: :black_thumb, cost: given.costs.black_thumb })
+    }
+  }
+
+  charges
+}
+
+pub fn plain_total(given: Exercise, fingers: [Finger]) -> Int {
+  plain_bill(given, fingers).sum(charge => charge.cost)
+}
+
+// Tries every fingering, so keep the melody short.
+pub fn plain_least(given: Exercise) -> Int {
+  size = given.melody.notes.size
+  var least = Int.max_value()
+  for code in 0..Int(5).pow(size) {
+    fingers = List.filled_by(size, at => Finger.of(code / Int(5).pow(at) % 5 + 1) else never)
+    least = min(least, plain_total(given, fingers))
+  }
+
+  least
+}
+
+// Moves each note to an octave where that hand can play it, however it's spelled.
+pub fn melody_of(hand: Hand, notes: [Note]) -> Melody {
+  Melody {
+    hand,
+    notes: notes.map(note => {
+      is_high = note.octave % 2 == 1
+      match hand {
+        :right => Note { ..note, octave: if is_high { 5 } else { 4 } }
+        :left => Note { ..note, octave: if is_high or note.letter is :c { 3 } else { 2 } }
+      }
+    }),
+  }
+}
+
+type Playing = List<(Note, Finger)> where 4 <= it.size <= 24
+
+test "each listed cost has the name, the note and the price that the plain version gives" (
+  hand: Hand,
+  playing: Playing,
+  costs: Costs,
+  reach: Reach,
+) {
+  given = Exercise { melody: melody_of(hand, playing.map(it => it.0)), costs, reach }
+  fingers = playing.map(it => it.1)
+  expect given.score(fingers).charges == plain_bill(given, fingers)
+}
+
+test "every move between two keys is charged as the plain version says" (reach: Reach) {
+  prices = Costs { stretch: 2, crossing: 3, black_thumb: 5, lift: 7 }
+  for hand in Hand.all {
+    for note in music.read_notes(:right, "C4 C#4 D4 Eb4 E4 E#4 Gb4 G4 G#4 A4 Bb4 Cb5 B#4 F5 A5") {
+      melody = melody_of(hand, [
+        Note { letter: :c, octave: 4 },
+        note,
+        note,
+        Note { letter: :d, octave: 4 },
+      ])
+      given = Exercise { melody, costs: prices, reach }
+      for code in 0..25 {
+        (from, to) = (Finger.of(code / 5 + 1) else never, Finger.of(code % 5 + 1) else never)
+        expect given.score([from, to, from, to]).charges == plain_bill(given, [from, to, from, to])
+      }
+    }
+  }
+}
