@@ -1,14 +1,19 @@
-import calls { Edit }
+import calls { Edit, Seen }
+import time { Date }
 import server/access_test { Customer }
 import server/request_search
-import server/scenarios { anonymous }
+import server/scenarios { TestClient, anonymous, wait }
 import server/two_worlds
+import ../share/costs { usual_costs }
+import ../share/music { Melody }
+import ../share/reach { Finger, HandSize }
 import ./account { joined, signed_in }
-import ./entries { enter, entry_call }
+import ./entries { enter, entry_call, Terms }
 import ./main { play }
-import ./people { enrolled, invited }
-import ./planning { march, set_melody, Tune }
+import ./people { enrolled, invited, measure }
+import ./planning { arpeggio, march, set_melody, Tune }
 import ./days
+import ./reset
 
 // This fails if a pupil can see or change what's another's, or use what's only for teachers. It
 // finds each export by itself.
@@ -19,6 +24,8 @@ test "each route keeps users apart" with scenarios {
     :shared("/_calls/reset/*"),
     :shared_reply("POST /_calls/calendar/month"),  // Both count the whole studio's entries.
     :shared_reply("POST /_calls/entries/count"),
+    :shared_reply("POST /_calls/results/of_day"),  // Both list everyone, for days that are over.
+    :shared_reply("POST /_calls/standings/list"),
   ])
 }
 
@@ -28,28 +35,30 @@ test "only a teacher can tell what a pupil's email address is" with scenarios {
   set_time_limit(5m)
   two_worlds.run(play, worlds => {
     (teacher, bo) = (signed_in("teacher"), enrolled("bo"))
+    set_melody(march(1))
     _ = worlds.secretly_either(
       owner: teacher,
-      outsiders: [bo, anonymous()],
+      outsiders: [copy bo, anonymous()],
       () => teacher.post_call(Server.people.invite("Ann", "ann@example.com", :pupil)),
       () => teacher.post_call(Server.people.invite("Ann", "amy@example.com", :pupil)),
     )
+    guess_at([bo, anonymous()], march(1))
   })
 }
 
+// Yesterday has been marked, so that the results and the standings have something to show.
 test "until the day ends, nobody can tell which fingers a pupil chose" with scenarios {
   set_time_limit(5m)
-  two_worlds.run(play, worlds => {
-    (ann, bo, teacher) = (enrolled("ann"), enrolled("bo"), signed_in("teacher"))
-    set_melody(march(1))
+  two_worlds.run(play_with_puzzle, worlds => {
+    (ann, bo, teacher) = (signed_in("avocet"), signed_in("bittern"), signed_in("teacher"))
     (easy, awkward) = (entry_call(ann, [1, 2, 3, 5]), entry_call(ann, [3, 3, 3, 3]))
     _ = worlds.secretly_either(
       owner: ann,
-      outsiders: [copy bo, teacher, anonymous()],
+      outsiders: [copy bo, copy teacher, anonymous()],
       () => ann.post_call(easy),
       () => ann.post_call(awkward),
     )
-    enter(bo, [1, 2, 3, 5])
+    guess_at([bo, teacher, anonymous()], march(2))
   })
 }
 
@@ -57,14 +66,29 @@ test "a pupil can't tell anything about tomorrow's melody" with scenarios {
   set_time_limit(5m)
   two_worlds.run(play, worlds => {
     (ann, teacher) = (enrolled("ann"), signed_in("teacher"))
-    tune = Edit.of(none, some(Tune { title: "Surprise", notes: "C4 D4 E4 F4" }))
+    set_melody(march(1), "C4 D4 E4 F4")
+    enter(ann, [1, 2, 3, 4])
+    tune = Edit.of(none, some(Tune { title: "Surprise", notes: arpeggio }))
     _ = worlds.secretly(
       owner: teacher,
       outsiders: [copy ann, anonymous()],
       () => teacher.post_call(Server.planning.save(march(2), tune)),
     )
     _ = ann.post_call(Server.days.show(march(2)))
+    guess_at([ann, anonymous()], march(2))
   })
+}
+
+// Sends the calls whose arguments two_worlds can't make up, with a right guess at the melody.
+fn guess_at(outsiders: [TestClient], date: Date) {
+  melody = Melody.read(:right, arpeggio) catch _ { never }
+  terms = Terms { melody, costs: usual_costs, reach: HandSize.medium.reach, earlier: none }
+  for outsider in outsiders {
+    _ = outsider.post_call(Server.entries.hand_in(date, Seen.of(terms), [1, 2, 3]))
+    _ = outsider.post_call(Server.entries.hand_in(date, Seen.of(terms), [1, 2, 3, 5]))
+    _ = outsider.post_call(Server.planning.repeat_of(march(9), :right, arpeggio))
+    _ = outsider.post_call(Server.reset.set_password("a-guess", "a-password"))
+  }
 }
 
 // This sends generated requests, moves the clock and restarts the server.
@@ -73,20 +97,32 @@ test "no request breaks a rule or gets a 500" (seed: request_search.Seed) with s
   request_search.run(play_with_puzzle, seed, set_up_users)
 }
 
+// The first of March has been played and marked, and the second is open.
 fn play_with_puzzle(scene: fn()) {
   play(() => {
-    set_melody(march(1))
+    set_melody(march(1), title: "Yesterday")
+    for name in access_test.names { enter(enrolled(name), [1, 2, 4, 5]) }
+    for day in [2, 3] { set_melody(march(day)) }
+    wait(24h)
     scene()
   })
 }
 
+const for_visitors =
+  "/_calls/account/join /_calls/account/sign_in /_calls/reset/* /_calls/session /_calls/sign_out"
+
 // This is called for each of two pupils, on one server.
 fn set_up_users(name: Str) -> Customer {
-  (pupil, signed_out, teacher) = (enrolled(name), joined("old-{name}"), signed_in("teacher"))
+  (pupil, teacher) = (signed_in(name), signed_in("teacher"))
+  (signed_out, newcomer) = (joined("old-{name}"), joined("new-{name}"))
   expect signed_out.post("/_calls/sign_out", "").status() == 204
   (leaver, leaver_id) = invited("left-{name}", :teacher)
-  enter(pupil, [1, 2, 3, 5])
-  set_melody(march(2))
+
+  // The test can only try these as other people if they can be sent again, so each ends as it
+  // began.
+  set_melody(march(3))
+  measure(pupil, HandSize.medium.reach)
+  for third in [Finger(3), 4, 3] { enter(pupil, [1, 2, third, 5]) }
   Customer {
     people: [pupil],
     staff: [copy teacher],
@@ -94,7 +130,11 @@ fn set_up_users(name: Str) -> Customer {
       "/_calls/people/*", "/_calls/planning/*", "/_calls/entries/handed_in",
       "/_calls/studio/update", "/_calls/studio/zone_names",
     ],
-    refused: [(signed_out, "/_calls/account/me")],
+    refused: [
+      (signed_out, "/_calls/* except {for_visitors}"),
+      (newcomer, "/_calls/* except /_calls/account/* {for_visitors}"),
+      (copy teacher, "/_calls/entries/hand_in"),
+    ],
     leavers: [(leaver, teacher.new_call(Server.people.set_disabled(leaver_id, true)))],
   }
 }

@@ -75,6 +75,21 @@ test "a teacher can disable another, even the first, but not themselves" with sc
   })
 }
 
+test "a teacher can withdraw an invitation, but not once it's been accepted" with scenarios {
+  play(() => {
+    (teacher, (bo, bo_id)) = (signed_in("teacher"), invited("bo"))
+    measure(bo, HandSize.small.reach)
+    teacher.send(Server.people.invite("cy", "cy@example.com", :pupil))
+    cy_id = id_of(teacher, "cy")
+    expect bo.send(Server.people.withdraw(cy_id)) fails e and e.kind is :forbidden
+    teacher.send(Server.people.withdraw(cy_id))
+    expect teacher.send(Server.people.withdraw(bo_id)) fails _
+
+    expect teacher.send(Server.people.list()).map(it => (it.name, it.reach)).sorted_by(it => it.0)
+      == [("Teacher", none), ("bo", some(HandSize.small.reach))]
+  })
+}
+
 test "a newcomer waits until the teacher has recorded their reach" with scenarios, test_tabs {
   play(() => {
     ann = joined("ann")
