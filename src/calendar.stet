@@ -15,6 +15,11 @@ pub data Month { first: Date, today: Date, squares: List<Square> }
 
 // Gives the month that has the date `around`, or else the studio's today.
 export query month(user: User, db: State, now: Now, around: Date?) -> Month {
+  // privacy.stet proves that a listing gives no secret away.
+  claim if succeeds {
+    every square in result.squares { square.puzzle == listing(db, user, now, square.date) }
+  }
+
   today = studio.today(db.studio, now)
   shown = (around else today).year_month()
   dates = shown.first_day().through(shown.last_day())
@@ -22,7 +27,7 @@ export query month(user: User, db: State, now: Now, around: Date?) -> Month {
   Month { first: shown.first_day(), today, squares }
 }
 
-fn listing(db: State, user: User, now: Moment, date: Date) -> Listing? {
+pub fn listing(db: State, user: User, now: Moment, date: Date) -> Listing? {
   puzzle = try access.puzzle(db, user, now, date)
   Listing {
     title: puzzle.title,

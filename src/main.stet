@@ -15,6 +15,7 @@ import server/saved_state
 import ./access
 import ./marking
 import ./people
+import ./privacy
 import ./puzzles
 import ./routes
 import ./scoring

@@ -122,6 +122,10 @@ pub data Latest { date: Date, title: Text, stars: Int? }
 
 // The last day that has been marked.
 export query latest(user: User, db: State) -> Latest? {
+  claim if succeeds and result is some(shown) {
+    db.puzzles.row(shown.date) is some(saved) and saved.is_marked and saved.title == shown.title
+  }
+
   access.check_in_studio(db, user)
   for row in db.puzzles.all().reversed() {
     (date, puzzle) = (row.key(), row.value())
