@@ -22,6 +22,11 @@ export mutation hand_in(
   seen: Seen<Terms>,
   fingers: List<Finger>,
 ) {
+  // What's saved is what the pupil chose, for the day that they chose it for.
+  claim if succeeds {
+    db.entries.row((date, tx.user_id))?.read(private_rows.read_as(tx.user_id))?.fingers == fingers
+  }
+
   reach = access.player_reach(db, tx)
   puzzle = access.puzzle_to_play(db, tx.now, date)
   earlier = access.own_entry(db, user, date)?.fingers

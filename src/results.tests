@@ -1,9 +1,10 @@
+import tasks
 import test_tabs { css }
 import server/scenarios { TestClient, anonymous, becomes_true, kill, start, wait }
 import ../share/costs { Costs, usual_costs }
 import ../share/reach { HandSize }
 import ./account { joined, signed_in }
-import ./entries { enter }
+import ./entries { enter, entry_call }
 import ./main { play }
 import ./people { enrolled, measure }
 import ./planning { march, set_melody }
@@ -92,6 +93,34 @@ test "a day is marked once, even if the server crashes or its disk fails at midn
     simulate(() => wait(2s))
     expect becomes_true(2m, () => outcome_for(ann) is not none)
     expect summary(outcome_for(ann)) == first_board
+  })
+}
+
+test "of the entries that race midnight, just those that were accepted are marked" with scenarios {
+  play(() => {
+    pupils = [enrolled("Ann"), enrolled("Bo"), enrolled("Cy")]
+    set_melody(march(1))
+    enter(pupils[0], [3, 3, 3, 3])
+    entries = pupils.map(pupil => entry_call(pupil, [1, 2, 3, 5]))
+    (midnight, lead) = (march(2).start_of_day(), each(0ms, 1ms, 5ms, 20ms))
+    wait(midnight - 1s - Clock.now())
+    var accepted = List<Bool>()
+    simulate(only: [], () => {
+      accepted = tasks.map_index(3, i => {
+        _ = tasks.sleep(midnight - lead * i - Clock.now())
+        reply = pupils[i].post_call(entries[i])
+        expect reply.status() is 200 | 403
+        reply.status() == 200
+      })
+    })
+
+    // Ann's change is sent at midnight itself, so her first entry stands.
+    expect not accepted[0]
+    expect becomes_true(5s, () => outcome_for(pupils[0]) is not none)
+    expect outcome_for(pupils[0])?.review?.played?.fingers == [3, 3, 3, 3]
+    for i in 1..3 {
+      expect (outcome_for(pupils[i])?.review?.played is not none) == accepted[i]
+    }
   })
 }
 
