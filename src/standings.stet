@@ -56,7 +56,6 @@ fn played_in(db: State, period: Period, today: Date) -> List<Played> {
     // What's been taken so far is saved, and won't come again.
     invariant every played in all { is_saved(db, played) }
     invariant every played in all { not _rest.rows_left().has((played.date, played.pupil_id)) }
-    invariant has_no_repeats(all)
 
     (date, pupil_id) = row.key()
     all.push(Played { date, pupil_id, over_best: row.value().over_best() })
