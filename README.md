@@ -7,29 +7,49 @@ A daily puzzle for a piano studio. The teacher records each pupil's reach, sets 
 Open http://127.0.0.1:8081 and sign in with those, as the teacher. The first screen lists what's left to set up. Pupils join by themselves or are invited, and `stet run` prints the mail that they'd get. Any teacher can demote or disable another. The tests and `--watch` need Node 22.15 or later.
 
 ## What's proved
-`stet prove` shows these for every input, and those about saved data for every mutation and job.
-- Marking compares an entry with a fingering that no other beats, for the reach that the entry was handed in with.
-- A fingering's listed costs add up exactly to its total, and that total is what the rules in src/scoring_spec.stet give.
-- Only a pupil can hand in or change their own entry, and only during its day. It has a finger for each note, and the reach that was on record for them.
-- Only a teacher can record a reach, change the settings or set a melody. Once a day has an entry or is over, its melody, costs and deadline don't change.
-- A result is never saved before its day ends, and never changes.
-- An entry is only read for its own pupil, by the marking, and by the store's rules. Only the marking, and the review of a day that has been marked, can ask for a cheapest fingering.
+`stet prove` shows these for every input, and those about saved data for every mutation and job. It takes Stet's store and sign-in on trust.
+
+**Scoring**
+- A fingering's listed costs add up exactly to its total, and that total is what the rules in src/scoring_spec.stet give. Two fingers reach as far as NOTES.md says.
+- No fingering is cheaper than the one that's shown as the cheapest, whether to a pupil who played or to one who missed the day.
+
+**Saved data.** These are also checked at each change, and none may skip its proof. They say nothing of rows that an earlier release saved.
+- Only a pupil can hand in or change their own entry, and only during its day. It has the fingers that they chose, one for each note, and the reach that was on record for them.
+- Only a teacher can record a reach, change the settings, set a melody or set someone else's name. Once a day has an entry or is over, its melody, costs and deadline don't change.
+- A day isn't marked before it ends. When it is, each entry gets a result, and a result never changes.
+- A result is its entry's bill for that day's melody and prices, beside the cheapest fingering for the reach that it was handed in with.
+
+**Secrets**
+- An entry is only read for its own pupil, by the marking, and by the store's rules.
+- Only the marking, the store's rules and the answer to a marked puzzle can use the scoring or the solver. Only those first two can mark a puzzle, even a copy of one, as long as src/puzzles.stet gains no other way to. So a new query can't score or solve an open day, unless it writes the scoring out again.
+- A classmate's fingers make no difference to a day's screen, a square of the calendar, the count of entries, a day's results, the standings, or whether an entry is accepted, until they're marked. Nor does a later day's melody, for a pupil. That includes refusals, but not how long a reply takes. src/privacy.stet lists those calls by hand, so a new one is only tested.
+- None of this hides the answer to a melody that the teacher has set before.
+
+**Who came closest**
+- A marked day's board lists everyone with a result once, with their own totals and stars. A place is one more than the number who came closer to their own cheapest, and the board runs from first to last. A review shows the result that was saved.
+- The standings list each pupil once, with the stars, days and perfect days of the results that were found for them, and are placed and ordered by stars. Each result that's found is a saved one, and counts once. A period begins exactly 7 or 30 days before today. Finding every result from that day on, and no earlier one, is only tested.
 - Coming closer never earns fewer stars, and a better score always has a better place.
 
-Two more rules are checked on every change, but not proved: each entry gets a result, and that result has the pupil's own fingers and reach.
-
 ## What's only tested
-- A note's pitch and color, and how far each pair of fingers reaches. The scoring and its proof share those.
-- The name and the note that each listed cost has, and which of several cheapest fingerings is shown.
-- When midnight is in the studio's zone, and that each entry is then marked against that day's puzzle, even after a crash.
-- That no reply gives away an entry, a later day's melody or an email address, and that a newcomer sees nothing.
-- Adding up the day's board and the standings, and everything that the page shows. No test hears the sound.
+Two plain versions of the rules, which share no logic with the server, are compared with it on generated input:
+- src/plain_scoring.tests checks a note's pitch and color, which the scoring and its proof share, and the name and the note that each listed cost has.
+- src/plain_studio.tests plays up to four days, with new reaches, costs and crashes among them. It checks every board, review and list of standings, including the averages, the order of ties, and that a fair entry is accepted.
+
+Searches in src/access.tests find every route by themselves:
+- A visitor and a newcomer are refused by each route but those for accounts, and a pupil by each that's for teachers.
+- No reply gives away an open entry, a later day's melody or an email address. These can't try a valid link for setting a password.
+- No run of generated requests breaks a rule or gets a 500. These never get to set a password or withdraw an invitation, which have scenes of their own.
+
+Examples cover the rest:
+- When midnight is in the studio's zone, and that the day does get marked then, even after a crash or as entries arrive.
+- Which of several cheapest fingerings is shown, and whose review is.
+- Everything that the page shows. No test hears the sound.
 
 `stet test` runs the tests, and `--scripts` also opens the built server in Chromium.
 
 ## Where things are
 - share/ has notes, reaches and costs, which both sides use.
-- src/ is the server. Start with scoring.stet and solver.stet, which is the dynamic programming. state.stet has the saved data, rules.stet how it may change, access.stet who may see it, and marking.stet what happens at midnight.
+- src/ is the server. Start with scoring.stet and solver.stet, which is the dynamic programming. state.stet and puzzles.stet have the saved data, rules.stet how it may change, access.stet who may see it, and marking.stet what happens at midnight. privacy.stet and the files that end in _spec are only for proofs.
 - site/src/ is the page, with a file for each screen. play.stet is the puzzle, and review.stet its answer.
 
 The page uses Stet's look, data tables, tabs, dialog, toasts, combobox, shortcuts, avatars and icons. Stet has no part for a staff, a keyboard or a hand. The calendar and a fingering's list of costs are plain lists and not data tables, since their order mustn't change.
