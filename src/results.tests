@@ -1,7 +1,7 @@
 import tasks
 import test_tabs { css }
 import server/scenarios { TestClient, anonymous, becomes_true, kill, start, wait }
-import ../share/costs { Costs, usual_costs }
+import ../share/costs { Charge, Costs, usual_costs }
 import ../share/reach { HandSize }
 import ./account { joined, signed_in }
 import ./entries { enter, entry_call }
@@ -71,6 +71,19 @@ test "a later reach or new costs don't change what was handed in, or its result"
     wait(16h)
     expect summary(outcome_for(ann)) == first_board
     expect outcome_for(ann)?.review?.reach == HandSize.small.reach
+  })
+}
+
+test "an octave is no stretch for a pupil whose whole hand was recorded as one" with scenarios {
+  play(() => {
+    // A small hand's gaps add up to 10.
+    ann = enrolled("Ann", :small)
+    measure(ann, Reach { ..HandSize.small.reach, span: 12 })
+    set_melody(march(1), "C4 C5 C4 C#5")
+    enter(ann, [1, 5, 1, 5])
+    wait(15h)
+    played = outcome_for(ann)?.review?.played else never
+    expect played.charges == [Charge { at: 3, reason: :stretch(1), cost: 2 }]
   })
 }
 
