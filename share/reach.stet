@@ -31,6 +31,14 @@ pub fn Reach.between(self, a: Finger, b: Finger) -> Int {
   min((@from_thumb(a) - @from_thumb(b)).abs(), @span)
 }
 
+// Nobody is charged for a stretch that their teacher recorded as comfortable, or let off a wider
+// one.
+pub proof fn fingers_reach_what_was_recorded(reach: Reach) {
+  claim reach.between(1, 2) == reach.one_two and reach.between(2, 3) == reach.two_three
+  claim reach.between(3, 4) == reach.three_four and reach.between(4, 5) == reach.four_five
+  claim reach.between(1, 5) == reach.span and reach.between(5, 1) == reach.span
+}
+
 spec fn Reach.gaps(self) -> [Int] { [@one_two, @two_three, @three_four, @four_five] }
 
 fn Reach.from_thumb(self, finger: Finger) -> Int {
