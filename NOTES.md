@@ -23,7 +23,7 @@ The game:
 
 ## Other rules
 - A melody has 4 to 24 notes, for one hand, and no rhythm. The right hand plays from F3 to C6, and the left from C2 to G4. There's one melody a day at most.
-- A reach is five distances, in half steps: between each two neighboring fingers, and from the thumb to the little finger. Two fingers reach as far as the gaps between them add up to, but never further than the whole hand. It's used for both hands.
+- A reach is five distances, in half steps: between each two neighboring fingers, and from the thumb to the little finger. The thumb and little finger reach just what was recorded for them. Any other two reach as far as the gaps between them add up to, but never further than the whole hand. It's used for both hands.
 - A stretch costs the teacher's price for each half step beyond the reach of that move.
 - A thumb crossing is the thumb passing under finger 2, 3 or 4, or one of those passing over it. It reaches half as far as the thumb and finger 2 do, rounded up.
 - A lift is the same finger on a new key, or any other crossing. It reaches as far as the whole hand.

@@ -10,7 +10,7 @@ Open http://127.0.0.1:8081 and sign in with those, as the teacher. The first scr
 `stet prove` shows these for every input, and those about saved data for every mutation and job. It takes Stet's store and sign-in on trust.
 
 **Scoring**
-- A fingering's listed costs add up exactly to its total, and that total is what the rules in src/scoring_spec.stet give. Two fingers reach as far as NOTES.md says.
+- A fingering's listed costs add up exactly to its total, and that total is what the rules in src/scoring_spec.stet give. Fingers reach each distance that the teacher recorded, and the other pairs as far as NOTES.md says.
 - No fingering is cheaper than the one that's shown as the cheapest, whether to a pupil who played or to one who missed the day.
 
 **Saved data.** These are also checked at each change, and none may skip its proof. They say nothing of rows that an earlier release saved.

@@ -26,8 +26,13 @@ pub table HandSize | label: Str | reach: Reach {
 pub fn Reach.between(self, a: Finger, b: Finger) -> Int {
   claim 0 <= result <= @span
   claim (result == 0) == (a == b)
-  claim result == min(@gaps()[min(a, b) - 1..max(a, b) - 1].sum(), @span)
+  claim if max(a, b) - min(a, b) == 4 {
+    result == @span
+  } else {
+    result == min(@gaps()[min(a, b) - 1..max(a, b) - 1].sum(), @span)
+  }
 
+  if min(a, b) == thumb and max(a, b) == little_finger { return @span }
   min((@from_thumb(a) - @from_thumb(b)).abs(), @span)
 }
 

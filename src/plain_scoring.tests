@@ -18,6 +18,7 @@ fn key_of(note: Note) -> Int {
 }
 
 fn reach_between(reach: Reach, low: Int, high: Int) -> Int {
+  if (low, high) == (1, 5) { return reach.span }
   gaps: List<Int> = [reach.one_two, reach.two_three, reach.three_four, reach.four_five]
   min(gaps[low - 1..high - 1].sum(), reach.span)
 }
