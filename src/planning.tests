@@ -75,6 +75,18 @@ test "a pupil can't plan a day" with scenarios {
   })
 }
 
+fn warning_for(notes: Str, hand: Hand = :right) -> Date? {
+  signed_in("teacher").send(Server.planning.repeat_of(march(2), hand, notes))
+}
+
+test "a melody is still a repeat if it's spelled with flats, or is an octave higher"
+    with scenarios {
+  play(() => {
+    set_melody(march(1), "D4 E4 F#4 G4")
+    expect warning_for(each("D4 E4 Gb4 G4", "D5 E5 F#5 G5")) == march(1)
+  })
+}
+
 test "new settings apply to days that aren't over, even where the clocks change" with scenarios {
   play(() => {
     for day in [1, 13, 14] { set_melody(march(day)) }
