@@ -129,3 +129,19 @@ test "every move between two keys is charged as the plain version says" (reach: 
     }
   }
 }
+
+// Whether the two are billed alike for a hand that reaches almost nothing, whichever two fingers
+// take turns at them. That tries every move between each two notes.
+pub fn are_scored_alike(one: Melody, other: Melody) -> Bool {
+  if one.notes.size != other.notes.size { return false }
+  costs = Costs { stretch: 2, crossing: 3, black_thumb: 5, lift: 7 }
+  reach = Reach { one_two: 1, two_three: 1, three_four: 1, four_five: 1, span: 4 }
+  for code in 0..25 {
+    pair = [Finger.of(code / 5 + 1) else never, Finger.of(code % 5 + 1) else never]
+    fingers = List.filled_by(one.notes.size, at => pair[at % 2])
+    if plain_bill(Exercise { melody: one, costs, reach }, fingers)
+      != plain_bill(Exercise { melody: other, costs, reach }, fingers) { return false }
+  }
+
+  true
+}

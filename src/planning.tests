@@ -1,9 +1,11 @@
 import test_tabs { css, open_blank_tab }
 import server/scenarios { wait }
 import ../share/costs { Costs, usual_costs }
+import ../share/music { Note }
 import ./account { joined, sign_in_by_form, signed_in }
 import ./main { play }
 import ./people { enrolled }
+import ./plain_scoring { are_scored_alike, melody_of }
 import ./studio { change_settings }
 import ./days
 
@@ -75,15 +77,47 @@ test "a pupil can't plan a day" with scenarios {
   })
 }
 
-fn warning_for(notes: Str, hand: Hand = :right) -> Date? {
-  signed_in("teacher").send(Server.planning.repeat_of(march(2), hand, notes))
-}
-
 test "a melody is still a repeat if it's spelled with flats, or is an octave higher"
     with scenarios {
   play(() => {
     set_melody(march(1), "D4 E4 F#4 G4")
-    expect warning_for(each("D4 E4 Gb4 G4", "D5 E5 F#5 G5")) == march(1)
+    again = each("D4 E4 Gb4 G4", "D5 E5 F#5 G5")
+    expect signed_in("teacher").send(Server.planning.repeat_of(march(2), :right, again)) == march(1)
+  })
+}
+
+const key_names: [Str] = ["C", "Db", "D", "Eb", "E", "F", "F#", "G", "G#", "A", "Bb", "B"]
+
+// The melody on other keys, upright and upside down, and with its last note right or wrong.
+fn variations(melody: Melody) -> List<Text> {
+  first = melody.notes[0].pitch()
+  var all = List<Text>()
+  for start in first - 12..=first + 12 {
+    for (direction, slip) in [(1, 0), (-1, 0), (1, 1)] {
+      var keys = melody.notes.map(note => start + direction * (note.pitch() - first))
+      keys[keys.size - 1] += slip
+      all.push(keys.map(key => "{key_names[key.floor_mod(12)]}{key / 12 - 1}").join(" "))
+    }
+  }
+
+  all
+}
+
+test "the teacher is warned of just those melodies that are scored like another day's" (
+  hand: Hand,
+  notes: [Note; 4],
+) with scenarios {
+  set_time_limit(2m)
+  play(() => {
+    (teacher, earlier) = (signed_in("teacher"), melody_of(hand, notes))
+    set_melody(march(1), music.write_notes(earlier.notes), hand: hand)
+    for typed in variations(earlier) {
+      for other_hand in Hand.all {
+        later = Melody.read(other_hand, typed) catch _ { continue }
+        warning = teacher.send(Server.planning.repeat_of(march(2), other_hand, typed))
+        expect warning == if are_scored_alike(earlier, later) { some(march(1)) } else { none }
+      }
+    }
   })
 }
 
