@@ -36,5 +36,5 @@ The game:
 - A day earns 10 stars for matching the cheapest fingering, one fewer for each point over it, and at least 1 for handing in. The standings go by stars, over the last 7 days, the last 30, or all time. A period begins 7 or 30 days before the studio's today, and has every marked day since. Tied pupils are listed by name, there and on a day's board.
 - A pupil who missed a day can still see the cheapest fingering for their present reach, once it's over.
 - Fingers that haven't been handed in are kept while a pupil looks at other screens, but not through a reload.
-- A teacher may set a melody again, but is warned that its answer will have been seen.
+- A teacher may set a melody again, but is warned that its answer will have been seen. That includes any melody with the same steps and the same black keys, however it's spelled, in another octave or key, or mirrored for the other hand.
 - A pupil who is disabled keeps their results, and an entry that they had handed in is still scored.

@@ -4,6 +4,7 @@ import time { Date }
 import server/backend { Now, Staff, Tx }
 import ../share/music { Hand, Melody }
 import ./puzzles { Puzzle }
+import ./scoring
 import ./state { State }
 import ./studio
 
@@ -69,11 +70,13 @@ export mutation remove(_: Staff, edit db: State, edit tx: Tx, date: Date, seen: 
   db.puzzles.remove(date)
 }
 
-// Finds another day that has these notes, since the earlier one's answer gives away the later's.
+// Finds another day that's fingered like this, since the earlier one's answer gives away the
+// later's.
 export query repeat_of(_: Staff, db: State, date: Date, hand: Hand, notes: Text) -> Date? {
   melody = Melody.read(hand, notes) catch _ { return none }
+  shapes = scoring.shapes_of(melody)
   for row in db.puzzles.all().reversed() {
-    if row.key() != date and row.value().melody == melody { return row.key() }
+    if row.key() != date and scoring.shapes_of(row.value().melody) == shapes { return row.key() }
   }
 
   none

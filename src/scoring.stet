@@ -30,6 +30,18 @@ fn outward_steps(hand: Hand, from: Note, to: Note) -> Int {
   }
 }
 
+// All that the scoring looks at in a note. Melodies that have the same shapes have the same answer,
+// whatever their spelling, octave or hand.
+pub data Shape { outward: Int, is_black: Bool }
+
+pub fn shapes_of(melody: Melody) -> List<Shape> {
+  notes = melody.notes
+  List.filled_by(notes.size, at => Shape {
+    outward: outward_steps(melody.hand, notes[max(at - 1, 0)], notes[at]),
+    is_black: notes[at].is_black(),
+  })
+}
+
 // The charges for playing the note at `at` with `finger`, when the one before had `previous`. The
 // first note has none before it, so there `previous` is ignored.
 pub fn Exercise.charges_at(self, at: Size, previous: Finger, finger: Finger) -> List<Charge> {

@@ -58,7 +58,7 @@ view TuneForm(date: Date, saved: Tune?) {
     <NotesField hand={@hand} text={edit @draft.notes}/>
     if @repeated_on is some(some(other)) {
       <p class="alert warning">
-        "These notes are also set for {locale.date(other)}, so the first day's answer gives away the second's."
+        "A melody with the same moves is also set for {locale.date(other)}, so the first day's answer gives away the second's."
       </p>
     }
     <footer>
