@@ -176,6 +176,16 @@ test "the teacher plays a melody in, corrects it, and then removes it" with scen
   })
 }
 
+test "Remove last note takes one note from a melody that was typed with commas"
+    with scenarios, test_tabs {
+  play(() => {
+    tab = signed_in("teacher").open_tab("/plan/2027-03-02")
+    tab.type("Notes", "C4,D4,E4,F4,G4")
+    tab.click("Remove last note")
+    expect tab.texts(css(".note-name")) == ["C4", "D4", "E4", "F4"]
+  })
+}
+
 test "the teacher starts from a tune, and is warned if it has been set" with scenarios, test_tabs {
   play(() => {
     set_melody(march(1), "D3 A2 B2 F#2 G2 D2 G2 A2", hand: :left)
