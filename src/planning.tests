@@ -186,6 +186,31 @@ test "Remove last note takes one note from a melody that was typed with commas"
   })
 }
 
+type Separator = Int where 0 <= it <= 5
+
+// A tab comes from pasting a row of a spreadsheet.
+const separators: [Str] = [",", " ", ", ", " , ", "  ", "\t"]
+
+test "the editor takes the notes one at a time, whatever is between them" (
+  notes: [Note; 4],
+  between: [Separator; 4],
+) with scenarios, test_tabs {
+  set_time_limit(2m)
+  play(() => {
+    names = melody_of(:right, notes).notes.map(note => note.name())
+    typed = List.filled_by(4, at => "{names[at]}{separators[between[at]]}").join("")
+    tab = signed_in("teacher").open_tab("/plan/2027-03-02")
+    tab.type("Notes", "{typed}F#")
+    expect tab.texts(css(".note-name")) == names
+
+    tab.type("Notes", typed)
+    for left in reverse 0..4 {
+      tab.click("Remove last note")
+      expect tab.texts(css(".note-name")) == names[..left]
+    }
+  })
+}
+
 test "the teacher starts from a tune, and is warned if it has been set" with scenarios, test_tabs {
   play(() => {
     set_melody(march(1), "D3 A2 B2 F#2 G2 D2 G2 A2", hand: :left)
