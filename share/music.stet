@@ -71,10 +71,14 @@ pub data Melody { hand: Hand, notes: List<Note> }
 // What's wrong with a melody that was typed, in words for the teacher.
 pub data Unplayable { reason: Text }
 
-// Reads notes that have spaces or commas between them.
+// Typed notes have spaces or commas between them.
+pub fn split_notes(text: Str) -> List<Text> {
+  text.replace(",", " ").words().list().map(word => Text(word))
+}
+
 pub fn read_notes(hand: Hand, text: Str) -> List<Note> {
   var notes = List<Note>()
-  for word in text.replace(",", " ").words() {
+  for word in split_notes(text) {
     note = Note.parse(word)
       else fail Unplayable { reason: "“{word}” isn't a note. Write notes like C4, F#4 or Bb3." }
     if not hand.can_play(note) {

@@ -97,8 +97,9 @@ view NotesField(hand: Hand, edit text: Draft<Text>) {
   }
 
   fn remove_last() {
-    (before, last) = @text.text().trim().cut_last(' ')
-    @text.set(if last is none { "" } else { before })
+    var words = music.split_notes(@text.text())
+    _ = words.pop()
+    @text.set(words.join(" "))
   }
 
   <Staff hand={hand} notes={@notes} selected={@selected} on.select={@selected = value}/>
@@ -140,7 +141,7 @@ data Reading { notes: List<Note>, problem: Text? }
 // Keeps the notes before the first mistake, so the staff doesn't empty while one is half typed.
 fn read_so_far(hand: Hand, text: Str) -> Reading {
   var notes = List<Note>()
-  for word in text.words() {
+  for word in music.split_notes(text) {
     more = music.read_notes(hand, word) catch e { return Reading { notes, problem: e.reason } }
     notes.append(more)
   }
