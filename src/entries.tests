@@ -179,6 +179,26 @@ test "a pupil chooses fingers on the hand, hands in, and changes their mind"
   })
 }
 
+// Bo's entry fixes the first day's deadline, so a move to the east opens the second beside it.
+fn open_two_days() {
+  for day in [1, 2] { set_melody(march(day)) }
+  enter(enrolled("bo"), [1, 2, 3, 5])
+  wait(7h)
+  change_settings(zone_name: "Asia/Tokyo")
+}
+
+test "fingers chosen for one day are kept while a pupil tries another" with scenarios, test_tabs {
+  play(() => {
+    open_two_days()
+    tab = enrolled("ann").open_tab("/days/2027-03-01")
+    choose(tab, [1, 2, 3])
+    tab.click("The day after")
+    choose(tab, [5])
+    tab.click("The day before")
+    expect tab.texts(css(".finger-chip")) == ["1", "2", "3", ""]
+  })
+}
+
 test "the staff and the keyboard draw each note in its place" with scenarios, test_tabs {
   play(() => {
     ann = enrolled("ann")
