@@ -199,6 +199,30 @@ test "fingers chosen for one day are kept while a pupil tries another" with scen
   })
 }
 
+// A pupil gives every note of a day one finger, and may hand that in before they move on.
+data Visit { finger: Finger?, hands_in: Bool }
+
+test "each day shows the fingers that were last chosen for it" (visits: [Visit; 4])
+    with scenarios, test_tabs {
+  set_time_limit(2m)
+  play(() => {
+    open_two_days()
+    tab = enrolled("ann").open_tab("/days/2027-03-01")
+    tab.click("Mute")  // Sound needs a real browser, which is slower.
+    var chosen: List<Text> = ["", ""]
+    for i, visit in visits {
+      if visit.finger is some(finger) {
+        choose(tab, [finger; 4])
+        chosen[i % 2] = "{finger}"
+      }
+
+      if visit.hands_in and not tab.is_disabled("Hand in") { tab.click("Hand in") }
+      tab.click(if i % 2 == 0 { "The day after" } else { "The day before" })
+      expect tab.texts(css(".finger-chip")) == List.filled(4, chosen[(i + 1) % 2])
+    }
+  })
+}
+
 test "the staff and the keyboard draw each note in its place" with scenarios, test_tabs {
   play(() => {
     ann = enrolled("ann")
