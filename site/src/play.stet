@@ -14,10 +14,11 @@ import ./price_list { PriceList, ReachList }
 import ./staff { FingerChip, Staff }
 import ./wording
 
-data Unsent { date: Date, melody: Melody, fingers: List<Finger?> }
+data Unsent { melody: Melody, fingers: List<Finger?> }
 
-// This is outside the view, so that a look at another screen doesn't lose it.
-var unsent: Unsent? = none
+// This is outside the view, so that a look at another screen doesn't lose it. It goes by day,
+// since two can be open after a change of time zone.
+var unsent = Map<Date, Unsent>()
 
 type Shortcut = choose(Finger) | back | forward | clear
 
@@ -33,7 +34,7 @@ const commands: List<Command<Shortcut>> = [
 ]
 
 fn fingers_to_show(date: Date, melody: Melody, entry: OwnEntry?) -> List<Finger?> {
-  if @unsent is some(work) and work.date == date and work.melody == melody { return work.fingers }
+  if @unsent.get(date) is some(work) and work.melody == melody { return work.fingers }
   if entry is some(saved) { return saved.fingers.map(finger => some(finger)) }
   melody.notes.map(_ => none)
 }
@@ -55,7 +56,7 @@ pub view Play(date: Date, puzzle: Shown, reach: Reach, entry: OwnEntry?) {
   fn set_finger(finger: Finger?) {
     var changed = copy @fingers
     changed[@at] = finger
-    @unsent = Unsent { date, melody: @melody, fingers: changed }
+    @unsent[date] = Unsent { melody: @melody, fingers: changed }
   }
 
   fn run(shortcut: Shortcut) {
@@ -143,7 +144,7 @@ view HandIn(date: Date, puzzle: Shown, reach: Reach, entry: OwnEntry?, fingers: 
     await Server.entries.hand_in(date, @decision.seen, @chosen)
 
     // They may have changed a finger while it was on its way.
-    if @unsent?.fingers == sent { @unsent = none }
+    if @unsent.get(date)?.fingers == sent { _ = @unsent.swap_remove(date) }
   }
 
   <div class="row end">
