@@ -1,10 +1,12 @@
 import test_tabs { BrowserTab, css }
-import server/scenarios { TestClient, wait }
-import ./account { joined, signed_in }
+import server/scenarios { TestClient, anonymous, checkpoint, wait }
+import ../share/reach { HandSize }
+import ./account { joined, mailed_code, signed_in, UserName }
 import ./entries { enter }
 import ./main { play }
-import ./people { enrolled }
+import ./people { enrolled, measure }
 import ./planning { march, set_melody }
+import ./reset
 import ./results { play_first_day }
 import ./studio { change_settings }
 
@@ -82,6 +84,30 @@ test "the last 7 days go by the studio's midnight" with scenarios {
     expect stars_in(:week) == [16, 10, 10, 7]
     wait(1m)
     expect stars_in(:week) == [10, 6]
+  })
+}
+
+test "tied pupils are listed by name, whatever its case or accents" with scenarios {
+  play(() => {
+    teacher = signed_in("teacher")
+    set_melody(march(1))
+    for i, name in ["Zoe", "Émile", "ann", "Bo"] {
+      since = checkpoint()
+      teacher.send(Server.people.invite(UserName(name), "p{i}@example.com", :pupil))
+      anonymous().send(Server.reset.set_password(mailed_code("p{i}", since), "a-password"))
+      pupil = signed_in("p{i}")
+      measure(pupil, HandSize.medium.reach)
+      enter(pupil, [1, 2, 3, 5])
+    }
+
+    wait(15h)
+    listed = if each(true, false) {
+      teacher.send(Server.standings.list(:ever)).map(it => it.name)
+    } else {
+      (teacher.send(Server.results.of_day(march(1), none)) else never).board.map(it => it.name)
+    }
+
+    expect listed == ["ann", "Bo", "Émile", "Zoe"]
   })
 }
 
