@@ -1,6 +1,7 @@
 // What the studio sees of a day once it has been marked.
 import fields
 import time { Date }
+import extra/text_order
 import server/backend { User }
 import ../share/costs { Scored }
 import ../share/reach { Reach }
@@ -100,7 +101,7 @@ fn in_order(board: [Placing]) -> List<Placing> {
   claim is_permutation(result, board)
   claim is_placed(result)
 
-  board.sorted_by(placing => (placing.place, placing.name[..]))
+  board.sorted_by(placing => (placing.place, text_order.sort_key(placing.name)))
 }
 
 fn review_of(db: State, date: Date, pupil_id: Text) -> Review? {

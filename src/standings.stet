@@ -1,6 +1,7 @@
 // The studio's standings, over many days.
 import fields
 import time { Date }
+import extra/text_order
 import server/backend { Now, User }
 import ./access
 import ./account
@@ -131,5 +132,5 @@ fn in_order(standings: [Standing]) -> List<Standing> {
   claim is_permutation(result, standings)
   claim is_placed(result)
 
-  standings.sorted_by(standing => (standing.place, standing.name[..]))
+  standings.sorted_by(standing => (standing.place, text_order.sort_key(standing.name)))
 }
