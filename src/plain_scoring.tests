@@ -140,7 +140,9 @@ pub fn are_scored_alike(one: Melody, other: Melody) -> Bool {
     pair = [Finger.of(code / 5 + 1) else never, Finger.of(code % 5 + 1) else never]
     fingers = List.filled_by(one.notes.size, at => pair[at % 2])
     if plain_bill(Exercise { melody: one, costs, reach }, fingers)
-      != plain_bill(Exercise { melody: other, costs, reach }, fingers) { return false }
+        != plain_bill(Exercise { melody: other, costs, reach }, fingers) {
+      return false
+    }
   }
 
   true

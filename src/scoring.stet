@@ -83,6 +83,10 @@ pub fn Exercise.score(self, fingers: List<Finger>) -> Scored {
   claim result.fingers == fingers
   claim result.total == cost_of(self, fingers)
 
+  // Scored's `where` says that the charges add up to the total. This proves that its check never
+  // fails. The exception is for a sum that overflows, which 24 notes can't come near.
+  claim never panics except [prelude.Slice.sum]
+
   var charges = List<Charge>()
   for at, finger in fingers {
     // The charges so far are exactly the cost of the notes so far.
