@@ -1,5 +1,6 @@
 import test_tabs { BrowserTab, css }
 import server/scenarios { TestClient, anonymous, checkpoint, wait }
+import ../share/costs { Scored }
 import ../share/reach { HandSize }
 import ./account { joined, mailed_code, signed_in, UserName }
 import ./entries { enter }
@@ -8,6 +9,7 @@ import ./people { enrolled, measure }
 import ./planning { march, set_melody }
 import ./reset
 import ./results { play_first_day }
+import ./state { Result }
 import ./studio { change_settings }
 
 // On the first day Ann and Di earn 10 stars, Bo 6 and Cy 1. On the second, Bo earns 10, and Cy, who
@@ -73,6 +75,26 @@ test "a day leaves the last 30 days on the 31st day after it, and never leaves a
     wait(24h * 400)
     expect stars_in(:ever) == [16, 10, 10, 7]
   })
+}
+
+type DaysFrom2000 = Int where 0 <= it <= 73000
+
+// The scenes are all in one month, and the proofs don't know how the store orders dates.
+test "a period finds just its own days, across the end of any month or year" (
+  offset: DaysFrom2000,
+) {
+  today = Date { year: 2000, month: 1, day: 1 }.plus_days(offset) else never
+  free = Scored { fingers: [], charges: [], total: 0 }
+  var db = State {}
+  for days_ago in 1..=400 {
+    marked = Result { reach: HandSize.small.reach, played: free, best: free }
+    db.results.put((today.plus_days(-days_ago) else never, "ann"), marked)
+  }
+
+  for (period, days) in [(Period.week, 7), (:month, 30), (:ever, 400)] {
+    found = played_in(db, period, today).map(it => time.days_between(it.date, today))
+    expect found.sorted() == List.filled_by(days, i => i + 1)
+  }
 }
 
 test "the last 7 days go by the studio's midnight" with scenarios {
