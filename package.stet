@@ -9,8 +9,6 @@ limits src/main.stet
   may edit ($DATA or data) including $MORE_DATA
   // No change is left out of the proofs of State.rules.
   nobody may use saved_state.Tx.skip_proof
-  // No change is left out of the proofs of State.rules.
-  nobody may use saved_state.Tx.skip_proof
 
 // The sites that the page may load from or send to. It checks each address against this as it runs (stet doc NEEDS, Pages).
 limits site
