@@ -4,7 +4,9 @@
 - **Is a fourth cost all right?** The brief names three: stretches, thumb crossings and thumbs on black keys. With only those, hopping along on one finger, or crossing 3 over 2, would be free, and would beat every real fingering. So the teacher also sets a cost for a *lift*, which is any move that can't be played without letting go.
 - **Does "nobody" include the teacher?** We took it that it does. Until the day ends she sees who has handed in, but no entry and no cheapest fingering.
 - **How do days add up in the standings?** The brief only says who came closest. A plain sum of how far off someone was would reward staying away, so each day earns stars instead (below).
-- **Should a melody that's set again be allowed?** The brief says that nobody sees the cheapest fingering until the day ends, but an earlier day with the same notes still shows its answer. For now the teacher is only warned.
+- **Should a melody that's set again be allowed?** The brief says that nobody sees the cheapest fingering until the day ends, but an earlier day with the same notes still shows its answer. For now the teacher is only warned, and not even that if she adds, drops or changes a note. The other choices are to refuse a repeat, or to give no stars for one.
+- **Should a new time zone be able to end today at once?** If it's already tomorrow in the new zone, and nobody has handed in, today's puzzle is marked and its answer shown, and tomorrow's melody opens. There's no warning, and going back to the old zone doesn't reopen the day. If someone has handed in, both days are open for a while, and Today shows just the later. The other choices are to ask the teacher first, or to start a new zone on the next day.
+- **Should a name be correctable, or have to be different from the others?** Nobody can change one once its owner has joined, and the first teacher's is "Teacher". Two pupils may have the same name, and the boards then don't tell them apart.
 
 ## Rules that always hold
 Who may see and do what:
@@ -33,7 +35,7 @@ The game:
 - A day runs from midnight to midnight in the studio's time zone, which is UTC until a teacher sets it. New costs or a new zone apply to each day that isn't over and has no entries yet.
 - A pupil may hand in again until the day ends, and the last entry counts. It's scored with the reach that they had when they handed it in.
 - A day's places go by how far each entry was over its own cheapest fingering. Ties share a place, as in 1, 1, 3.
-- A day earns 10 stars for matching the cheapest fingering, one fewer for each point over it, and at least 1 for handing in. The standings go by stars, over the last 7 days, the last 30, or all time. A period begins 7 or 30 days before the studio's today, and has every marked day since. Tied pupils are listed by name, there and on a day's board.
+- A day earns 10 stars for matching the cheapest fingering, one fewer for each point over it, and at least 1 for handing in. The standings go by stars, over the last 7 days, the last 30, or all time. A period begins 7 or 30 days before the studio's today, and has every marked day since. Tied pupils are listed by name, ignoring case and accents, there and on a day's board.
 - A pupil who missed a day can still see the cheapest fingering for their present reach, once it's over.
 - Fingers that haven't been handed in are kept while a pupil looks at other screens, but not through a reload.
 - A teacher may set a melody again, but is warned that its answer will have been seen. That includes any melody with the same steps and the same black keys, however it's spelled, in another octave or key, or mirrored for the other hand.

@@ -13,7 +13,7 @@ Open http://127.0.0.1:8081 and sign in with those, as the teacher. The first scr
 - A fingering's listed costs add up exactly to its total, and that total is what the rules in src/scoring_spec.stet give. Fingers reach each distance that the teacher recorded, and the other pairs as far as NOTES.md says.
 - No fingering is cheaper than the one that's shown as the cheapest, whether to a pupil who played or to one who missed the day.
 
-**Saved data.** These are also checked at each change, and none may skip its proof. They say nothing of rows that an earlier release saved.
+**Saved data.** These are also checked at each change, and none may skip its proof. They say nothing of rows that an earlier release saved. Here and under Secrets, a day's melody, prices and hours are the ones that were saved with its puzzle. That those are what the teacher typed and set, from midnight to midnight in her zone, is only tested.
 - Only a pupil can hand in or change their own entry, and only during its day. It has the fingers that they chose, one for each note, and the reach that was on record for them.
 - Only a teacher can record a reach, change the settings, set a melody or set someone else's name. Once a day has an entry or is over, its melody, costs and deadline don't change.
 - A day isn't marked before it ends. When it is, each entry gets a result, and a result never changes.
@@ -23,7 +23,7 @@ Open http://127.0.0.1:8081 and sign in with those, as the teacher. The first scr
 - An entry is only read for its own pupil, by the marking, and by the store's rules.
 - Only the marking, the store's rules and the answer to a marked puzzle can use the scoring or the solver. Only those first two can mark a puzzle, even a copy of one, as long as src/puzzles.stet gains no other way to. So a new query can't score or solve an open day, unless it writes the scoring out again.
 - A classmate's fingers make no difference to a day's screen, a square of the calendar, the count of entries, a day's results, the standings, or whether an entry is accepted, until they're marked. Nor does a later day's melody, for a pupil. That includes refusals, but not how long a reply takes. src/privacy.stet lists those calls by hand, so a new one is only tested.
-- None of this hides the answer to a melody that the teacher has set before.
+- None of this hides the answer to a melody that the teacher has set before. Warning her of one is only tested.
 
 **Who came closest**
 - A marked day's board lists everyone with a result once, with their own totals and stars. A place is one more than the number who came closer to their own cheapest, and the board runs from first to last. A review shows the result that was saved.
@@ -34,6 +34,8 @@ Open http://127.0.0.1:8081 and sign in with those, as the teacher. The first scr
 Two plain versions of the rules, which share no logic with the server, are compared with it on generated input:
 - src/plain_scoring.tests checks a note's pitch and color, which the scoring and its proof share, and the name and the note that each listed cost has.
 - src/plain_studio.tests plays up to four days, with new reaches, costs and crashes among them. It checks every board, review and list of standings, including the averages, the order of ties, and that a fair entry is accepted.
+
+Other generated tests check which melodies are warned of as repeats, which days a period finds, how the editor splits typed notes, and that fingers are kept until they're handed in.
 
 Searches in src/access.tests find every route by themselves:
 - A visitor and a newcomer are refused by each route but those for accounts, and a pupil by each that's for teachers.
