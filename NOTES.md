@@ -1,9 +1,6 @@
 # Notes
 
 ## Open questions
-- **Is a fourth cost all right?** The brief names three: stretches, thumb crossings and thumbs on black keys. With only those, hopping along on one finger, or crossing 3 over 2, would be free, and would beat every real fingering. So the teacher also sets a cost for a *lift*, which is any move that can't be played without letting go.
-- **Does "nobody" include the teacher?** We took it that it does. Until the day ends she sees who has handed in, but no entry and no cheapest fingering.
-- **How do days add up in the standings?** The brief only says who came closest. A plain sum of how far off someone was would reward staying away, so each day earns stars instead (below).
 - **Should a melody that's set again be allowed?** The brief says that nobody sees the cheapest fingering until the day ends, but an earlier day with the same notes still shows its answer. For now the teacher is only warned, and not even that if she adds, drops or changes a note. The other choices are to refuse a repeat, or to give no stars for one.
 - **Should a new time zone be able to end today at once?** If it's already tomorrow in the new zone, and nobody has handed in, today's puzzle is marked and its answer shown, and tomorrow's melody opens. There's no warning, and going back to the old zone doesn't reopen the day. If someone has handed in, both days are open for a while, and Today shows just the later. The other choices are to ask the teacher first, or to start a new zone on the next day.
 - **Should a name be correctable, or have to be different from the others?** Nobody can change one once its owner has joined, and the first teacher's is "Teacher". Two pupils may have the same name, and the boards then don't tell them apart.
@@ -18,7 +15,7 @@ Who may see and do what:
 The game:
 - Each pupil is measured against the cheapest fingering for their own reach, and no fingering is cheaper than that one.
 - The costs that are listed for a fingering add up exactly to its total.
-- Until the day ends, nobody sees the cheapest fingering, a score, or anyone else's entry.
+- Until the day ends, nobody sees the cheapest fingering, a score, or anyone else's entry. That includes the teacher, who only sees who has handed in.
 - Only a pupil can hand in or change their entry, and only during its day. It has one finger for every note.
 - Once someone has handed in, or the day is over, that day's melody, costs and deadline don't change.
 - When the day ends, every entry gets one result, at that day's melody and costs, which never changes afterward.
@@ -28,7 +25,7 @@ The game:
 - A reach is five distances, in half steps: between each two neighboring fingers, and from the thumb to the little finger. The thumb and little finger reach just what was recorded for them. Any other two reach as far as the gaps between them add up to, but never further than the whole hand. It's used for both hands.
 - A stretch costs the teacher's price for each half step beyond the reach of that move.
 - A thumb crossing is the thumb passing under finger 2, 3 or 4, or one of those passing over it. It reaches half as far as the thumb and finger 2 do, rounded up.
-- A lift is the same finger on a new key, or any other crossing. It reaches as far as the whole hand.
+- The teacher also sets a cost for a lift, which is the same finger on a new key, or any other crossing. It reaches as far as the whole hand.
 - Playing the same key again is free with any finger. A thumb on a black key is charged each time, even on the first note.
 - Each cost is a whole number from 0 to 20.
 - Where several fingerings are cheapest, all count as perfect, and the one that's shown is the one that keeps closest to a finger for each white key.
