@@ -1,0 +1,58 @@
+// A melody that's set again mustn't give away the open day's answer.
+import server/scenarios { TestClient, wait }
+import ./account { signed_in }
+import ./days
+import ./entries { enter }
+import ./main { play }
+import ./people { enrolled }
+import ./planning { march, set_melody }
+import ./results { Outcome }
+import ./standings
+
+// The first and third of March have the same scale. Ann hands in on the first, and Bo doesn't.
+fn repeat_the_scale() -> (TestClient, TestClient) {
+  (ann, bo) = (enrolled("Ann"), enrolled("Bo"))
+  for day in [1, 3] { set_melody(march(day), "C4 D4 E4 F4 G4 A4 B4 C5") }
+  enter(ann, [1, 2, 3, 1, 2, 3, 4, 5])
+  (ann, bo)
+}
+
+fn outcome(person: TestClient, day: Int, pupil_id: Text? = none) -> Outcome {
+  person.send(Server.results.of_day(march(day), pupil_id)) else panic("the day isn't marked")
+}
+
+test "a day's fingerings are hidden from everyone while its melody is open again" with scenarios {
+  play(() => {
+    ((ann, bo), teacher) = (repeat_the_scale(), signed_in("teacher"))
+    ann_id = copy ann.send(Server.account.me()).id
+    wait(24h)
+    for pupil in [copy ann, copy bo] { expect outcome(pupil, 1).review?.best.total == 2 }
+
+    wait(24h)
+    for person in [copy ann, copy bo, copy teacher] {
+      expect outcome(person, 1).review is none and outcome(person, 1, ann_id).review is none
+      expect person.send(Server.days.show(march(1))).entry is none
+      expect outcome(person, 1).board.map(it => (it.place, it.name, it.stars)) == [(1, "Ann", 10)]
+      expect person.send(Server.standings.list(:week)).map(it => (it.place, it.name, it.stars))
+        == [(1, "Ann", 10)]
+    }
+
+    wait(24h)
+    expect outcome(teacher, 1).review?.played?.fingers == [1, 2, 3, 1, 2, 3, 4, 5]
+    for day in [1, 3] {
+      for pupil in [copy ann, copy bo] { expect outcome(pupil, day).review?.best.total == 2 }
+    }
+  })
+}
+
+test "fingerings return at once if the open day's melody stops being alike" with scenarios {
+  play(() => {
+    ann = enrolled("Ann")
+    set_melody(march(1), "C4 D4 E4 F4 G4")
+    set_melody(march(2), "G4 A4 B4 C5 D5")
+    wait(24h)
+    expect outcome(ann, 1).review is none
+    set_melody(march(2), "G4 A4 B4 C5 E5")
+    expect outcome(ann, 1).review?.best.fingers == [1, 2, 3, 4, 5]
+  })
+}
