@@ -62,6 +62,31 @@ test "until the day ends, nobody can tell which fingers a pupil chose" with scen
   })
 }
 
+// Both fingerings are free, so the board is the same. Ann's second session is an outsider too.
+test "while a melody is open again, nobody can tell how it was fingered before" with scenarios {
+  set_time_limit(5m)
+  two_worlds.run(play, worlds => {
+    (ann, bo, teacher) = (enrolled("ann"), enrolled("bo"), signed_in("teacher"))
+    ann_later = signed_in("Ann")
+    set_melody(march(1), "C4 D4 E4 F4")
+    set_melody(march(2), "G4 A4 B4 C5")
+    (low, high) = (entry_call(ann, [1, 2, 3, 4]), entry_call(ann, [2, 3, 4, 5]))
+    _ = worlds.secretly_either(
+      owner: ann,
+      outsiders: [copy ann_later, copy bo, copy teacher],
+      () => ann.post_call(low),
+      () => ann.post_call(high),
+    )
+    _ = ann.post_call(Server.days.show(march(1)))
+    wait(24h)
+    for outsider in [copy ann_later, copy bo, copy teacher] {
+      _ = outsider.post_call(Server.days.show(march(1)))
+    }
+
+    guess_at([ann_later, bo, teacher], march(1))
+  })
+}
+
 test "a pupil can't tell anything about tomorrow's melody" with scenarios {
   set_time_limit(5m)
   two_worlds.run(play, worlds => {

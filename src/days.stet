@@ -6,6 +6,7 @@ import ../share/music { Melody }
 import ../share/reach { Finger, Reach }
 import ./access
 import ./puzzles { Puzzle }
+import ./repeats_spec { answers_an_open_day, is_open_day }
 import ./state { State }
 import ./studio
 
@@ -20,6 +21,10 @@ pub data Day { key date: Date, today: Date, puzzle: Shown? = none, entry: OwnEnt
 
 // With no date, this gives the studio's today.
 export query show(user: User, db: State, now: Now, wanted: Date?) -> Day {
+  claim if succeeds and result.entry is not none {
+    is_open_day(db, result.date, now) or not answers_an_open_day(db, result.date, now)
+  }
+
   today = studio.today(db.studio, now)
   date = wanted else today
   puzzle = access.puzzle(db, user, now, date) else return Day { date, today }

@@ -74,9 +74,8 @@ export mutation remove(_: Staff, edit db: State, edit tx: Tx, date: Date, seen: 
 // later's.
 export query repeat_of(_: Staff, db: State, date: Date, hand: Hand, notes: Text) -> Date? {
   melody = Melody.read(hand, notes) catch _ { return none }
-  shapes = scoring.shapes_of(melody)
   for row in db.puzzles.all().reversed() {
-    if row.key() != date and scoring.shapes_of(row.value().melody) == shapes { return row.key() }
+    if row.key() != date and scoring.are_alike(row.value().melody, melody) { return row.key() }
   }
 
   none

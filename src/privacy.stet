@@ -110,9 +110,9 @@ pub fn outcome_keeps_secrets(
 ) -> ProofOnly<Bool> fails nothing {
   claim result
 
-  before = reply(() => results.of_day(user, db, date, pupil_id))
+  before = reply(() => results.of_day(user, db, now, date, pupil_id))
   if not change(edit db, user, now, secret) { return proof_only(true) }
-  after = reply(() => results.of_day(user, db, date, pupil_id))
+  after = reply(() => results.of_day(user, db, now, date, pupil_id))
   proof_only(identical(before, after))
 }
 

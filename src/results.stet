@@ -2,7 +2,7 @@
 import fields
 import time { Date }
 import extra/text_order
-import server/backend { User }
+import server/backend { Now, User }
 import ../share/costs { Scored }
 import ../share/reach { Reach }
 import ./access
@@ -10,6 +10,7 @@ import ./account
 import ./marking
 import ./puzzles { Puzzle }
 import ./ranking
+import ./repeats_spec { answers_an_open_day }
 import ./results_spec {
   has_own_figures, has_right_places, is_board, is_missed_review, is_placed, is_saved_review,
   lists_each_result,
@@ -35,7 +36,7 @@ pub data Review { key pupil_id: Text, name: Text, reach: Reach, played: Scored?,
 pub data Outcome { board: List<Placing>, review: Review? }
 
 // Reviews the pupil who is asked for. By default that's the user, or for a teacher, the winner.
-export query of_day(user: User, db: State, date: Date, pupil_id: Text?) -> Outcome? {
+export query of_day(user: User, db: State, now: Now, date: Date, pupil_id: Text?) -> Outcome? {
   claim if succeeds {
     (result is not none) == (db.puzzles.row(date)?.is_marked == true)
   }
@@ -44,6 +45,8 @@ export query of_day(user: User, db: State, date: Date, pupil_id: Text?) -> Outco
   claim if succeeds and result?.review is some(review) {
     is_saved_review(db, date, review) or is_missed_review(db, date, user.id, review)
   }
+
+  claim if succeeds and result?.review is not none { not answers_an_open_day(db, date, now) }
 
   puzzle = try access.marked_puzzle(db, user, date)
   board = board_of(db, date)

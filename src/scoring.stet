@@ -32,9 +32,11 @@ fn outward_steps(hand: Hand, from: Note, to: Note) -> Int {
 
 // All that the scoring looks at in a note. Melodies that have the same shapes have the same answer,
 // whatever their spelling, octave or hand.
-pub data Shape { outward: Int, is_black: Bool }
+data Shape { outward: Int, is_black: Bool }
 
-pub fn shapes_of(melody: Melody) -> List<Shape> {
+pub fn are_alike(one: Melody, other: Melody) -> Bool { shapes_of(one) == shapes_of(other) }
+
+fn shapes_of(melody: Melody) -> List<Shape> {
   notes = melody.notes
   List.filled_by(notes.size, at => Shape {
     outward: outward_steps(melody.hand, notes[max(at - 1, 0)], notes[at]),
