@@ -1,7 +1,6 @@
 # Notes
 
 ## Open questions
-- **Should a melody that's set again be allowed?** The brief says that nobody sees the cheapest fingering until the day ends, but an earlier day with the same notes still shows its answer. For now the teacher is only warned, and not even that if she adds, drops or changes a note. The other choices are to refuse a repeat, or to give no stars for one.
 - **Should a new time zone be able to end today at once?** If it's already tomorrow in the new zone, and nobody has handed in, today's puzzle is marked and its answer shown, and tomorrow's melody opens. There's no warning, and going back to the old zone doesn't reopen the day. If someone has handed in, both days are open for a while, and Today shows just the later. The other choices are to ask the teacher first, or to start a new zone on the next day.
 - **Should a name be correctable, or have to be different from the others?** Nobody can change one once its owner has joined, and the first teacher's is "Teacher". Two pupils may have the same name, and the boards then don't tell them apart.
 
@@ -16,6 +15,7 @@ The game:
 - Each pupil is measured against the cheapest fingering for their own reach, and no fingering is cheaper than that one.
 - The costs that are listed for a fingering add up exactly to its total.
 - Until the day ends, nobody sees the cheapest fingering, a score, or anyone else's entry. That includes the teacher, who only sees who has handed in.
+- While a puzzle is open, nobody can get a fingering from any day with an alike melody, other than a pupil's own entry for an open day.
 - Only a pupil can hand in or change their entry, and only during its day. It has one finger for every note.
 - Once someone has handed in, or the day is over, that day's melody, costs and deadline don't change.
 - When the day ends, every entry gets one result, at that day's melody and costs, which never changes afterward.
@@ -33,7 +33,9 @@ The game:
 - A pupil may hand in again until the day ends, and the last entry counts. It's scored with the reach that they had when they handed it in.
 - A day's places go by how far each entry was over its own cheapest fingering. Ties share a place, as in 1, 1, 3.
 - A day earns 10 stars for matching the cheapest fingering, one fewer for each point over it, and at least 1 for handing in. The standings go by stars, over the last 7 days, the last 30, or all time. A period begins 7 or 30 days before the studio's today, and has every marked day since. Tied pupils are listed by name, ignoring case and accents, there and on a day's board.
-- A pupil who missed a day can still see the cheapest fingering for their present reach, once it's over.
+- A pupil who missed a day can still see the cheapest fingering for their present reach, once it's over, unless its fingerings are hidden.
 - Fingers that haven't been handed in are kept while a pupil looks at other screens, but not through a reload.
-- A teacher may set a melody again, but is warned that its answer will have been seen. That includes any melody with the same steps and the same black keys, however it's spelled, in another octave or key, or mirrored for the other hand.
+- Two melodies are alike if they have the same steps and the same black keys, however they're spelled, in another octave or key, or mirrored for the other hand. A teacher may set one that's like another day's, and is warned that fingerings will be hidden.
+- While a day is open, each finished day with an alike melody shows no fingering and no list of costs to anyone. It still shows its melody and its board, with the totals, and its stars still count. Its fingerings return as soon as no alike day is open.
+- Such a day says that they return when the last alike day that's open now ends, by the reader's clock. A later day's melody hides nothing, and doesn't change that time, since it's still a secret.
 - A pupil who is disabled keeps their results, and an entry that they had handed in is still scored.

@@ -2,6 +2,8 @@
 
 A daily puzzle for a piano studio. The teacher records each pupil's reach, sets what awkward moves cost, and enters a short melody for each day. Pupils choose a finger for every note. At midnight the entries lock, and each pupil sees their awkward moves beside the cheapest fingering for their own hand. The standings show who came closest. NOTES.md has the rules in full.
 
+A teacher may come back to a passage. While it's open, each finished day with an alike melody hides its fingerings. That has two limits: what a pupil remembers is theirs to use, and a melody with a note added, dropped or changed is a different melody, so it hides nothing.
+
     ADMIN_EMAIL=you@example.com ADMIN_PASSWORD='a long password' stet run --watch
 
 Open http://127.0.0.1:8081 and sign in with those, as the teacher. The first screen lists what's left to set up. Pupils join by themselves or are invited, and `stet run` prints the mail that they'd get. Any teacher can demote or disable another. The tests and `--watch` need Node 22.15 or later.
@@ -23,7 +25,7 @@ Open http://127.0.0.1:8081 and sign in with those, as the teacher. The first scr
 - An entry is only read for its own pupil, by the marking, and by the store's rules.
 - Only the marking, the store's rules and the answer to a marked puzzle can use the scoring or the solver. Only those first two can mark a puzzle, even a copy of one, as long as src/puzzles.stet gains no other way to. So a new query can't score or solve an open day, unless it writes the scoring out again.
 - A classmate's fingers make no difference to a day's screen, a square of the calendar, the count of entries, a day's results, the standings, or whether an entry is accepted, until they're marked. Nor does a later day's melody, for a pupil. That includes refusals, but not how long a reply takes. src/privacy.stet lists those calls by hand, so a new one is only tested.
-- None of this hides the answer to a melody that the teacher has set before. Warning her of one is only tested.
+- While a puzzle is open, no day with an alike melody shows anyone a review, or an entry other than their own for an open day. A day's results only say that they're hidden while an alike day is open. Which melodies count as alike is only tested, and so are the warning to the teacher, that the fingerings come back, and that no other query sends any.
 
 **Who came closest**
 - A marked day's board lists everyone with a result once, with their own totals and stars. A place is one more than the number who came closer to their own cheapest, and the board runs from first to last. A review shows the result that was saved.
@@ -39,7 +41,7 @@ Other generated tests check which melodies are warned of as repeats, which days 
 
 Searches in src/access.tests find every route by themselves:
 - A visitor and a newcomer are refused by each route but those for accounts, and a pupil by each that's for teachers.
-- No reply gives away an open entry, a later day's melody or an email address. These can't try a valid link for setting a password.
+- No reply gives away an open entry, an entry for a melody that's open again, a later day's melody or an email address. These can't try a valid link for setting a password.
 - No run of generated requests breaks a rule or gets a 500. These never get to set a password or withdraw an invitation, which have scenes of their own.
 
 Examples cover the rest:

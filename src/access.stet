@@ -6,7 +6,9 @@ import server/backend { Tx, User }
 import server/private_rows
 import ../share/reach { Reach }
 import ./puzzles { Puzzle }
+import ./repeats_spec { alike_until }
 import ./roles { Role }
+import ./scoring
 import ./state { Entry, State }
 
 pub fn is_teacher(user: User) -> Bool { roles.with_rank(user.role) is :teacher }
@@ -54,9 +56,31 @@ pub fn marked_puzzle(db: State, user: User, date: Date) -> Puzzle? {
   if found.is_marked { found } else { none }
 }
 
-pub fn own_entry(db: State, user: User, date: Date) -> Entry? {
+// A day's fingerings would answer any open day that has an alike melody. This gives the time when
+// the last of those ends, or none if there aren't any. It mustn't give away a later day's melody.
+pub fn hidden_until(db: State, now: Moment, puzzle: Puzzle) -> Moment? {
+  claim every date: Date {
+    if alike_until(db, date, now, puzzle.melody) is some(closes) {
+      result is some(last) and closes <= last
+    }
+  }
+
+  claim if result is not none {
+    any date: Date { alike_until(db, date, now, puzzle.melody) == result }
+  }
+
+  db.open_days(now)
+    .filter(((_, open)) => scoring.are_alike(puzzle.melody, open.melody))
+    .map(((_, open)) => open.closes)
+    .max()
+}
+
+// Once its own day is over, an entry is hidden whenever that day's other fingerings are.
+pub fn own_entry(db: State, user: User, now: Moment, date: Date) -> Entry? {
   claim if result is not none { db.entries.row((date, user.id))?.owner == user.id }
 
   stored = try db.entries.get((date, user.id))
+  played = try db.puzzles.get(date)
+  if not played.is_open(now) and hidden_until(db, now, played) is not none { return none }
   copy try stored.read(private_rows.read_as(user.id))
 }

@@ -36,8 +36,8 @@ export query show(user: User, db: State, now: Now, wanted: Date?) -> Day {
     phase: phase_of(puzzle, now),
   }
 
-  entry =
-    access.own_entry(db, user, date).map(it => OwnEntry { fingers: it.fingers, reach: it.reach })
+  entry = access.own_entry(db, user, now, date)
+    .map(it => OwnEntry { fingers: it.fingers, reach: it.reach })
   Day { date, today, puzzle: shown, entry }
 }
 

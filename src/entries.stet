@@ -29,7 +29,7 @@ export mutation hand_in(
 
   reach = access.player_reach(db, tx)
   puzzle = access.puzzle_to_play(db, tx.now, date)
-  earlier = access.own_entry(db, user, date)?.fingers
+  earlier = access.own_entry(db, user, tx.now, date)?.fingers
   seen.check_unchanged(Terms { melody: puzzle.melody, costs: puzzle.costs, reach, earlier })
   if fingers.size != puzzle.melody.notes.size {
     fail calls.invalid("Choose one finger for each of the {puzzle.melody.notes.size} notes.")

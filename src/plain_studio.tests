@@ -154,7 +154,7 @@ fn check_standings(plain: Plain) {
 // `date` is the day that has just been played.
 fn check_day(plain: Plain, date: Date) {
   for pupil in Pupil.all {
-    Outcome { board, review } = outcome(pupil, date) else panic("the day isn't marked")
+    Outcome { board, review, .. } = outcome(pupil, date) else panic("the day isn't marked")
     listed = board.map(it => {
       "{it.place}. {it.name} {it.total} {it.best_total} {it.over_best} {it.stars}"
     })

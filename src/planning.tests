@@ -219,6 +219,10 @@ test "the teacher starts from a tune, and is warned if it has been set" with sce
     expect not tab.has_text(css("form"), "also set for")
     tab.type("Or start from", "Pachelbel's bass")
     expect tab.has_text(css("form"), "also set for Mar 1, 2027")
+    expect tab.has_text(
+      css("form"),
+      "the fingerings of any that's over will be hidden from everyone",
+    )
     tab.click("Save melody")
     expect tab.is_visible("Left hand") and tab.is_visible("Hidden from pupils")
   })

@@ -4,10 +4,12 @@ import time { Date }
 import server/backend { Now, Tx, User }
 import server/private_rows { Private }
 import ../share/reach { Finger }
+import ./access
 import ./calendar
 import ./days
 import ./entries { Terms }
 import ./puzzles { Puzzle }
+import ./repeats_spec { alike_until }
 import ./results
 import ./roles { Role }
 import ./standings { Period }
@@ -51,6 +53,24 @@ fn change(edit db: State, user: User, now: Moment, secret: Secret) -> Bool {
   }
 }
 
+// Two walks of the puzzles aren't known to agree, so this goes by what `hidden_until` claims.
+proof fn hiding_goes_by_open_days(one: State, other: State, now: Moment) {
+  require every date: Date {
+    identical(one.puzzles.row(date), other.puzzles.row(date))
+      or (is_later(one.puzzles.row(date), now) and is_later(other.puzzles.row(date), now))
+  }
+
+  claim every puzzle: Puzzle {
+    access.hidden_until(one, now, puzzle) == access.hidden_until(other, now, puzzle)
+  }
+
+  prove every puzzle: Puzzle {
+    every date: Date {
+      alike_until(one, date, now, puzzle.melody) == alike_until(other, date, now, puzzle.melody)
+    }
+  }
+}
+
 // ## The proofs
 // Add one for each new query that reads a puzzle, an entry or a result. `results.latest` has none,
 // since a proof can't compare two walks of a table that has changed.
@@ -64,8 +84,10 @@ pub fn day_keeps_secrets(
 ) -> ProofOnly<Bool> fails nothing {
   claim result
 
+  spec was = db
   before = reply(() => days.show(user, db, now, wanted))
   if not change(edit db, user, now, secret) { return proof_only(true) }
+  proof hiding_goes_by_open_days(was, db, now)
   after = reply(() => days.show(user, db, now, wanted))
   proof_only(identical(before, after))
 }
@@ -110,8 +132,10 @@ pub fn outcome_keeps_secrets(
 ) -> ProofOnly<Bool> fails nothing {
   claim result
 
+  spec was = db
   before = reply(() => results.of_day(user, db, now, date, pupil_id))
   if not change(edit db, user, now, secret) { return proof_only(true) }
+  proof hiding_goes_by_open_days(was, db, now)
   after = reply(() => results.of_day(user, db, now, date, pupil_id))
   proof_only(identical(before, after))
 }

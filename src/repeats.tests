@@ -1,5 +1,6 @@
 // A melody that's set again mustn't give away the open day's answer.
-import server/scenarios { TestClient, wait }
+import test_tabs { css }
+import server/scenarios { TestClient, becomes_true, wait }
 import ./account { signed_in }
 import ./days
 import ./entries { enter }
@@ -8,6 +9,7 @@ import ./people { enrolled }
 import ./planning { march, set_melody }
 import ./results { Outcome }
 import ./standings
+import ./studio { change_settings }
 
 // The first and third of March have the same scale. Ann hands in on the first, and Bo doesn't.
 fn repeat_the_scale() -> (TestClient, TestClient) {
@@ -54,5 +56,61 @@ test "fingerings return at once if the open day's melody stops being alike" with
     expect outcome(ann, 1).review is none
     set_melody(march(2), "G4 A4 B4 C5 E5")
     expect outcome(ann, 1).review?.best.fingers == [1, 2, 3, 4, 5]
+  })
+}
+
+test "of two alike days that are open together, the first is hidden from when it ends"
+    with scenarios {
+  play(() => {
+    ann = enrolled("Ann")
+    for day in [1, 2] { set_melody(march(day)) }
+    enter(ann, [1, 2, 3, 5])
+    wait(7h)
+    change_settings(zone_name: "Asia/Tokyo")
+    enter(ann, [1, 2, 4, 5])
+    expect ann.send(Server.days.show(march(1))).entry?.fingers == [1, 2, 3, 5]
+
+    wait(8h)
+    expect ann.send(Server.days.show(march(1))).entry is none and outcome(ann, 1).review is none
+    expect outcome(ann, 1).hidden_until == march(2).start_of_day() + 15h
+    expect ann.send(Server.days.show(march(2))).entry?.fingers == [1, 2, 4, 5]
+
+    wait(15h)
+    expect ann.send(Server.days.show(march(1))).entry?.fingers == [1, 2, 3, 5]
+    expect outcome(ann, 1).review?.played?.fingers == [1, 2, 3, 5]
+  })
+}
+
+// ## Through the page
+
+test "a hidden day shows its melody and board, and says when its fingerings return"
+    with scenarios, test_tabs {
+  play(() => {
+    _ = repeat_the_scale()
+    wait(48h)
+    tab = signed_in(each("Ann", "Bo", "teacher")).open_tab("/days/2027-03-01")
+    expect tab.has_text(
+      css(".alert"),
+      "hidden, because a puzzle that's open now has the same moves",
+    )
+    expect tab.has_text(css(".alert"), "They return when it ends, on Mar 4, 2027, 12:00")
+    expect tab.texts(css(".note-name")) == ["C4", "D4", "E4", "F4", "G4", "A4", "B4", "C5"]
+    expect tab.texts(css("tbody :is(.place, .name, .stars)")) == ["1", "Ann", "10"]
+    expect tab.count(css(".finger-chip, .key-mark, .bill, tbody a")) == 0
+    expect not tab.received_text().contains(`"fingers":[`)
+  })
+}
+
+test "a screen that's left open hides its fingerings at midnight, and shows them a day later"
+    with scenarios, test_tabs {
+  play(() => {
+    (ann, _) = repeat_the_scale()
+    wait(38h + 59m)
+    tab = ann.open_tab("/days/2027-03-01")
+    expect tab.count(css(".finger-chip")) == 16 and tab.received_text().contains(`"fingers":[`)
+    expect becomes_true(70s, () => tab.count(css(".finger-chip")) == 0)
+    wait(24h)
+    expect becomes_true(10s, () => tab.count(css(".finger-chip")) == 16)
+    expect tab.count(css("main .alert")) == 0
   })
 }

@@ -33,7 +33,8 @@ pub Placing is fields.Fields
 // day.
 pub data Review { key pupil_id: Text, name: Text, reach: Reach, played: Scored?, best: Scored }
 
-pub data Outcome { board: List<Placing>, review: Review? }
+// While an alike melody is open, there's no review, and `hidden_until` is when that day ends.
+pub data Outcome { board: List<Placing>, review: Review?, hidden_until: Moment? = none }
 
 // Reviews the pupil who is asked for. By default that's the user, or for a teacher, the winner.
 export query of_day(user: User, db: State, now: Now, date: Date, pupil_id: Text?) -> Outcome? {
@@ -47,9 +48,13 @@ export query of_day(user: User, db: State, now: Now, date: Date, pupil_id: Text?
   }
 
   claim if succeeds and result?.review is not none { not answers_an_open_day(db, date, now) }
+  claim if succeeds and result?.hidden_until is not none { answers_an_open_day(db, date, now) }
 
   puzzle = try access.marked_puzzle(db, user, date)
   board = board_of(db, date)
+  hidden_until = access.hidden_until(db, now, puzzle)
+  if hidden_until is not none { return Outcome { board, review: none, hidden_until } }
+
   usual = if access.is_teacher(user) { board.first()?.pupil_id } else { some(user.id) }
   for id in [pupil_id, usual] {
     if review_of(db, date, id else continue) is some(review) { return Outcome { board, review } }

@@ -55,6 +55,16 @@ pub State is store.Tables
 
 pub fn State.has_entries(self, date: Date) -> Bool { @entries.count_under(date) > 0 }
 
+// There can be more than one after a change of time zone.
+pub fn State.open_days(self, now: Moment) -> List<(Date, Puzzle)> {
+  claim every (date, puzzle) in result { @puzzles.row(date) == puzzle and puzzle.is_open(now) }
+  claim every date: Date {
+    if @puzzles.row(date) is some(puzzle) and puzzle.is_open(now) { result.has((date, puzzle)) }
+  }
+
+  @puzzles.all_by(it => it.unmarked.index).to_list().filter(((_, puzzle)) => puzzle.is_open(now))
+}
+
 pub const database = saved_state.Database<State>.new()
 
 // Users sign in with an email address that they've shown is theirs. Their session is in a cookie.

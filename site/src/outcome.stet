@@ -1,15 +1,19 @@
 // A day that's over, with one pupil's review and everyone's places.
+import locale
 import time { Date }
 import extra/data_table
 import ../../share/music { Melody }
 import ../../src/account { Me }
 import ../../src/results { Outcome, Placing, Review }
+import ./piano { Listen }
 import ./review { ReviewView }
 import ./scores { Placed, StarRow, Stars }
+import ./staff { Staff }
 import ./wording
 
 pub view OutcomeView(me: Me, date: Date, melody: Melody, outcome: Outcome) {
   <div class="stack">
+    if outcome.hidden_until is some(until) { <MelodyAlone melody={melody} until={until}/> }
     if outcome.review is some(review) {
       whose: Text = if review.pupil_id == me.id { "Your" } else { "{review.name}'s" }
       match outcome.board.first_where(placing => placing.pupil_id == review.pupil_id) {
@@ -27,11 +31,28 @@ pub view OutcomeView(me: Me, date: Date, melody: Melody, outcome: Outcome) {
     }
     <div class="card stack">
       <h2>"Who came closest"</h2>
-      if outcome.board.size > 1 {
+      if outcome.board.size > 1 and outcome.review is not none {
         <p class="muted">"Pick a name to see that pupil's fingering."</p>
       }
       <Board me={me} date={date} board={outcome.board} reviewed={outcome.review?.pupil_id}/>
     </div>
+  </div>
+}
+
+view MelodyAlone(melody: Melody, until: Moment) {
+  var selected: Int? = none
+
+  <p class="alert">
+    "This day's fingerings are hidden, because a puzzle that's open now has the same moves. They return when it ends, on {locale.date_time(until)}, unless another like it is open then."
+  </p>
+  <div class="card stack">
+    <Staff
+      hand={melody.hand}
+      notes={melody.notes}
+      selected={@selected}
+      on.select={@selected = value}
+    />
+    <div class="row toolbar"><Listen notes={melody.notes} on.note={@selected = value}/></div>
   </div>
 }
 
@@ -54,6 +75,7 @@ view Summary(whose: Str, placing: Placing, review: Review, field_size: Int) {
   </dl>
 }
 
+// If no review is on show, the names lead nowhere.
 view Board(me: Me, date: Date, board: List<Placing>, reviewed: Text?) {
   live columns = [
     data_table.column("name", "Pupil", width: 400),
@@ -67,6 +89,9 @@ view Board(me: Me, date: Date, board: List<Placing>, reviewed: Text?) {
   <data_table.Table table={@table} label="Places for the day" empty="Nobody handed in on this day.">
     view cell(row, field) {
       match field {
+        "name" if reviewed is none => {
+          <Placed place={row.place} name={row.name} is_you={row.pupil_id == me.id}/>
+        }
         "name" => {
           <a
             class="row-link"

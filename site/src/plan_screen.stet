@@ -58,7 +58,7 @@ view TuneForm(date: Date, saved: Tune?) {
     <NotesField hand={@hand} text={edit @draft.notes}/>
     if @repeated_on is some(some(other)) {
       <p class="alert warning">
-        "A melody with the same moves is also set for {locale.date(other)}, so the first day's answer gives away the second's."
+        "A melody with the same moves is also set for {locale.date(other)}. While one of these days is open, the fingerings of any that's over will be hidden from everyone, including you."
       </p>
     }
     <footer>
