@@ -1,8 +1,13 @@
+import calls { Seen }
 import test_tabs { css }
-import server/scenarios { anonymous, becomes_true }
+import server/scenarios { anonymous, becomes_true, wait }
+import ../share/costs { usual_costs }
 import ./account { joined, signed_in }
+import ./days
+import ./entries { enter }
 import ./main { play }
 import ./people { enrolled }
+import ./planning { march, set_melody }
 
 pub fn change_settings(costs: Costs? = none, zone_name: Str? = none) {
   teacher = signed_in("teacher")
@@ -57,5 +62,39 @@ test "only the studio sees its settings, and only a teacher changes them" with s
     expect ann.send(Server.studio.update(change)) fails e and e.kind is :forbidden
     expect joined("mal").send(Server.studio.settings()) fails e and e.kind is :forbidden
     expect anonymous().send(Server.studio.settings()) fails e and e.kind is :signed_out
+  })
+}
+
+// Midnight in Tokyo is 15:00 UTC.
+test "a zone that would end today at once is refused, along with its costs" with scenarios {
+  play(() => {
+    (ann, teacher) = (enrolled("ann"), signed_in("teacher"))
+    set_melody(march(1))
+    wait(march(1).start_of_day() + each(15h, 16h) - Clock.now())
+    dearer = Costs { ..usual_costs, stretch: 4 }
+    expect change_settings(costs: dearer, zone_name: "Asia/Tokyo") fails e
+      and e.message
+        == "That time zone would end March 1 at once. You can remove that day's melody, or change the zone at another time."
+    expect ann.send(Server.studio.settings()) == Settings { costs: usual_costs, zone_name: "UTC" }
+    expect ann.send(Server.days.show(none)).puzzle?.costs == usual_costs
+
+    if each(true, false) { return enter(ann, [1, 2, 3, 5]) }
+    tune = teacher.send(Server.planning.plan(march(1))).tune else never
+    teacher.send(Server.planning.remove(march(1), Seen.of(tune)))
+    change_settings(costs: dearer, zone_name: "Asia/Tokyo")
+    expect ann.send(Server.studio.settings()) == Settings { costs: dearer, zone_name: "Asia/Tokyo" }
+  })
+}
+
+test "a zone that only shortens today is accepted" with scenarios {
+  play(() => {
+    ann = enrolled("ann")
+    set_melody(march(1))
+    wait(5h)
+    change_settings(zone_name: "Asia/Tokyo")
+    shown = ann.send(Server.days.show(march(1))).puzzle else never
+    expect shown.phase is :open and shown.closes == march(1).start_of_day() + 15h
+    wait(1h)
+    expect ann.send(Server.days.show(march(1))).puzzle?.phase == :over
   })
 }
