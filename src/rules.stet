@@ -42,6 +42,13 @@ pub fn played_puzzles_stay(before: State, after: State, tx: Tx) -> Bool {
   })
 }
 
+pub fn only_time_ends_a_day(before: State, after: State, tx: Tx) -> Bool {
+  after.puzzles.all_changes(before.puzzles, (_, old_puzzle, new_puzzle) => {
+    saved = new_puzzle else return true
+    tx.now < saved.closes or is_marking(old_puzzle, new_puzzle, tx.now)
+  })
+}
+
 // Whether all that a change does to a puzzle is to mark it, once its day has ended.
 fn is_marking(old_puzzle: Puzzle?, new_puzzle: Puzzle?, now: Moment) -> Bool {
   previous = old_puzzle else return false

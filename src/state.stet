@@ -103,6 +103,12 @@ pub State is saved_state.Stored {
     )
     proved require kept_puzzles
 
+    kept_days = tx.keeps_rule(
+      "no change ends, there and then, a day that has a melody",
+      rules.only_time_ends_a_day(before, after, tx),
+    )
+    proved require kept_days
+
     kept_own_entries = tx.keeps_rule(
       "only a pupil can hand in or change their entry",
       rules.only_own_entries(before, after, tx),

@@ -91,6 +91,13 @@ test "a puzzle doesn't change once it's been played" {
   expect not is_allowed("teacher", db => db.puzzles.remove(monday))
 }
 
+test "a puzzle isn't given a deadline that has already come" {
+  was = puzzle_for(tuesday)
+  (left, is_fine) = each((1ms, true), (0ms, false), (-1h, false))
+  moved = Puzzle(was.title, was.melody, was.costs, noon - 2h, noon + left)
+  expect is_allowed("teacher", db => db.puzzles.put(tuesday, moved)) == is_fine
+}
+
 test "only a pupil can hand in or change their entry" {
   expect is_allowed("ann", db => put_entry(edit db, "ann"))
   expect is_allowed("bo", db => put_entry(edit db, "bo", fingers: [1, 1, 1, 1]))
