@@ -1,7 +1,6 @@
 # Notes
 
 ## Open questions
-- **Should a new time zone be able to end today at once?** If it's already tomorrow in the new zone, and nobody has handed in, today's puzzle is marked and its answer shown, and tomorrow's melody opens. There's no warning, and going back to the old zone doesn't reopen the day. If someone has handed in, both days are open for a while, and Today shows just the later. The other choices are to ask the teacher first, or to start a new zone on the next day.
 - **Should a name be correctable, or have to be different from the others?** Nobody can change one once its owner has joined, and the first teacher's is "Teacher". Two pupils may have the same name, and the boards then don't tell them apart.
 
 ## Rules that always hold
@@ -18,6 +17,7 @@ The game:
 - While a puzzle is open, nobody can get a fingering from any day with an alike melody, other than a pupil's own entry for an open day.
 - Only a pupil can hand in or change their entry, and only during its day. It has one finger for every note.
 - Once someone has handed in, or the day is over, that day's melody, costs and deadline don't change.
+- Saving the settings never ends, there and then, a day that has a melody.
 - When the day ends, every entry gets one result, at that day's melody and costs, which never changes afterward.
 
 ## Other rules
@@ -30,6 +30,7 @@ The game:
 - Each cost is a whole number from 0 to 20.
 - Where several fingerings are cheapest, all count as perfect, and the one that's shown is the one that keeps closest to a finger for each white key.
 - A day runs from midnight to midnight in the studio's time zone, which is UTC until a teacher sets it. New costs or a new zone apply to each day that isn't over and has no entries yet.
+- A zone that would at once end a day with a melody is refused, even if that day hasn't begun, and no costs are saved with it. The message names the first such day.
 - A pupil may hand in again until the day ends, and the last entry counts. It's scored with the reach that they had when they handed it in.
 - A day's places go by how far each entry was over its own cheapest fingering. Ties share a place, as in 1, 1, 3.
 - A day earns 10 stars for matching the cheapest fingering, one fewer for each point over it, and at least 1 for handing in. The standings go by stars, over the last 7 days, the last 30, or all time. A period begins 7 or 30 days before the studio's today, and has every marked day since. Tied pupils are listed by name, ignoring case and accents, there and on a day's board.

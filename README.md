@@ -18,6 +18,7 @@ Open http://127.0.0.1:8081 and sign in with those, as the teacher. The first scr
 **Saved data.** These are also checked at each change, and none may skip its proof. They say nothing of rows that an earlier release saved. Here and under Secrets, a day's melody, prices and hours are the ones that were saved with its puzzle. That those are what the teacher typed and set, from midnight to midnight in her zone, is only tested.
 - Only a pupil can hand in or change their own entry, and only during its day. It has the fingers that they chose, one for each note, and the reach that was on record for them.
 - Only a teacher can record a reach, change the settings, set a melody or set someone else's name. Once a day has an entry or is over, its melody, costs and deadline don't change.
+- No change, to the settings or anything else, ends a day that has a melody there and then. That a harmless change of zone is accepted is only tested.
 - A day isn't marked before it ends. When it is, each entry gets a result, and a result never changes.
 - A result is its entry's bill for that day's melody and prices, beside the cheapest fingering for the reach that it was handed in with.
 

@@ -30,13 +30,15 @@ export query plan(_: Staff, db: State, now: Now, date: Date) -> Plan {
   Plan { tune: saved_tune(db, date), refusal: refusal(db, date, now) }
 }
 
+const too_late = "That day is over, so its melody can't be changed."
+
 fn refusal(db: State, date: Date, now: Moment) -> Text? {
   is_over = match db.puzzles.get(date) {
     some(puzzle) => puzzle.is_over(now)
     none => date < studio.today(db.studio, now)
   }
 
-  if is_over { return "That day is over, so its melody can't be changed." }
+  if is_over { return too_late }
   if db.has_entries(date) {
     return "A pupil has handed in, so that day's melody can't be changed."
   }
@@ -58,8 +60,9 @@ export mutation save(
   check_can_change(db, date, tx.now)
   tune = change.over(saved_tune(db, date)) else fail calls.invalid("Enter a melody first.")
   melody = Melody.read(tune.hand, tune.notes) catch e { fail calls.invalid(e.reason) }
-  (opens, closes) = studio.hours_of(db.studio, date)
-  db.puzzles.put(date, Puzzle(tune.title, melody, db.studio.costs, opens, closes))
+  puzzle = studio.puzzle_for(db.studio, tx.now, date, tune.title, melody)
+    else fail calls.forbidden(too_late)
+  db.puzzles.put(date, puzzle)
   saved_tune(db, date)
 }
 

@@ -5,8 +5,9 @@ import tzdata
 import zone { Zone }
 import server/backend { Staff, Tx, User }
 import ../share/costs { Costs }
+import ../share/music { Melody }
 import ./access
-import ./puzzles { Puzzle }
+import ./puzzles { Puzzle, Title }
 import ./state { State, Studio }
 
 pub data Settings { costs: Costs, zone_name: Text }
@@ -35,24 +36,43 @@ export mutation update(_: Staff, edit db: State, edit tx: Tx, change: Edit<Setti
 
 fn apply_to_unplayed_days(edit db: State, now: Moment) {
   for date in db.puzzles.all().keys() {
-    // Only days that are neither over nor played have been changed.
+    // Only days that are neither over nor played have been changed, and none has been ended.
     invariant every day: Date {
       identical(db.puzzles.row(day), old db.puzzles.row(day))
         or (old db.puzzles.row(day) is some(was)
           and not was.is_over(now)
           and not db.has_entries(day)
-          and db.puzzles.row(day)?.is_marked == false)
+          and db.puzzles.row(day)?.is_over(now) == false)
     }
 
     puzzle = db.puzzles.get(date) else continue
     if puzzle.is_over(now) or db.has_entries(date) { continue }
-    (opens, closes) = hours_of(db.studio, date)
-    db.puzzles.put(date, Puzzle(puzzle.title, puzzle.melody, db.studio.costs, opens, closes))
+    moved = puzzle_for(db.studio, now, date, puzzle.title, puzzle.melody)
+      else fail calls.invalid(would_end(date))
+    db.puzzles.put(date, moved)
   }
 }
 
+fn would_end(date: Date) -> Text {
+  day = "{time.month_names[date.month - 1]} {date.day}"
+  "That time zone would end {day} at once. You can remove that day's melody, or change the zone at another time."
+}
+
+// A puzzle with the studio's costs and hours, or none if its day has already ended there.
+pub fn puzzle_for(
+  studio: Studio,
+  now: Moment,
+  date: Date,
+  title: Title,
+  melody: Melody,
+) -> Puzzle? {
+  (opens, closes) = hours_of(studio, date)
+  if closes <= now { return none }
+  Puzzle(title, melody, studio.costs, opens, closes)
+}
+
 // When a day begins and ends. That's 23 or 25 hours apart if the clocks change.
-pub fn hours_of(studio: Studio, date: Date) -> (Moment, Moment) {
+fn hours_of(studio: Studio, date: Date) -> (Moment, Moment) {
   next = date.plus_days(1) else fail calls.invalid("That day is too far off.")
   local = zone_of(studio)
   (local.start_of_day(date), local.start_of_day(next))

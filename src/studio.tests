@@ -86,6 +86,21 @@ test "a zone that would end today at once is refused, along with its costs" with
   })
 }
 
+// Kiritimati is 25 hours ahead of Pago Pago, so this move would skip the second of March.
+test "a zone can't end a day that hasn't begun, either" with scenarios, test_tabs {
+  play(() => {
+    change_settings(zone_name: "Pacific/Pago_Pago")
+    set_melody(march(2))
+    wait(25h + 30m)
+    office = signed_in("teacher").open_tab("/scoring")
+    office.type("Time zone", "kiritim")
+    office.click("Pacific/Kiritimati")
+    office.click("Save")
+    expect office.has_text(css("form"), "That time zone would end March 2 at once.")
+    expect signed_in("teacher").send(Server.days.show(march(2))).puzzle?.phase == :upcoming
+  })
+}
+
 test "a zone that only shortens today is accepted" with scenarios {
   play(() => {
     ann = enrolled("ann")
