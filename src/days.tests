@@ -30,3 +30,39 @@ test "Today leads to an earlier day for as long as that's open too" with scenari
     expect tab.texts(css("h1")) == ["Steps"]
   })
 }
+
+table Place | zone_name: Str {
+  far_east  | "Pacific/Kiritimati"
+  far_west  | "Pacific/Pago_Pago"
+  east      | "Asia/Tokyo"
+  middle    | "UTC"
+}
+
+type Hours = Int where 1 <= it <= 20
+
+// A move to the west can leave a day open that's later than today.
+test "Today offers just the days that are open, however the studio moves" (
+  moves: [(Hours, Place); 3],
+) with scenarios, test_tabs {
+  set_time_limit(2m)
+  play(() => {
+    (ann, bo) = (enrolled("Ann"), enrolled("Bo"))
+    dates = march(1).through(march(5))
+    for date in dates { set_melody(date, title: puzzles.Title("{date}")) }
+    for (hours, place) in moves {
+      wait(1h * hours)
+      if ann.send(Server.days.show(none)).puzzle?.phase == :open { enter(ann, [1, 2, 3, 5]) }
+      change_settings(zone_name: place.zone_name) catch e { expect e.message.contains("would end") }
+
+      tab = bo.open_tab("/")
+      for date in dates {
+        is_on_screen = tab.texts(css("h1")) == ["{date}"] and tab.is_visible("Hand in")
+        links = tab.count(css(".also-open[href='/days/{date}']"), showing: "“{date}”")
+        is_open = bo.send(Server.days.show(date)).puzzle?.phase == :open
+        expect links + Int(is_on_screen) == Int(is_open)
+      }
+
+      tab.close()
+    }
+  })
+}
