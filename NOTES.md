@@ -31,6 +31,7 @@ The game:
 - Where several fingerings are cheapest, all count as perfect, and the one that's shown is the one that keeps closest to a finger for each white key.
 - A day runs from midnight to midnight in the studio's time zone, which is UTC until a teacher sets it. New costs or a new zone apply to each day that isn't over and has no entries yet.
 - A zone that would at once end a day with a melody is refused, even if that day hasn't begun, and no costs are saved with it. The message names the first such day.
+- A day with an entry keeps its deadline in a new zone, so more than one day can be open. Today names and links to each of the others, for the teacher too.
 - A pupil may hand in again until the day ends, and the last entry counts. It's scored with the reach that they had when they handed it in.
 - A day's places go by how far each entry was over its own cheapest fingering. Ties share a place, as in 1, 1, 3.
 - A day earns 10 stars for matching the cheapest fingering, one fewer for each point over it, and at least 1 for handing in. The standings go by stars, over the last 7 days, the last 30, or all time. A period begins 7 or 30 days before the studio's today, and has every marked day since. Tied pupils are listed by name, ignoring case and accents, there and on a day's board.

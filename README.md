@@ -38,7 +38,7 @@ Two plain versions of the rules, which share no logic with the server, are compa
 - src/plain_scoring.tests checks a note's pitch and color, which the scoring and its proof share, and the name and the note that each listed cost has.
 - src/plain_studio.tests plays up to four days, with new reaches, costs and crashes among them. It checks every board, review and list of standings, including the averages, the order of ties, and that a fair entry is accepted.
 
-Other generated tests check which melodies are warned of as repeats, which days a period finds, how the editor splits typed notes, and that fingers are kept until they're handed in.
+Other generated tests check which melodies are warned of as repeats, which days a period finds, which open days Today offers, how the editor splits typed notes, and that fingers are kept until they're handed in.
 
 Searches in src/access.tests find every route by themselves:
 - A visitor and a newcomer are refused by each route but those for accounts, and a pupil by each that's for teachers.

@@ -41,6 +41,23 @@ export query show(user: User, db: State, now: Now, wanted: Date?) -> Day {
   Day { date, today, puzzle: shown, entry }
 }
 
+pub data OpenDay { key date: Date, title: Text }
+
+export query all_open(user: User, db: State, now: Now) -> List<OpenDay> {
+  claim if succeeds {
+    every date: Date {
+      is_open_day(db, date, now) == result.any(day => day.date == date)
+    }
+  }
+
+  claim if succeeds {
+    every day in result { db.puzzles.row(day.date)?.title == day.title }
+  }
+
+  access.check_in_studio(db, user)
+  db.open_days(now).map(((date, puzzle)) => OpenDay { date, title: puzzle.title })
+}
+
 pub fn phase_of(puzzle: Puzzle, now: Moment) -> Phase {
   if puzzle.is_over(now) { :over } else if puzzle.is_open(now) { :open } else { :upcoming }
 }

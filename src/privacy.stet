@@ -72,8 +72,8 @@ proof fn hiding_goes_by_open_days(one: State, other: State, now: Moment) {
 }
 
 // ## The proofs
-// Add one for each new query that reads a puzzle, an entry or a result. `results.latest` has none,
-// since a proof can't compare two walks of a table that has changed.
+// Add one for each new query that reads a puzzle, an entry or a result. `results.latest` and
+// `days.all_open` have none, since a proof can't compare two walks of a table that has changed.
 
 pub fn day_keeps_secrets(
   edit db: State,

@@ -11,3 +11,4 @@
 
 .news strong { flex: none; margin-inline-start: auto; color: var(--primary-text) }
 .news:hover strong { text-decoration: underline }
+.also-open { background: color-mix(in srgb, var(--primary-text) 14%, var(--card)) }

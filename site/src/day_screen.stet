@@ -4,7 +4,7 @@ import locale
 import time { Date }
 import widgets/relative_time { RelativeTime }
 import ../../src/account { Me }
-import ../../src/days { Day, Shown }
+import ../../src/days { Day, OpenDay, Shown }
 import ../../src/results { Latest }
 import ./layout { Shell }
 import ./outcome { OutcomeView }
@@ -15,12 +15,14 @@ import ./reminders { Reminders }
 view TodayScreen() at "/" in Shell {
   live me = await Server.account.me()
   live day = await Server.days.show(none)
+  live open_days = await Server.days.all_open()
   live latest = await Server.results.latest()
 
   <title>"Today"</title>
   <main class="flow">
     <DayHeader day={@day}/>
     if @me.role is :teacher { <Reminders today={@day.today}/> }
+    for other in @open_days if other.date != @day.date { <AlsoOpen day={other}/> }
     if @latest is some(last) { <LatestResults latest={last}/> }
     <Unmarked me={@me} day={@day} key={@day.date}/>
   </main>
@@ -57,6 +59,14 @@ view Unmarked(me: Me, day: Day) {
       }
     }
   }
+}
+
+view AlsoOpen(day: OpenDay) {
+  <a class="news also-open" href="/days/{day.date}">
+    <Icon name={icons.clock}/>
+    <span>"“{day.title}”, for {locale.date(day.date)}, is still open."</span>
+    <strong>"Go to it"</strong>
+  </a>
 }
 
 view LatestResults(latest: Latest) {
