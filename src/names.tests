@@ -1,0 +1,60 @@
+// Correcting a name, and telling apart people who share one.
+import test_tabs { BrowserTab, css }
+import server/scenarios { TestClient, anonymous, checkpoint, wait }
+import ../share/reach { HandSize }
+import ./account { mailed_code, signed_in, UserName }
+import ./entries { enter }
+import ./main { play }
+import ./people { measure }
+import ./planning { march, set_melody }
+
+// For a name that couldn't be part of an address.
+fn enrolled_as(login: Str, name: UserName) -> TestClient {
+  (email, since) = ("{login}@example.com", checkpoint())
+  anonymous().send(Server.account.join(name, email, "a-password", none))
+  anonymous().send(Server.account.join(name, email, "a-password", mailed_code(login, since)))
+  pupil = signed_in(login)
+  measure(pupil, HandSize.medium.reach)
+  pupil
+}
+
+fn rename_by_form(office: BrowserTab, name: Str, new_name: Str) {
+  office.click("Pupils")
+  office.click(css("a.row-link[aria-label='{name}']"))
+  office.type("Name", new_name)
+  office.click("Save name")
+}
+
+test "a corrected name is on past boards, and ties are listed by it" with scenarios, test_tabs {
+  play(() => {
+    set_melody(march(1))
+    for pupil in [enrolled_as("one", "Emma"), enrolled_as("two", "émma")] {
+      enter(pupil, [1, 2, 3, 5])
+    }
+
+    wait(24h)
+    office = signed_in("teacher").open_tab("/standings")
+    expect office.texts(css("tbody .stars")) == ["10", "10"]
+    rename_by_form(office, "Emma", "Zoe B")
+    for address in ["/days/2027-03-01", "/standings"] {
+      office.visit(address)
+      expect office.texts(css("tbody :is(.place, .name, .stars)"))
+        == ["1", "émma", "10", "1", "Zoe B", "10"]
+    }
+  })
+}
+
+test "the first teacher changes her own name, within the usual limits" with scenarios, test_tabs {
+  play(() => {
+    teacher = signed_in("teacher")
+    office = teacher.open_tab("/")
+    rename_by_form(office, "Teacher", "Studio head")
+    expect office.texts(css("h1")) == ["Studio head"]
+
+    office.type("Name", each("  ", "x".repeat(101)))
+    office.click("Save name")
+    expect office.is_visible("Enter a name of up to 100 characters.")
+    me = teacher.send(Server.account.me())
+    expect me.name == "Studio head" and me.role is :teacher
+  })
+}
