@@ -2,10 +2,10 @@
 import test_tabs { BrowserTab, css }
 import server/scenarios { TestClient, anonymous, checkpoint, wait }
 import ../share/reach { HandSize }
-import ./account { mailed_code, signed_in, UserName }
+import ./account { joined, mailed_code, signed_in, UserName }
 import ./entries { enter }
 import ./main { play }
-import ./people { measure }
+import ./people { enrolled, invited, measure }
 import ./planning { march, set_melody }
 
 // For a name that couldn't be part of an address.
@@ -56,5 +56,22 @@ test "the first teacher changes her own name, within the usual limits" with scen
     expect office.is_visible("Enter a name of up to 100 characters.")
     me = teacher.send(Server.account.me())
     expect me.name == "Studio head" and me.role is :teacher
+  })
+}
+
+test "a teacher can rename every kind of person, and nothing else about them changes"
+    with scenarios, test_tabs {
+  play(() => {
+    teacher = signed_in("teacher")
+    _ = (enrolled("pupil"), joined("newcomer"), invited("colleague", :teacher))
+    teacher.send(Server.people.set_disabled(invited("leaver").1, true))
+    teacher.send(Server.people.invite("guest", "guest@example.com", :pupil))
+    office = teacher.open_tab("/")
+    var everyone = teacher.send(Server.people.list())
+    for at in 0..everyone.size {
+      rename_by_form(office, everyone[at].name, "Person {at}")
+      everyone[at].name = "Person {at}"
+      expect teacher.send(Server.people.list()) == everyone
+    }
   })
 }
