@@ -1,7 +1,7 @@
 # Notes
 
 ## Open questions
-- **Should a name be correctable, or have to be different from the others?** Nobody can change one once its owner has joined, and the first teacher's is "Teacher". Two pupils may have the same name, and the boards then don't tell them apart.
+There are none.
 
 ## Rules that always hold
 Who may see and do what:
@@ -9,6 +9,7 @@ Who may see and do what:
 - Someone who has joined sees nothing of the studio until a teacher has recorded their reach.
 - A pupil sees today's melody and earlier ones, the costs, their own reach and entry, how many have handed in, the standings, and everyone's results for days that are over, which include the reach that each was scored with. They never see a later day's melody, or anyone's email address.
 - Only a teacher records a reach, sets the costs and the time zone, enters melodies, and invites or disables people. A teacher doesn't play.
+- Only a teacher changes a name, and she may change anyone's, her own included. That changes nobody's entry, result, stars or place.
 
 The game:
 - Each pupil is measured against the cheapest fingering for their own reach, and no fingering is cheaper than that one.
@@ -40,4 +41,5 @@ The game:
 - Two melodies are alike if they have the same steps and the same black keys, however they're spelled, in another octave or key, or mirrored for the other hand. A teacher may set one that's like another day's, and is warned that fingerings will be hidden.
 - While a day is open, each finished day with an alike melody shows no fingering and no list of costs to anyone. It still shows its melody and its board, with the totals, and its stars still count. Its fingerings return as soon as no alike day is open.
 - Such a day says that they return when the last alike day that's open now ends, by the reader's clock. A later day's melody hides nothing, and doesn't change that time, since it's still a secret.
+- A name has up to 100 characters, and isn't blank. A new one shows everywhere, on past boards too, and ties are listed by it.
 - A pupil who is disabled keeps their results, and an entry that they had handed in is still scored.

@@ -17,7 +17,7 @@ Open http://127.0.0.1:8081 and sign in with those, as the teacher. The first scr
 
 **Saved data.** These are also checked at each change, and none may skip its proof. They say nothing of rows that an earlier release saved. Here and under Secrets, a day's melody, prices and hours are the ones that were saved with its puzzle. That those are what the teacher typed and set, from midnight to midnight in her zone, is only tested.
 - Only a pupil can hand in or change their own entry, and only during its day. It has the fingers that they chose, one for each note, and the reach that was on record for them.
-- Only a teacher can record a reach, change the settings, set a melody or set someone else's name. Once a day has an entry or is over, its melody, costs and deadline don't change.
+- Only a teacher can record a reach, change the settings, set a melody, change a name or set someone else's. Once a day has an entry or is over, its melody, costs and deadline don't change.
 - No change, to the settings or anything else, ends a day that has a melody there and then. That a harmless change of zone is accepted is only tested.
 - A day isn't marked before it ends. When it is, each entry gets a result, and a result never changes.
 - A result is its entry's bill for that day's melody and prices, beside the cheapest fingering for the reach that it was handed in with.
@@ -31,6 +31,7 @@ Open http://127.0.0.1:8081 and sign in with those, as the teacher. The first scr
 **Who came closest**
 - A marked day's board lists everyone with a result once, with their own totals and stars. A place is one more than the number who came closer to their own cheapest, and the board runs from first to last. A review shows the result that was saved.
 - The standings list each pupil once, with the stars, days and perfect days of the results that were found for them, and are placed and ordered by stars. Each result that's found is a saved one, and counts once. A period begins exactly 7 or 30 days before today. Finding every result from that day on, and no earlier one, is only tested.
+- Changing a name saves that name and nothing else, so no entry, result, stars or place changes. The boards and standings show each pupil's present name.
 - Coming closer never earns fewer stars, and a better score always has a better place.
 
 ## What's only tested

@@ -1,4 +1,6 @@
 // Correcting a name, and telling apart people who share one.
+import calls { Edit }
+import tasks
 import test_tabs { BrowserTab, css }
 import server/scenarios { TestClient, anonymous, checkpoint, wait }
 import ../share/reach { HandSize }
@@ -73,5 +75,34 @@ test "a teacher can rename every kind of person, and nothing else about them cha
       everyone[at].name = "Person {at}"
       expect teacher.send(Server.people.list()) == everyone
     }
+  })
+}
+
+test "a pupil can't change their own name, or a classmate's" with scenarios {
+  play(() => {
+    ((ann, id), bo) = (invited("ann"), enrolled("bo"))
+    measure(ann, HandSize.medium.reach)
+    for pupil in [copy ann, bo] {
+      expect pupil.send(Server.people.rename(id, Edit.of("ann", "Annie"))) fails e
+        and e.kind is :forbidden
+    }
+
+    expect ann.send(Server.account.me()).name == "ann"
+  })
+}
+
+test "if two teachers change a name at once, one of them is refused" with scenarios {
+  play(() => {
+    (ann, id) = invited("ann")
+    teachers = [signed_in("teacher"), invited("colleague", :teacher).0]
+    names: List<UserName> = ["Anne", "Annie"]
+    simulate(only: [], () => {
+      accepted = tasks.map_index(2, i => {
+        teachers[i].post_call(Server.people.rename(id, Edit.of("ann", names[i]))).status() == 200
+      })
+
+      expect accepted[0] != accepted[1]
+      expect ann.send(Server.account.me()).name == if accepted[0] { "Anne" } else { "Annie" }
+    })
   })
 }

@@ -1,5 +1,5 @@
 // What teachers do to other people's accounts. They can also demote or disable each other. Nobody
-// can change their own account, so a teacher is always left.
+// can demote or disable themselves, so a teacher is always left.
 //
 // Nothing here sets a password or an address, since whoever can do that can sign in as anyone, and
 // read what's private to them. People choose their own passwords, by a link that's mailed to them.
@@ -61,6 +61,18 @@ export query one(staff: Staff, id: Text) -> Person {
 }
 
 const gone = "That person is no longer in the studio."
+
+export mutation rename(_: Staff, edit db: State, id: Text, change: Edit<UserName>) -> UserName {
+  // Entries and results are saved by id, so they stay as they are, and so do stars and places.
+  claim identical(db, State { ..old db, names: db.names })
+  claim if succeeds {
+    db.names.row(id) == result and db.names.differs_only_at(old db.names, id)
+  }
+
+  name = change.over(db.names.get(id) else fail calls.not_found(gone))
+  db.names.put(id, name)
+  name
+}
 
 // The Edit begins from none the first time, and that lets the pupil into the studio.
 export mutation record_reach(_: Staff, edit db: State, id: Text, change: Edit<Reach?>) -> Reach? {

@@ -146,8 +146,8 @@ pub State is saved_state.Stored {
     proved require kept_marks
 
     kept_names = tx.keeps_rule(
-      "only a teacher can set someone else's name",
-      rules.only_own_name(before, after, tx),
+      "only a teacher can change a name, or set someone else's",
+      rules.only_teachers_rename(before, after, tx),
     )
     proved require kept_names
   }

@@ -57,6 +57,14 @@ test "only a teacher can set someone else's name" {
   expect not is_allowed("bo", db => db.names.put("ann", "Ann"))
 }
 
+test "only a teacher can change a name once it's been given" {
+  var named = sample_state()
+  named.names.put("ann", "Ann")
+  expect is_allowed("teacher", from: copy named, db => db.names.put("ann", "Anne"))
+  expect not is_allowed(each("ann", "bo"), from: copy named, db => db.names.put("ann", "Anne"))
+  expect not is_allowed("ann", from: copy named, db => db.names.remove("ann"))
+}
+
 test "only a teacher records a reach" {
   expect is_allowed("teacher", db => db.pupils.put("ann", large_hand))
   expect not is_allowed(each("ann", "bo", ""), db => db.pupils.put("ann", large_hand))

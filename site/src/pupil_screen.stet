@@ -1,11 +1,12 @@
-// One person's reach and account, for the teacher.
+// One person's reach, name and account, for the teacher.
 import editing { Draft }
 import router
 import widgets/dialog
 import widgets/toasts
 import ../../share/reach { Gap, HandSize, Reach }
+import ../../src/account { UserName }
 import ../../src/people { Person }
-import ./layout { BackLink, Shell }
+import ./layout { BackLink, Field, Shell }
 import ./wording
 
 view PupilScreen(id: Text) at "/pupils/{id}" in Shell {
@@ -16,6 +17,7 @@ view PupilScreen(id: Text) at "/pupils/{id}" in Shell {
     <BackLink href="/pupils" label="All pupils"/>
     <hgroup><h1>{@person.name}</h1><p>{@person.email}</p></hgroup>
     if @person.role is :pupil { <ReachForm person={@person} key={id}/> }
+    <NameForm person={@person} key={id}/>
     if @person.may_change { <AccountButtons person={@person}/> }
   </main>
 }
@@ -72,6 +74,24 @@ view Distances(from: Int, to: Int) {
   for steps in from..=to {
     <option value="{steps}">"{wording.half_steps(steps)}, {wording.keys_apart(steps)}"</option>
   }
+}
+
+view NameForm(person: Person) {
+  var draft = Draft.of(UserName(person.name))
+
+  <form
+    class="card"
+    edits={edit @draft}
+    key={person.id}
+    on.submit={
+      await Server.people.rename(person.id, form)
+      toasts.show("The name is saved.", kind: :success)
+    }
+  >
+    <Field label="Name" value={edit @draft} required autocomplete="off"/>
+    <p class="muted">"A new name shows everywhere, on past boards too."</p>
+    <footer><button>"Save name"</button></footer>
+  </form>
 }
 
 view AccountButtons(person: Person) {
