@@ -27,6 +27,11 @@ fn rename_by_form(office: BrowserTab, name: Str, new_name: Str) {
   office.click("Save name")
 }
 
+fn marked_names(office: BrowserTab) -> List<Text> {
+  office.visit("/pupils")
+  office.texts(css("tr:has(.shared-name) .name")).sorted()
+}
+
 test "a corrected name is on past boards, and ties are listed by it" with scenarios, test_tabs {
   play(() => {
     set_melody(march(1))
@@ -37,7 +42,9 @@ test "a corrected name is on past boards, and ties are listed by it" with scenar
     wait(24h)
     office = signed_in("teacher").open_tab("/standings")
     expect office.texts(css("tbody .stars")) == ["10", "10"]
+    expect marked_names(office) == ["Emma", "émma"]
     rename_by_form(office, "Emma", "Zoe B")
+    expect marked_names(office).is_empty()
     for address in ["/days/2027-03-01", "/standings"] {
       office.visit(address)
       expect office.texts(css("tbody :is(.place, .name, .stars)"))
@@ -104,5 +111,36 @@ test "if two teachers change a name at once, one of them is refused" with scenar
       expect accepted[0] != accepted[1]
       expect ann.send(Server.account.me()).name == if accepted[0] { "Anne" } else { "Annie" }
     })
+  })
+}
+
+test "the teacher's list marks just the people whose names read alike" with scenarios, test_tabs {
+  play(() => {
+    teacher = signed_in("teacher")
+    alike: List<UserName> = [
+      "TEACHER",
+      "Zoë B",
+      "zoe\u{308} b",
+      " Zoe  B ",
+      "Łukasz",
+      "lukasz",
+      "Алёна",
+      "АЛЕНА",
+    ]
+    for i, name in alike + ["Zoe", "ZoeB", "Zoe C", "李明", "李娜"] {
+      teacher.send(Server.people.invite(name, "p{i}@example.com", :pupil))
+    }
+
+    expect marked_names(teacher.open_tab("/")) == [
+      "TEACHER",
+      "Teacher",
+      "Zoe B",
+      "Zoë B",
+      "lukasz",
+      "zoe\u{308} b",
+      "Łukasz",
+      "АЛЕНА",
+      "Алёна",
+    ]
   })
 }
