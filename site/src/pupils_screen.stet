@@ -2,6 +2,7 @@
 import avatar { Avatar }
 import fields
 import icons { Icon }
+import text_search
 import extra/data_table
 import widgets/toasts
 import ../../src/people { Person }
@@ -36,6 +37,18 @@ fn standing(person: Person) -> Text {
   if person.is_invited { "Invited" } else { "Pupil" }
 }
 
+// How a name reads, whatever its case, accents or spare spaces.
+fn name_key(name: Str) -> Text { text_search.fold(name).words().list().join(" ") }
+
+fn shared_names(everyone: [Person]) -> Set<Text> {
+  var seen = Set<Text>(), shared = Set<Text>()
+  for key in everyone.map(person => name_key(person.name)) {
+    if not seen.add(key) { shared.add(key) }
+  }
+
+  shared
+}
+
 view PupilsScreen() at "/pupils" in Shell {
   live everyone = await Server.people.list()
   live columns = [
@@ -44,6 +57,7 @@ view PupilsScreen() at "/pupils" in Shell {
     data_table.column("span", "Whole hand", width: 130),
     data_table.column("standing", "Status", width: 185),
   ]
+  live shared = shared_names(@everyone)
   live rows = @everyone.map(person => PersonRow(person))
   live table =
     data_table.table(@rows, row => row.id, @columns, default_sort: "name", is_paged: false)
@@ -60,9 +74,12 @@ view PupilsScreen() at "/pupils" in Shell {
       <data_table.Table table={@table} label="Pupils">
         view cell(row, field) {
           match field {
-            "name" => <a class="row-link person" href="/pupils/{row.id}" aria-label={row.name}>
-              <Avatar name={row.name}/>{row.name}
-            </a>
+            "name" => <div class="row">
+              <a class="row-link person" href="/pupils/{row.id}" aria-label={row.name}>
+                <Avatar name={row.name}/><span class="name">{row.name}</span>
+              </a>
+              if @shared.has(name_key(row.name)) { <span class="badge warning shared-name">"Shared name"</span> }
+            </div>
             "span" => if row.span is some(span) { "{wording.interval(span)}" }
             "standing" => <span class="badge" class.warning={row.standing == unmeasured}>
               {row.standing}
