@@ -23,11 +23,12 @@ test "Today leads to an earlier day for as long as that's open too" with scenari
     tab.click("Hand in")
     expect bo.send(Server.days.show(march(1))).entry?.fingers == [1, 2, 4, 5]
 
-    tab.click("Today")
-    wait(7h + 59m)
-    expect tab.count(css(".also-open")) == 1
-    expect becomes_true(70s, () => tab.count(css(".also-open")) == 0)
-    expect tab.texts(css("h1")) == ["Steps"]
+    tab.close()
+    wait(march(2).start_of_day() - 5s - Clock.now())
+    late = bo.open_tab("/")
+    expect late.count(css(".also-open")) == 1
+    expect becomes_true(15s, () => late.count(css(".also-open")) == 0)
+    expect late.texts(css("h1")) == ["Steps"]
   })
 }
 
