@@ -37,7 +37,7 @@ Open http://127.0.0.1:8081 and sign in with those, as the teacher. The first scr
 ## What's only tested
 Two plain versions of the rules, which share no logic with the server, are compared with it on generated input:
 - src/plain_scoring.tests checks a note's pitch and color, which the scoring and its proof share, and the name and the note that each listed cost has.
-- src/plain_studio.tests plays up to four days, with new reaches, costs and crashes among them. It checks every board, review and list of standings, including the averages, the order of ties, and that a fair entry is accepted.
+- src/plain_studio.tests plays up to four days, with new reaches, costs and names, repeated melodies and crashes among them. It checks every board, review and list of standings, including the averages, the order of ties, which days are hidden, and that a fair entry is accepted.
 
 Other generated tests check which melodies are warned of as repeats, which days a period finds, which open days Today offers, how the editor splits typed notes, and that fingers are kept until they're handed in.
 

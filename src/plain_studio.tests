@@ -1,17 +1,19 @@
 // Plays generated days on the real server and in a plain version of NOTES.md, and compares every
 // board, review and list of standings.
+import calls { Edit }
 import time { Date }
 import server/scenarios { kill, start, wait }
 import ../share/costs { Costs, usual_costs }
 import ../share/music { Hand, Melody, Note }
 import ../share/reach { Finger, HandSize, Reach }
-import ./account { signed_in }
+import ./account { signed_in, UserName }
+import ./days
 import ./entries { enter }
 import ./main { play }
 import ./people { enrolled, measure }
-import ./plain_scoring { melody_of, plain_bill, plain_least, plain_total }
+import ./plain_scoring { are_scored_alike, melody_of, plain_bill, plain_least, plain_total }
 import ./planning { march, set_melody }
-import ./results { Outcome }
+import ./results { Outcome, Placing }
 import ./scoring { Exercise }
 import ./standings { Period }
 import ./studio { change_settings }
@@ -26,6 +28,8 @@ type Step =
   | measure(Pupil, HandSize)
   | reprice([Price; 4])
   | set_melody(Hand, [Note; 4])
+  | repeat_melody(u8)
+  | rename(Pupil, Pupil)
   | crash
 
 // These put earlier days just inside and just outside each period.
@@ -62,6 +66,8 @@ data Plain {
   studio_costs: Costs = usual_costs,
   reaches: List<Reach>,
   handed: List<Handed> = [],
+  finished: List<(Date, Melody)> = [],
+  names: List<UserName> = ["ann", "bo", "cy", "di"],
 }
 
 fn Plain.on(self, date: Date) -> List<Handed> { @handed.filter(it => it.date == date) }
@@ -81,7 +87,7 @@ fn placed(lines: [(Int, Text)]) -> List<Text> {
 fn Plain.board(self, date: Date) -> List<Text> {
   placed(@on(date).map(it => {
     total = plain_total(it.given, it.fingers)
-    (-it.over, "{it.pupil.name} {total} {total - it.over} {it.over} {stars_for(it.over)}")
+    (-it.over, "{@names[Int(it.pupil)]} {total} {total - it.over} {it.over} {stars_for(it.over)}")
   }))
 }
 
@@ -92,7 +98,9 @@ fn Plain.standings(self, days_back: Int) -> List<Text> {
       .map(it => it.over)
     if overs.is_empty() { return none }
     (stars, average) = (overs.sum(over => stars_for(over)), F64(overs.sum()) / F64(overs.size))
-    some((stars, "{pupil.name} {stars} {overs.size} {overs.count(it => it == 0)} {average}"))
+    some(
+      (stars, "{@names[Int(pupil)]} {stars} {overs.size} {overs.count(it => it == 0)} {average}")
+    )
   }))
 }
 
@@ -127,6 +135,19 @@ fn take_step(edit plain: Plain, step: Step) {
         (plain.melody, plain.day_costs) = (melody, plain.studio_costs)
       }
     }
+    :repeat_melody(which) => {
+      if plain.finished.is_empty() { return }
+      Melody { hand, notes } = copy plain.finished[which % plain.finished.size].1
+      take_step(edit plain, :set_melody(hand, [notes[0], notes[1], notes[2], notes[3]]))
+    }
+    :rename(pupil, namesake) => {
+      // The new name sorts beside the namesake's, but is never the same as anyone's.
+      name = UserName("{namesake.name}{pupil.name}")
+      id = copy signed_in(pupil.name).send(Server.account.me()).id
+      _ = signed_in("teacher")
+        .send(Server.people.rename(id, Edit.of(plain.names[Int(pupil)], name)))
+      plain.names[Int(pupil)] = name
+    }
     :crash => {
       kill()
       start([])
@@ -138,6 +159,10 @@ fn take_step(edit plain: Plain, step: Step) {
 
 fn outcome(pupil: Pupil, date: Date) -> Outcome? {
   signed_in(pupil.name).send(Server.results.of_day(date, none))
+}
+
+fn lines_of(board: [Placing]) -> List<Text> {
+  board.map(it => "{it.place}. {it.name} {it.total} {it.best_total} {it.over_best} {it.stars}")
 }
 
 fn check_standings(plain: Plain) {
@@ -155,20 +180,33 @@ fn check_standings(plain: Plain) {
 fn check_day(plain: Plain, date: Date) {
   for pupil in Pupil.all {
     Outcome { board, review, .. } = outcome(pupil, date) else panic("the day isn't marked")
-    listed = board.map(it => {
-      "{it.place}. {it.name} {it.total} {it.best_total} {it.over_best} {it.stars}"
-    })
-
-    expect listed == plain.board(date)
+    expect lines_of(board) == plain.board(date)
 
     shown = review else panic("every pupil has a review")
     handed = plain.on(date).first_where(it => it.pupil == pupil)
     given = handed?.given else plain.exercise_for(pupil)
-    expect shown.name == pupil.name and shown.reach == given.reach
+    expect shown.name == plain.names[Int(pupil)] and shown.reach == given.reach
     expect shown.played?.fingers == handed?.fingers
     expect shown.played?.charges == handed.map(it => plain_bill(given, it.fingers))
     expect shown.best.charges == plain_bill(given, shown.best.fingers)
     expect shown.best.total == plain_least(given)
+  }
+}
+
+// Today is open, so it hides the fingerings of just those days that are scored like it.
+fn check_earlier_days(plain: Plain) {
+  for (date, melody) in plain.finished {
+    is_hidden = are_scored_alike(melody, plain.melody)
+    for pupil in Pupil.all {
+      shown = outcome(pupil, date) else panic("the day isn't marked")
+      expect lines_of(shown.board) == plain.board(date)
+      expect (shown.review is none) == is_hidden
+      expect shown.hidden_until
+        == if is_hidden { some(plain.today.start_of_day() + 24h) } else { none }
+
+      own = plain.on(date).first_where(it => it.pupil == pupil and not is_hidden)
+      expect signed_in(pupil.name).send(Server.days.show(date)).entry?.fingers == own?.fingers
+    }
   }
 }
 
@@ -184,7 +222,9 @@ fn play_day(edit plain: Plain, day: Day) {
   // Nothing of a day counts until it's over.
   expect outcome(:ann, date) is none
   check_standings(plain)
+  check_earlier_days(plain)
 
+  plain.finished.push((date, plain.melody))
   plain.today = date.plus_days(day.pause.days) else never
   wait(plain.today.start_of_day() + 9h - Clock.now())
   check_day(plain, date)
