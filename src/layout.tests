@@ -1,9 +1,13 @@
 // Titles and names have to stay inside the screen. These scenes run in Chromium, which has layout.
-import test_tabs { css }
-import server/scenarios { wait }
+import calls { Edit }
+import test_tabs { BrowserTab, css }
+import server/scenarios { TestClient, wait }
+import ./account { joined, signed_in, UserName }
+import ./entries { enter }
 import ./main { play }
 import ./people { enrolled }
-import ./planning { march, set_melody }
+import ./planning { march, set_melody, Title }
+import ./studio { change_settings }
 
 test "a title that's one long word stays inside a phone's screen" with scenarios, test_tabs {
   play(() => {
@@ -16,5 +20,69 @@ test "a title that's one long word stays inside a phone's screen" with scenarios
     box = tab.bounding_box(css(selector, showing: "Donau"))
     expect 0.0 <= box.x and box.x + box.width <= 390.0
     expect not tab.overflows_horizontally(css("html, {selector}"))
+  })
+}
+
+// Returns their id.
+fn give_widest_name(person: TestClient) -> Text {
+  me = person.send(Server.account.me())
+  change = Edit.of(UserName(me.name), UserName("W".repeat(100)))
+  _ = signed_in("teacher").send(Server.people.rename(me.id, change))
+  me.id
+}
+
+// Finds each element that has a wide title or name in it, so a new one is checked too.
+fn check_all_fit(tab: BrowserTab, width: Int) {
+  holders = css("body *", showing: "WWWW")
+  expect tab.bounding_boxes(holders).all(box => -1.0 <= box.x and box.x + box.width <= F64(width))
+  expect not tab.overflows_horizontally(holders) and not tab.overflows_horizontally(css("html"))
+}
+
+// Returns the tab, on the last of these screens.
+fn check_screens(person: TestClient, width: Int, addresses: [Text]) -> BrowserTab {
+  tab = person.open_tab("/")
+  tab.resize(width, 800)
+  for address in addresses {
+    tab.visit(address)
+    check_all_fit(tab, width)
+  }
+
+  tab
+}
+
+test "the widest titles and names fit on every screen that shows one" with scenarios, test_tabs {
+  set_time_limit(2m)
+  width = each(320, 390, 800, 1280)
+  play(() => {
+    (ann, bo, newcomer, teacher) =
+      (enrolled("ann"), enrolled("bo"), joined("cy"), signed_in("teacher"))
+    ids = [copy ann, copy bo, copy newcomer, copy teacher].map(person => give_widest_name(person))
+
+    // The first of March is over, the next two days are both open, and the fourth is planned.
+    title = Title("W".repeat(60))
+    set_melody(march(1), "C4 D4 E4 G4", title: title)
+    for day in 2..=4 { set_melody(march(day), title: title) }
+    for pupil in [copy ann, copy bo] { enter(pupil, [1, 2, 3, 5]) }
+    wait(31h)
+    enter(bo, [1, 2, 3, 5])
+    change_settings(zone_name: "Asia/Tokyo")
+
+    _ = check_screens(newcomer, width, ["/"])
+    _ = check_screens(ann, width, [
+      "/",
+      "/calendar",
+      "/standings",
+      "/days/2027-03-01?pupil={ids[1]}",
+    ])
+    office = check_screens(teacher, width, ["/", "/calendar", "/pupils", "/pupils/{ids[0]}"])
+    office.click("Make them a teacher")
+    check_all_fit(office, width)
+    office.click("Cancel")
+    office.click("Small hand")
+    office.click("Save reach")
+    check_all_fit(office, width)
+    office.visit("/plan/2027-03-04")
+    office.click("Remove melody")
+    check_all_fit(office, width)
   })
 }
