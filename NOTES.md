@@ -43,4 +43,5 @@ The game:
 - Such a day says that they return when the last alike day that's open now ends, by the reader's clock. A later day's melody hides nothing, and doesn't change that time, since it's still a secret.
 - A name has up to 100 characters, and isn't blank. A new one shows everywhere, on past boards too, and ties are listed by it.
 - People may share a name. The teacher's list marks each who does, ignoring case, accents and spare spaces, and counts teachers and those who are invited or disabled.
+- A title or a name that's too wide for its place wraps, even in the middle of a word.
 - A pupil who is disabled keeps their results, and an entry that they had handed in is still scored.

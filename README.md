@@ -49,7 +49,7 @@ Searches in src/access.tests find every route by themselves:
 Examples cover the rest:
 - When midnight is in the studio's zone, and that the day does get marked then, even after a crash or as entries arrive.
 - Which of several cheapest fingerings is shown, and whose review is.
-- Everything that the page shows. No test hears the sound.
+- Everything that the page shows, including which names are marked as shared, and that the widest titles and names fit at four widths. No test hears the sound.
 
 `stet test` runs the tests, and `--scripts` also opens the built server in Chromium.
 

@@ -10,8 +10,12 @@
   --radius: 0.7rem;
 }
 
+/* A title or a name may be one long word. On everything, this would split numbers in a tight row. */
+h1, h2, .stats dt, .news, .legend, .person .name, .register div, .toast { overflow-wrap: anywhere; white-space: normal }
+
 h2 { font-family: var(--font-heading); font-size: 1.25rem }
 form.card { max-width: none }
+.segmented { flex-wrap: wrap }
 
 .sign-in { width: 100%; max-width: 24rem; margin-inline: auto }
 .signed-out { visibility: hidden }

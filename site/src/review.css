@@ -1,6 +1,6 @@
 .legend { display: flex; flex-wrap: wrap; gap: 0.2rem 1.2rem; font-size: 0.9rem }
 .legend > span { display: flex; align-items: center; gap: 0.4rem }
-.dot { width: 0.9rem; height: 0.9rem; border-radius: 50%; background: var(--foreground) }
+.dot { flex: none; width: 0.9rem; height: 0.9rem; border-radius: 50%; background: var(--foreground) }
 .dot.awkward { background: var(--primary) }
 .dot.easiest { border: 2px solid var(--easiest); background: none }
 
