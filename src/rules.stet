@@ -16,7 +16,11 @@ fn is_teacher(tx: Tx) -> Bool { tx.role >= Role.teacher.rank() }
 
 // Anyone else only gives their own, as they join.
 pub fn only_teachers_rename(before: State, after: State, tx: Tx) -> Bool {
-  is_teacher(tx) or after.names.all_changes(before.names, (id, old_name, _) => id == tx.user_id and old_name is none)
+  is_teacher(tx)
+    or after.names.all_changes(
+      before.names,
+      (id, old_name, _) => id == tx.user_id and old_name is none,
+    )
 }
 
 pub fn only_teachers_run_it(before: State, after: State, tx: Tx) -> Bool {

@@ -78,7 +78,9 @@ view PupilsScreen() at "/pupils" in Shell {
               <a class="row-link person" href="/pupils/{row.id}" aria-label={row.name}>
                 <Avatar name={row.name}/><span class="name">{row.name}</span>
               </a>
-              if @shared.has(name_key(row.name)) { <span class="badge warning shared-name">"Shared name"</span> }
+              if @shared.has(name_key(row.name)) {
+                <span class="badge warning shared-name">"Shared name"</span>
+              }
             </div>
             "span" => if row.span is some(span) { "{wording.interval(span)}" }
             "standing" => <span class="badge" class.warning={row.standing == unmeasured}>
