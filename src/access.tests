@@ -7,7 +7,7 @@ import server/two_worlds
 import ../share/costs { usual_costs }
 import ../share/music { Melody }
 import ../share/reach { Finger, HandSize }
-import ./account { joined, signed_in }
+import ./account { joined, signed_in, UserName }
 import ./entries { enter, entry_call, Terms }
 import ./main { play }
 import ./people { enrolled, invited, measure }
@@ -147,6 +147,8 @@ fn set_up_users(name: Str) -> Customer {
   // began.
   set_melody(march(3))
   measure(pupil, HandSize.medium.reach)
+  me = pupil.send(Server.account.me())
+  _ = teacher.send(Server.people.rename(me.id, Edit.of(UserName(me.name), UserName(me.name))))
   for third in [Finger(3), 4, 3] { enter(pupil, [1, 2, third, 5]) }
   Customer {
     people: [pupil],
