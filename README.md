@@ -26,7 +26,8 @@ Open http://127.0.0.1:8081 and sign in with those, as the teacher. The first scr
 - An entry is only read for its own pupil, by the marking, and by the store's rules.
 - Only the marking, the store's rules and the answer to a marked puzzle can use the scoring or the solver. Only those first two can mark a puzzle, even a copy of one, as long as src/puzzles.stet gains no other way to. So a new query can't score or solve an open day, unless it writes the scoring out again.
 - A classmate's fingers make no difference to a day's screen, a square of the calendar, the count of entries, a day's results, the standings, or whether an entry is accepted, until they're marked. Nor does a later day's melody, for a pupil. That includes refusals, but not how long a reply takes. src/privacy.stet lists those calls by hand, so a new one is only tested.
-- While a puzzle is open, no day with an alike melody shows anyone a review, or an entry other than their own for an open day. A day's results only say that they're hidden while an alike day is open. Which melodies count as alike is only tested, and so are the warning to the teacher, that the fingerings come back, and that no other query sends any.
+- The list of open days that Today is sent has just those that are open, with their own titles.
+- While a puzzle is open, no day with an alike melody shows anyone a review, or an entry other than their own for an open day. A day never says that its fingerings are hidden unless an alike day is open. Which melodies count as alike is only tested, and so are the warning to the teacher, that the fingerings come back, and that no other query sends any.
 
 **Who came closest**
 - A marked day's board lists everyone with a result once, with their own totals and stars. A place is one more than the number who came closer to their own cheapest, and the board runs from first to last. A review shows the result that was saved.
