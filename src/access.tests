@@ -10,7 +10,7 @@ import ../share/reach { Finger, HandSize }
 import ./account { joined, signed_in, UserName }
 import ./entries { enter, entry_call, Terms }
 import ./main { play }
-import ./people { enrolled, invited, measure }
+import ./people { enrolled, id_of, invited, measure }
 import ./planning { arpeggio, march, set_melody, Tune }
 import ./days
 import ./reset
@@ -142,6 +142,8 @@ fn set_up_users(name: Str) -> Customer {
   (signed_out, newcomer) = (joined("old-{name}"), joined("new-{name}"))
   expect signed_out.post("/_calls/sign_out", "").status() == 204
   (leaver, leaver_id) = invited("left-{name}", :teacher)
+  teacher.send(Server.people.invite("Guest", "guest-{name}@example.com", :pupil))
+  teacher.send(Server.people.withdraw(id_of(teacher, "guest-{name}")))
 
   // The test can only try these as other people if they can be sent again, so each ends as it
   // began.

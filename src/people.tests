@@ -27,7 +27,7 @@ pub fn measure(pupil: TestClient, reach: Reach) {
   _ = signed_in("teacher").send(Server.people.record_reach(me.id, Edit.of(me.reach, some(reach))))
 }
 
-fn id_of(staff: TestClient, name: Str) -> Text {
+pub fn id_of(staff: TestClient, name: Str) -> Text {
   everyone = staff.send(Server.people.list())
   copy (everyone.first_where(it => it.email == "{name.lower_ascii()}@example.com")
     else panic("not listed")).id
