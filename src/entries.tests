@@ -319,7 +319,7 @@ test "a pupil is stopped once if the costs change while they're choosing"
     tab = ann.open_tab("/")
     choose(tab, [1, 2, 3, 5])
     change_settings(costs: Costs { ..usual_costs, stretch: 9 })
-    expect becomes_true(5s, () => tab.texts(css(".price")) == ["9", "2", "3", "5"])
+    expect becomes_true(5s, () => tab.texts(css(".price")) == ["9", "2", "3", "5", "1"])
     tab.click("Hand in")
     expect tab.has_text(css("body"), "has changed since") and entry_of(ann) is none
     tab.click("Hand in")

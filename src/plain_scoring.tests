@@ -26,7 +26,10 @@ fn reach_between(reach: Reach, low: Int, high: Int) -> Int {
 fn move_charges(given: Exercise, at: Size, from: Int, to: Int) -> List<Charge> {
   (notes, costs, reach) = (given.melody.notes, given.costs, given.reach)
   rise = key_of(notes[at]) - key_of(notes[at - 1])
-  if rise == 0 { return [] }
+  if rise == 0 {
+    if from == to or costs.finger_change == 0 { return [] }
+    return [Charge { at, reason: :finger_change, cost: costs.finger_change }]
+  }
 
   // The right hand's fingers count up the keyboard, and the left hand's count down it.
   (on_lower_key, on_higher_key) = if rise > 0 { (from, to) } else { (to, from) }
@@ -112,7 +115,7 @@ test "each listed cost has the name, the note and the price that the plain versi
 }
 
 test "every move between two keys is charged as the plain version says" (reach: Reach) {
-  prices = Costs { stretch: 2, crossing: 3, black_thumb: 5, lift: 7 }
+  prices = Costs { stretch: 2, crossing: 3, black_thumb: 5, lift: 7, finger_change: 11 }
   for hand in Hand.all {
     for note in music.read_notes(:right, "C4 C#4 D4 Eb4 E4 E#4 Gb4 G4 G#4 A4 Bb4 Cb5 B#4 F5 A5") {
       melody = melody_of(hand, [
@@ -134,7 +137,7 @@ test "every move between two keys is charged as the plain version says" (reach: 
 // take turns at them. That tries every move between each two notes.
 pub fn are_scored_alike(one: Melody, other: Melody) -> Bool {
   if one.notes.size != other.notes.size { return false }
-  costs = Costs { stretch: 2, crossing: 3, black_thumb: 5, lift: 7 }
+  costs = Costs { stretch: 2, crossing: 3, black_thumb: 5, lift: 7, finger_change: 11 }
   reach = Reach { one_two: 1, two_three: 1, three_four: 1, four_five: 1, span: 4 }
   for code in 0..25 {
     pair = [Finger.of(code / 5 + 1) else never, Finger.of(code % 5 + 1) else never]

@@ -26,7 +26,7 @@ type Price = Int where 0 <= it <= 3
 type Step =
   | hand_in(Pupil, [Finger; 4])
   | measure(Pupil, HandSize)
-  | reprice([Price; 4])
+  | reprice([Price; 5])
   | set_melody(Hand, [Note; 4])
   | repeat_melody(u8)
   | rename(Pupil, Pupil)
@@ -120,8 +120,8 @@ fn take_step(edit plain: Plain, step: Step) {
       measure(signed_in(pupil.name), size.reach)
       plain.reaches[Int(pupil)] = size.reach
     }
-    :reprice([stretch, crossing, black_thumb, lift]) => {
-      plain.studio_costs = Costs { stretch, crossing, black_thumb, lift }
+    :reprice([stretch, crossing, black_thumb, lift, finger_change]) => {
+      plain.studio_costs = Costs { stretch, crossing, black_thumb, lift, finger_change }
       change_settings(costs: plain.studio_costs)
       if not is_played { plain.day_costs = plain.studio_costs }
     }
@@ -233,7 +233,7 @@ fn play_day(edit plain: Plain, day: Day) {
 
 test "the boards, reviews and standings agree with a plain version" (
   sizes: [HandSize; 4],
-  prices: [Price; 4],
+  prices: [Price; 5],
   days: Days,
 ) with scenarios {
   set_time_limit(5m)

@@ -156,6 +156,35 @@ test "asking for someone who didn't play gives the pupil's own review" with scen
   })
 }
 
+// A day's review of the pupil's own fingering.
+pub fn own_review(pupil: TestClient, day: Int = 1) -> Review {
+  pupil.send(Server.results.of_day(march(day), none))?.review else panic("there's no review")
+}
+
+pub fn stars_on(pupil: TestClient, day: Int = 1) -> List<Int> {
+  (pupil.send(Server.results.of_day(march(day), none)) else never).board.map(it => it.stars)
+}
+
+test "a finger change has its own day's price, and isn't listed at 0" with scenarios, test_tabs {
+  play(() => {
+    ann = enrolled("Ann")
+    for day in [1, 2] { set_melody(march(day), "C4 D4 D4 E4") }
+    enter(ann, [1, 2, 1, 2])
+    change_settings(costs: Costs { ..usual_costs, finger_change: 0 })
+    wait(24h)
+    enter(ann, [1, 2, 1, 2])
+    wait(24h)
+    expect own_review(ann, 1).played?.charges == [Charge { at: 2, reason: :finger_change, cost: 1 }]
+    expect own_review(ann, 2).played?.charges == []
+    expect stars_on(ann, 1) == [9] and stars_on(ann, 2) == [10]
+
+    tab = ann.open_tab("/days/2027-03-01")
+    expect tab.texts(css(".played .reason")) == ["Finger change"]
+    expect tab.texts(css(".played small")) == ["Note 3: D4 to D4, finger 2 to 1"]
+    expect tab.texts(css(".played .cost")) == ["1", "1"]
+  })
+}
+
 // ## Through the page
 
 test "a pupil's awkward moves are listed, and add up to their total" with scenarios, test_tabs {

@@ -68,6 +68,11 @@ pub fn Exercise.charges_at(self, at: Size, previous: Finger, finger: Finger) -> 
     charges.push(Charge { at, reason: :lift, cost: @costs.lift })
   }
 
+  // At 0 it isn't listed, so a day from before it had a price keeps its bills.
+  if at > 0 and move is :repeat and finger != previous and @costs.finger_change > 0 {
+    charges.push(Charge { at, reason: :finger_change, cost: @costs.finger_change })
+  }
+
   excess = outward.abs() - comfortable
   if excess > 0 {
     charges.push(Charge { at, reason: :stretch(excess), cost: excess * @costs.stretch })

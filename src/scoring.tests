@@ -2,7 +2,7 @@ import ../share/costs { Reason }
 import ../share/reach { HandSize }
 
 // No two of these are alike, so a charge at the wrong price shows.
-const prices = Costs { stretch: 2, crossing: 3, black_thumb: 5, lift: 7 }
+const prices = Costs { stretch: 2, crossing: 3, black_thumb: 5, lift: 7, finger_change: 11 }
 
 pub fn exercise(notes: Str, size: HandSize = :small, hand: Hand = :right) -> Exercise {
   melody = Melody.read(hand, notes) catch e { panic("{e.reason}") }
@@ -42,12 +42,23 @@ test "one move can be a crossing, a stretch and a thumb on a black key" {
 
 test "the same finger on a new key is a lift, and so is any crossing but the thumb's" {
   pair = each((3, 3), (1, 1), (3, 2), (5, 1))
-  expect bill(exercise("C4 D4 D4 D4"), [pair.0, pair.1, 1, 1]) == [(1, :lift, 7)]
+  expect bill(exercise("C4 D4 D4 D4"), [pair.0, pair.1, pair.1, pair.1]) == [(1, :lift, 7)]
   expect bill(exercise("C4 A4 A4 A4"), [3, 3, 3, 3]) == [(1, :lift, 7), (1, :stretch(2), 4)]
 }
 
-test "a repeated key is free with any finger, but a thumb on a black one pays each time" {
-  expect bill(exercise("C4 C4 C4 C4"), [5, 1, 4, 2]).is_empty()
-  expect bill(exercise("F#4 Gb4 F#4 F#4"), [1, 1, 3, 3])
-    == [(0, :black_thumb, 5), (1, :black_thumb, 5)]
+test "a repeated key is free with the same finger, but a thumb on a black one pays each time" {
+  expect bill(exercise("C4 C4 C4 C4"), [4, 4, 4, 4]).is_empty()
+  expect bill(exercise("F#4 Gb4 F#4 Gb4"), [1, 1, 3, 1]) == [
+    (0, :black_thumb, 5),
+    (1, :black_thumb, 5),
+    (2, :finger_change, 11),
+    (3, :finger_change, 11),
+    (3, :black_thumb, 5),
+  ]
+}
+
+test "at a price of 0 a finger change isn't listed, though the other costs are" {
+  free = Costs { stretch: 0, crossing: 0, black_thumb: 0, lift: 0, finger_change: 0 }
+  expect bill(Exercise { ..exercise("C4 C4 C4 C4"), costs: free }, [5, 1, 4, 2]).is_empty()
+  expect bill(Exercise { ..exercise("C4 C4 C4 D4"), costs: free }, [5, 1, 4, 4]) == [(3, :lift, 0)]
 }

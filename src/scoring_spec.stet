@@ -26,7 +26,10 @@ pub spec fn cost_at(exercise: Exercise, at: Int, previous: Finger, finger: Finge
 
   // The left hand is the right hand's mirror image, so it goes up as the right hand goes down.
   rise = notes[at].pitch() - notes[at - 1].pitch()
-  if rise == 0 { return playing }
+  if rise == 0 {
+    return playing + (if finger == previous { 0 } else { exercise.costs.finger_change })
+  }
+
   if (rise > 0) == (exercise.melody.hand is :right) {
     playing + move_cost(exercise, rise.abs(), previous, finger)
   } else {

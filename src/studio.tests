@@ -20,18 +20,19 @@ test "a pupil sees the costs that the teacher sets, and their own reach" with sc
   play(() => {
     (ann, office) =
       (enrolled("ann").open_tab("/scoring"), signed_in("teacher").open_tab("/scoring"))
-    expect ann.texts(css(".price")) == ["2", "2", "3", "5"]
+    expect ann.texts(css(".price")) == ["2", "2", "3", "5", "1"]
     expect not ann.is_visible("Save")
 
     office.type("Stretch", "1")
     office.type("Thumb crossing", "4")
     office.type("Thumb on a black key", "0")
+    office.type("Finger change", "6")
     office.type("Lift", "21")
     office.click("Save")
     expect office.is_visible("Choose a cost from 0 to 20.")
     office.type("Lift", "20")
     office.click("Save")
-    expect becomes_true(5s, () => ann.texts(css(".price")) == ["1", "4", "0", "20"])
+    expect becomes_true(5s, () => ann.texts(css(".price")) == ["1", "4", "0", "20", "6"])
 
     // A medium hand has gaps of 6, 3, 2 and 2, and spans 10.
     expect ann.texts(css(".reaches dt"))

@@ -2,18 +2,20 @@
 import ../../share/costs { Costs }
 import ../../share/reach { Reach }
 
-pub table Item | label: Str             | explanation: Str {
-  stretch      | "Stretch"              | "For each half step that a move goes beyond the hand's reach."
-  crossing     | "Thumb crossing"       | "The thumb passes under 2, 3 or 4, or one of them passes over it."
-  black_thumb  | "Thumb on a black key" | "Each time. The thumb is short, and black keys are set back."
-  lift         | "Lift"                 | "The same finger plays a new key, or fingers cross in any other way."
+pub table Item  | label: Str             | explanation: Str {
+  stretch       | "Stretch"              | "For each half step that a move goes beyond the hand's reach."
+  crossing      | "Thumb crossing"       | "The thumb passes under 2, 3 or 4, or one of them passes over it."
+  black_thumb   | "Thumb on a black key" | "Each time. The thumb is short, and black keys are set back."
+  lift          | "Lift"                 | "The same finger plays a new key, or fingers cross in any other way."
+  finger_change | "Finger change"        | "The same key is played again with another finger."
 }
 
 table Item.cost(self, costs: Costs) -> Int {
-  :stretch     | _ => costs.stretch
-  :crossing    | _ => costs.crossing
-  :black_thumb | _ => costs.black_thumb
-  :lift        | _ => costs.lift
+  :stretch       | _ => costs.stretch
+  :crossing      | _ => costs.crossing
+  :black_thumb   | _ => costs.black_thumb
+  :lift          | _ => costs.lift
+  :finger_change | _ => costs.finger_change
 }
 
 pub view PriceList(costs: Costs) {

@@ -131,6 +131,7 @@ fn name_of(charge: Charge) -> Text {
     :crossing => "Thumb crossing"
     :black_thumb => "Thumb on a black key"
     :lift => "Lift"
+    :finger_change => "Finger change"
   }
 }
 

@@ -65,6 +65,7 @@ view SettingsForm(settings: Settings) {
       <CostField item={:crossing} cost={edit @draft.costs.crossing}/>
       <CostField item={:black_thumb} cost={edit @draft.costs.black_thumb}/>
       <CostField item={:lift} cost={edit @draft.costs.lift}/>
+      <CostField item={:finger_change} cost={edit @draft.costs.finger_change}/>
     </div>
     <h2>"When the day ends"</h2>
     <ZoneField name={edit @draft.zone_name}/>
