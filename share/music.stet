@@ -19,8 +19,14 @@ pub table Accidental | shift: Int | sign: Str | typed: Str {
 
 pub type Octave = Int where 0 <= it <= 8
 
-// A note keeps its spelling, since F♯ and G♭ share a key but not a place on the staff.
-pub data Note { letter: Letter, accidental: Accidental = :natural, octave: Octave }
+// A note keeps its spelling, since F♯ and G♭ share a key but not a place on the staff. A break is
+// a rest or a phrase's end, which the hand moves freely across.
+pub data Note {
+  letter: Letter,
+  accidental: Accidental = :natural,
+  octave: Octave,
+  has_break_after: Bool = false,
+}
 
 // The key's MIDI number. Middle C, which is C4, is 60.
 pub fn Note.pitch(self) -> Int { 12 * (@octave + 1) + @letter.pitch + @accidental.shift }
@@ -35,7 +41,7 @@ pub fn Note.name(self) -> Text { "{@letter.label}{@accidental.sign}{@octave}" }
 // The same key, spelled with a flat if it had a sharp.
 pub fn Note.with_flat(self) -> Note {
   if @accidental is not :sharp or not @is_black() { return self }
-  Note { letter: Letter.all[Int(@letter) + 1], accidental: :flat, octave: @octave }
+  Note { ..self, letter: Letter.all[Int(@letter) + 1], accidental: :flat }
 }
 
 // Reads a note such as "C4", "f#3" or "B♭4".
@@ -66,30 +72,60 @@ pub const min_notes = 4
 pub const max_notes = 24
 
 pub data Melody { hand: Hand, notes: List<Note> }
-  where min_notes <= notes.size <= max_notes and notes.all(note => hand.can_play(note))
+  where min_notes <= notes.size <= max_notes
+    and notes.all(note => hand.can_play(note))
+    and not notes[notes.size - 1].has_break_after
 
 // What's wrong with a melody that was typed, in words for the teacher.
 pub data Unplayable { reason: Text }
 
-// Typed notes have spaces or commas between them.
+pub const break_sign = "/"
+
+// Typed notes have spaces or commas between them. A break needs neither, and is a word of its own.
 pub fn split_notes(text: Str) -> List<Text> {
-  text.replace(",", " ").words().list().map(word => Text(word))
+  text
+    .replace(",", " ")
+    .replace(break_sign, " {break_sign} ")
+    .words()
+    .list()
+    .map(word => Text(word))
 }
 
+// These may end with a break, as a melody does while it's being written.
 pub fn read_notes(hand: Hand, text: Str) -> List<Note> {
   var notes = List<Note>()
-  for word in split_notes(text) {
-    note = Note.parse(word)
-      else fail Unplayable { reason: "“{word}” isn't a note. Write notes like C4, F#4 or Bb3." }
-    if not hand.can_play(note) {
-      range = "{hand.lowest.name()} to {hand.highest.name()}"
-      fail Unplayable { reason: "{note.name()} is outside the {hand.name} hand's keys, {range}." }
-    }
-
-    notes.push(note)
-  }
+  for word in split_notes(text) { add_word(edit notes, hand, word) }
 
   notes
+}
+
+// If it fails, the notes are as they were.
+pub fn add_word(edit notes: List<Note>, hand: Hand, word: Str) {
+  if word == break_sign { add_break(edit notes) } else { notes.push(read_note(hand, word)) }
+}
+
+fn add_break(edit notes: List<Note>) {
+  if notes.is_empty() {
+    fail Unplayable { reason: "A melody can't begin with a break." }
+  }
+
+  edit last = notes[notes.size - 1]
+  if last.has_break_after {
+    fail Unplayable { reason: "Two breaks need a note between them." }
+  }
+
+  last.has_break_after = true
+}
+
+fn read_note(hand: Hand, word: Str) -> Note {
+  note = Note.parse(word)
+    else fail Unplayable { reason: "“{word}” isn't a note. Write notes like C4, F#4 or Bb3." }
+  if not hand.can_play(note) {
+    range = "{hand.lowest.name()} to {hand.highest.name()}"
+    fail Unplayable { reason: "{note.name()} is outside the {hand.name} hand's keys, {range}." }
+  }
+
+  note
 }
 
 pub fn Melody.read(hand: Hand, text: Str) -> Melody {
@@ -100,10 +136,18 @@ pub fn Melody.read(hand: Hand, text: Str) -> Melody {
     }
   }
 
+  if notes[notes.size - 1].has_break_after {
+    fail Unplayable { reason: "A melody can't end with a break." }
+  }
+
   Melody { hand, notes }
 }
 
 // The opposite of `read_notes`.
-pub fn write_notes(notes: [Note]) -> Text {
-  notes.map(note => "{note.letter.label}{note.accidental.typed}{note.octave}").join(" ")
+pub fn write_notes(notes: [Note]) -> Text { notes.map(write_note).join(" ") }
+
+fn write_note(note: Note) -> Text {
+  var text = "{note.letter.label}{note.accidental.typed}{note.octave}"
+  if note.has_break_after { text.add(" {break_sign}") }
+  text
 }

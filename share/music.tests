@@ -35,6 +35,25 @@ test "a melody has 4 to 24 notes" {
     and e.reason.starts_with("A melody needs 4 to 24 notes")
 }
 
+test "a break can be typed with or without spaces, and isn't a note" {
+  melody =
+    Melody.read(:right, each("C4 D4 / E4 F4", "C4 D4/E4 F4", "C4,D4,/,E4,F4", "C4 D4/ E4 F4"))
+  expect melody.notes.map(note => note.has_break_after) == [false, true, false, false]
+  expect write_notes(melody.notes) == "C4 D4 / E4 F4"
+}
+
+test "a break has to be between two notes" {
+  (text, reason) = each(
+    ("/ C4 D4 E4 F4", "A melody can't begin with a break."),
+    ("C4 D4 E4 F4 /", "A melody can't end with a break."),
+    ("C4 D4 / / E4 F4", "Two breaks need a note between them."),
+    ("C4 D4//E4 F4", "Two breaks need a note between them."),
+    ("C4 / D4 / E4", "A melody needs 4 to 24 notes, and this has 3."),
+  )
+
+  expect Melody.read(:right, text) fails e and e.reason == reason
+}
+
 test "what's written can be read back" (hand: Hand, notes: List<Note>) {
   playable = notes.filter(note => hand.can_play(note))
   expect read_notes(hand, write_notes(playable)) == playable

@@ -59,7 +59,7 @@ fn move_charges(given: Exercise, at: Size, from: Int, to: Int) -> List<Charge> {
 pub fn plain_bill(given: Exercise, fingers: [Finger]) -> List<Charge> {
   var charges = List<Charge>()
   for at, note in given.melody.notes {
-    if at > 0 {
+    if at > 0 and not given.melody.notes[at - 1].has_break_after {
       charges.append(move_charges(given, at, fingers[at - 1], fingers[at]))
     }
 
@@ -87,11 +87,20 @@ pub fn plain_least(given: Exercise) -> Int {
   least
 }
 
+// Keeps as many of the generated marks as a melody may have, or else none. They come so thickly
+// that they'd leave few moves to check.
+pub fn with_marks(notes: [Note], is_marked_up: Bool) -> List<Note> {
+  List.filled_by(notes.size, at => Note {
+    ..notes[at],
+    has_break_after: notes[at].has_break_after and is_marked_up and at < notes.size - 1,
+  })
+}
+
 // Moves each note to an octave where that hand can play it, however it's spelled.
-pub fn melody_of(hand: Hand, notes: [Note]) -> Melody {
+pub fn melody_of(hand: Hand, notes: [Note], is_marked_up: Bool = false) -> Melody {
   Melody {
     hand,
-    notes: notes.map(note => {
+    notes: with_marks(notes, is_marked_up).map(note => {
       is_high = note.octave % 2 == 1
       match hand {
         :right => Note { ..note, octave: if is_high { 5 } else { 4 } }
@@ -108,8 +117,9 @@ test "each listed cost has the name, the note and the price that the plain versi
   playing: Playing,
   costs: Costs,
   reach: Reach,
+  is_marked_up: Bool,
 ) {
-  given = Exercise { melody: melody_of(hand, playing.map(it => it.0)), costs, reach }
+  given = Exercise { melody: melody_of(hand, playing.map(it => it.0), is_marked_up), costs, reach }
   fingers = playing.map(it => it.1)
   expect given.score(fingers).charges == plain_bill(given, fingers)
 }
@@ -134,9 +144,11 @@ test "every move between two keys is charged as the plain version says" (reach: 
 }
 
 // Whether the two are billed alike for a hand that reaches almost nothing, whichever two fingers
-// take turns at them. That tries every move between each two notes.
-pub fn are_scored_alike(one: Melody, other: Melody) -> Bool {
-  if one.notes.size != other.notes.size { return false }
+// take turns at them. That tries every move between each two notes. Each has the other's breaks
+// too.
+pub fn are_scored_alike(first: Melody, second: Melody) -> Bool {
+  if first.notes.size != second.notes.size { return false }
+  (one, other) = (with_breaks_of(first, second), with_breaks_of(second, first))
   costs = Costs { stretch: 2, crossing: 3, black_thumb: 5, lift: 7, finger_change: 11 }
   reach = Reach { one_two: 1, two_three: 1, three_four: 1, four_five: 1, span: 4 }
   for code in 0..25 {
@@ -149,4 +161,13 @@ pub fn are_scored_alike(one: Melody, other: Melody) -> Bool {
   }
 
   true
+}
+
+fn with_breaks_of(melody: Melody, other: Melody) -> Melody {
+  var notes = copy melody.notes
+  for at, note in other.notes {
+    if note.has_break_after { notes[at].has_break_after = true }
+  }
+
+  Melody { hand: melody.hand, notes }
 }

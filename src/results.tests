@@ -185,6 +185,37 @@ test "a finger change has its own day's price, and isn't listed at 0" with scena
   })
 }
 
+test "Für Elise is scored in its three phrases" with scenarios {
+  play(() => {
+    (ann, bo) = (enrolled("Ann"), enrolled("Bo", :small))
+    set_melody(march(1), "E5 D#5 E5 D#5 E5 B4 D5 C5 A4 / C4 E4 A4 B4 / E4 G#4 B4 C5")
+    for pupil in [copy ann, copy bo] {
+      enter(pupil, [5, 4, 5, 4, 5, 2, 4, 3, 1, 1, 2, 4, 5, 1, 2, 4, 5])
+    }
+
+    wait(15h)
+    expect summary(outcome_for(ann))
+      == ["1. Ann: 0 - 0 = 0, 10 stars", "1. Bo: 2 - 2 = 0, 10 stars"]
+    expect own_review(bo).played?.charges == [Charge { at: 11, reason: :stretch(1), cost: 2 }]
+  })
+}
+
+test "after a break, only a thumb on a black key is charged" with scenarios {
+  play(() => {
+    (ann, bo) = (enrolled("Ann"), enrolled("Bo"))
+    set_melody(march(1), "C4 D4/F#5 G5")
+    set_melody(march(2), "C4 D4 / D4 E4")
+    enter(ann, [1, 2, 2, 3])
+    enter(bo, [1, 2, 1, 2])
+    wait(24h)
+    enter(ann, [1, 2, 1, 2])
+    wait(24h)
+    expect summary(outcome_for(ann)) == ["1. Ann: 0 - 0 = 0, 10 stars", "2. Bo: 3 - 0 = 3, 7 stars"]
+    expect own_review(bo).played?.charges == [Charge { at: 2, reason: :black_thumb, cost: 3 }]
+    for day in [1, 2] { expect own_review(ann, day).played?.charges == [] }
+  })
+}
+
 // ## Through the page
 
 test "a pupil's awkward moves are listed, and add up to their total" with scenarios, test_tabs {

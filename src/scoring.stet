@@ -3,7 +3,7 @@
 import ../share/costs { Charge, Costs, Scored }
 import ../share/music { Hand, Melody, Note }
 import ../share/reach { Finger, little_finger, Reach, thumb }
-import ./scoring_spec { cost_at, cost_of }
+import ./scoring_spec { cost_at, cost_of, is_across_a_break }
 
 // A melody, as it's set for one pupil's hand.
 pub data Exercise { melody: Melody, costs: Costs, reach: Reach }
@@ -30,28 +30,61 @@ fn outward_steps(hand: Hand, from: Note, to: Note) -> Int {
   }
 }
 
-// All that the scoring looks at in a note. Melodies that have the same shapes have the same answer,
-// whatever their spelling, octave or hand.
-data Shape { outward: Int, is_black: Bool }
-
-pub fn are_alike(one: Melody, other: Melody) -> Bool { shapes_of(one) == shapes_of(other) }
-
-fn shapes_of(melody: Melody) -> List<Shape> {
+// The hand's move to the note at `at`. There's none to the first note, or across a break.
+fn step_to(melody: Melody, at: Size) -> Int? {
   notes = melody.notes
-  List.filled_by(notes.size, at => Shape {
-    outward: outward_steps(melody.hand, notes[max(at - 1, 0)], notes[at]),
-    is_black: notes[at].is_black(),
-  })
+  if at == 0 or notes[at - 1].has_break_after { return none }
+  outward_steps(melody.hand, notes[at - 1], notes[at])
 }
 
-// The charges for playing the note at `at` with `finger`, when the one before had `previous`. The
-// first note has none before it, so there `previous` is ignored.
+// All that the scoring looks at in a note. Melodies whose shapes match give away each other's
+// answer, whatever their spelling, octave or hand.
+data Shape { step: Int?, is_black: Bool }
+
+fn Shape.matches(self, other: Shape) -> Bool {
+  @is_black == other.is_black and (@step is none or other.step is none or @step == other.step)
+}
+
+// A break matches any step, so two melodies that are each like a third may not be alike.
+pub fn are_alike(one: Melody, other: Melody) -> Bool {
+  if one.notes.size != other.notes.size { return false }
+  for at in 0..one.notes.size {
+    if not shape_at(one, at).matches(shape_at(other, at)) { return false }
+  }
+
+  true
+}
+
+fn shape_at(melody: Melody, at: Size) -> Shape {
+  Shape { step: step_to(melody, at), is_black: melody.notes[at].is_black() }
+}
+
+// The charges for playing the note at `at` with `finger`, when the one before had `previous`. At
+// the first note and after a break, `previous` is ignored.
 pub fn Exercise.charges_at(self, at: Size, previous: Finger, finger: Finger) -> List<Charge> {
   require at < @melody.notes.size
   claim result.sum(charge => charge.cost) == cost_at(self, at, previous, finger)
+  claim every charge in result { charge.at == at and not is_across_a_break(@melody, charge) }
 
-  notes = @melody.notes
-  outward = if at == 0 { 0 } else { outward_steps(@melody.hand, notes[at - 1], notes[at]) }
+  var charges = List<Charge>()
+  if step_to(@melody, at) is some(outward) {
+    charges = @move_charges(at, outward, previous, finger)
+  }
+
+  if finger == thumb and @melody.notes[at].is_black() {
+    charges.push(Charge { at, reason: :black_thumb, cost: @costs.black_thumb })
+  }
+
+  charges
+}
+
+fn Exercise.move_charges(
+  self,
+  at: Size,
+  outward: Int,
+  previous: Finger,
+  finger: Finger,
+) -> List<Charge> {
   move = classify(outward, previous, finger)
   comfortable = match move {
     :repeat | :in_order => @reach.between(previous, finger)
@@ -69,17 +102,13 @@ pub fn Exercise.charges_at(self, at: Size, previous: Finger, finger: Finger) -> 
   }
 
   // At 0 it isn't listed, so a day from before it had a price keeps its bills.
-  if at > 0 and move is :repeat and finger != previous and @costs.finger_change > 0 {
+  if move is :repeat and finger != previous and @costs.finger_change > 0 {
     charges.push(Charge { at, reason: :finger_change, cost: @costs.finger_change })
   }
 
   excess = outward.abs() - comfortable
   if excess > 0 {
     charges.push(Charge { at, reason: :stretch(excess), cost: excess * @costs.stretch })
-  }
-
-  if finger == thumb and notes[at].is_black() {
-    charges.push(Charge { at, reason: :black_thumb, cost: @costs.black_thumb })
   }
 
   charges
@@ -89,6 +118,7 @@ pub fn Exercise.score(self, fingers: List<Finger>) -> Scored {
   require fingers.size == @melody.notes.size
   claim result.fingers == fingers
   claim result.total == cost_of(self, fingers)
+  claim every charge in result.charges { not is_across_a_break(@melody, charge) }
 
   // Scored's `where` says that the charges add up to the total. This proves that its check never
   // fails. The exception is for a sum that overflows, which 24 notes can't come near.

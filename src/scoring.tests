@@ -62,3 +62,28 @@ test "at a price of 0 a finger change isn't listed, though the other costs are" 
   expect bill(Exercise { ..exercise("C4 C4 C4 C4"), costs: free }, [5, 1, 4, 2]).is_empty()
   expect bill(Exercise { ..exercise("C4 C4 C4 D4"), costs: free }, [5, 1, 4, 4]) == [(3, :lift, 0)]
 }
+
+test "no move across a break is charged, but a thumb on a black key still is" {
+  (before, after) = (Finger(each(1..=5)), Finger(each(1..=5)))
+  for notes in ["C4 C4 / C6 C6", "C4 C4 / C4 C4", "C5 C5 / B4 B4"] {
+    expect bill(exercise(notes), [before, before, after, after]).is_empty()
+  }
+
+  expect bill(exercise("C4 D4/F#5 G5"), [1, 2, 1, 2]) == [(2, :black_thumb, 5)]
+  expect bill(exercise("C4 D4/F4 G4"), [1, 1, 2, 2]) == [(1, :lift, 7), (3, :lift, 7)]
+}
+
+fn is_like(one: Str, other: Str) -> Bool { are_alike(exercise(one).melody, exercise(other).melody) }
+
+test "melodies are alike whatever the step across a break in either, if their black keys match" {
+  broken = "C4 D4 E4 / G4 A4 B4"
+  for other in ["C4 D4 E4 G4 A4 B4", "C4 D4 E4 C5 D5 E5", "C4 / G4 A4 C4 D4 E4"] {
+    expect is_like(broken, other) and is_like(other, broken)
+  }
+
+  for other in ["C4 D4 E4 C5 D5 F5", "C4 D4 E4 / F#4 G#4 A#4", "C4 D4 E4 / G4 A4"] {
+    expect not is_like(broken, other) and not is_like(other, broken)
+  }
+
+  expect not is_like("C4 D4 E4 G4 A4 B4", "C4 D4 E4 C5 D5 E5")
+}

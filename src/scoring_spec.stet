@@ -1,5 +1,7 @@
 // The rules of scoring, as NOTES.md gives them. These are only for proofs, and are kept apart from
 // the code that they check.
+import ../share/costs { Charge }
+import ../share/music { Melody }
 import ../share/reach { Finger }
 import ./scoring { Exercise }
 
@@ -22,7 +24,7 @@ pub spec fn cost_at(exercise: Exercise, at: Int, previous: Finger, finger: Finge
 
   notes = exercise.melody.notes
   playing = if finger == 1 and notes[at].is_black() { exercise.costs.black_thumb } else { 0 }
-  if at == 0 { return playing }
+  if at == 0 or notes[at - 1].has_break_after { return playing }
 
   // The left hand is the right hand's mirror image, so it goes up as the right hand goes down.
   rise = notes[at].pitch() - notes[at - 1].pitch()
@@ -47,4 +49,9 @@ spec fn move_cost(exercise: Exercise, distance: Int, inner: Finger, outer: Finge
   } else {
     costs.lift + costs.stretch * max(0, distance - reach.span)
   }
+}
+
+// A thumb on a black key is the one charge that isn't for getting to its note.
+pub spec fn is_across_a_break(melody: Melody, charge: Charge) -> Bool {
+  charge.reason is not :black_thumb and melody.notes.get(charge.at - 1)?.has_break_after == true
 }

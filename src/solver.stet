@@ -66,6 +66,7 @@ fn step_cost(exercise: Exercise, at: Size, previous: Finger, finger: Finger) -> 
 // How far a move is from having one finger on each white key, as a beginner is taught to.
 fn oddness(exercise: Exercise, at: Size, previous: Finger, finger: Finger) -> Int {
   notes = exercise.melody.notes
+  if notes[at - 1].has_break_after { return 0 }
   rise = notes[at].degree() - notes[at - 1].degree()
   outward = if exercise.melody.hand is :right { rise } else { -rise }
   (Int(finger) - previous - outward).abs()

@@ -1,6 +1,7 @@
 import ../share/costs { Costs }
 import ../share/music { Hand, Melody, Note }
 import ../share/reach { Reach }
+import ./plain_scoring { melody_of, with_marks }
 import ./scoring { exercise }
 
 fn least_cost(given: Exercise) -> Int { given.score(cheapest(given)).total }
@@ -40,10 +41,24 @@ test "it costs no more than trying every fingering does" (
   drawn: [Note; 5],
   costs: Costs,
   reach: Reach,
+  is_marked_up: Bool,
 ) {
   octave = if hand is :right { 4 } else { 2 }
   notes = drawn.map(note => Note { ..note, octave: octave + note.octave % 2 })
   if not notes.all(note => hand.can_play(note)) { return }
-  given = Exercise { melody: Melody { hand, notes }, costs, reach }
+  given = Exercise { melody: Melody { hand, notes: with_marks(notes, is_marked_up) }, costs, reach }
   expect least_cost(given) == least_cost_by_trying_all(given)
+}
+
+test "each phrase is fingered as it would be alone" (
+  hand: Hand,
+  first: [Note; 4],
+  second: [Note; 4],
+  costs: Costs,
+  reach: Reach,
+) {
+  phrases = [first, second].map(notes => melody_of(hand, notes))
+  text = phrases.map(phrase => music.write_notes(phrase.notes)).join(" / ")
+  expect cheapest(Exercise { melody: Melody.read(hand, text), costs, reach })
+    == phrases.flat_map(melody => cheapest(Exercise { melody, costs, reach }))
 }

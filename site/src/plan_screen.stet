@@ -142,8 +142,7 @@ data Reading { notes: List<Note>, problem: Text? }
 fn read_so_far(hand: Hand, text: Str) -> Reading {
   var notes = List<Note>()
   for word in music.split_notes(text) {
-    more = music.read_notes(hand, word) catch e { return Reading { notes, problem: e.reason } }
-    notes.append(more)
+    music.add_word(edit notes, hand, word) catch e { return Reading { notes, problem: e.reason } }
   }
 
   Reading { notes, problem: none }
