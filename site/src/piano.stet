@@ -25,6 +25,8 @@ pub fn sound(note: Note) {
   tone.stop(now + 1.2)
 }
 
+const beat = 450ms
+
 // `on.note` hears the position of each note as it's played.
 pub view Listen(notes: List<Note>, on.note: Int) {
   action play() {
@@ -33,7 +35,8 @@ pub view Listen(notes: List<Note>, on.note: Int) {
     for at, note in copy notes {
       await on.note(at)
       sound(note)
-      await sleep(450ms)
+      await sleep(beat)
+      if note.has_break_after { await sleep(beat) }
     }
   }
 

@@ -98,6 +98,7 @@ view NotesField(hand: Hand, edit text: Draft<Text>) {
 
   fn remove_last() {
     var words = music.split_notes(@text.text())
+    while words.last() == music.break_sign { _ = words.pop() }
     _ = words.pop()
     @text.set(words.join(" "))
   }

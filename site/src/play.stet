@@ -176,6 +176,9 @@ view Hints(date: Date, puzzle: Shown, reach: Reach) {
       <p>
         "Choose a finger for each note, so that the melody costs your hand as little as it can. Tap the hand, or type 1 to 5 and move with the arrow keys."
       </p>
+      if puzzle.melody.notes.any(note => note.has_break_after) {
+        <p>"Two slanted strokes mark a break. Your hand moves across it for free."</p>
+      }
       <p>
         "When the day ends, you'll see your awkward moves and the easiest fingering for your reach. Until then, nobody can see your entry."
       </p>

@@ -50,6 +50,9 @@ svg { flex: none; width: 48px; max-width: none; height: 120px; margin-top: 0.5px
 line { stroke: currentColor; stroke-width: 1.3 }
 text { font-size: 17px; text-anchor: end }
 
+.break { display: flex; justify-content: center }
+.break line { stroke-width: 2.4; stroke-linecap: round }
+
 .note-name { font-size: 12px; line-height: 20px; color: var(--muted-foreground) }
 .below { display: grid; justify-items: center; gap: 4px }
 
@@ -72,5 +75,5 @@ text { font-size: 17px; text-anchor: end }
 /* On a phone this keeps the staff, the keyboard and the hand on one screen. */
 @media (width < 40rem) {
   .staff.one-line { display: flex; width: max-content; min-width: 100% }
-  .staff.one-line .note { flex: 1 0 44px; width: 44px }
+  .staff.one-line :is(.note, .break) { flex: 1 0 44px; width: 44px }
 }

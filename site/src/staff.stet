@@ -26,6 +26,7 @@ pub view Staff(
         <span class="note-name">{note.name()}</span>
         <span class="below" id="below-{at}">below(at)</span>
       </button>
+      if note.has_break_after { <BreakGlyph/> }
     }
   </div>
 }
@@ -53,6 +54,16 @@ view NoteGlyph(height: Int, sign: Str) {
       <line x1="19.4" x2="19.4" y1="{@y + 2}" y2="{max(@y + 34, 60)}"/>
     }
   </svg>
+}
+
+// The two strokes that a book draws through the top line, where the music stops for a moment.
+view BreakGlyph() {
+  <span class="break" role="img" aria-label="Break">
+    <svg viewBox="0 0 48 120" aria-hidden="true">
+      <line x1="15" y1="52" x2="26" y2="29"/>
+      <line x1="22" y1="52" x2="33" y2="29"/>
+    </svg>
+  </span>
 }
 
 // Counts lines and spaces up from the staff's middle line.

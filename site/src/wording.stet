@@ -27,6 +27,7 @@ pub fn keys_apart(steps: Int) -> Text {
 pub fn move_to(notes: [Note], at: Int) -> Text {
   note = notes[at]
   previous = notes.get(at - 1) else return "Starts on {note.name()}"
+  if previous.has_break_after { return "After a break, starts on {note.name()}" }
   rise = note.pitch() - previous.pitch()
   if rise == 0 { return "{note.name()} again" }
   "{previous.name()} to {note.name()}, {if rise > 0 { "up" } else { "down" }} {half_steps(rise.abs())}"
@@ -38,5 +39,6 @@ test "a move has a direction and a distance" {
     == ["Starts on C4", "C4 to G4, up 7 half steps", "G4 to F♯4, down 1 half step", "F♯4 again"]
 }
 
+expect move_to(music.read_notes(:right, "C4 / G4"), 1) == "After a break, starts on G4"
 expect [7, 12, 16].map(keys_apart) == ["C to G", "C to high C", "C to high E"]
 expect [7, 12, 16].map(interval) == ["5th", "Octave", "Major 10th"]
