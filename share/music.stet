@@ -1,4 +1,5 @@
 // Notes and melodies, and how they're typed.
+import ./reach { Finger }
 
 // `pitch` counts half steps up from C.
 pub table Letter | pitch: Int | label: Str {
@@ -20,12 +21,14 @@ pub table Accidental | shift: Int | sign: Str | typed: Str {
 pub type Octave = Int where 0 <= it <= 8
 
 // A note keeps its spelling, since F♯ and G♭ share a key but not a place on the staff. A break is
-// a rest or a phrase's end, which the hand moves freely across.
+// a rest or a phrase's end, which the hand moves freely across. `given` is the finger that
+// the teacher has written in.
 pub data Note {
   letter: Letter,
   accidental: Accidental = :natural,
   octave: Octave,
   has_break_after: Bool = false,
+  given: Finger? = none,
 }
 
 // The key's MIDI number. Middle C, which is C4, is 60.
@@ -35,6 +38,8 @@ pub fn Note.pitch(self) -> Int { 12 * (@octave + 1) + @letter.pitch + @accidenta
 pub fn Note.degree(self) -> Int { 7 * @octave + Int(@letter) }
 
 pub fn Note.is_black(self) -> Bool { @pitch() % 12 is 1 | 3 | 6 | 8 | 10 }
+
+pub fn Note.allows(self, finger: Finger) -> Bool { @given is none or @given == finger }
 
 pub fn Note.name(self) -> Text { "{@letter.label}{@accidental.sign}{@octave}" }
 
@@ -75,6 +80,18 @@ pub data Melody { hand: Hand, notes: List<Note> }
   where min_notes <= notes.size <= max_notes
     and notes.all(note => hand.can_play(note))
     and not notes[notes.size - 1].has_break_after
+    and notes.any(note => note.given is none)
+
+// The position of the first note that's given another finger than the one that's here.
+pub fn Melody.first_departure(self, fingers: [Finger]) -> Size? {
+  require fingers.size == @notes.size
+
+  for at, note in @notes {
+    if not note.allows(fingers[at]) { return at }
+  }
+
+  none
+}
 
 // What's wrong with a melody that was typed, in words for the teacher.
 pub data Unplayable { reason: Text }
@@ -118,15 +135,21 @@ fn add_break(edit notes: List<Note>) {
 }
 
 fn read_note(hand: Hand, word: Str) -> Note {
-  note = Note.parse(word)
+  (name, finger) = word.cut('-')
+  note = Note.parse(name)
     else fail Unplayable { reason: "“{word}” isn't a note. Write notes like C4, F#4 or Bb3." }
   if not hand.can_play(note) {
     range = "{hand.lowest.name()} to {hand.highest.name()}"
     fail Unplayable { reason: "{note.name()} is outside the {hand.name} hand's keys, {range}." }
   }
 
-  note
+  digits = finger else return note
+  given = read_finger(digits)
+    else fail Unplayable { reason: "“{word}” needs a finger from 1 to 5 after its dash." }
+  Note { ..note, given }
 }
+
+fn read_finger(digits: Str) -> Finger? { Finger.of(try digits.parse_digits(10)) }
 
 pub fn Melody.read(hand: Hand, text: Str) -> Melody {
   notes = read_notes(hand, text)
@@ -140,6 +163,10 @@ pub fn Melody.read(hand: Hand, text: Str) -> Melody {
     fail Unplayable { reason: "A melody can't end with a break." }
   }
 
+  if notes.all(note => note.given is not none) {
+    fail Unplayable { reason: "Leave at least one note without a finger, for pupils to choose." }
+  }
+
   Melody { hand, notes }
 }
 
@@ -148,6 +175,7 @@ pub fn write_notes(notes: [Note]) -> Text { notes.map(write_note).join(" ") }
 
 fn write_note(note: Note) -> Text {
   var text = "{note.letter.label}{note.accidental.typed}{note.octave}"
+  if note.given is some(finger) { text.add("-{finger}") }
   if note.has_break_after { text.add(" {break_sign}") }
   text
 }

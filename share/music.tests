@@ -54,6 +54,22 @@ test "a break has to be between two notes" {
   expect Melody.read(:right, text) fails e and e.reason == reason
 }
 
+test "a finger is given after a dash" {
+  melody = Melody.read(:left, "Bb2-3 C3 d3-1/E♭3-5")
+  expect melody.notes.map(note => note.given) == [some(3), none, some(1), some(5)]
+  expect write_notes(melody.notes) == "Bb2-3 C3 D3-1 / Eb3-5"
+}
+
+test "a given finger is from 1 to 5, and some note has to be left without one" {
+  word = each("C4-0", "C4-6", "C4-", "C4--1", "C4-+1", "C4-1-2", "C4-12", "C4-99999999999999999999")
+  expect Melody.read(:right, "{word} D4 E4 F4") fails e
+    and e.reason == "“{word}” needs a finger from 1 to 5 after its dash."
+  expect Melody.read(:right, "C4 -1 D4 E4 F4") fails e
+    and e.reason.starts_with("“-1” isn't a note.")
+  expect Melody.read(:right, "C4-1 D4-2 E4-3 F4-4") fails e
+    and e.reason.starts_with("Leave at least one note")
+}
+
 test "what's written can be read back" (hand: Hand, notes: List<Note>) {
   playable = notes.filter(note => hand.can_play(note))
   expect read_notes(hand, write_notes(playable)) == playable

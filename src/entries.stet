@@ -35,6 +35,11 @@ export mutation hand_in(
     fail calls.invalid("Choose one finger for each of the {puzzle.melody.notes.size} notes.")
   }
 
+  if puzzle.melody.first_departure(fingers) is some(at) {
+    note = puzzle.melody.notes[at]
+    fail calls.invalid("Note {at + 1}, {note.name()}, has to keep the finger that it's given.")
+  }
+
   db.entries.put((date, tx.user_id), Private(tx.user_id, Entry { fingers, reach }))
 }
 

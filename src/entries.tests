@@ -26,7 +26,7 @@ pub fn entry_call(pupil: TestClient, fingers: List<Finger>) -> ExportCall<()> {
 
 pub fn enter(pupil: TestClient, fingers: List<Finger>) { pupil.send(entry_call(pupil, fingers)) }
 
-fn entry_of(pupil: TestClient) -> List<Finger>? {
+pub fn entry_of(pupil: TestClient) -> List<Finger>? {
   pupil.send(Server.days.show(march(1))).entry?.fingers
 }
 

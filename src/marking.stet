@@ -9,7 +9,7 @@ import ../share/reach { Finger, Reach }
 import ./puzzles { Puzzle }
 import ./rules
 import ./scoring { Exercise }
-import ./scoring_spec { cost_of }
+import ./scoring_spec { cost_of, is_fingering_of }
 import ./solver
 import ./state { database, Entry, Result, State }
 
@@ -60,15 +60,16 @@ spec fn is_fair_to(stored: Private<Entry>?, pupil_id: Str, marked: Result, puzzl
 
 fn mark(puzzle: Puzzle, entry: Entry) -> Result {
   require entry.fingers.size == puzzle.melody.notes.size
+  require puzzle.melody.first_departure(entry.fingers) is none
   spec own = Exercise { melody: puzzle.melody, costs: puzzle.costs, reach: entry.reach }
   claim result.reach == entry.reach and result.played.fingers == entry.fingers
   claim result.played.total == cost_of(own, entry.fingers)
-  claim result.best.fingers.size == entry.fingers.size
+  claim is_fingering_of(puzzle.melody, result.best.fingers)
   claim result.best.total == cost_of(own, result.best.fingers)
 
   // Nobody is measured against a fingering that their own hand could have beaten.
   claim every other: List<Finger> {
-    if other.size == entry.fingers.size { result.best.total <= cost_of(own, other) }
+    if is_fingering_of(puzzle.melody, other) { result.best.total <= cost_of(own, other) }
   }
 
   exercise = puzzle.exercise_for(entry.reach)
@@ -83,10 +84,10 @@ fn mark(puzzle: Puzzle, entry: Entry) -> Result {
 pub fn model_answer(puzzle: Puzzle, reach: Reach) -> Scored {
   proved require puzzle.is_marked
   spec own = Exercise { melody: puzzle.melody, costs: puzzle.costs, reach }
-  claim result.fingers.size == puzzle.melody.notes.size
+  claim is_fingering_of(puzzle.melody, result.fingers)
   claim result.total == cost_of(own, result.fingers)
   claim every other: List<Finger> {
-    if other.size == result.fingers.size { result.total <= cost_of(own, other) }
+    if is_fingering_of(puzzle.melody, other) { result.total <= cost_of(own, other) }
   }
 
   exercise = puzzle.exercise_for(reach)

@@ -1,11 +1,14 @@
 // Breaks and given fingers, from the teacher's editor to the pupil's review.
 import test_tabs { BrowserTab, css }
 import server/scenarios { wait }
+import ../share/reach { Finger }
 import ./account { signed_in }
-import ./entries { enter }
+import ./days
+import ./entries { enter, entry_of }
 import ./main { play }
 import ./people { enrolled }
 import ./planning { march, set_melody }
+import ./results { own_review, stars_on }
 
 // ## Breaks
 
@@ -58,6 +61,85 @@ test "Remove last note takes a note, and the break after it" with scenarios, tes
     for left in ["C4 D4 / E4 /", "C4 D4 /", "C4"] {
       tab.click("Remove last note")
       expect tab.value("Notes") == left
+    }
+  })
+}
+
+// ## Given fingers
+
+const b_flat_scale = "Bb2-3 C3 D3 Eb3-4 F3 G3 A3 Bb3"
+
+test "an entry and the easiest fingering both keep the given fingers" with scenarios {
+  play(() => {
+    (ann, bo) = (enrolled("Ann"), enrolled("Bo"))
+    set_melody(march(1), b_flat_scale, hand: :left)
+    enter(ann, [3, 2, 1, 4, 3, 2, 1, 3])
+    expect enter(ann, [5, 4, 3, 2, 1, 4, 3, 2]) fails e
+      and e.message == "Note 1, B♭2, has to keep the finger that it's given."
+    expect enter(ann, [3, 2, 1, 3, 2, 1, 3, 2]) fails e and e.message.starts_with("Note 4, E♭3,")
+    expect entry_of(ann) == [3, 2, 1, 4, 3, 2, 1, 3]
+
+    wait(15h)
+    (own, missed) = (own_review(ann), own_review(bo))
+    expect own.played?.charges.map(it => (Int(it.at), it.reason))
+      == [(3, :crossing), (7, :crossing)]
+    expect own.played?.total == 4 and own.best.total == 4 and stars_on(ann) == [10]
+    expect missed.played is none and missed.best.total == 4
+    expect missed.best.fingers is [3, _, _, 4, ..]
+  })
+}
+
+test "a stretch between given fingers is charged, but costs no stars" with scenarios {
+  play(() => {
+    pupils = [enrolled("Ann", :small), enrolled("Bo", :medium), enrolled("Cy", :large)]
+    set_melody(march(1), "C4-1 G4-2 A4 B4")
+    for pupil in pupils { enter(pupil, [1, 2, 3, 4]) }
+    wait(15h)
+    board = pupils[0].send(Server.results.of_day(march(1), none))?.board else never
+    expect board.map(it => (it.place, it.total, it.best_total, it.stars))
+      == [(1, 6, 6, 10), (1, 2, 2, 10), (1, 0, 0, 10)]
+  })
+}
+
+// ## Saving them
+
+test "a melody whose marks are wrong is refused with a reason, and nothing is saved"
+    with scenarios {
+  play(() => {
+    for (notes, reason) in [
+      ("/ C4 D4 E4 F4", "can't begin with a break"),
+      ("C4 D4 E4 F4 /", "can't end with a break"),
+      ("C4 D4 / / E4 F4", "Two breaks"),
+      ("C4 / D4 / E4", "this has 3"),
+      ("C4-0 D4 E4 F4", "a finger from 1 to 5"),
+      ("C4-6 D4 E4 F4", "a finger from 1 to 5"),
+      ("C4- D4 E4 F4", "a finger from 1 to 5"),
+      ("C4-1 D4-2 E4-3 F4-4", "Leave at least one note"),
+    ] {
+      expect set_melody(march(1), notes) fails e
+        and e.kind is :invalid
+        and e.message.contains(reason)
+      expect signed_in("teacher").send(Server.planning.plan(march(1))).tune is none
+    }
+  })
+}
+
+pub const most_marks: Text = "F#4-1 / ".repeat(23) + "G4"
+
+test "a melody can have every mark that fits, and they're fixed by the first entry" with scenarios {
+  play(() => {
+    (ann, teacher) = (enrolled("Ann"), signed_in("teacher"))
+    set_melody(march(1), most_marks)
+    expect teacher.send(Server.planning.plan(march(1))).tune?.notes == most_marks
+    enter(ann, List.filled(24, Finger(1)))
+    set_melody(march(2), "C4-1 D4 E4 F4")
+    expect ann.send(Server.days.show(march(2))).puzzle is none
+
+    wait(24h)
+    expect own_review(ann).played?.total == 23 * 3 and stars_on(ann) == [10]
+    enter(ann, [1, 2, 3, 4])
+    for notes in ["C4-1 D4 / E4 F4", "C4-2 D4 E4 F4", "C4 D4 E4 F4"] {
+      expect set_melody(march(2), notes) fails e and e.message.contains("has handed in")
     }
   })
 }

@@ -75,12 +75,17 @@ pub fn plain_total(given: Exercise, fingers: [Finger]) -> Int {
   plain_bill(given, fingers).sum(charge => charge.cost)
 }
 
-// Tries every fingering, so keep the melody short.
+pub fn with_given_fingers(melody: Melody, chosen: [Finger]) -> List<Finger> {
+  List.filled_by(chosen.size, at => melody.notes[at].given else chosen[at])
+}
+
+// Tries every fingering that keeps the given fingers, so keep the melody short.
 pub fn plain_least(given: Exercise) -> Int {
   size = given.melody.notes.size
   var least = Int.max_value()
   for code in 0..Int(5).pow(size) {
     fingers = List.filled_by(size, at => Finger.of(code / Int(5).pow(at) % 5 + 1) else never)
+    if with_given_fingers(given.melody, fingers) != fingers { continue }
     least = min(least, plain_total(given, fingers))
   }
 
@@ -90,9 +95,11 @@ pub fn plain_least(given: Exercise) -> Int {
 // Keeps as many of the generated marks as a melody may have, or else none. They come so thickly
 // that they'd leave few moves to check.
 pub fn with_marks(notes: [Note], is_marked_up: Bool) -> List<Note> {
+  left_to_choose = notes.find_where(note => note.given is none) else 0
   List.filled_by(notes.size, at => Note {
     ..notes[at],
     has_break_after: notes[at].has_break_after and is_marked_up and at < notes.size - 1,
+    given: if is_marked_up and at != left_to_choose { notes[at].given } else { none },
   })
 }
 

@@ -4,7 +4,7 @@ import time { Date }
 import ../share/reach { Finger }
 import ./results { Placing, Review }
 import ./scoring { Exercise }
-import ./scoring_spec { cost_of }
+import ./scoring_spec { cost_of, is_fingering_of }
 import ./state { State }
 
 pub spec fn stars_for(over_best: Int) -> Int {
@@ -55,8 +55,8 @@ pub spec fn is_saved_review(db: State, date: Date, review: Review) -> Bool {
     and review.best == marked.best
 }
 
-// The review is for a pupil who has no result, and no fingering of that day's melody is cheaper for
-// their present reach than the one that it shows.
+// The review is for a pupil who has no result, and no fingering that keeps that day's given fingers
+// is cheaper for their present reach than the one that it shows, which keeps them too.
 pub spec fn is_missed_review(db: State, date: Date, pupil_id: Text, review: Review) -> Bool {
   puzzle = db.puzzles.row(date) else return false
   own = Exercise { melody: puzzle.melody, costs: puzzle.costs, reach: review.reach }
@@ -64,9 +64,9 @@ pub spec fn is_missed_review(db: State, date: Date, pupil_id: Text, review: Revi
     and review.played is none
     and db.results.row((date, pupil_id)) is none
     and db.pupils.row(pupil_id)?.reach == review.reach
-    and review.best.fingers.size == puzzle.melody.notes.size
+    and is_fingering_of(puzzle.melody, review.best.fingers)
     and review.best.total == cost_of(own, review.best.fingers)
     and every other: List<Finger> {
-      if other.size == puzzle.melody.notes.size { review.best.total <= cost_of(own, other) }
+      if is_fingering_of(puzzle.melody, other) { review.best.total <= cost_of(own, other) }
     }
 }

@@ -2,11 +2,12 @@
 // every change. Each looks only at the rows that changed.
 import server/private_rows
 import server/saved_state { Tx }
+import ../share/music { Melody }
 import ../share/reach { Finger }
 import ./puzzles { Puzzle }
 import ./roles { Role }
 import ./scoring { Exercise }
-import ./scoring_spec { cost_of }
+import ./scoring_spec { cost_of, is_fingering_of }
 import ./solver
 import ./state { Entry, Result, State }
 
@@ -79,9 +80,14 @@ pub fn entries_fit(before: State, after: State) -> Bool {
   after.entries.all_changes(before.entries, ((date, pupil_id), _, stored) => {
     entry = stored?.read(private_rows.read_as(pupil_id)) else return false
     puzzle = after.puzzles.get(date) else return false
-    after.pupils.get(pupil_id)?.reach == entry.reach
-      and puzzle.melody.notes.size == entry.fingers.size
+    after.pupils.get(pupil_id)?.reach == entry.reach and fits(puzzle.melody, entry.fingers)
   })
+}
+
+fn fits(melody: Melody, fingers: [Finger]) -> Bool {
+  claim result == is_fingering_of(melody, fingers)
+
+  fingers.size == melody.notes.size and melody.first_departure(fingers) is none
 }
 
 // ## Results
@@ -116,19 +122,19 @@ pub fn results_match_entries(before: State, after: State) -> Bool {
 pub fn is_fair(marked: Result, entry: Entry, puzzle: Puzzle) -> Bool {
   spec played = Exercise { melody: puzzle.melody, costs: puzzle.costs, reach: entry.reach }
   claim if result {
-    entry.fingers.size == puzzle.melody.notes.size
-      and marked.best.fingers.size == entry.fingers.size
+    is_fingering_of(puzzle.melody, entry.fingers)
+      and is_fingering_of(puzzle.melody, marked.best.fingers)
       and marked.played.total == cost_of(played, entry.fingers)
       and marked.best.total == cost_of(played, marked.best.fingers)
       and every other: List<Finger> {
-        if other.size == entry.fingers.size { marked.best.total <= cost_of(played, other) }
+        if is_fingering_of(puzzle.melody, other) { marked.best.total <= cost_of(played, other) }
       }
   }
 
   own = Exercise { melody: puzzle.melody, costs: puzzle.costs, reach: entry.reach }
   marked.reach == entry.reach
-    and entry.fingers.size == puzzle.melody.notes.size
-    and marked.best.fingers.size == puzzle.melody.notes.size
+    and fits(puzzle.melody, entry.fingers)
+    and fits(puzzle.melody, marked.best.fingers)
     and marked.played == own.score(entry.fingers)
     and marked.best == own.score(marked.best.fingers)
     and marked.best.total == own.score(solver.cheapest(own)).total

@@ -55,3 +55,15 @@ spec fn move_cost(exercise: Exercise, distance: Int, inner: Finger, outer: Finge
 pub spec fn is_across_a_break(melody: Melody, charge: Charge) -> Bool {
   charge.reason is not :black_thumb and melody.notes.get(charge.at - 1)?.has_break_after == true
 }
+
+// Whether this fingers the whole melody, and keeps every given finger.
+pub spec fn is_fingering_of(melody: Melody, fingers: [Finger]) -> Bool {
+  fingers.size == melody.notes.size and keeps_given(melody, fingers)
+}
+
+// The fingers may be those of just the first few notes.
+pub spec fn keeps_given(melody: Melody, fingers: [Finger]) -> Bool {
+  fingers.size <= melody.notes.size and every at in 0..fingers.size {
+    if melody.notes[at].given is some(given) { fingers[at] == given }
+  }
+}

@@ -1,7 +1,7 @@
 import ../share/costs { Costs }
 import ../share/music { Hand, Melody, Note }
 import ../share/reach { Reach }
-import ./plain_scoring { melody_of, with_marks }
+import ./plain_scoring { melody_of, with_given_fingers, with_marks }
 import ./scoring { exercise }
 
 fn least_cost(given: Exercise) -> Int { given.score(cheapest(given)).total }
@@ -25,11 +25,17 @@ test "the same melody can be free for a large hand, and not for a small one" {
   expect least_cost(exercise(arpeggio, :small)) == 4
 }
 
-// Tries all 3,125 fingerings of five notes.
+test "given fingers are kept, even where they cost more" {
+  expect cheapest(exercise("C4-5 D4 E4-5 F4-1")) is [5, _, 5, 1]
+  expect least_cost(exercise("F#4-1 G4 A4 B4")) == 5
+}
+
+// Tries all 3,125 fingerings of five notes, apart from those that don't keep the given fingers.
 fn least_cost_by_trying_all(given: Exercise) -> Int {
   var least = Int.max_value()
   for code in 0..3125 {
     fingers = [1, 5, 25, 125, 625].map(place => Finger.of(code / place % 5 + 1) else never)
+    if with_given_fingers(given.melody, fingers) != fingers { continue }
     least = min(least, given.score(fingers).total)
   }
 
@@ -48,6 +54,7 @@ test "it costs no more than trying every fingering does" (
   if not notes.all(note => hand.can_play(note)) { return }
   given = Exercise { melody: Melody { hand, notes: with_marks(notes, is_marked_up) }, costs, reach }
   expect least_cost(given) == least_cost_by_trying_all(given)
+  expect with_given_fingers(given.melody, cheapest(given)) == cheapest(given)
 }
 
 test "each phrase is fingered as it would be alone" (

@@ -122,7 +122,7 @@ pub State is saved_state.Stored {
     proved require kept_deadline
 
     kept_fit = tx.keeps_rule(
-      "an entry has its pupil's reach, and a finger for each note",
+      "an entry has its pupil's reach and a finger for each note, and keeps those that are given",
       rules.entries_fit(before, after),
     )
     proved require kept_fit

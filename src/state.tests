@@ -11,8 +11,8 @@ const tuesday = Date { year: 2027, month: 3, day: 2 }
 const midnight = tuesday.start_of_day()
 const noon = midnight - 12h
 
-fn puzzle_for(date: Date) -> Puzzle {
-  melody = Melody.read(:right, "C4 E4 G4 C5") catch _ { never }
+fn puzzle_for(date: Date, notes: Str = "C4 E4 G4 C5") -> Puzzle {
+  melody = Melody.read(:right, notes) catch _ { never }
   opens = date.start_of_day()
   Puzzle("Arpeggio", melody, usual_costs, opens, opens + 24h)
 }
@@ -206,6 +206,23 @@ test "a result's listed costs can't be moved to other notes, even if they add up
   var marked = result_for()
   if each(true, false) { marked.played.charges[0].at = 0 } else { marked.best.charges[0].at = 0 }
   expect not may_mark(marked)
+}
+
+test "an entry keeps its day's given fingers, and so does the fingering that it's measured against" {
+  notes = "C4 D4 E4-3 F4"
+  var before = sample_state()
+  before.puzzles.put(monday, puzzle_for(monday, notes: notes))
+  expect is_allowed("ann", from: copy before, db => put_entry(edit db, "ann"))
+  expect not is_allowed("ann", from: copy before, db => put_entry(edit db, "ann", fingers: [
+    2, 3, 4, 5,
+  ]))
+
+  // Both of these are free.
+  keeps_them = each(true, false)
+  best: List<Finger> = if keeps_them { [1, 2, 3, 4] } else { [2, 3, 4, 5] }
+  marked = result_for(best: best, notes: notes)
+  expect is_allowed("", midnight, from: before, db => mark_monday(edit db, marked: marked))
+    == keeps_them
 }
 
 test "a result is measured against a fingering that's really the cheapest" {
