@@ -93,6 +93,10 @@ pub fn Melody.first_departure(self, fingers: [Finger]) -> Size? {
   none
 }
 
+pub fn Melody.without_fingers(self) -> Melody {
+  Melody { hand: @hand, notes: @notes.map(note => Note { ..note, given: none }) }
+}
+
 // What's wrong with a melody that was typed, in words for the teacher.
 pub data Unplayable { reason: Text }
 

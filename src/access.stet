@@ -4,6 +4,7 @@ import calls
 import time { Date }
 import server/backend { Tx, User }
 import server/private_rows
+import ../share/music { Melody }
 import ../share/reach { Reach }
 import ./puzzles { Puzzle }
 import ./repeats_spec { alike_until }
@@ -73,6 +74,16 @@ pub fn hidden_until(db: State, now: Moment, puzzle: Puzzle) -> Moment? {
     .filter(((_, open)) => scoring.are_alike(puzzle.melody, open.melody))
     .map(((_, open)) => open.closes)
     .max()
+}
+
+// Given fingers are hidden along with a day's fingerings, though not from the teacher, who wrote
+// them.
+pub fn melody(db: State, user: User, now: Moment, puzzle: Puzzle) -> Melody {
+  if is_teacher(user) or puzzle.is_open(now) or hidden_until(db, now, puzzle) is none {
+    puzzle.melody
+  } else {
+    puzzle.melody.without_fingers()
+  }
 }
 
 // Once its own day is over, an entry is hidden whenever that day's other fingerings are.

@@ -14,6 +14,7 @@ import ./people { enrolled, id_of, invited, measure }
 import ./planning { arpeggio, march, set_melody, Tune }
 import ./days
 import ./reset
+import ./results
 
 // This fails if a pupil can see or change what's another's, or use what's only for teachers. It
 // finds each export by itself.
@@ -84,6 +85,29 @@ test "while a melody is open again, nobody can tell how it was fingered before" 
     }
 
     guess_at([ann_later, bo, teacher], march(1))
+  })
+}
+
+test "while a melody is open again, no pupil can tell which finger it was given before"
+    with scenarios {
+  set_time_limit(5m)
+  two_worlds.run(play, worlds => {
+    (ann, teacher) = (enrolled("ann"), signed_in("teacher"))
+    set_melody(march(2), "C4 D4 E4 C5-2 D5 E5")
+    [low, high] = [1, 2].map(finger => {
+      Edit.of(none, some(Tune { title: "Steps", notes: "C4-{finger} D4 E4 / G4 A4 B4" }))
+    }) else never
+
+    _ = worlds.secretly_either(
+      owner: teacher,
+      outsiders: [copy ann, anonymous()],
+      () => teacher.post_call(Server.planning.save(march(1), low)),
+      () => teacher.post_call(Server.planning.save(march(1), high)),
+    )
+    wait(24h)
+    _ = ann.post_call(Server.days.show(march(1)))
+    _ = ann.post_call(Server.results.of_day(march(1), none))
+    guess_at([ann, anonymous()], march(1))
   })
 }
 

@@ -6,7 +6,7 @@ import ../share/music { Melody }
 import ../share/reach { Finger, Reach }
 import ./access
 import ./puzzles { Puzzle }
-import ./repeats_spec { answers_an_open_day, is_open_day }
+import ./repeats_spec { answers_an_open_day, is_open_day, is_right_melody }
 import ./state { State }
 import ./studio
 
@@ -25,12 +25,16 @@ export query show(user: User, db: State, now: Now, wanted: Date?) -> Day {
     is_open_day(db, result.date, now) or not answers_an_open_day(db, result.date, now)
   }
 
+  claim if succeeds and result.puzzle is some(sent) {
+    is_right_melody(db, user, result.date, now, sent.melody)
+  }
+
   today = studio.today(db.studio, now)
   date = wanted else today
   puzzle = access.puzzle(db, user, now, date) else return Day { date, today }
   shown = Shown {
     title: puzzle.title,
-    melody: puzzle.melody,
+    melody: access.melody(db, user, now, puzzle),
     costs: puzzle.costs,
     closes: puzzle.closes,
     phase: phase_of(puzzle, now),

@@ -1,6 +1,7 @@
 // A melody that's set again mustn't give away the open day's answer.
 import test_tabs { css }
 import server/scenarios { TestClient, becomes_true, wait }
+import ../share/music
 import ./account { signed_in }
 import ./days
 import ./entries { enter }
@@ -78,6 +79,52 @@ test "of two alike days that are open together, the first is hidden from when it
     wait(15h)
     expect ann.send(Server.days.show(march(1))).entry?.fingers == [1, 2, 3, 5]
     expect outcome(ann, 1).review?.played?.fingers == [1, 2, 3, 5]
+  })
+}
+
+fn notes_on(person: TestClient, day: Int) -> Text {
+  music.write_notes(person.send(Server.days.show(march(day))).puzzle?.melody.notes else never)
+}
+
+test "marks don't stop a repeat from hiding a day, and its given fingers are hidden too"
+    with scenarios {
+  play(() => {
+    (ann, bo, teacher) = (enrolled("Ann"), enrolled("Bo"), signed_in("teacher"))
+    (first, second) = ("C4-1 D4 E4 / G4 A4 B4", "C4 D4 E4 C5-2 D5 E5")
+    set_melody(march(1), first)
+    enter(ann, [1, 2, 3, 1, 2, 3])
+    expect teacher.send(Server.planning.repeat_of(march(2), :right, second)) == march(1)
+    set_melody(march(2), second)
+
+    wait(24h)
+    expect notes_on(teacher, 1) == first and outcome(teacher, 1).review is none
+    for pupil in [copy ann, copy bo] {
+      expect notes_on(pupil, 1) == "C4 D4 E4 / G4 A4 B4" and notes_on(pupil, 2) == second
+      expect pupil.send(Server.days.show(march(1))).entry is none
+      expect outcome(pupil, 1).review is none and outcome(pupil, 1).board.size == 1
+    }
+
+    set_melody(march(2), "C4 D4 E4 C5-2 D5 F5")
+    expect ann.send(Server.days.show(march(1))).entry?.fingers == [1, 2, 3, 1, 2, 3]
+    for pupil in [copy ann, copy bo] {
+      expect notes_on(pupil, 1) == first and outcome(pupil, 1).review is not none
+    }
+  })
+}
+
+test "two alike days that are open together each show their own given fingers" with scenarios {
+  play(() => {
+    ann = enrolled("Ann")
+    set_melody(march(1), "C4-1 E4 G4 C5")
+    set_melody(march(2), "C4 E4-2 G4 C5")
+    enter(ann, [1, 2, 3, 5])
+    wait(7h)
+    change_settings(zone_name: "Asia/Tokyo")
+    expect notes_on(ann, 1) == "C4-1 E4 G4 C5" and notes_on(ann, 2) == "C4 E4-2 G4 C5"
+    wait(8h)
+    expect notes_on(ann, 1) == "C4 E4 G4 C5" and notes_on(ann, 2) == "C4 E4-2 G4 C5"
+    wait(15h)
+    expect notes_on(ann, 1) == "C4-1 E4 G4 C5"
   })
 }
 
