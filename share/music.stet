@@ -93,6 +93,8 @@ pub fn Melody.first_departure(self, fingers: [Finger]) -> Size? {
   none
 }
 
+pub fn Melody.has_given_fingers(self) -> Bool { @notes.any(note => note.given is not none) }
+
 pub fn Melody.without_fingers(self) -> Melody {
   Melody { hand: @hand, notes: @notes.map(note => Note { ..note, given: none }) }
 }

@@ -1,12 +1,14 @@
 // Breaks and given fingers, from the teacher's editor to the pupil's review.
 import test_tabs { BrowserTab, css }
 import server/scenarios { wait }
+import ../share/music { Hand, Note }
 import ../share/reach { Finger }
 import ./account { signed_in }
 import ./days
 import ./entries { enter, entry_of }
 import ./main { play }
 import ./people { enrolled }
+import ./plain_scoring { melody_of }
 import ./planning { march, set_melody }
 import ./results { own_review, stars_on }
 
@@ -98,6 +100,83 @@ test "a stretch between given fingers is charged, but costs no stars" with scena
     board = pupils[0].send(Server.results.of_day(march(1), none))?.board else never
     expect board.map(it => (it.place, it.total, it.best_total, it.stars))
       == [(1, 6, 6, 10), (1, 2, 2, 10), (1, 0, 0, 10)]
+  })
+}
+
+fn chips(tab: BrowserTab) -> Text {
+  tab.texts(css(".finger-chip")).map(it => if it.is_empty() { "_" } else { it }).join("")
+}
+
+fn open_to_play(notes: Str, hand: Hand = :right) -> BrowserTab {
+  set_melody(march(1), notes, hand: hand)
+  tab = enrolled("Ann").open_tab("/days/2027-03-01")
+  tab.click("Mute")  // Sound needs a real browser, which is slower.
+  tab.focus(css(".staff"))
+  tab
+}
+
+test "a pupil finds given fingers filled in, and sees which they were in the review"
+    with scenarios, test_tabs {
+  play(() => {
+    tab = open_to_play(b_flat_scale, hand: :left)
+    expect chips(tab) == "3__4____" and tab.is_visible("6 notes to go.")
+    expect tab.texts(css(".note[aria-current] .note-name")) == ["C3"]
+    for key in ["2", "1", "3", "2", "1", "3"] { tab.press(key) }
+    expect tab.texts(css(".finger-chip.given")) == ["3", "4"] and tab.count(css(".chosen")) == 6
+    tab.click("Hand in")
+    expect entry_of(signed_in("Ann")) == [3, 2, 1, 4, 3, 2, 1, 3]
+    tab.close()
+    office = signed_in("teacher").open_tab("/")
+    expect office.texts(css("#note-0 .given, #note-3 .given")) == ["3", "4"]
+      and chips(office) == "34"
+    office.close()
+
+    wait(15h)
+    review = signed_in("Ann").open_tab("/days/2027-03-01")
+    expect review.texts(css(".played.given")) == ["3", "4"]
+      and review.count(css(".played.chosen")) == 6
+    expect review.texts(css(".easiest.given")) == ["3", "4"] and review.is_visible("A given finger")
+    expect review.texts(css(".played.given.awkward")) == ["4"]
+  })
+}
+
+test "choosing and rubbing out pass over given fingers, from whichever note"
+    with scenarios, test_tabs {
+  play(() => {
+    tab = open_to_play("C4-1 D4 E4-3 F4-4 G4 A4-5")
+    for (presses, shown) in [
+      ("backspace", "1_34_5"),
+      ("2 1", "123415"),
+      ("2", "123425"),  // The last note to choose stays picked.
+      ("backspace", "1234_5"),
+      ("backspace backspace", "1_34_5"),
+      ("left backspace 5", "1534_5"),  // The first note has none before it.
+      ("left left 1", "153415"),
+      ("right 2", "153415"),  // The last has none after it.
+      ("backspace", "1534_5"),
+      ("left backspace", "1_34_5"),
+    ] {
+      for key in presses.words() { tab.press(key) }
+      expect chips(tab) == shown
+    }
+  })
+}
+
+type Key = Int where 0 <= it <= 5
+
+const keys: [Str] = ["2", "5", "left", "right", "backspace", "backspace"]
+
+test "no run of keys changes a given finger" (notes: [Note; 5], presses: [Key; 12])
+    with scenarios, test_tabs {
+  set_time_limit(2m)
+  play(() => {
+    melody = melody_of(:right, notes, is_marked_up: true)
+    tab = open_to_play(music.write_notes(melody.notes))
+    given = melody.notes.filter_map(note => note.given).map(finger => "{finger}")
+    for key in presses {
+      tab.press(keys[key])
+      expect tab.texts(css(".finger-chip.given")) == given
+    }
   })
 }
 

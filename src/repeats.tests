@@ -161,3 +161,20 @@ test "a screen that's left open hides its fingerings at midnight, and shows them
     expect tab.count(css("main .alert")) == 0
   })
 }
+
+test "a hidden day's staff has its break, and only the teacher's has its given finger"
+    with scenarios, test_tabs {
+  play(() => {
+    _ = enrolled("Ann")
+    set_melody(march(1), "C4-1 D4 E4 / G4 A4 B4")
+    set_melody(march(2), "C4 D4 E4 C5-2 D5 E5")
+    wait(24h)
+    (name, given) = each(("Ann", ""), ("teacher", "1"))
+    tab = signed_in(name).open_tab("/days/2027-03-01")
+    expect tab.count(css(".note")) == 6 and tab.count(css(".break")) == 1
+    expect tab.texts(css(".finger-chip")).join("") == given
+    expect tab.received_text().contains(`"given":1`) == (name == "teacher")
+    tab.click("Today")
+    expect tab.texts(css("#note-3 .given")) == ["2"]
+  })
+}

@@ -36,11 +36,20 @@ const commands: List<Command<Shortcut>> = [
 fn fingers_to_show(date: Date, melody: Melody, entry: OwnEntry?) -> List<Finger?> {
   if @unsent.get(date) is some(work) and work.melody == melody { return work.fingers }
   if entry is some(saved) { return saved.fingers.map(finger => some(finger)) }
-  melody.notes.map(_ => none)
+  melody.notes.map(note => note.given)
+}
+
+// These find the nearest note whose finger is the pupil's to choose.
+fn free_from(melody: Melody, at: Int) -> Int? {
+  at + (try melody.notes[at..].find_where(note => note.given is none))
+}
+
+fn free_before(melody: Melody, at: Int) -> Int? {
+  Int(try melody.notes[..at].find_last_where(note => note.given is none))
 }
 
 pub view Play(date: Date, puzzle: Shown, reach: Reach, entry: OwnEntry?) {
-  var selected = 0
+  var selected = free_from(puzzle.melody, 0) else panic("a melody leaves a finger to choose")
   var listener = shortcuts.Listener()
   live melody = puzzle.melody
   live fingers = fingers_to_show(date, @melody, entry)
@@ -53,24 +62,28 @@ pub view Play(date: Date, puzzle: Shown, reach: Reach, entry: OwnEntry?) {
     Window.scroll_into_view("note-{@at}")
   }
 
-  fn set_finger(finger: Finger?) {
+  fn set_finger(position: Int, finger: Finger?) {
     var changed = copy @fingers
-    changed[@at] = finger
+    changed[position] = finger
     @unsent[date] = Unsent { melody: @melody, fingers: changed }
   }
 
   fn run(shortcut: Shortcut) {
     match shortcut {
       :choose(finger) => {
-        set_finger(finger)
-        piano.sound(@melody.notes[@at])
-        @selected = @at + 1
+        position = free_from(@melody, @at) else return
+        set_finger(position, finger)
+        piano.sound(@melody.notes[position])
+        @selected = free_from(@melody, position + 1) else position
       }
       :back => @selected = max(@at - 1, 0)
       :forward => @selected = @at + 1
       :clear => {
-        if @fingers[@at] is none { @selected = max(@at - 1, 0) }
-        set_finger(none)
+        if @fingers[@at] is none or @melody.notes[@at].given is not none {
+          @selected = free_before(@melody, @at) else return
+        }
+
+        set_finger(@at, none)
       }
     }
   }
@@ -92,7 +105,9 @@ pub view Play(date: Date, puzzle: Shown, reach: Reach, entry: OwnEntry?) {
           style.--below="34px"
           on.select={@selected = value}
         >
-          view below(position) { <FingerChip finger={@fingers.get(position) else none}/> }
+          view below(position) {
+            <FingerChip finger={@fingers.get(position) else none} is_given={@melody.notes.get(position)?.given is not none}/>
+          }
         </Staff>
       </div>
       <div class="instrument">
@@ -176,6 +191,9 @@ view Hints(date: Date, puzzle: Shown, reach: Reach) {
       <p>
         "Choose a finger for each note, so that the melody costs your hand as little as it can. Tap the hand, or type 1 to 5 and move with the arrow keys."
       </p>
+      if puzzle.melody.has_given_fingers() {
+        <p>"A finger in a square is given by your teacher, and can't be changed."</p>
+      }
       if puzzle.melody.notes.any(note => note.has_break_after) {
         <p>"Two slanted strokes mark a break. Your hand moves across it for free."</p>
       }

@@ -2,6 +2,7 @@
 .legend > span { display: flex; align-items: center; gap: 0.4rem }
 .dot { flex: none; width: 0.9rem; height: 0.9rem; border-radius: 50%; background: var(--foreground) }
 .dot.awkward { background: var(--primary) }
+.dot.given { border: 1.5px solid var(--muted-foreground); border-radius: 3px; background: var(--muted) }
 .dot.easiest { border: 2px solid var(--easiest); background: none }
 
 .toll { height: 18px; font-size: 13px; font-weight: 700; line-height: 18px; color: var(--primary-text) }

@@ -30,7 +30,7 @@ pub view ReviewView(melody: Melody, review: Review, whose: Str) {
   }
 
   <div class="card stack">
-    <Legend whose={whose} has_played={review.played is not none}/>
+    <Legend whose={whose} has_played={review.played is not none} has_given={melody.has_given_fingers()}/>
     <Staff
       hand={melody.hand}
       notes={melody.notes}
@@ -38,7 +38,7 @@ pub view ReviewView(melody: Melody, review: Review, whose: Str) {
       style.--below={if review.played is none { "34px" } else { "90px" }}
       on.select={@selected = value}
     >
-      view below(at) { <Comparison review={review} at={at}/> }
+      view below(at) { <Comparison review={review} at={at} is_given={melody.notes[at].given is not none}/> }
     </Staff>
     <tabs.Panel id="versions">
       <figure id="review-keys">
@@ -82,25 +82,26 @@ pub view ReviewView(melody: Melody, review: Review, whose: Str) {
   </div>
 }
 
-view Legend(whose: Str, has_played: Bool) {
+view Legend(whose: Str, has_played: Bool, has_given: Bool) {
   <p class="legend">
     if has_played {
       <span><span class="dot"></span>"{whose} fingering"</span>
       <span><span class="dot awkward"></span>"An awkward move"</span>
     }
     <span><span class="dot easiest"></span>"Easiest for this hand"</span>
+    if has_given { <span><span class="dot given"></span>"A given finger"</span> }
   </p>
 }
 
-view Comparison(review: Review, at: Int) {
+view Comparison(review: Review, at: Int, is_given: Bool) {
   if review.played is some(played) {
     cost = played.charges.filter(charge => charge.at == at).sum(charge => charge.cost)
     <span class="toll">
       if cost > 0 { "+{cost}" }
     </span>
-    <FingerChip finger={played.fingers[at]} class="played" class.awkward={cost > 0}/>
+    <FingerChip finger={played.fingers[at]} is_given={is_given} class="played" class.awkward={cost > 0}/>
   }
-  <FingerChip finger={review.best.fingers[at]} class="easiest"/>
+  <FingerChip finger={review.best.fingers[at]} is_given={is_given} class="easiest"/>
 }
 
 // `on.show` hears the position of the note whose charge was pressed.

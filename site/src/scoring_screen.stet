@@ -39,6 +39,9 @@ view ScoringScreen() at "/scoring" in Shell {
             "Each entry is compared with the easiest fingering for that pupil's own hand, so a stretch that can't be avoided costs no stars."
           </p>
           <p>
+            "The easiest fingering keeps any fingers that are given. A move across a break is free."
+          </p>
+          <p>
             "Matching it earns 10 stars. Each point over it is one star fewer, but handing in always earns 1."
           </p>
         </div>

@@ -21,6 +21,8 @@
   background-size: 100% var(--row);
 }
 
+.staff:has(.given) { --below: 34px }
+
 .staff::before {
   content: "";
   position: absolute;
@@ -68,9 +70,10 @@ text { font-size: 17px; text-anchor: end }
 }
 
 .finger-chip.chosen { border: 0; background: var(--foreground); color: var(--background) }
+.finger-chip.given { border: 1.5px solid var(--muted-foreground); border-radius: 5px; background: var(--muted); color: var(--foreground) }
 .finger-chip.awkward { background: var(--primary); color: var(--primary-foreground) }
-.finger-chip.easiest { border: 2px solid var(--easiest); background: var(--card); color: var(--easiest) }
-.note[aria-current] .finger-chip:not(.chosen) { border-color: var(--primary-text) }
+.finger-chip.easiest:not(.given) { border: 2px solid var(--easiest); background: var(--card); color: var(--easiest) }
+.note[aria-current] .finger-chip:not(.chosen, .given) { border-color: var(--primary-text) }
 
 /* On a phone this keeps the staff, the keyboard and the hand on one screen. */
 @media (width < 40rem) {

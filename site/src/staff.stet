@@ -2,13 +2,15 @@
 import ../../share/music { Accidental, Hand, Note }
 import ../../share/reach { Finger }
 
-// `below` draws what goes under the note at a position.
+// `below` draws what goes under the note at a position, which by default is its given finger.
 pub view Staff(
   hand: Hand,
   notes: [Note],
   selected: Int? = none,
   on.select: Int,
-  below: view(Int),
+  below: view(Int) = view(at) {
+    if notes.get(at)?.given is some(finger) { <FingerChip finger={finger} is_given={true}/> }
+  },
   ...div,
 ) {
   <div class="staff {hand.name}" role="group" aria-label="Melody" ...>
@@ -32,8 +34,15 @@ pub view Staff(
 }
 
 // A finger's number, to go under a note.
-pub view FingerChip(finger: Finger?, ...span) {
-  <span class="finger-chip" class.chosen={finger is not none} ...>
+pub view FingerChip(finger: Finger?, is_given: Bool, ...span) {
+  <span
+    class="finger-chip"
+    class.chosen={finger is not none and not is_given}
+    class.given={is_given}
+    role={if is_given { "img" }}
+    aria-label={if is_given and finger is some(number) { "Given finger {number}" }}
+    ...
+  >
     if finger is some(number) { "{number}" }
   </span>
 }
