@@ -222,3 +222,61 @@ test "a melody can have every mark that fits, and they're fixed by the first ent
     }
   })
 }
+
+// ## The editor
+
+test "the teacher adds and removes both marks without typing" with scenarios, test_tabs {
+  play(() => {
+    teacher = signed_in("teacher")
+    tab = teacher.open_tab("/plan/2027-03-02")
+    tab.click("Mute")
+    tab.type("Title", "Phrases")
+    expect tab.is_disabled("Give finger 1") and tab.is_disabled("Add a break after it")
+    for target in [
+      "Key C4",
+      "Give finger 1",
+      "Key D4",
+      "Add a break after it",
+      "Key F4",
+      "Key G4",
+    ] {
+      tab.click(target)
+    }
+
+    expect tab.value("Notes") == "C4-1 D4 / F4 G4" and chips(tab) == "1"
+    for (targets, notes) in [
+      ("Note 3, F4;Give finger 2;Give finger 3;Add a break after it", "C4-1 D4 / F4-3 / G4"),
+      ("Note 2, D4;Remove the break after it", "C4-1 D4 F4-3 / G4"),
+      ("Note 1, C4;No given finger", "C4 D4 F4-3 / G4"),
+    ] {
+      for target in targets.split(';') { tab.click(target) }
+      expect tab.value("Notes") == notes
+    }
+
+    tab.click("Save melody")
+    expect teacher.send(Server.planning.plan(march(2))).tune?.notes == "C4 D4 F4-3 / G4"
+    expect has_one_break_after(tab, 3) and tab.texts(css("#note-2 .given")) == ["3"]
+  })
+}
+
+test "marking a note keeps what's typed after a mistake" with scenarios, test_tabs {
+  play(() => {
+    tab = signed_in("teacher").open_tab("/plan/2027-03-02")
+    tab.type("Notes", "C4 D4 E4 F4 G4")
+    tab.click("Note 5, G4")
+    tab.type("Notes", "C4 D4 H4 / F4-2")
+    tab.click("Give finger 4")
+    expect tab.value("Notes") == "C4 D4-4 H4 / F4-2"
+  })
+}
+
+test "two of the well-known tunes come with their marks" with scenarios, test_tabs {
+  play(() => {
+    tab = signed_in("teacher").open_tab("/plan/2027-03-02")
+    tab.type("Or start from", "Für Elise")
+    expect tab.value("Notes") == "E5 D#5 E5 D#5 E5 B4 D5 C5 A4 / C4 E4 A4 B4 / E4 G#4 B4 C5"
+    expect tab.is_visible("17 of 24 notes")
+    tab.type("Or start from", "B flat major scale")
+    expect tab.value("Notes") == b_flat_scale and tab.value("Hand") == "left"
+  })
+}

@@ -8,6 +8,7 @@ import time { Date }
 import widgets/dialog
 import widgets/toasts
 import ../../share/music { Hand, max_notes, Note }
+import ../../share/reach { Finger }
 import ../../src/planning { Tune }
 import ./keyboard { Keyboard, Mark }
 import ./layout { BackLink, Field, Shell }
@@ -89,6 +90,7 @@ view NotesField(hand: Hand, edit text: Draft<Text>) {
   var uses_flats = false
   live reading = read_so_far(hand, @text.text())
   live notes = @reading.notes
+  live at = min(@selected else @notes.size, @notes.size - 1)
 
   fn add(pressed: Note) {
     note = if @uses_flats { pressed.with_flat() } else { pressed }
@@ -103,12 +105,19 @@ view NotesField(hand: Hand, edit text: Draft<Text>) {
     @text.set(words.join(" "))
   }
 
-  <Staff hand={hand} notes={@notes} selected={@selected} on.select={@selected = value}/>
+  fn replace_note(note: Note) {
+    var changed = copy @notes
+    changed[@at] = note
+    @text.set("{music.write_notes(changed)} {@reading.unread}".trim())
+  }
+
+  <Staff hand={hand} notes={@notes} selected={@at} style.--below="34px" on.select={@selected = value}/>
+  <MarkPicker at={@at} note={@notes.get(@at)} on.mark={replace_note(value)}/>
   <div class="scrolls">
     <Keyboard
       low={hand.lowest.degree()}
       high={hand.highest.degree()}
-      marks={keyboard.marks_for(@notes, @selected else @notes.size - 1)}
+      marks={keyboard.marks_for(@notes, @at)}
       style.min-width="38rem"
       on.press={add(value)}
     />
@@ -130,23 +139,54 @@ view NotesField(hand: Hand, edit text: Draft<Text>) {
       <small class.danger={@reading.problem is not none}>
         {
           @reading.problem
-            else "Press the keys above, or type notes like C4, F#4 or Bb3. Middle C is C4."
+            else "Press the keys above, or type notes like C4, F#4 or Bb3. Middle C is C4. Pick a note on the staff to mark it, or type / for a break and Bb3-2 for a finger."
         }
       </small>
     </label>
   </div>
 }
 
-data Reading { notes: List<Note>, problem: Text? }
+// `on.mark` hears the note with its new marks. With no note it stays in place, but is disabled, so
+// that the keys below don't move as the first is played.
+view MarkPicker(at: Int, note: Note?, on.mark: Note) {
+  fn give(finger: Finger?) {
+    if note is some(was) { on.mark(Note { ..was, given: finger }) }
+  }
+
+  fn toggle_break() {
+    if note is some(was) { on.mark(Note { ..was, has_break_after: not was.has_break_after }) }
+  }
+
+  <div class="row">
+    <span>
+      if note is some(shown) { "Finger for note {at + 1}, {shown.name()}" } else { "Finger" }
+    </span>
+    <div class="segmented" role="group" aria-label="Given finger">
+      <button type="button" aria-label="No given finger" aria-pressed={note?.given is none} disabled={note is none} on.click={give(none)}>"None"</button>
+      for finger in 1..=5 {
+        <button type="button" aria-label="Give finger {finger}" aria-pressed={note?.given == finger} disabled={note is none} on.click={give(Finger(finger))}>"{finger}"</button>
+      }
+    </div>
+    <button type="button" disabled={note is none} on.click={toggle_break()}>
+      if note?.has_break_after == true { "Remove the break after it" } else { "Add a break after it" }
+    </button>
+  </div>
+}
+
+// `unread` is the text from the first mistake on.
+data Reading { notes: List<Note>, problem: Text? = none, unread: Text = "" }
 
 // Keeps the notes before the first mistake, so the staff doesn't empty while one is half typed.
 fn read_so_far(hand: Hand, text: Str) -> Reading {
   var notes = List<Note>()
-  for word in music.split_notes(text) {
-    music.add_word(edit notes, hand, word) catch e { return Reading { notes, problem: e.reason } }
+  words = music.split_notes(text)
+  for i, word in words {
+    music.add_word(edit notes, hand, word) catch e {
+      return Reading { notes, problem: e.reason, unread: words[i..].join(" ") }
+    }
   }
 
-  Reading { notes, problem: none }
+  Reading { notes }
 }
 
 view RemoveButton(date: Date, tune: Tune) {
