@@ -44,3 +44,23 @@ figure { display: grid; gap: 0.5rem; margin: 0; text-align: center }
 @media (width < 58rem) {
   .with-aside, .instrument { grid-template-columns: minmax(0, 1fr) }
 }
+
+/* Just above the width where the links move to the bottom, the teacher's five need less room. */
+@media (48rem < width < 58rem) {
+  .shell > header nav svg { display: none }
+}
+
+/* On a tablet a board shares out the room that it has, in place of the widths that it sets itself. */
+@media (48rem < width < 72rem) {
+  .board table { min-width: 0 !important }
+  .board :is(col, th):first-child { width: 38% !important }
+  .board th :is(button, span) { height: auto; white-space: normal; text-align: inherit }
+}
+
+/* Up to this width, a data table draws each row as a card. In the standings, that has two lines. */
+@media (width <= 48rem) {
+  .standings tbody tr { display: flex; flex-wrap: wrap; align-items: center; gap: 0 0.7rem }
+  .standings tbody td:first-child { flex: 1 1 calc(100% - 5rem) }
+  .standings tbody .detail { order: 1; flex: none; display: flex; gap: 0.25rem; width: auto; font-size: 0.75rem }
+  .standings tbody .detail::before { flex: none; width: auto; margin: 0; padding: 0; font-size: inherit }
+}

@@ -1,12 +1,13 @@
 // Titles and names have to stay inside the screen. These scenes run in Chromium, which has layout.
 import calls { Edit }
-import test_tabs { BrowserTab, css }
+import test_tabs { BoundingBox, BrowserTab, css }
 import server/scenarios { TestClient, wait }
 import ./account { joined, signed_in, UserName }
 import ./entries { enter }
 import ./main { play }
 import ./people { enrolled }
 import ./planning { march, set_melody, Title }
+import ./results { play_first_day }
 import ./studio { change_settings }
 
 test "a title that's one long word stays inside a phone's screen" with scenarios, test_tabs {
@@ -37,15 +38,8 @@ fn check_fit(tab: BrowserTab, width: Int, selector: Str) {
   expect not tab.overflows_horizontally(holders)
 }
 
-// Here the boards scroll sideways, and the teacher's top bar is too wide, even with short names.
-const tablet = 800
-
 // Finds each element that has a wide title or name in it, so a new one is checked too.
 fn check_all_fit(tab: BrowserTab, width: Int) {
-  if width == tablet {
-    return check_fit(tab, width, "h1, h2, p, a, span, li, dt, td, dialog, .toast")
-  }
-
   // A data table reaches a little past its own edge and that of `.with-aside`, whatever is in it.
   // The toasts have a wrapper with no box to measure.
   check_fit(tab, width, "body :not(table, .with-aside, :has(> .toasts))")
@@ -99,4 +93,56 @@ test "the widest titles and names fit on every screen that shows one" with scena
     office.click("Remove melody")
     check_all_fit(office, width)
   })
+}
+
+fn right_of(box: BoundingBox) -> F64 { box.x + box.width }
+
+// A table stops being cards at 769, and the style sheet has steps at 928 and 1152.
+test "from 768 pixels up, no board, standings or top bar scrolls sideways"
+    with scenarios, test_tabs {
+  set_time_limit(2m)
+  play(() => {
+    _ = give_widest_name(play_first_day()[1])
+    wait(15h)
+    for name in ["Ann", "teacher"] {
+      tab = signed_in(name).open_tab("/")
+      for address in ["/standings", "/days/2027-03-01"] {
+        tab.visit(address)
+        for width in [768, 769, 800, 820, 927, 928, 1024, 1151, 1152, 1280] {
+          tab.resize(width, 800)
+          expect not tab.overflows_horizontally(
+            css("html, .shell > header, nav, .board, .board th span")
+          )
+          edge = right_of(tab.bounding_box(css(".card:has(.board)")))
+          expect tab.bounding_boxes(css("tbody .stars")).all(box => right_of(box) < edge)
+          expect right_of(tab.bounding_box("Sign out")) <= F64(width - 12)
+        }
+      }
+
+      tab.close()
+    }
+  })
+}
+
+test "on a phone, the standings give each pupil two lines" with scenarios, test_tabs {
+  play(() => {
+    ann = copy play_first_day()[0]
+    wait(15h)
+    tab = ann.open_tab("/standings")
+    tab.resize(390, 800)
+    for row in 1..=4 {
+      top = tab.bounding_boxes(
+        css("tbody tr:nth-child({row} of :has(.place)) :is(.place, .name, .stars)")
+      )
+      rest = tab.bounding_boxes(css("tbody tr:nth-child({row} of :has(.place)) .detail"))
+      expect is_one_line(top) and is_one_line(rest) and top.size == 3 and rest.size == 3
+      expect top.all(box => box.y + box.height <= rest[0].y)
+    }
+  })
+}
+
+fn is_one_line(boxes: [BoundingBox]) -> Bool {
+  middles = boxes.map(box => box.y + box.height / 2.0)
+  boxes.all(box => box.height < 32.0 and right_of(box) <= 390.0)
+    and middles.all(middle => (middle - middles[0]).abs() < 4.0)
 }

@@ -61,14 +61,14 @@ view Podium(standings: List<Standing>) {
 view StandingsTable(my_id: Str, standings: List<Standing>) {
   live columns = [
     data_table.column("name", "Pupil", width: 400),
-    data_table.column("days_played", "Days played"),
-    data_table.column("perfect_days", "Perfect days"),
-    data_table.column("average_over", "Average over"),
-    data_table.column("stars", "Stars"),
+    data_table.column("days_played", "Days played", cell_class: "detail"),
+    data_table.column("perfect_days", "Perfect days", cell_class: "detail"),
+    data_table.column("average_over", "Average over", cell_class: "detail"),
+    data_table.column("stars", "Stars", cell_class: "card-top"),
   ]
   live table = data_table.table(standings, row => row.pupil_id, @columns, is_paged: false)
 
-  <data_table.Table table={@table} label="Standings">
+  <data_table.Table table={@table} label="Standings" class="board standings">
     view cell(row, field) {
       match field {
         "name" => <Placed place={row.place} name={row.name} is_you={row.pupil_id == my_id}/>
