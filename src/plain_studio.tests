@@ -11,7 +11,9 @@ import ./days
 import ./entries { enter }
 import ./main { play }
 import ./people { enrolled, measure }
-import ./plain_scoring { are_scored_alike, melody_of, plain_bill, plain_least, plain_total }
+import ./plain_scoring {
+  are_scored_alike, melody_of, plain_bill, plain_least, plain_total, with_given_fingers,
+}
 import ./planning { march, set_melody }
 import ./results { Outcome, Placing }
 import ./scoring { Exercise }
@@ -27,8 +29,8 @@ type Step =
   | hand_in(Pupil, [Finger; 4])
   | measure(Pupil, HandSize)
   | reprice([Price; 5])
-  | set_melody(Hand, [Note; 4])
-  | repeat_melody(u8)
+  | set_melody(Hand, [Note; 4], is_marked_up: Bool)
+  | repeat_melody(u8, marks_from: [Note; 4]?)
   | rename(Pupil, Pupil)
   | crash
 
@@ -47,6 +49,7 @@ type Steps = List<Step> where it.size <= 6
 data Day {
   hand: Hand,
   notes: [Note; 4],
+  is_marked_up: Bool,
   morning: [Finger; 4]?,
   steps: Steps,
   evening: [[Finger; 4]?; 4],
@@ -110,7 +113,13 @@ fn take_step(edit plain: Plain, step: Step) {
   is_played = not plain.on(plain.today).is_empty()
   match step {
     :hand_in(pupil, chosen) => {
-      (date, given, fingers) = (plain.today, plain.exercise_for(pupil), chosen.map(it => it))
+      (date, given) = (plain.today, plain.exercise_for(pupil))
+      fingers = with_given_fingers(plain.melody, chosen)
+      if [0, 1, 2, 3].first_where(at => chosen[at] != fingers[at]) is some(wrong) {
+        expect enter(signed_in(pupil.name), chosen.map(it => it)) fails e
+          and e.message.starts_with("Note {wrong + 1},")
+      }
+
       enter(signed_in(pupil.name), fingers)
       over = plain_total(given, fingers) - plain_least(given)
       plain.handed.retain(it => it.date != date or it.pupil != pupil)
@@ -125,8 +134,8 @@ fn take_step(edit plain: Plain, step: Step) {
       change_settings(costs: plain.studio_costs)
       if not is_played { plain.day_costs = plain.studio_costs }
     }
-    :set_melody(hand, notes) => {
-      melody = melody_of(hand, notes)
+    :set_melody(hand, notes, is_marked_up) => {
+      melody = melody_of(hand, notes, is_marked_up)
       typed = music.write_notes(melody.notes)
       if is_played {
         expect set_melody(plain.today, typed, hand: hand) fails e and e.kind is :forbidden
@@ -135,10 +144,17 @@ fn take_step(edit plain: Plain, step: Step) {
         (plain.melody, plain.day_costs) = (melody, plain.studio_costs)
       }
     }
-    :repeat_melody(which) => {
+    :repeat_melody(which, marks_from) => {
       if plain.finished.is_empty() { return }
       Melody { hand, notes } = copy plain.finished[which % plain.finished.size].1
-      take_step(edit plain, :set_melody(hand, [notes[0], notes[1], notes[2], notes[3]]))
+      var again = [notes[0], notes[1], notes[2], notes[3]]
+      if marks_from is some(others) {
+        for at, other in others {
+          (again[at].given, again[at].has_break_after) = (other.given, other.has_break_after)
+        }
+      }
+
+      take_step(edit plain, :set_melody(hand, again, is_marked_up: true))
     }
     :rename(pupil, namesake) => {
       // The new name sorts beside the namesake's, but is never the same as anyone's.
@@ -190,6 +206,7 @@ fn check_day(plain: Plain, date: Date) {
     expect shown.played?.charges == handed.map(it => plain_bill(given, it.fingers))
     expect shown.best.charges == plain_bill(given, shown.best.fingers)
     expect shown.best.total == plain_least(given)
+    expect shown.best.fingers == with_given_fingers(given.melody, shown.best.fingers)
   }
 }
 
@@ -205,14 +222,19 @@ fn check_earlier_days(plain: Plain) {
         == if is_hidden { some(plain.today.start_of_day() + 24h) } else { none }
 
       own = plain.on(date).first_where(it => it.pupil == pupil and not is_hidden)
-      expect signed_in(pupil.name).send(Server.days.show(date)).entry?.fingers == own?.fingers
+      day = signed_in(pupil.name).send(Server.days.show(date))
+      expect day.entry?.fingers == own?.fingers
+      expect day.puzzle?.melody.notes == melody.notes.map(note => Note {
+        ..note,
+        given: if is_hidden { none } else { note.given },
+      })
     }
   }
 }
 
 fn play_day(edit plain: Plain, day: Day) {
   date = plain.today
-  take_step(edit plain, :set_melody(day.hand, day.notes))
+  take_step(edit plain, :set_melody(day.hand, day.notes, day.is_marked_up))
   if day.morning is some(fingers) { take_step(edit plain, :hand_in(:ann, fingers)) }
   for step in day.steps { take_step(edit plain, step) }
   for at, pupil in Pupil.all {
