@@ -86,7 +86,12 @@ view Board(me: Me, date: Date, board: List<Placing>, reviewed: Text?) {
   ]
   live table = data_table.table(board, row => row.pupil_id, @columns, is_paged: false)
 
-  <data_table.Table table={@table} label="Places for the day" class="board" empty="Nobody handed in on this day.">
+  <data_table.Table
+    table={@table}
+    label="Places for the day"
+    class="board"
+    empty="Nobody handed in on this day."
+  >
     view cell(row, field) {
       match field {
         "name" if reviewed is none => {

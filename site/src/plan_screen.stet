@@ -111,7 +111,13 @@ view NotesField(hand: Hand, edit text: Draft<Text>) {
     @text.set("{music.write_notes(changed)} {@reading.unread}".trim())
   }
 
-  <Staff hand={hand} notes={@notes} selected={@at} style.--below="34px" on.select={@selected = value}/>
+  <Staff
+    hand={hand}
+    notes={@notes}
+    selected={@at}
+    style.--below="34px"
+    on.select={@selected = value}
+  />
   <MarkPicker at={@at} note={@notes.get(@at)} on.mark={replace_note(value)}/>
   <div class="scrolls">
     <Keyboard
@@ -154,7 +160,9 @@ view MarkPicker(at: Int, note: Note?, on.mark: Note) {
   }
 
   fn toggle_break() {
-    if note is some(was) { on.mark(Note { ..was, has_break_after: not was.has_break_after }) }
+    if note is some(was) {
+      on.mark(Note { ..was, has_break_after: not was.has_break_after })
+    }
   }
 
   <div class="row">
@@ -162,13 +170,33 @@ view MarkPicker(at: Int, note: Note?, on.mark: Note) {
       if note is some(shown) { "Finger for note {at + 1}, {shown.name()}" } else { "Finger" }
     </span>
     <div class="segmented" role="group" aria-label="Given finger">
-      <button type="button" aria-label="No given finger" aria-pressed={note?.given is none} disabled={note is none} on.click={give(none)}>"None"</button>
+      <button
+        type="button"
+        aria-label="No given finger"
+        aria-pressed={note?.given is none}
+        disabled={note is none}
+        on.click={give(none)}
+      >
+        "None"
+      </button>
       for finger in 1..=5 {
-        <button type="button" aria-label="Give finger {finger}" aria-pressed={note?.given == finger} disabled={note is none} on.click={give(Finger(finger))}>"{finger}"</button>
+        <button
+          type="button"
+          aria-label="Give finger {finger}"
+          aria-pressed={note?.given == finger}
+          disabled={note is none}
+          on.click={give(Finger(finger))}
+        >
+          "{finger}"
+        </button>
       }
     </div>
     <button type="button" disabled={note is none} on.click={toggle_break()}>
-      if note?.has_break_after == true { "Remove the break after it" } else { "Add a break after it" }
+      if note?.has_break_after == true {
+        "Remove the break after it"
+      } else {
+        "Add a break after it"
+      }
     </button>
   </div>
 }

@@ -106,7 +106,10 @@ pub view Play(date: Date, puzzle: Shown, reach: Reach, entry: OwnEntry?) {
           on.select={@selected = value}
         >
           view below(position) {
-            <FingerChip finger={@fingers.get(position) else none} is_given={@melody.notes.get(position)?.given is not none}/>
+            <FingerChip
+              finger={@fingers.get(position) else none}
+              is_given={@melody.notes.get(position)?.given is not none}
+            />
           }
         </Staff>
       </div>

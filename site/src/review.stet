@@ -30,7 +30,11 @@ pub view ReviewView(melody: Melody, review: Review, whose: Str) {
   }
 
   <div class="card stack">
-    <Legend whose={whose} has_played={review.played is not none} has_given={melody.has_given_fingers()}/>
+    <Legend
+      whose={whose}
+      has_played={review.played is not none}
+      has_given={melody.has_given_fingers()}
+    />
     <Staff
       hand={melody.hand}
       notes={melody.notes}
@@ -38,7 +42,9 @@ pub view ReviewView(melody: Melody, review: Review, whose: Str) {
       style.--below={if review.played is none { "34px" } else { "90px" }}
       on.select={@selected = value}
     >
-      view below(at) { <Comparison review={review} at={at} is_given={melody.notes[at].given is not none}/> }
+      view below(at) {
+        <Comparison review={review} at={at} is_given={melody.notes[at].given is not none}/>
+      }
     </Staff>
     <tabs.Panel id="versions">
       <figure id="review-keys">
@@ -99,7 +105,12 @@ view Comparison(review: Review, at: Int, is_given: Bool) {
     <span class="toll">
       if cost > 0 { "+{cost}" }
     </span>
-    <FingerChip finger={played.fingers[at]} is_given={is_given} class="played" class.awkward={cost > 0}/>
+    <FingerChip
+      finger={played.fingers[at]}
+      is_given={is_given}
+      class="played"
+      class.awkward={cost > 0}
+    />
   }
   <FingerChip finger={review.best.fingers[at]} is_given={is_given} class="easiest"/>
 }
