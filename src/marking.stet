@@ -9,7 +9,7 @@ import ../share/reach { Finger, Reach }
 import ./puzzles { Puzzle }
 import ./rules
 import ./scoring { Exercise }
-import ./scoring_spec { cost_of, is_fingering_of }
+import ./scoring_spec { cost_of, is_fingering_of, leaves_breaks_free }
 import ./solver
 import ./state { database, Entry, Result, State }
 
@@ -85,6 +85,7 @@ pub fn model_answer(puzzle: Puzzle, reach: Reach) -> Scored {
   proved require puzzle.is_marked
   spec own = Exercise { melody: puzzle.melody, costs: puzzle.costs, reach }
   claim is_fingering_of(puzzle.melody, result.fingers)
+  claim leaves_breaks_free(puzzle.melody, result)
   claim result.total == cost_of(own, result.fingers)
   claim every other: List<Finger> {
     if is_fingering_of(puzzle.melody, other) { result.total <= cost_of(own, other) }

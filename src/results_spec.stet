@@ -4,7 +4,7 @@ import time { Date }
 import ../share/reach { Finger }
 import ./results { Placing, Review }
 import ./scoring { Exercise }
-import ./scoring_spec { cost_of, is_fingering_of }
+import ./scoring_spec { cost_of, is_fingering_of, leaves_breaks_free }
 import ./state { State }
 
 pub spec fn stars_for(over_best: Int) -> Int {
@@ -65,6 +65,7 @@ pub spec fn is_missed_review(db: State, date: Date, pupil_id: Text, review: Revi
     and db.results.row((date, pupil_id)) is none
     and db.pupils.row(pupil_id)?.reach == review.reach
     and is_fingering_of(puzzle.melody, review.best.fingers)
+    and leaves_breaks_free(puzzle.melody, review.best)
     and review.best.total == cost_of(own, review.best.fingers)
     and every other: List<Finger> {
       if is_fingering_of(puzzle.melody, other) { review.best.total <= cost_of(own, other) }

@@ -7,7 +7,7 @@ import ../share/reach { Finger }
 import ./puzzles { Puzzle }
 import ./roles { Role }
 import ./scoring { Exercise }
-import ./scoring_spec { cost_of, is_fingering_of }
+import ./scoring_spec { cost_of, is_fingering_of, leaves_breaks_free }
 import ./solver
 import ./state { Entry, Result, State }
 
@@ -124,6 +124,8 @@ pub fn is_fair(marked: Result, entry: Entry, puzzle: Puzzle) -> Bool {
   claim if result {
     is_fingering_of(puzzle.melody, entry.fingers)
       and is_fingering_of(puzzle.melody, marked.best.fingers)
+      and leaves_breaks_free(puzzle.melody, marked.played)
+      and leaves_breaks_free(puzzle.melody, marked.best)
       and marked.played.total == cost_of(played, entry.fingers)
       and marked.best.total == cost_of(played, marked.best.fingers)
       and every other: List<Finger> {

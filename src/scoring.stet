@@ -3,7 +3,7 @@
 import ../share/costs { Charge, Costs, Scored }
 import ../share/music { Hand, Melody, Note }
 import ../share/reach { Finger, little_finger, Reach, thumb }
-import ./scoring_spec { cost_at, cost_of, is_across_a_break }
+import ./scoring_spec { cost_at, cost_of, have_same_keys, is_across_a_break, leaves_breaks_free }
 
 // A melody, as it's set for one pupil's hand.
 pub data Exercise { melody: Melody, costs: Costs, reach: Reach }
@@ -47,12 +47,13 @@ fn Shape.matches(self, other: Shape) -> Bool {
 
 // A break matches any step, so two melodies that are each like a third may not be alike.
 pub fn are_alike(one: Melody, other: Melody) -> Bool {
-  if one.notes.size != other.notes.size { return false }
-  for at in 0..one.notes.size {
-    if not shape_at(one, at).matches(shape_at(other, at)) { return false }
-  }
+  // No mark can pass the same keys off as another melody.
+  claim if have_same_keys(one, other) { result }
 
-  true
+  one.notes.size == other.notes.size
+    and List
+      .filled_by(one.notes.size, at => shape_at(one, at).matches(shape_at(other, at)))
+      .all(it => it)
 }
 
 fn shape_at(melody: Melody, at: Size) -> Shape {
@@ -118,7 +119,7 @@ pub fn Exercise.score(self, fingers: List<Finger>) -> Scored {
   require fingers.size == @melody.notes.size
   claim result.fingers == fingers
   claim result.total == cost_of(self, fingers)
-  claim every charge in result.charges { not is_across_a_break(@melody, charge) }
+  claim leaves_breaks_free(@melody, result)
 
   // Scored's `where` says that the charges add up to the total. This proves that its check never
   // fails. The exception is for a sum that overflows, which 24 notes can't come near.

@@ -1,6 +1,6 @@
 // The rules of scoring, as NOTES.md gives them. These are only for proofs, and are kept apart from
 // the code that they check.
-import ../share/costs { Charge }
+import ../share/costs { Charge, Scored }
 import ../share/music { Melody }
 import ../share/reach { Finger }
 import ./scoring { Exercise }
@@ -51,6 +51,10 @@ spec fn move_cost(exercise: Exercise, distance: Int, inner: Finger, outer: Finge
   }
 }
 
+pub spec fn leaves_breaks_free(melody: Melody, scored: Scored) -> Bool {
+  every charge in scored.charges { not is_across_a_break(melody, charge) }
+}
+
 // A thumb on a black key is the one charge that isn't for getting to its note.
 pub spec fn is_across_a_break(melody: Melody, charge: Charge) -> Bool {
   charge.reason is not :black_thumb and melody.notes.get(charge.at - 1)?.has_break_after == true
@@ -66,4 +70,10 @@ pub spec fn keeps_given(melody: Melody, fingers: [Finger]) -> Bool {
   fingers.size <= melody.notes.size and every at in 0..fingers.size {
     if melody.notes[at].given is some(given) { fingers[at] == given }
   }
+}
+
+pub spec fn have_same_keys(one: Melody, other: Melody) -> Bool {
+  one.hand == other.hand
+    and one.notes.size == other.notes.size
+    and every at, note in one.notes { note.pitch() == other.notes[at].pitch() }
 }
