@@ -203,7 +203,7 @@ test "a melody whose marks are wrong is refused with a reason, and nothing is sa
   })
 }
 
-pub const most_marks: Text = "F#4-1 / ".repeat(23) + "G4"
+const most_marks: Text = "F#4-1 / ".repeat(23) + "G4"
 
 test "a melody can have every mark that fits, and they're fixed by the first entry" with scenarios {
   play(() => {

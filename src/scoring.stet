@@ -50,10 +50,9 @@ pub fn are_alike(one: Melody, other: Melody) -> Bool {
   // No mark can pass the same keys off as another melody.
   claim if have_same_keys(one, other) { result }
 
-  one.notes.size == other.notes.size
-    and List
-      .filled_by(one.notes.size, at => shape_at(one, at).matches(shape_at(other, at)))
-      .all(it => it)
+  size = one.notes.size
+  if size != other.notes.size { return false }
+  List.filled_by(size, at => shape_at(one, at).matches(shape_at(other, at))).all(it => it)
 }
 
 fn shape_at(melody: Melody, at: Size) -> Shape {
