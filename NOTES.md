@@ -53,5 +53,5 @@ The game:
 - A name has up to 100 characters, and isn't blank. A new one shows everywhere, on past boards too, and ties are listed by it.
 - People may share a name. The teacher's list marks each who does, ignoring case, accents and spare spaces, and counts teachers and those who are invited or disabled.
 - A title or a name that's too wide for its place wraps, even in the middle of a word.
-- From 768 pixels wide, no board, standings or top bar scrolls sideways. At 390, the standings give each pupil two lines: place, name and stars, and then the rest.
+- From 768 pixels wide, no board, standings or top bar scrolls sideways. At 390 pixels, the standings give each pupil two lines: place, name and stars, and then the rest.
 - A pupil who is disabled keeps their results, and an entry that they had handed in is still scored.

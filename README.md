@@ -1,8 +1,8 @@
 # Fingerwork
 
-A daily puzzle for a piano studio. The teacher records each pupil's reach, sets what awkward moves cost, and enters a short melody for each day. Pupils choose a finger for every note. At midnight the entries lock, and each pupil sees their awkward moves beside the cheapest fingering for their own hand. The standings show who came closest. NOTES.md has the rules in full.
+A daily puzzle for a piano studio. The teacher records each pupil's reach, sets what awkward moves cost, and enters a short melody for each day. She can mark it as a book does, with breaks and given fingers, as in `Bb2-3 C3 D3 / F3 G3`. Pupils choose a finger for each note that has none. At midnight the entries lock, and each pupil sees their awkward moves beside the cheapest fingering for their own hand. The standings show who came closest. NOTES.md has the rules in full.
 
-A teacher may come back to a passage. While it's open, each finished day with an alike melody hides its fingerings. That has two limits: what a pupil remembers is theirs to use, and a melody with a note added, dropped or changed is a different melody, so it hides nothing.
+A teacher may come back to a passage. While it's open, each finished day with an alike melody hides its fingerings, and from pupils its given fingers too. That has two limits: what a pupil remembers is theirs to use, and a melody with a note added, dropped or changed is a different melody, so it hides nothing, unless only its steps across breaks differ.
 
     ADMIN_EMAIL=you@example.com ADMIN_PASSWORD='a long password' stet run --watch
 
@@ -13,11 +13,12 @@ Open http://127.0.0.1:8081 and sign in with those, as the teacher. The first scr
 
 **Scoring**
 - A fingering's listed costs add up exactly to its total, and that total is what the rules in src/scoring_spec.stet give. Fingers reach each distance that the teacher recorded, and the other pairs as far as NOTES.md says.
-- No fingering is cheaper than the one that's shown as the cheapest, whether to a pupil who played or to one who missed the day.
+- No listed cost is for a move across a break.
+- The fingering that's shown as the cheapest keeps every given finger, and none that keeps them is cheaper. That holds for a pupil who played and for one who missed the day.
 
 **Saved data.** These are also checked at each change, and none may skip its proof. They say nothing of rows that an earlier release saved. Here and under Secrets, a day's melody, prices and hours are the ones that were saved with its puzzle. That those are what the teacher typed and set, from midnight to midnight in her zone, is only tested.
-- Only a pupil can hand in or change their own entry, and only during its day. It has the fingers that they chose, one for each note, and the reach that was on record for them.
-- Only a teacher can record a reach, change the settings, set a melody, change a name or set someone else's. Once a day has an entry or is over, its melody, costs and deadline don't change.
+- Only a pupil can hand in or change their own entry, and only during its day. It has the fingers that they chose, one for each note and keeping each that's given, and the reach that was on record for them.
+- Only a teacher can record a reach, change the settings, set a melody, change a name or set someone else's. Once a day has an entry or is over, its melody with its marks, its costs and its deadline don't change.
 - No change, to the settings or anything else, ends a day that has a melody there and then. That a harmless change of zone is accepted is only tested.
 - A day isn't marked before it ends. When it is, each entry gets a result, and a result never changes.
 - A result is its entry's bill for that day's melody and prices, beside the cheapest fingering for the reach that it was handed in with.
@@ -27,7 +28,8 @@ Open http://127.0.0.1:8081 and sign in with those, as the teacher. The first scr
 - Only the marking, the store's rules and the answer to a marked puzzle can use the scoring or the solver. Only those first two can mark a puzzle, even a copy of one, as long as src/puzzles.stet gains no other way to. So a new query can't score or solve an open day, unless it writes the scoring out again.
 - A classmate's fingers make no difference to a day's screen, a square of the calendar, the count of entries, a day's results, the standings, or whether an entry is accepted, until they're marked. Nor does a later day's melody, for a pupil. That includes refusals, but not how long a reply takes. src/privacy.stet lists those calls by hand, so a new one is only tested.
 - The list of open days that Today is sent has just those that are open, with their own titles.
-- While a puzzle is open, no day with an alike melody shows anyone a review, or an entry other than their own for an open day. A day never says that its fingerings are hidden unless an alike day is open. Which melodies count as alike is only tested, and so are the warning to the teacher, that the fingerings come back, and that no other query sends any.
+- While a puzzle is open, no day with an alike melody shows anyone a review, or an entry other than their own for an open day. A day never says that its fingerings are hidden unless an alike day is open. The same keys in the same hand are alike, however they're marked. Which other melodies are is only tested, and so are the warning to the teacher, that the fingerings come back, and that no other query sends any.
+- A day's screen is sent the melody that was saved. The one exception is a pupil's, for a day that isn't open while an alike one is, which gets all of it but the given fingers.
 
 **Who came closest**
 - A marked day's board lists everyone with a result once, with their own totals and stars. A place is one more than the number who came closer to their own cheapest, and the board runs from first to last. A review shows the result that was saved.
@@ -37,25 +39,27 @@ Open http://127.0.0.1:8081 and sign in with those, as the teacher. The first scr
 
 ## What's only tested
 Two plain versions of the rules, which share no logic with the server, are compared with it on generated input:
-- src/plain_scoring.tests checks a note's pitch and color, which the scoring and its proof share, and the name and the note that each listed cost has.
-- src/plain_studio.tests plays up to four days, with new reaches, costs and names, repeated melodies and crashes among them. It checks every board, review and list of standings, including the averages, the order of ties, which days are hidden, and that a fair entry is accepted.
+- src/plain_scoring.tests checks a note's pitch and color, which the scoring and its proof share, the name and the note that each listed cost has, and that a free finger change isn't listed.
+- src/plain_studio.tests plays up to four days, with new reaches, costs and names, marked and repeated melodies, and crashes among them. It checks every board, review and list of standings, including the averages, the order of ties, which days are hidden, that a fair entry is accepted, and which note a refusal names.
 
-Other generated tests check which melodies are warned of as repeats, which days a period finds, which open days Today offers, how the editor splits typed notes, and that fingers are kept until they're handed in.
+Other generated tests check which melodies are warned of as repeats, which days a period finds, which open days Today offers, how the editor splits typed notes, that marks are read back as they were written, that each phrase is fingered as it would be alone, that no key press changes a given finger, and that fingers are kept until they're handed in.
 
 Searches in src/access.tests find every route by themselves:
 - A visitor and a newcomer are refused by each route but those for accounts, and a pupil by each that's for teachers.
-- No reply gives away an open entry, an entry for a melody that's open again, a later day's melody or an email address. These can't try a valid link for setting a password.
+- No reply gives away an open entry, an entry or a given finger for a melody that's open again, a later day's melody or an email address. These can't try a valid link for setting a password.
 - No run of generated requests breaks a rule or gets a 500. These never get to set a password or withdraw an invitation, which have scenes of their own.
 
 Examples cover the rest:
 - When midnight is in the studio's zone, and that the day does get marked then, even after a crash or as entries arrive.
+- Which typed marks are refused, and why.
+- That a studio from before marks and finger changes opens as it was. src/upgrade.tests starts on a store which that release wrote.
 - Which of several cheapest fingerings is shown, and whose review is.
-- Everything that the page shows, including which names are marked as shared, and that the widest titles and names fit at four widths. No test hears the sound.
+- Everything that the page shows, including which names are marked as shared, that the widest titles and names fit at four widths, and that the boards and the top bar fit at ten from 768 pixels up. No test hears the sound.
 
 `stet test` runs the tests, and `--scripts` also opens the built server in Chromium.
 
 ## Where things are
-- share/ has notes, reaches and costs, which both sides use.
+- share/ has notes and their marks, reaches and costs, which both sides use.
 - src/ is the server. Start with scoring.stet and solver.stet, which is the dynamic programming. state.stet and puzzles.stet have the saved data, rules.stet how it may change, access.stet who may see it, and marking.stet what happens at midnight. privacy.stet and the files that end in _spec are only for proofs.
 - site/src/ is the page, with a file for each screen. play.stet is the puzzle, and review.stet its answer.
 
@@ -67,6 +71,6 @@ Stet's pages are experimental, and `stet doc KNOWN.pages` lists their known bugs
 For a hosting service, run `stet release --verify --target x86_64-linux-gnu` and then `stet deploy docker`, which adds a Dockerfile and out/backup. Ship everything in out/, and give it these settings. `stet doc DEPLOY BACKUPS` has the rest.
 - HOST=0.0.0.0 serves other machines, and PORT is 8080 by default. HOSTS lists the names that people call it by, separated by commas, such as notes.example.com or a router's nas.lan or nas.fritz.box. The server refuses any other, apart from an address or a local name such as localhost.
 - STET_BEHIND_PROXY=https says that a proxy in front of it handles TLS. With no proxy, as on a local network, set it to `none`. Passwords and cookies then travel unencrypted.
-- DATA is the folder that it saves in, which has to be on a disk that lasts. After the first start, set DATA_THERE=1, so that it won't start empty if that disk is missing. Back it up with `out/backup --from FOLDER --to NEW_FOLDER`, and never with cp.
+- DATA is the folder that it saves in, which has to be on a disk that lasts. After the first start, set DATA_THERE=1, so that it won't start empty if that disk is missing. Back it up with `out/backup --from FOLDER --to NEW_FOLDER`, and never with cp. Do that before an upgrade too, since an earlier release won't start on data that has marks or a finger change.
 - ADMIN_EMAIL and ADMIN_PASSWORD add a teacher. Use an address that's yours, since its mail can reset the password. If no teacher can sign in, a new address adds another.
 - SMTP is the mail relay's HOST:PORT, and SMTP_LOGIN is user:password@HOST if it needs a login. MAIL_FROM is the sender's address, and SITE_URL is where a mail's links lead.
