@@ -88,6 +88,10 @@ pub fn day_keeps_secrets(
   before = reply(() => days.show(user, db, now, wanted))
   if not change(edit db, user, now, secret) { return proof_only(true) }
   proof hiding_goes_by_open_days(was, db, now)
+  prove every puzzle: Puzzle {
+    identical(access.melody(was, user, now, puzzle), access.melody(db, user, now, puzzle))
+  }
+
   after = reply(() => days.show(user, db, now, wanted))
   proof_only(identical(before, after))
 }
