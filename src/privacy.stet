@@ -14,6 +14,7 @@ import ./results
 import ./roles { Role }
 import ./standings { Period }
 import ./state { Entry, State }
+import ./studio
 
 type Reply<T, E> = sent(T) | refused(E)
 
@@ -88,7 +89,8 @@ pub fn day_keeps_secrets(
   before = reply(() => days.show(user, db, now, wanted))
   if not change(edit db, user, now, secret) { return proof_only(true) }
   proof hiding_goes_by_open_days(was, db, now)
-  prove every puzzle: Puzzle {
+  spec date = wanted else studio.today(db.studio, now)
+  prove if db.puzzles.row(date) is some(puzzle) {
     identical(access.melody(was, user, now, puzzle), access.melody(db, user, now, puzzle))
   }
 
