@@ -1,14 +1,14 @@
 # Notes
 
 ## Open questions
-There are none.
+- The ticket for tries lets a pupil try any day that's over, as often as they like. But a try of a day whose fingerings are hidden would score the open puzzle that's like it, and give away its easiest total. So such a day has no tries until its fingerings return. Is that what's wanted?
 
 ## Rules that always hold
 Who may see and do what:
 - A visitor can sign in or join, and nothing else.
 - Someone who has joined sees nothing of the studio until a teacher has recorded their reach.
 - A pupil sees today's melody and earlier ones, the costs, their own reach and entry, how many have handed in, the standings, and everyone's results for days that are over, which include the reach that each was scored with. They never see a later day's melody, or anyone's email address.
-- Only a teacher records a reach, sets the costs and the time zone, enters melodies, and invites or disables people. A teacher doesn't play.
+- Only a teacher records a reach, sets the costs and the time zone, enters melodies, and invites or disables people. A teacher doesn't play, and has no tries.
 - Only a teacher changes a name, and she may change anyone's, her own included. That changes nobody's entry, result, stars or place.
 
 The game:
@@ -16,11 +16,14 @@ The game:
 - Every entry, and every cheapest fingering that's shown, keeps all of its day's given fingers.
 - The costs that are listed for a fingering add up exactly to its total, and none is for a move across a break.
 - Until the day ends, nobody sees the cheapest fingering, a score, or anyone else's entry. That includes the teacher, who only sees who has handed in.
-- While a puzzle is open, nobody can get a fingering from any day with an alike melody, other than a pupil's own entry for an open day. Nor can a pupil get the given fingers of such a day, unless it's open itself.
+- While a puzzle is open, nobody can get a fingering from any day with an alike melody, other than a pupil's own entry for an open day. Nor can a pupil get the given fingers of such a day, unless it's open itself, or the costs of a try on it.
 - Only a pupil can hand in or change their entry, and only during its day. It has one finger for every note.
 - Once someone has handed in, or the day is over, that day's melody, costs and deadline don't change. Breaks and given fingers are part of the melody.
 - Saving the settings never ends, there and then, a day that has a melody.
 - When the day ends, every entry gets one result, at that day's melody and costs, which never changes afterward.
+- A try is a pupil's other fingering of a day that's over. Its listed costs are those that the same fingers would have had as their entry: at that day's costs, and the reach that their entry was scored with, or their present reach if they missed the day.
+- A try isn't saved, and nobody else sees it. It changes no entry, result, place or stars.
+- The costs on show for a try are always those of the fingers on show.
 - A studio that an earlier release saved opens with all of its melodies, entries, results and stars as they were.
 
 ## Other rules
@@ -46,12 +49,17 @@ The game:
 - A day's places go by how far each entry was over its own cheapest fingering. Ties share a place, as in 1, 1, 3.
 - A day earns 10 stars for matching the cheapest fingering, one fewer for each point over it, and at least 1 for handing in. The standings go by stars, over the last 7 days, the last 30, or all time. A period begins 7 or 30 days before the studio's today, and has every marked day since. Tied pupils are listed by name, ignoring case and accents, there and on a day's board.
 - A pupil who missed a day can still see the cheapest fingering for their present reach, once it's over, unless its fingerings are hidden.
-- Fingers that haven't been handed in are kept while a pupil looks at other screens, but not through a reload.
+- Fingers that haven't been handed in are kept while a pupil looks at other screens, but not through a reload. A try's aren't kept at all.
+- "Try another fingering" is on every review that a pupil sees, and is always for their own hand. Each try starts from their entry, or from just the given fingers if they missed the day. They choose, rub out and listen as in the puzzle, and go back to the review that they came from. The screen says that a try earns no stars.
+- Once every note of a try has a finger, it shows its awkward moves, its total, the pupil's easiest total and how far over that it is. No costs show while a note has none, or while the server's answer is on its way.
+- A try that lacks one finger for each note, or differs from a given finger, is refused in the same words as an entry.
 - Two melodies are alike if they have the same steps and the same black keys, however they're spelled, in another octave or key, or mirrored for the other hand. Their given fingers and breaks make no difference, and nor does the step across a break that either has. A teacher may set one that's like another day's, and is warned that fingerings will be hidden.
 - While a day is open, each finished day with an alike melody shows no fingering and no list of costs to anyone. Only a teacher sees its given fingers. It still shows its notes, its breaks and its board, with the totals, and its stars still count. Its fingerings return as soon as no alike day is open.
+- Such a day offers no try, and one that's on the screen closes. A request for one is refused in the same words whatever its fingers are, so that it can't be used to find a given finger.
 - Such a day says that they return when the last alike day that's open now ends, by the reader's clock. A later day's melody hides nothing, and doesn't change that time, since it's still a secret.
 - A name has up to 100 characters, and isn't blank. A new one shows everywhere, on past boards too, and ties are listed by it.
 - People may share a name. The teacher's list marks each who does, ignoring case, accents and spare spaces, and counts teachers and those who are invited or disabled.
 - A title or a name that's too wide for its place wraps, even in the middle of a word.
-- From 768 pixels wide, no board, standings or top bar scrolls sideways. At 390 pixels, the standings give each pupil two lines: place, name and stars, and then the rest.
+- From 768 pixels wide, no board, standings or top bar scrolls sideways. At 390 pixels, the standings and a day's board give each pupil two lines: place, name and stars, and then the rest.
+- From 390 pixels wide, a review's four figures are in one row, or in two rows of two.
 - A pupil who is disabled keeps their results, and an entry that they had handed in is still scored.
