@@ -57,6 +57,27 @@ pub fn marked_puzzle(db: State, user: User, date: Date) -> Puzzle? {
   if found.is_marked { found } else { none }
 }
 
+// A pupil who missed the day tries it with their present reach.
+pub fn reach_to_try(db: State, user: User, date: Date) -> Reach {
+  if is_teacher(user) {
+    fail calls.forbidden("Teachers don't play, so they have no tries.")
+  }
+
+  present = own_reach(db, user) else fail calls.forbidden(unmeasured)
+  db.results.get((date, user.id))?.reach else present
+}
+
+// A try of a day whose fingerings are hidden would score the open day that's like it.
+pub fn puzzle_to_try(db: State, user: User, now: Moment, date: Date) -> Puzzle {
+  found = marked_puzzle(db, user, date)
+    else fail calls.not_found("There's no finished puzzle to try on that day.")
+  if hidden_until(db, now, found) is not none {
+    fail calls.forbidden("That day can't be tried while a puzzle with the same moves is open.")
+  }
+
+  found
+}
+
 // A day's fingerings would answer any open day that has an alike melody. This gives the time when
 // the last of those ends, or none if there aren't any. It mustn't give away a later day's melody.
 pub fn hidden_until(db: State, now: Moment, puzzle: Puzzle) -> Moment? {

@@ -15,6 +15,7 @@ import ./planning { arpeggio, march, set_melody, Tune }
 import ./days
 import ./reset
 import ./results
+import ./tries
 
 // This fails if a pupil can see or change what's another's, or use what's only for teachers. It
 // finds each export by itself.
@@ -135,6 +136,8 @@ fn guess_at(outsiders: [TestClient], date: Date) {
   for outsider in outsiders {
     _ = outsider.post_call(Server.entries.hand_in(date, Seen.of(terms), [1, 2, 3]))
     _ = outsider.post_call(Server.entries.hand_in(date, Seen.of(terms), [1, 2, 3, 5]))
+    _ = outsider.post_call(Server.tries.score(date, [1, 2, 3, 5]))
+    _ = outsider.post_call(Server.tries.score(date, [1, 2, 3, 1, 2, 3]))
     _ = outsider.post_call(Server.planning.repeat_of(march(9), :right, arpeggio))
     _ = outsider.post_call(Server.reset.set_password("a-guess", "a-password"))
   }
@@ -149,7 +152,8 @@ test "no request breaks a rule or gets a 500" (seed: request_search.Seed) with s
 // The first of March has been played and marked, and the second is open.
 fn play_with_puzzle(scene: fn()) {
   play(() => {
-    set_melody(march(1), title: "Yesterday")
+    // If it were like today's, it couldn't be tried.
+    set_melody(march(1), "C4 E4 G4 B4", title: "Yesterday")
     for name in access_test.names { enter(enrolled(name), [1, 2, 4, 5]) }
     for day in [2, 3] { set_melody(march(day)) }
     wait(24h)
@@ -176,6 +180,7 @@ fn set_up_users(name: Str) -> Customer {
   me = pupil.send(Server.account.me())
   _ = teacher.send(Server.people.rename(me.id, Edit.of(UserName(me.name), UserName(me.name))))
   for third in [Finger(3), 4, 3] { enter(pupil, [1, 2, third, 5]) }
+  _ = pupil.send(Server.tries.score(march(1), [1, 2, 3, 5]))
   Customer {
     people: [pupil],
     staff: [copy teacher],
@@ -186,7 +191,7 @@ fn set_up_users(name: Str) -> Customer {
     refused: [
       (signed_out, "/_calls/* except {for_visitors}"),
       (newcomer, "/_calls/* except /_calls/account/* {for_visitors}"),
-      (copy teacher, "/_calls/entries/hand_in"),
+      (copy teacher, "/_calls/entries/hand_in /_calls/tries/score"),
     ],
     leavers: [(leaver, teacher.new_call(Server.people.set_disabled(leaver_id, true)))],
   }

@@ -31,16 +31,20 @@ export mutation hand_in(
   puzzle = access.puzzle_to_play(db, tx.now, date)
   earlier = access.own_entry(db, user, tx.now, date)?.fingers
   seen.check_unchanged(Terms { melody: puzzle.melody, costs: puzzle.costs, reach, earlier })
-  if fingers.size != puzzle.melody.notes.size {
-    fail calls.invalid("Choose one finger for each of the {puzzle.melody.notes.size} notes.")
+  check_fingers(puzzle.melody, fingers)
+  db.entries.put((date, tx.user_id), Private(tx.user_id, Entry { fingers, reach }))
+}
+
+// A refusal gives away a given finger, so first make sure that the pupil may see those.
+pub fn check_fingers(melody: Melody, fingers: [Finger]) {
+  if fingers.size != melody.notes.size {
+    fail calls.invalid("Choose one finger for each of the {melody.notes.size} notes.")
   }
 
-  if puzzle.melody.first_departure(fingers) is some(at) {
-    note = puzzle.melody.notes[at]
+  if melody.first_departure(fingers) is some(at) {
+    note = melody.notes[at]
     fail calls.invalid("Note {at + 1}, {note.name()}, has to keep the finger that it's given.")
   }
-
-  db.entries.put((date, tx.user_id), Private(tx.user_id, Entry { fingers, reach }))
 }
 
 export query count(user: User, db: State, date: Date) -> Int {

@@ -32,16 +32,16 @@ claim never uses private_rows.read_as except [
 ]
 
 // Nothing else can find a cheapest fingering, or score one. The job waits until the day is over,
-// `model_answer` needs a puzzle that's marked, and the rules only check what the job saves.
+// `look_back` needs a puzzle that's marked, and the rules only check what the job saves.
 claim never uses solver.cheapest except [
   marking.mark_days_as_they_end,
-  marking.model_answer,
+  marking.look_back,
   state.State.rules,
 ]
 
 claim never uses scoring.Exercise.charges_at except [
   marking.mark_days_as_they_end,
-  marking.model_answer,
+  marking.look_back,
   state.State.rules,
 ]
 

@@ -80,17 +80,20 @@ fn mark(puzzle: Puzzle, entry: Entry) -> Result {
   }
 }
 
-// The cheapest fingering of a day that's over, for a pupil who missed it.
-pub fn model_answer(puzzle: Puzzle, reach: Reach) -> Scored {
+// Scores the chosen fingering of a day that's over, or if there's none, the cheapest.
+pub fn look_back(puzzle: Puzzle, reach: Reach, chosen: List<Finger>? = none) -> Scored {
   proved require puzzle.is_marked
+  proved require if chosen is some(fingers) { is_fingering_of(puzzle.melody, fingers) }
   spec own = Exercise { melody: puzzle.melody, costs: puzzle.costs, reach }
   claim is_fingering_of(puzzle.melody, result.fingers)
   claim leaves_breaks_free(puzzle.melody, result)
   claim result.total == cost_of(own, result.fingers)
-  claim every other: List<Finger> {
-    if is_fingering_of(puzzle.melody, other) { result.total <= cost_of(own, other) }
+  claim if chosen is none {
+    every other: List<Finger> {
+      if is_fingering_of(puzzle.melody, other) { result.total <= cost_of(own, other) }
+    }
   }
 
   exercise = puzzle.exercise_for(reach)
-  exercise.score(solver.cheapest(exercise))
+  exercise.score(chosen else solver.cheapest(exercise))
 }

@@ -14,6 +14,7 @@ import ./results
 import ./standings
 import ./state { database }
 import ./studio
+import ./tries
 
 // To keep one user from filling the server, add `calls_per_tenant` (`stet doc OVERLOAD`).
 pub fn config() -> http.Config {
@@ -34,6 +35,7 @@ pub fn add(edit router: backend.Router) {
   results.add_routes(edit router)
   standings.add_routes(edit router)
   studio.add_routes(edit router)
+  tries.add_routes(edit router)
   backend.add_sign_out(edit router, database)
   router.background(() => marking.mark_days_as_they_end())
   router.background(() => account_mail.send_codes(database))
