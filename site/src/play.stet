@@ -1,18 +1,12 @@
 // Where a pupil chooses a finger for each note, and hands the result in.
 import calls
-import icons { Icon }
 import time { Date }
-import widgets/shortcuts { Command }
 import ../../share/music { Melody }
 import ../../share/reach { Finger, Reach }
 import ../../src/days { OwnEntry, Shown }
 import ../../src/entries { Terms }
-import ./finger_picker { FingerPicker }
-import ./keyboard { Keyboard }
-import ./piano { Listen }
+import ./chooser { Chooser }
 import ./price_list { PriceList, ReachList }
-import ./staff { FingerChip, Staff }
-import ./wording
 
 data Unsent { melody: Melody, fingers: List<Finger?> }
 
@@ -20,128 +14,41 @@ data Unsent { melody: Melody, fingers: List<Finger?> }
 // since two can be open after a change of time zone.
 var unsent = Map<Date, Unsent>()
 
-type Shortcut = choose(Finger) | back | forward | clear
-
-const commands: List<Command<Shortcut>> = [
-  Command { id: :choose(1), label: "Thumb", keys: "1" },
-  Command { id: :choose(2), label: "Finger 2", keys: "2" },
-  Command { id: :choose(3), label: "Finger 3", keys: "3" },
-  Command { id: :choose(4), label: "Finger 4", keys: "4" },
-  Command { id: :choose(5), label: "Finger 5", keys: "5" },
-  Command { id: :back, label: "Previous note", keys: "left" },
-  Command { id: :forward, label: "Next note", keys: "right" },
-  Command { id: :clear, label: "Rub out", keys: "backspace" },
-]
-
 fn fingers_to_show(date: Date, melody: Melody, entry: OwnEntry?) -> List<Finger?> {
   if @unsent.get(date) is some(work) and work.melody == melody { return work.fingers }
   if entry is some(saved) { return saved.fingers.map(finger => some(finger)) }
   melody.notes.map(note => note.given)
 }
 
-// These find the nearest note whose finger is the pupil's to choose.
-fn free_from(melody: Melody, at: Int) -> Int? {
-  at + (try melody.notes[at..].find_where(note => note.given is none))
-}
-
-fn free_before(melody: Melody, at: Int) -> Int? {
-  Int(try melody.notes[..at].find_last_where(note => note.given is none))
-}
-
 pub view Play(date: Date, puzzle: Shown, reach: Reach, entry: OwnEntry?) {
-  var selected = free_from(puzzle.melody, 0) else panic("a melody leaves a finger to choose")
-  var listener = shortcuts.Listener()
-  live melody = puzzle.melody
-  live fingers = fingers_to_show(date, @melody, entry)
-  live at = min(@selected, @melody.notes.size - 1)
-  live ends = keyboard.ends_around(@melody.notes)
-
-  task keep_note_in_view {
-    restart on @at
-
-    Window.scroll_into_view("note-{@at}")
-  }
+  var selected = chooser.first_free(puzzle.melody)
+  live fingers = fingers_to_show(date, puzzle.melody, entry)
 
   fn set_finger(position: Int, finger: Finger?) {
     var changed = copy @fingers
     changed[position] = finger
-    @unsent[date] = Unsent { melody: @melody, fingers: changed }
+    @unsent[date] = Unsent { melody: puzzle.melody, fingers: changed }
   }
 
-  fn run(shortcut: Shortcut) {
-    match shortcut {
-      :choose(finger) => {
-        position = free_from(@melody, @at) else return
-        set_finger(position, finger)
-        piano.sound(@melody.notes[position])
-        @selected = free_from(@melody, position + 1) else position
-      }
-      :back => @selected = max(@at - 1, 0)
-      :forward => @selected = @at + 1
-      :clear => {
-        if @fingers[@at] is none or @melody.notes[@at].given is not none {
-          @selected = free_before(@melody, @at) else return
-        }
-
-        set_finger(@at, none)
-      }
-    }
-  }
-
-  <div
-    class="stack play"
-    tabindex="-1"
-    on.keydown={if @listener.press(event, commands) is some(shortcut) { run(shortcut) }}
+  <Chooser
+    melody={puzzle.melody}
+    fingers={@fingers}
+    selected={edit @selected}
+    on.set={set_finger(value.0, value.1)}
   >
-    <div class="card stack">
-      <div class="scrolls">
-        <Staff
-          hand={@melody.hand}
-          notes={@melody.notes}
-          selected={@at}
-          class="one-line"
-          tabindex="-1"
-          autofocus
-          style.--below="34px"
-          on.select={@selected = value}
-        >
-          view below(position) {
-            <FingerChip
-              finger={@fingers.get(position) else none}
-              is_given={@melody.notes.get(position)?.given is not none}
-            />
-          }
-        </Staff>
-      </div>
-      <div class="instrument">
-        <figure>
-          <Keyboard
-            low={@ends.0}
-            high={@ends.1}
-            marks={keyboard.marks_for(@melody.notes, @at, @fingers)}
-          />
-          <figcaption>{wording.move_to(@melody.notes, @at)}</figcaption>
-        </figure>
-        <FingerPicker hand={@melody.hand} chosen={@fingers[@at]} on.pick={run(:choose(value))}/>
-      </div>
-      <div class="row toolbar">
-        <Listen notes={@melody.notes} on.note={@selected = value}/>
-        <button class="ghost" on.click={run(:clear)}><Icon name={icons.eraser}/>"Rub out"</button>
-
-        // A change to the terms stops the next press, unless the status line has already told of
-        // it.
-        <HandIn
-          date={date}
-          puzzle={puzzle}
-          reach={reach}
-          entry={entry}
-          fingers={@fingers}
-          key={entry is some(saved) and saved.reach != reach}
-        />
-      </div>
-    </div>
+    view toolbar() {
+      // A change to the terms stops the next press, unless the status line has already told of it.
+      <HandIn
+        date={date}
+        puzzle={puzzle}
+        reach={reach}
+        entry={entry}
+        fingers={@fingers}
+        key={entry is some(saved) and saved.reach != reach}
+      />
+    }
     <Hints date={date} puzzle={puzzle} reach={reach}/>
-  </div>
+  </Chooser>
 }
 
 view HandIn(date: Date, puzzle: Shown, reach: Reach, entry: OwnEntry?, fingers: List<Finger?>) {

@@ -1,0 +1,122 @@
+// The staff, keyboard and hand on which a pupil chooses a finger for each note.
+import icons { Icon }
+import widgets/shortcuts { Command }
+import ../../share/music { Melody }
+import ../../share/reach { Finger }
+import ./finger_picker { FingerPicker }
+import ./keyboard { Keyboard }
+import ./piano { Listen }
+import ./staff { FingerChip, Staff }
+import ./wording
+
+type Shortcut = choose(Finger) | back | forward | clear
+
+const commands: List<Command<Shortcut>> = [
+  Command { id: :choose(1), label: "Thumb", keys: "1" },
+  Command { id: :choose(2), label: "Finger 2", keys: "2" },
+  Command { id: :choose(3), label: "Finger 3", keys: "3" },
+  Command { id: :choose(4), label: "Finger 4", keys: "4" },
+  Command { id: :choose(5), label: "Finger 5", keys: "5" },
+  Command { id: :back, label: "Previous note", keys: "left" },
+  Command { id: :forward, label: "Next note", keys: "right" },
+  Command { id: :clear, label: "Rub out", keys: "backspace" },
+]
+
+// These find the nearest note whose finger is the pupil's to choose.
+fn free_from(melody: Melody, at: Int) -> Int? {
+  at + (try melody.notes[at..].find_where(note => note.given is none))
+}
+
+fn free_before(melody: Melody, at: Int) -> Int? {
+  Int(try melody.notes[..at].find_last_where(note => note.given is none))
+}
+
+pub fn first_free(melody: Melody) -> Int {
+  free_from(melody, 0) else panic("a melody leaves a finger to choose")
+}
+
+// `on.set` hears a note's position and its new finger, which is none if it was rubbed out. The keys
+// also work from the children, which go below.
+pub view Chooser(
+  melody: Melody,
+  fingers: List<Finger?>,
+  edit selected: Int,
+  on.set: (Int, Finger?),
+  toolbar: view(),
+  children: view(),
+) {
+  var listener = shortcuts.Listener()
+  live at = min(@selected, melody.notes.size - 1)
+  live ends = keyboard.ends_around(melody.notes)
+
+  task keep_note_in_view {
+    restart on @at
+
+    Window.scroll_into_view("note-{@at}")
+  }
+
+  fn run(shortcut: Shortcut) {
+    match shortcut {
+      :choose(finger) => {
+        position = free_from(melody, @at) else return
+        on.set((position, some(finger)))
+        piano.sound(melody.notes[position])
+        @selected = free_from(melody, position + 1) else position
+      }
+      :back => @selected = max(@at - 1, 0)
+      :forward => @selected = @at + 1
+      :clear => {
+        if fingers[@at] is none or melody.notes[@at].given is not none {
+          @selected = free_before(melody, @at) else return
+        }
+
+        on.set((@at, none))
+      }
+    }
+  }
+
+  <div
+    class="stack play"
+    tabindex="-1"
+    on.keydown={if @listener.press(event, commands) is some(shortcut) { run(shortcut) }}
+  >
+    <div class="card stack">
+      <div class="scrolls">
+        <Staff
+          hand={melody.hand}
+          notes={melody.notes}
+          selected={@at}
+          class="one-line"
+          tabindex="-1"
+          autofocus
+          style.--below="34px"
+          on.select={@selected = value}
+        >
+          view below(position) {
+            <FingerChip
+              finger={fingers.get(position) else none}
+              is_given={melody.notes.get(position)?.given is not none}
+            />
+          }
+        </Staff>
+      </div>
+      <div class="instrument">
+        <figure>
+          <Keyboard
+            low={@ends.0}
+            high={@ends.1}
+            marks={keyboard.marks_for(melody.notes, @at, fingers)}
+          />
+          <figcaption>{wording.move_to(melody.notes, @at)}</figcaption>
+        </figure>
+        <FingerPicker hand={melody.hand} chosen={fingers[@at]} on.pick={run(:choose(value))}/>
+      </div>
+      <div class="row toolbar">
+        <Listen notes={melody.notes} on.note={@selected = value}/>
+        <button class="ghost" on.click={run(:clear)}><Icon name={icons.eraser}/>"Rub out"</button>
+        toolbar()
+      </div>
+    </div>
+    children()
+  </div>
+}
