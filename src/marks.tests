@@ -69,7 +69,7 @@ test "Remove last note takes a note, and the break after it" with scenarios, tes
 
 // ## Given fingers
 
-const b_flat_scale = "Bb2-3 C3 D3 Eb3-4 F3 G3 A3 Bb3"
+pub const b_flat_scale = "Bb2-3 C3 D3 Eb3-4 F3 G3 A3 Bb3"
 
 test "an entry and the easiest fingering both keep the given fingers" with scenarios {
   play(() => {
@@ -103,7 +103,7 @@ test "a stretch between given fingers is charged, but costs no stars" with scena
   })
 }
 
-fn chips(tab: BrowserTab) -> Text {
+pub fn chips(tab: BrowserTab) -> Text {
   tab.texts(css(".finger-chip")).map(it => if it.is_empty() { "_" } else { it }).join("")
 }
 

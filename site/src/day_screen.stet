@@ -11,6 +11,7 @@ import ./outcome { OutcomeView }
 import ./play { Play }
 import ./preview { Preview }
 import ./reminders { Reminders }
+import ./trying { TryView }
 
 view TodayScreen() at "/" in Shell {
   live me = await Server.account.me()
@@ -28,7 +29,7 @@ view TodayScreen() at "/" in Shell {
   </main>
 }
 
-view DayScreen(date: Date, pupil: Text? = none) at "/days/{date}" in Shell {
+view DayScreen(date: Date, pupil: Text? = none, trying: Bool = false) at "/days/{date}" in Shell {
   live me = await Server.account.me()
   live day = await Server.days.show(date)
   live outcome = await Server.results.of_day(date, pupil)
@@ -37,7 +38,18 @@ view DayScreen(date: Date, pupil: Text? = none) at "/days/{date}" in Shell {
   <main class="flow" id="day">
     <DayHeader day={@day}/>
     if @outcome is some(outcome) and @day.puzzle is some(puzzle) {
-      <OutcomeView me={@me} date={date} melody={puzzle.melody} outcome={outcome}/>
+      // There's no review while the day's fingerings are hidden, and so no try either.
+      if trying and @me.reach is not none and outcome.review is some(review) {
+        <TryView
+          date={date}
+          melody={puzzle.melody}
+          entry={@day.entry}
+          reviewed={review.pupil_id}
+          key={(puzzle.melody, @day.entry)}
+        />
+      } else {
+        <OutcomeView me={@me} date={date} melody={puzzle.melody} outcome={outcome}/>
+      }
     } else {
       <Unmarked me={@me} day={@day} key={date}/>
     }

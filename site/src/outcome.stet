@@ -1,4 +1,5 @@
 // A day that's over, with one pupil's review and everyone's places.
+import icons { Icon }
 import locale
 import time { Date }
 import extra/data_table
@@ -26,6 +27,13 @@ pub view OutcomeView(me: Me, date: Date, melody: Melody, outcome: Outcome) {
         none => <p class="alert">
           "You didn't hand in on this day, but here's the easiest fingering for your hand."
         </p>
+      }
+      if me.reach is not none {
+        <div class="row">
+          <a class="button" href="/days/{date}?pupil={review.pupil_id}&trying=true">
+            <Icon name={icons.hand}/>"Try another fingering"
+          </a>
+        </div>
       }
       <ReviewView melody={melody} review={review} whose={whose} key={review.pupil_id}/>
     }

@@ -16,8 +16,7 @@ var unsent = Map<Date, Unsent>()
 
 fn fingers_to_show(date: Date, melody: Melody, entry: OwnEntry?) -> List<Finger?> {
   if @unsent.get(date) is some(work) and work.melody == melody { return work.fingers }
-  if entry is some(saved) { return saved.fingers.map(finger => some(finger)) }
-  melody.notes.map(note => note.given)
+  chooser.starting_fingers(melody, entry)
 }
 
 pub view Play(date: Date, puzzle: Shown, reach: Reach, entry: OwnEntry?) {

@@ -116,7 +116,7 @@ view Comparison(review: Review, at: Int, is_given: Bool) {
 }
 
 // `on.show` hears the position of the note whose charge was pressed.
-view Bill(title: Str, melody: Melody, scored: Scored, on.show: Int, ...div) {
+pub view Bill(title: Str, melody: Melody, scored: Scored, on.show: Int, ...div) {
   <div class="card stack bill" ...>
     <h2>{title}</h2>
     if scored.charges.is_empty() { <p class="muted">"Not one awkward move."</p> }
