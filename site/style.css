@@ -57,10 +57,10 @@ figure { display: grid; gap: 0.5rem; margin: 0; text-align: center }
   .board th :is(button, span) { height: auto; white-space: normal; text-align: inherit }
 }
 
-/* Up to this width, a data table draws each row as a card. In the standings, that has two lines. */
+/* Up to this width, a data table draws each row as a card. On a board, that has two lines. */
 @media (width <= 48rem) {
-  .standings tbody tr { display: flex; flex-wrap: wrap; align-items: center; gap: 0 0.7rem }
-  .standings tbody td:first-child { flex: 1 1 calc(100% - 5rem) }
-  .standings tbody .detail { order: 1; flex: none; display: flex; gap: 0.25rem; width: auto; font-size: 0.75rem }
-  .standings tbody .detail::before { flex: none; width: auto; margin: 0; padding: 0; font-size: inherit }
+  .board tbody tr { display: flex; flex-wrap: wrap; align-items: center; gap: 0 0.7rem }
+  .board tbody td:first-child { flex: 1 1 calc(100% - 5rem) }
+  .board tbody .detail { order: 1; flex: none; display: flex; gap: 0.25rem; width: auto; font-size: 0.75rem }
+  .board tbody .detail::before { flex: none; width: auto; margin: 0; padding: 0; font-size: inherit }
 }

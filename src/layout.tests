@@ -2,6 +2,7 @@
 import calls { Edit }
 import test_tabs { BoundingBox, BrowserTab, css }
 import server/scenarios { TestClient, wait }
+import ../share/reach { Finger }
 import ./account { joined, signed_in, UserName }
 import ./entries { enter }
 import ./main { play }
@@ -9,6 +10,7 @@ import ./people { enrolled }
 import ./planning { march, set_melody, Title }
 import ./results { play_first_day }
 import ./studio { change_settings }
+import ./tries { open_try }
 
 test "a title that's one long word stays inside a phone's screen" with scenarios, test_tabs {
   play(() => {
@@ -124,11 +126,12 @@ test "from 768 pixels up, no board, standings or top bar scrolls sideways"
   })
 }
 
-test "on a phone, the standings give each pupil two lines" with scenarios, test_tabs {
+test "on a phone, the standings and a day's board give each pupil two lines"
+    with scenarios, test_tabs {
   play(() => {
     ann = copy play_first_day()[0]
     wait(15h)
-    tab = ann.open_tab("/standings")
+    tab = ann.open_tab(each("/standings", "/days/2027-03-01"))
     tab.resize(390, 800)
     for row in 1..=4 {
       top = tab.bounding_boxes(
@@ -145,4 +148,37 @@ fn is_one_line(boxes: [BoundingBox]) -> Bool {
   middles = boxes.map(box => box.y + box.height / 2.0)
   boxes.all(box => box.height < 32.0 and right_of(box) <= 390.0)
     and middles.all(middle => (middle - middles[0]).abs() < 4.0)
+}
+
+const widths = [390, 600, 768, 769, 800, 820, 1280]
+
+test "a review's four figures are in one row, or two rows of two" with scenarios, test_tabs {
+  play(() => {
+    ann = copy play_first_day()[0]
+    wait(15h)
+    tab = ann.open_tab("/days/2027-03-01")
+    for width in widths {
+      tab.resize(width, 800)
+      [a, b, c, d] = tab.bounding_boxes(css(".stats > div")) else panic("there aren't four")
+      expect a.y == b.y and c.y == d.y
+      expect not tab.overflows_horizontally(css("html, .stats > div"))
+    }
+  })
+}
+
+test "a try of 24 notes doesn't make the page scroll sideways" with scenarios, test_tabs {
+  play(() => {
+    ann = enrolled("Ann")
+
+    // The first has the widest keyboard and the longest bill, and the second the longest staff.
+    set_melody(march(1), each("F#3 Bb5 ".repeat(12), "F#4-1 / ".repeat(23) + "G4"))
+    enter(ann, List.filled(24, Finger(1)))
+    wait(15h)
+    tab = open_try(ann)
+    for width in widths {
+      tab.resize(width, 800)
+      expect tab.count(css(".note")) == 24 and tab.count(css(".bill")) == 1
+      expect not tab.overflows_horizontally(css("html, .stats > div, .bill"))
+    }
+  })
 }

@@ -87,10 +87,10 @@ view Summary(whose: Str, placing: Placing, review: Review, field_size: Int) {
 view Board(me: Me, date: Date, board: List<Placing>, reviewed: Text?) {
   live columns = [
     data_table.column("name", "Pupil", width: 400),
-    data_table.column("total", "Total"),
-    data_table.column("best_total", "Their easiest"),
-    data_table.column("over_best", "Over"),
-    data_table.column("stars", "Stars"),
+    data_table.column("total", "Total", cell_class: "detail"),
+    data_table.column("best_total", "Their easiest", cell_class: "detail"),
+    data_table.column("over_best", "Over", cell_class: "detail"),
+    data_table.column("stars", "Stars", cell_class: "card-top"),
   ]
   live table = data_table.table(board, row => row.pupil_id, @columns, is_paged: false)
 

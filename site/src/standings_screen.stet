@@ -68,7 +68,7 @@ view StandingsTable(my_id: Str, standings: List<Standing>) {
   ]
   live table = data_table.table(standings, row => row.pupil_id, @columns, is_paged: false)
 
-  <data_table.Table table={@table} label="Standings" class="board standings">
+  <data_table.Table table={@table} label="Standings" class="board">
     view cell(row, field) {
       match field {
         "name" => <Placed place={row.place} name={row.name} is_you={row.pupil_id == my_id}/>
