@@ -1,5 +1,5 @@
 // Plays generated days on the real server and in a plain version of NOTES.md, and compares every
-// board, review and list of standings.
+// board, review, try and list of standings.
 import calls { Edit }
 import time { Date }
 import server/scenarios { kill, start, wait }
@@ -19,6 +19,7 @@ import ./results { Outcome, Placing }
 import ./scoring { Exercise }
 import ./standings { Period }
 import ./studio { change_settings }
+import ./tries
 
 type Pupil = ann | bo | cy | di
 
@@ -32,6 +33,7 @@ type Step =
   | set_melody(Hand, [Note; 4], is_marked_up: Bool)
   | repeat_melody(u8, marks_from: [Note; 4]?)
   | rename(Pupil, Pupil)
+  | try_again(Pupil, u8, [Finger; 4])
   | crash
 
 // These put earlier days just inside and just outside each period.
@@ -54,6 +56,7 @@ data Day {
   steps: Steps,
   evening: [[Finger; 4]?; 4],
   pause: Pause,
+  tried: [Finger; 4],
 }
 
 type Days = List<Day> where 1 <= it.size <= 4
@@ -69,7 +72,7 @@ data Plain {
   studio_costs: Costs = usual_costs,
   reaches: List<Reach>,
   handed: List<Handed> = [],
-  finished: List<(Date, Melody)> = [],
+  finished: List<(Date, Melody, Costs)> = [],
   names: List<UserName> = ["ann", "bo", "cy", "di"],
 }
 
@@ -164,6 +167,16 @@ fn take_step(edit plain: Plain, step: Step) {
         .send(Server.people.rename(id, Edit.of(plain.names[Int(pupil)], name)))
       plain.names[Int(pupil)] = name
     }
+    :try_again(pupil, which, chosen) => {
+      if plain.finished.is_empty() { return }
+      (date, melody, costs) = plain.finished[which % plain.finished.size]
+      if are_scored_alike(melody, plain.melody) {
+        expect signed_in(pupil.name).send(Server.tries.score(date, chosen.map(it => it))) fails e
+          and e.kind is :forbidden
+      } else {
+        check_try(plain, pupil, (date, melody, costs), chosen)
+      }
+    }
     :crash => {
       kill()
       start([])
@@ -192,6 +205,21 @@ fn check_standings(plain: Plain) {
   }
 }
 
+fn check_try(plain: Plain, pupil: Pupil, day: (Date, Melody, Costs), chosen: [Finger]) {
+  ((date, melody, costs), client) = (day, signed_in(pupil.name))
+  fingers = with_given_fingers(melody, chosen)
+  if [0, 1, 2, 3].first_where(at => chosen[at] != fingers[at]) is some(wrong) {
+    expect client.send(Server.tries.score(date, chosen.map(it => it))) fails e
+      and e.message.starts_with("Note {wrong + 1},")
+  }
+
+  handed = plain.on(date).first_where(it => it.pupil == pupil)
+  given = handed?.given else Exercise { melody, costs, reach: plain.reaches[Int(pupil)] }
+  tried = client.send(Server.tries.score(date, fingers))
+  expect tried.scored.fingers == fingers and tried.scored.charges == plain_bill(given, fingers)
+  expect tried.reach == given.reach and tried.best_total == plain_least(given)
+}
+
 // `date` is the day that has just been played.
 fn check_day(plain: Plain, date: Date) {
   for pupil in Pupil.all {
@@ -212,7 +240,7 @@ fn check_day(plain: Plain, date: Date) {
 
 // Today is open, so it hides the fingerings of just those days that are scored like it.
 fn check_earlier_days(plain: Plain) {
-  for (date, melody) in plain.finished {
+  for (date, melody, _) in plain.finished {
     is_hidden = are_scored_alike(melody, plain.melody)
     for pupil in Pupil.all {
       shown = outcome(pupil, date) else panic("the day isn't marked")
@@ -246,14 +274,18 @@ fn play_day(edit plain: Plain, day: Day) {
   check_standings(plain)
   check_earlier_days(plain)
 
-  plain.finished.push((date, plain.melody))
+  finished = (date, plain.melody, plain.day_costs)
+  plain.finished.push(finished)
   plain.today = date.plus_days(day.pause.days) else never
   wait(plain.today.start_of_day() + 9h - Clock.now())
+
+  // The tries come first, so that any trace of them would show.
+  for pupil in Pupil.all { check_try(plain, pupil, finished, day.tried) }
   check_day(plain, date)
   check_standings(plain)
 }
 
-test "the boards, reviews and standings agree with a plain version" (
+test "the boards, reviews, tries and standings agree with a plain version" (
   sizes: [HandSize; 4],
   prices: [Price; 5],
   days: Days,

@@ -9,6 +9,7 @@ import ./planning { march }
 import ./results { own_review, stars_on }
 import ./standings
 import ./studio { change_settings }
+import ./tries
 
 // A scene wrote this store with the last release that had no finger change, and left the settings
 // alone. The first three days of March have C4 D4 D4 E4. Ann handed in 1 2 1 2 on the first, which
@@ -41,6 +42,7 @@ test "a studio from before finger changes had a price keeps its days, entries an
     for day in [1, 2] {
       played = own_review(ann, day).played else never
       expect played.fingers == [1, 2, 1, 2] and played.charges.is_empty() and played.total == 0
+      expect ann.send(Server.tries.score(march(day), played.fingers)).scored == played
       expect stars_on(ann, day) == [10]
     }
 
