@@ -9,12 +9,13 @@ import ./calendar
 import ./days
 import ./entries { Terms }
 import ./puzzles { Puzzle }
-import ./repeats_spec { alike_until }
+import ./repeats_spec { alike_until, answers_an_open_day }
 import ./results
 import ./roles { Role }
 import ./standings { Period }
 import ./state { Entry, State }
 import ./studio
+import ./tries
 
 type Reply<T, E> = sent(T) | refused(E)
 
@@ -144,6 +145,40 @@ pub fn outcome_keeps_secrets(
   proof hiding_goes_by_open_days(was, db, now)
   after = reply(() => results.of_day(user, db, now, date, pupil_id))
   proof_only(identical(before, after))
+}
+
+pub fn try_keeps_secrets(
+  edit db: State,
+  user: User,
+  now: Now,
+  secret: Secret,
+  date: Date,
+  fingers: List<Finger>,
+) -> ProofOnly<Bool> fails nothing {
+  claim result
+
+  spec was = db
+  before = reply(() => tries.score(user, db, now, date, fingers))
+  if not change(edit db, user, now, secret) { return proof_only(true) }
+  proof hiding_goes_by_open_days(was, db, now)
+  after = reply(() => tries.score(user, db, now, date, fingers))
+  proof_only(identical(before, after))
+}
+
+// If a day would answer an open one, no reply tells one guess at its fingers from another.
+pub fn tries_cannot_check_a_guess(
+  db: State,
+  user: User,
+  now: Now,
+  date: Date,
+  one: List<Finger>,
+  other: List<Finger>,
+) -> ProofOnly<Bool> fails nothing {
+  claim if answers_an_open_day(db, date, now) { result }
+
+  first = reply(() => tries.score(user, db, now, date, one))
+  second = reply(() => tries.score(user, db, now, date, other))
+  proof_only(identical(first, second))
 }
 
 pub fn standings_keep_secrets(
