@@ -52,6 +52,7 @@ The game:
 - Fingers that haven't been handed in are kept while a pupil looks at other screens, but not through a reload. A try's aren't kept at all.
 - "Try another fingering" is on every review that a pupil sees, and is always for their own hand. Each try starts from their entry, or from just the given fingers if they missed the day. They choose, rub out and listen as in the puzzle, and go back to the review that they came from. The screen says that a try earns no stars.
 - Once every note of a try has a finger, it shows its awkward moves, its total, the pupil's easiest total and how far over that it is. No costs show while a note has none, or while the server's answer is on its way.
+- A try is scored afresh, its easiest total too. So it can differ from a result that was saved by the first release, which held the thumb and little finger to the sum of the gaps.
 - A try that lacks one finger for each note, or differs from a given finger, is refused in the same words as an entry.
 - Two melodies are alike if they have the same steps and the same black keys, however they're spelled, in another octave or key, or mirrored for the other hand. Their given fingers and breaks make no difference, and nor does the step across a break that either has. A teacher may set one that's like another day's, and is warned that fingerings will be hidden.
 - While a day is open, each finished day with an alike melody shows no fingering and no list of costs to anyone. Only a teacher sees its given fingers. It still shows its notes, its breaks and its board, with the totals, and its stars still count. Its fingerings return as soon as no alike day is open.

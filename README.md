@@ -1,8 +1,8 @@
 # Fingerwork
 
-A daily puzzle for a piano studio. The teacher records each pupil's reach, sets what awkward moves cost, and enters a short melody for each day. She can mark it as a book does, with breaks and given fingers, as in `Bb2-3 C3 D3 / F3 G3`. Pupils choose a finger for each note that has none. At midnight the entries lock, and each pupil sees their awkward moves beside the cheapest fingering for their own hand. The standings show who came closest. NOTES.md has the rules in full.
+A daily puzzle for a piano studio. The teacher records each pupil's reach, sets what awkward moves cost, and enters a short melody for each day. She can mark it as a book does, with breaks and given fingers, as in `Bb2-3 C3 D3 / F3 G3`. Pupils choose a finger for each note that has none. At midnight the entries lock, and each pupil sees their awkward moves beside the cheapest fingering for their own hand. They can then try other fingerings of that day, for no stars. The standings show who came closest. NOTES.md has the rules in full.
 
-A teacher may come back to a passage. While it's open, each finished day with an alike melody hides its fingerings, and from pupils its given fingers too. That has two limits: what a pupil remembers is theirs to use, and a melody with a note added, dropped or changed is a different melody, so it hides nothing, unless only its steps across breaks differ.
+A teacher may come back to a passage. While it's open, each finished day with an alike melody hides its fingerings, and from pupils its given fingers too, and it can't be tried. That has two limits: what a pupil remembers is theirs to use, and a melody with a note added, dropped or changed is a different melody, so it hides nothing, unless only its steps across breaks differ.
 
     ADMIN_EMAIL=you@example.com ADMIN_PASSWORD='a long password' stet run --watch
 
@@ -16,6 +16,11 @@ Open http://127.0.0.1:8081 and sign in with those, as the teacher. The first scr
 - No listed cost is for a move across a break.
 - The fingering that's shown as the cheapest keeps every given finger, and none that keeps them is cheaper. That holds for a pupil who played and for one who missed the day.
 
+**Tries**
+- A try is accepted just when it's from a pupil with a reach on record, its day has been marked, no alike day is open, and it has one finger for each note and keeps those that are given. What a refusal says is only tested.
+- It's scored at that day's saved prices, with the reach in the pupil's own result, or their present one if they have none. Its listed costs add up exactly to its total. They and its easiest total are what those fingers would be given as an entry at that reach.
+- It's a query, which the compiler doesn't let change anything that's saved.
+
 **Saved data.** These are also checked at each change, and none may skip its proof. They say nothing of rows that an earlier release saved. Here and under Secrets, a day's melody, prices and hours are the ones that were saved with its puzzle. That those are what the teacher typed and set, from midnight to midnight in her zone, is only tested.
 - Only a pupil can hand in or change their own entry, and only during its day. It has the fingers that they chose, one for each note and keeping each that's given, and the reach that was on record for them.
 - Only a teacher can record a reach, change the settings, set a melody, change a name or set someone else's. Once a day has an entry or is over, its melody with its marks, its costs and its deadline don't change.
@@ -25,10 +30,11 @@ Open http://127.0.0.1:8081 and sign in with those, as the teacher. The first scr
 
 **Secrets**
 - An entry is only read for its own pupil, by the marking, and by the store's rules.
-- Only the marking, the store's rules and the answer to a marked puzzle can use the scoring or the solver. Only those first two can mark a puzzle, even a copy of one, as long as src/puzzles.stet gains no other way to. So a new query can't score or solve an open day, unless it writes the scoring out again.
-- A classmate's fingers make no difference to a day's screen, a square of the calendar, the count of entries, a day's results, the standings, or whether an entry is accepted, until they're marked. Nor does a later day's melody, for a pupil. That includes refusals, but not how long a reply takes. src/privacy.stet lists those calls by hand, so a new one is only tested.
+- Only the marking, the store's rules and `look_back`, which needs a marked puzzle, can use the scoring or the solver. Only those first two can mark a puzzle, even a copy of one, as long as src/puzzles.stet gains no other way to. So a new query can't score or solve an open day, unless it writes the scoring out again.
+- A classmate's fingers make no difference to a day's screen, a square of the calendar, the count of entries, a day's results, a try, the standings, or whether an entry is accepted, until they're marked. Nor does a later day's melody, for a pupil. That includes refusals, but not how long a reply takes. src/privacy.stet lists those calls by hand, so a new one is only tested.
 - The list of open days that Today is sent has just those that are open, with their own titles.
 - While a puzzle is open, no day with an alike melody shows anyone a review, or an entry other than their own for an open day. A day never says that its fingerings are hidden unless an alike day is open. The same keys in the same hand are alike, however they're marked. Which other melodies are is only tested, and so are the warning to the teacher, that the fingerings come back, and that no other query sends any.
+- While a puzzle is open, every try of an alike day gets the same refusal, whatever its fingers are.
 - A day's screen is sent the melody that was saved. The one exception is a pupil's, for a day that isn't open while an alike one is, which gets all of it but the given fingers.
 
 **Who came closest**
@@ -40,7 +46,7 @@ Open http://127.0.0.1:8081 and sign in with those, as the teacher. The first scr
 ## What's only tested
 Two plain versions of the rules, which share no logic with the server, are compared with it on generated input:
 - src/plain_scoring.tests checks a note's pitch and color, which the scoring and its proof share, the name and the note that each listed cost has, and that a free finger change isn't listed.
-- src/plain_studio.tests plays up to four days, with new reaches, costs and names, marked and repeated melodies, and crashes among them. It checks every board, review and list of standings, including the averages, the order of ties, which days are hidden, that a fair entry is accepted, and which note a refusal names.
+- src/plain_studio.tests plays up to four days, with new reaches, costs and names, marked and repeated melodies, and crashes among them. It checks every board, review, try and list of standings, including the averages, the order of ties, which days are hidden, that a fair entry is accepted, and which note a refusal names.
 
 Other generated tests check which melodies are warned of as repeats, which days a period finds, which open days Today offers, how the editor splits typed notes, that marks are read back as they were written, that each phrase is fingered as it would be alone, that no key press changes a given finger, and that fingers are kept until they're handed in.
 
@@ -54,14 +60,15 @@ Examples cover the rest:
 - Which typed marks are refused, and why.
 - That a studio from before marks and finger changes opens as it was. src/upgrade.tests starts on a store which that release wrote.
 - Which of several cheapest fingerings is shown, and whose review is.
-- Everything that the page shows, including which names are marked as shared, that the widest titles and names fit at four widths, and that the boards and the top bar fit at ten from 768 pixels up. No test hears the sound.
+- That the costs on show for a try are those of the fingers on show, even if an answer is late or lost, and which fingers a try starts from.
+- Everything that the page shows, including which names are marked as shared, that the widest titles and names fit at four widths, that a review's figures and a try of 24 notes fit at seven, and that the boards and the top bar fit at ten from 768 pixels up. No test hears the sound.
 
 `stet test` runs the tests, and `--scripts` also opens the built server in Chromium.
 
 ## Where things are
 - share/ has notes and their marks, reaches and costs, which both sides use.
-- src/ is the server. Start with scoring.stet and solver.stet, which is the dynamic programming. state.stet and puzzles.stet have the saved data, rules.stet how it may change, access.stet who may see it, and marking.stet what happens at midnight. privacy.stet and the files that end in _spec are only for proofs.
-- site/src/ is the page, with a file for each screen. play.stet is the puzzle, and review.stet its answer.
+- src/ is the server. Start with scoring.stet and solver.stet, which is the dynamic programming. state.stet and puzzles.stet have the saved data, rules.stet how it may change, access.stet who may see it, marking.stet what happens at midnight, and tries.stet what a pupil can try afterward. privacy.stet and the files that end in _spec are only for proofs.
+- site/src/ is the page, with a file for each screen. play.stet is the puzzle, review.stet its answer, and trying.stet a try. The puzzle and a try share chooser.stet.
 
 The page uses Stet's look, data tables, tabs, dialog, toasts, combobox, shortcuts, avatars and icons. Stet has no part for a staff, a keyboard or a hand. The calendar and a fingering's list of costs are plain lists and not data tables, since their order mustn't change.
 
