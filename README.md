@@ -9,39 +9,49 @@ A teacher may come back to a passage. While it's open, each finished day with an
 Open http://127.0.0.1:8081 and sign in with those, as the teacher. The first screen lists what's left to set up. Pupils join by themselves or are invited, and `stet run` prints the mail that they'd get. Any teacher can demote or disable another. The tests and `--watch` need Node 22.15 or later.
 
 ## What's proved
-`stet prove` shows these for every input, and those about saved data for every mutation and job. It takes Stet's store and sign-in on trust.
+`stet prove` shows these for every input. A day is *marked* when the server scores its entries, after it ends. All of the proofs have the same limits:
+- They're about what the server saves and sends. What the page then shows is only tested.
+- They go by the melody, costs and hours that were saved with a day. That those are what the teacher typed and set, from midnight to midnight in her zone, is only tested.
+- They don't cover results that an earlier release saved. The first release held the thumb and little finger to the sum of the gaps, so its totals and cheapest fingerings can differ from today's, and from a try's.
+- They take Stet's store and sign-in on trust.
 
 **Scoring**
-- A fingering's listed costs add up exactly to its total, and that total is what the rules in src/scoring_spec.stet give. Fingers reach each distance that the teacher recorded, and the other pairs as far as NOTES.md says.
+- A fingering's listed costs add up exactly to its total, which is what the rules in src/scoring_spec.stet give. Each note's pitch and color, and the name that each cost is listed under, are only tested.
+- Fingers reach each distance that the teacher recorded, and the other pairs as far as NOTES.md says.
 - No listed cost is for a move across a break.
-- The fingering that's shown as the cheapest keeps every given finger, and none that keeps them is cheaper. That holds for a pupil who played and for one who missed the day.
+- The fingering that's shown as the cheapest keeps every given finger, and none that keeps them is cheaper for that pupil's reach. That holds whether they played or missed the day.
 
 **Tries**
-- A try is accepted just when it's from a pupil with a reach on record, its day has been marked, no alike day is open, and it has one finger for each note and keeps those that are given. What a refusal says is only tested.
-- It's scored at that day's saved prices, with the reach in the pupil's own result, or their present one if they have none. Its listed costs add up exactly to its total. They and its easiest total are what those fingers would be given as an entry at that reach.
-- It's a query, which the compiler doesn't let change anything that's saved.
+- A pupil with a reach on record can try any marked day, unless an alike day is open. The try needs one finger for each note, and has to keep those that are given. Every other try is refused, in words that are only tested.
+- A try has that day's costs, and the reach that the pupil's entry was scored with, or their present one if they missed the day.
+- Its listed costs add up exactly to its total. They and its easiest total are what the same fingers would get as an entry at that reach.
+- A try can't change anything that's saved.
 
-**Saved data.** These are also checked at each change, and none may skip its proof. They say nothing of rows that an earlier release saved. Here and under Secrets, a day's melody, prices and hours are the ones that were saved with its puzzle. That those are what the teacher typed and set, from midnight to midnight in her zone, is only tested.
+**Saved data.** These hold for every kind of change, and the server also checks most of them each time it saves.
 - Only a pupil can hand in or change their own entry, and only during its day. It has the fingers that they chose, one for each note and keeping each that's given, and the reach that was on record for them.
-- Only a teacher can record a reach, change the settings, set a melody, change a name or set someone else's. Once a day has an entry or is over, its melody with its marks, its costs and its deadline don't change.
-- No change, to the settings or anything else, ends a day that has a melody there and then. That a harmless change of zone is accepted is only tested.
-- A day isn't marked before it ends. When it is, each entry gets a result, and a result never changes.
-- A result is its entry's bill for that day's melody and prices, beside the cheapest fingering for the reach that it was handed in with.
+- Only a teacher can record a reach, change the settings, set a melody, change a name or set someone else's.
+- Once a day has an entry or is over, its notes, breaks, given fingers, costs and deadline don't change.
+- No change, such as a new time zone, brings a day that has a melody to an end on the spot. That a harmless change of zone is accepted is only tested.
+- A day isn't marked before it ends. When it is, each entry gets a result, which never changes.
+- A result is the entry scored at that day's melody and costs, beside the cheapest fingering for the reach that it was handed in with.
 
 **Secrets**
-- An entry is only read for its own pupil, by the marking, and by the store's rules.
-- Only the marking, the store's rules and `look_back`, which needs a marked puzzle, can use the scoring or the solver. Only those first two can mark a puzzle, even a copy of one, as long as src/puzzles.stet gains no other way to. So a new query can't score or solve an open day, unless it writes the scoring out again.
-- A classmate's fingers make no difference to a day's screen, a square of the calendar, the count of entries, a day's results, a try, the standings, or whether an entry is accepted, until they're marked. Nor does a later day's melody, for a pupil. That includes refusals, but not how long a reply takes. src/privacy.stet lists those calls by hand, so a new one is only tested.
-- The list of open days that Today is sent has just those that are open, with their own titles.
-- While a puzzle is open, no day with an alike melody shows anyone a review, or an entry other than their own for an open day. A day never says that its fingerings are hidden unless an alike day is open. The same keys in the same hand are alike, however they're marked. Which other melodies are is only tested, and so are the warning to the teacher, that the fingerings come back, and that no other query sends any.
-- While a puzzle is open, every try of an alike day gets the same refusal, whatever its fingers are.
-- A day's screen is sent the melody that was saved. The one exception is a pupil's, for a day that isn't open while an alike one is, which gets all of it but the given fingers.
+- Until a day is marked, an entry is shown to nobody but its own pupil, and nobody is sent a score or the cheapest fingering for that day. The proof doesn't cover new code that writes the scoring out again, or that gives src/puzzles.stet another way to mark a day.
+- These replies, refusals included, are the same whatever a classmate has entered for a day that isn't marked: a day's puzzle, a square of the calendar, the count of entries, a day's results, a try, the standings, and whether an entry is accepted. For a pupil, they're also the same whatever a later day's melody is. Any other reply is only tested, and how long a reply takes isn't covered.
+- Today's list of open days has just those that are open, with their own titles.
+- A day's screen is sent the melody that was saved, less any given fingers that are hidden as below.
+
+**Repeated melodies.** The same keys in the same hand are always alike, whatever their breaks and given fingers. Which other melodies are alike is only tested.
+- While a puzzle is open, a finished day with an alike melody shows nobody a review or an entry, and shows no pupil its given fingers. Its board still shows, with each pupil's total and easiest total.
+- Every try of such a day gets the same refusal, whatever its fingers are.
+- A day never says that its fingerings are hidden unless an alike day is open.
+- It's only tested that the teacher is warned, that the reviews come back, and that no other reply gives a hidden fingering away.
 
 **Who came closest**
-- A marked day's board lists everyone with a result once, with their own totals and stars. A place is one more than the number who came closer to their own cheapest, and the board runs from first to last. A review shows the result that was saved.
-- The standings list each pupil once, with the stars, days and perfect days of the results that were found for them, and are placed and ordered by stars. Each result that's found is a saved one, and counts once. A period begins exactly 7 or 30 days before today. Finding every result from that day on, and no earlier one, is only tested.
-- Changing a name saves that name and nothing else, so no entry, result, stars or place changes. The boards and standings show each pupil's present name.
-- Coming closer never earns fewer stars, and a better score always has a better place.
+- A marked day's board lists everyone with a result once, with their own totals and stars, from first place to last. A place is one more than the number who came closer to their own cheapest. A review of an entry shows the result that was saved.
+- The standings list each pupil once, with the stars, days and perfect days of the results that were found for them, and are placed and ordered by stars. Each of those is a saved result, and counts once. A period begins exactly 7 or 30 days before today. Finding all of its results, and no earlier one, is only tested.
+- Changing a name changes no entry, result, stars or place. The boards and standings show each pupil's present name.
+- Coming closer to one's own cheapest never earns fewer stars, and always earns a better place that day.
 
 ## What's only tested
 Two plain versions of the rules, which share no logic with the server, are compared with it on generated input:
