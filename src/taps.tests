@@ -4,6 +4,7 @@ import server/scenarios
 import ../share/music
 import ./account { signed_in }
 import ./main { play }
+import ./planning { march, set_melody }
 
 // Taps a spot of the window, whatever is there by now. It's low in the box, below any black key.
 fn tap_at(tab: BrowserTab, box: BoundingBox) {
@@ -31,5 +32,74 @@ test "a melody can be played in without aiming afresh" with scenarios, test_tabs
     for spot in names.map(name => tab.bounding_box("Key {name}")) { tap_at(tab, spot) }
     expect tab.value("Notes") == melody and tab.texts(css(".note-name")) == names
     expect tab.count(css(".finger-chip, .break")) == 0
+  })
+}
+
+const editor_controls: [Str] = [
+  "Key C4",
+  "Key F♯4",
+  "Key B5",
+  "Give finger 2",
+  "No given finger",
+  "Add a break after it",
+  "Remove the break after it",
+  "Remove last note",
+]
+
+// Unlike a click, this doesn't scroll to the control first, so any move is the page's doing.
+fn press_in_place(tab: BrowserTab, target: Str, watched: Str) {
+  if not tab.is_visible(target) or tab.is_disabled(target) { return }
+  before = tab.bounding_boxes(css(watched))
+  tab.fire_event(target, "click")
+  expect tab.bounding_boxes(css(watched)) == before
+}
+
+const keys_and_fingers = ".keyboard, .segmented button"
+
+type Width = Int where 320 <= it <= 1400
+type Top = Int where 60 <= it <= 700
+type NoteCount = Int where 4 <= it <= 23
+type Control = Int where 0 <= it < editor_controls.size
+
+// The melody starts as a repeat, so that its warning comes and goes below the keys.
+test "no press in the editor moves the keys or the fingers" (
+  width: Width,
+  top: Top,
+  count: NoteCount,
+  presses: [Control; 10],
+) with scenarios, test_tabs {
+  set_time_limit(2m)
+  play(() => {
+    for day in [1, 2] { set_melody(march(day), "G4 ".repeat(count)) }
+    tab = signed_in("teacher").open_tab("/plan/2027-03-02")
+    tab.resize(width, 800)
+    scroll_until(tab, css(".keyboard"), F64(top))
+    for control in presses {
+      press_in_place(tab, editor_controls[control], keys_and_fingers)
+    }
+  })
+}
+
+// A line that wraps moves the keys only within a narrow band of widths, which a draw would miss.
+test "at every width, the keys and fingers are in the same place whatever the notes are"
+    with scenarios, test_tabs {
+  set_time_limit(2m)
+  play(() => {
+    tab = signed_in("teacher").open_tab("/plan/2027-03-01")
+    var layouts = List<List<BoundingBox>>()
+    for notes in ["", "C4", "F#4-1 / ".repeat(24)] {
+      tab.type("Notes", notes)
+      var boxes = List<BoundingBox>()
+      for width in 320..=1400 by 20 {
+        tab.resize(width, 2400)
+        boxes.extend(tab.bounding_boxes(css(keys_and_fingers)))
+      }
+
+      layouts.push(boxes)
+    }
+
+    for layout in layouts {
+      for i, box in layout { expect box == layouts[0][i] }
+    }
   })
 }
