@@ -26,12 +26,16 @@ The game:
 - The costs on show for a try are always those of the fingers on show.
 - A studio that an earlier release saved opens with all of its melodies, entries, results and stars as they were.
 
+The page:
+- A key or a finger that's tapped stays where it is on the screen.
+
 ## Other rules
 - A melody has 4 to 24 notes, for one hand, and no rhythm. The right hand plays from F3 to C6, and the left from C2 to G4. There's one melody a day at most.
 - A break is a rest or a phrase's end, typed as `/` between two notes, with or without spaces. It isn't a note, and can't be first, last or beside another. Every staff shows it, and Listen pauses there for as long as a note takes.
 - The hand moves freely across a break, with no stretch, crossing, lift or finger change.
 - `Bb2-3` gives that note finger 3. A given finger is from 1 to 5, and is charged like any other. At least one note has to be left without one.
 - In the editor, buttons give a finger to the chosen note, or put a break after it, and take either away again. That's the last note unless the teacher picks another. Removing a note removes its finger and the break after it.
+- The editor's staff is on one line at every width, and slides sideways to the chosen note.
 - A pupil finds each given finger filled in, and drawn differently from their own, in the review too. They can look at its note, but a finger that's chosen there goes to the next note that's theirs to choose, and rubbing out goes to the one before. If there's no such note, nothing changes.
 - An entry that differs from a given finger is refused, naming the first such note, and any earlier entry stands.
 - A reach is five distances, in half steps: between each two neighboring fingers, and from the thumb to the little finger. The thumb and little finger reach just what was recorded for them. Any other two reach as far as the gaps between them add up to, but never further than the whole hand. It's used for both hands.

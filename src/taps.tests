@@ -19,6 +19,15 @@ fn scroll_until(tab: BrowserTab, target: Str, top: F64) {
   tab.scroll_by(css(".shell > header"), 0.0, tab.bounding_box(target).y - top)
 }
 
+fn is_inside(box: BoundingBox, frame: BoundingBox) -> Bool {
+  frame.x <= box.x
+    and box.x + box.width <= frame.x + frame.width
+    and frame.y <= box.y
+    and box.y + box.height <= frame.y + frame.height
+}
+
+fn staff_frame() -> Text { css(".scrolls:has(.staff)") }
+
 // ## The editor
 
 test "a melody can be played in without aiming afresh" with scenarios, test_tabs {
@@ -32,6 +41,7 @@ test "a melody can be played in without aiming afresh" with scenarios, test_tabs
     for spot in names.map(name => tab.bounding_box("Key {name}")) { tap_at(tab, spot) }
     expect tab.value("Notes") == melody and tab.texts(css(".note-name")) == names
     expect tab.count(css(".finger-chip, .break")) == 0
+    expect is_inside(tab.bounding_box(css("#note-23 .note-name")), tab.bounding_box(staff_frame()))
   })
 }
 
@@ -55,6 +65,18 @@ fn press_in_place(tab: BrowserTab, target: Str, watched: Str) {
 }
 
 const keys_and_fingers = ".keyboard, .segmented button"
+
+test "the keys stay put when a warning goes from the end of the page" with scenarios, test_tabs {
+  play(() => {
+    for day in [1, 2] { set_melody(march(day)) }
+    tab = signed_in("teacher").open_tab("/plan/2027-03-02")
+    tab.resize(390, 844)
+    scroll_until(tab, css(".keyboard"), 0.0)
+    expect tab.count(css(".alert")) == 1
+    press_in_place(tab, "Key C4", keys_and_fingers)
+    expect tab.count(css(".alert")) == 0
+  })
+}
 
 type Width = Int where 320 <= it <= 1400
 type Top = Int where 60 <= it <= 700

@@ -92,7 +92,7 @@ pub view Chooser(
           hand={melody.hand}
           notes={melody.notes}
           selected={@at}
-          class="one-line"
+          class="one-line-if-small"
           tabindex="-1"
           autofocus
           style.--below="34px"

@@ -11,10 +11,10 @@ import ../../share/music { Hand, max_notes, Note }
 import ../../share/reach { Finger }
 import ../../src/planning { Tune }
 import ./keyboard { Keyboard, Mark }
-import ./layout { BackLink, Field, Shell }
+import ./layout { BackLink, Field, PageProp, Shell }
 import ./piano { Listen }
 import ./songbook
-import ./staff { Staff }
+import ./staff { SlidingStaff, Staff }
 
 view PlanScreen(date: Date) at "/plan/{date}" in Shell {
   live plan = await Server.planning.plan(date)
@@ -29,6 +29,7 @@ view PlanScreen(date: Date) at "/plan/{date}" in Shell {
       <TuneForm date={date} saved={@plan.tune}/>
     }
   </main>
+  <PageProp/>
 }
 
 view TuneForm(date: Date, saved: Tune?) {
@@ -111,13 +112,16 @@ view NotesField(hand: Hand, edit text: Draft<Text>) {
     @text.set("{music.write_notes(changed)} {@reading.unread}".trim())
   }
 
-  <Staff
-    hand={hand}
-    notes={@notes}
-    selected={@at}
-    style.--below="34px"
-    on.select={@selected = value}
-  />
+  <SlidingStaff notes={@notes} shown={@at}>
+    <Staff
+      hand={hand}
+      notes={@notes}
+      selected={@at}
+      class="one-line"
+      style.--below="34px"
+      on.select={@selected = value}
+    />
+  </SlidingStaff>
   <MarkPicker at={@at} note={@notes.get(@at)} on.mark={replace_note(value)}/>
   <div class="scrolls">
     <Keyboard
@@ -166,7 +170,7 @@ view MarkPicker(at: Int, note: Note?, on.mark: Note) {
   }
 
   <div class="row">
-    <span>
+    <span class="marked-note">
       if note is some(shown) { "Finger for note {at + 1}, {shown.name()}" } else { "Finger" }
     </span>
     <div class="segmented" role="group" aria-label="Given finger">
@@ -191,7 +195,7 @@ view MarkPicker(at: Int, note: Note?, on.mark: Note) {
         </button>
       }
     </div>
-    <button type="button" disabled={note is none} on.click={toggle_break()}>
+    <button type="button" class="break-button" disabled={note is none} on.click={toggle_break()}>
       if note?.has_break_after == true {
         "Remove the break after it"
       } else {

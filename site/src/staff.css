@@ -5,6 +5,7 @@
   position: relative;
   display: grid;
   grid-template-columns: repeat(auto-fit, minmax(44px, 1fr));
+  grid-auto-columns: minmax(44px, 1fr);
   grid-auto-rows: var(--row);
   min-height: var(--row);
   padding-left: 44px;
@@ -75,8 +76,11 @@ text { font-size: 17px; text-anchor: end }
 .finger-chip.easiest:not(.given) { border: 2px solid var(--easiest); background: var(--card); color: var(--easiest) }
 .note[aria-current] .finger-chip:not(.chosen, .given) { border-color: var(--primary-text) }
 
+/* This one's height mustn't depend on its notes, so it always has room for a scroll bar. */
+.staff.one-line { grid-template-columns: none; grid-auto-flow: column; min-width: min-content }
+.scrolls:has(> .one-line) { overflow-x: scroll; scrollbar-width: thin; scrollbar-color: var(--muted-foreground) transparent }
+
 /* On a phone this keeps the staff, the keyboard and the hand on one screen. */
 @media (width < 40rem) {
-  .staff.one-line { display: flex; width: max-content; min-width: 100% }
-  .staff.one-line :is(.note, .break) { flex: 1 0 44px; width: 44px }
+  .staff.one-line-if-small { grid-template-columns: none; grid-auto-flow: column; min-width: min-content }
 }

@@ -1,4 +1,5 @@
 // A melody on a staff. Each note is a button, and they wrap onto as many lines as they need.
+import browser
 import ../../share/music { Accidental, Hand, Note }
 import ../../share/reach { Finger }
 
@@ -31,6 +32,26 @@ pub view Staff(
       if note.has_break_after { <BreakGlyph/> }
     }
   </div>
+}
+
+// Goes around a staff that may be on one line, and slides it to the note at `shown`.
+pub view SlidingStaff(notes: List<Note>, shown: Int, children: view()) {
+  task follow {
+    restart on notes, shown
+
+    await next_draw()
+    slide_to(shown)
+  }
+
+  <div class="scrolls">children()</div>
+}
+
+// The page is put back before it's drawn, since to scroll it would move what's being tapped.
+fn slide_to(at: Int) {
+  note = document.get_element_by_id("note-{at}") else return
+  (left, top) = (window.scroll_x, window.scroll_y)
+  note.scroll_into_view(block: :nearest, inline: :nearest)
+  window.scroll_to(left, top)
 }
 
 // A finger's number, to go under a note.
