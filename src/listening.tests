@@ -95,3 +95,103 @@ test "after Listen, the editor marks the last note or the one that was picked"
     expect tab.value("Notes") == "C4 D4-2 E4 F4 G4 A4-3"
   })
 }
+
+// ## Every screen
+
+// The controls are those that choose a note, a finger or a mark, or rub out. Each is a label, a key
+// or a selector.
+table Screen | address: Str                   | controls: Str {
+  puzzle     | "/days/2027-03-03"             | "Finger 1;2;Rub out;backspace;left;right;#note-2;#note-5"
+  a_try      | "/days/2027-03-01?trying=true" | "Finger 1;2;Rub out;left;#note-3;.bill li:first-child button"
+  review     | "/days/2027-03-01"             | "#note-0;#note-4;.bill.played li:first-child button"
+  hidden_day | "/days/2027-03-02"             | "#note-0;#note-4"
+  preview    | "/days/2027-03-03"             | "#note-0;#note-4"
+  editor     | "/plan/2027-03-04"             | "Key G4;Give finger 2;No given finger;.segmented + button;Remove last note;#note-1"
+}
+
+// Returns who can see this screen. The third day is open, and hides the second's fingerings.
+fn set_up(screen: Screen) -> TestClient {
+  ann = enrolled("Ann")
+  set_melody(march(1), "C4 D4 E4 F4 G4 A4 B4")
+  for day in 2..=4 { set_melody(march(day), "C4 D4 E4-3 F4 G4 A4-5") }
+  enter(ann, [1, 2, 3, 4, 5, 5, 5])
+  wait(48h)
+  if screen is :preview | :editor { signed_in("teacher") } else { ann }
+}
+
+// Returns false if the control isn't there just now.
+fn use(tab: BrowserTab, control: Str) -> Bool {
+  if control is "2" | "backspace" | "left" | "right" {
+    tab.press_in(css(".staff"), control)
+    return true
+  }
+
+  target: Text = if control[0] is '#' | '.' { css(control) } else { control }
+  if not tab.is_visible(target) { return false }
+  tab.click(target)
+  true
+}
+
+fn all_that_shows(tab: BrowserTab, screen: Screen) -> List<Text> {
+  notes: Text = if screen is :editor { tab.value("Notes") } else { "" }
+  [lit_note(tab), notes] + tab.texts(css("main, .key.current, .key.previous"))
+}
+
+type Listening = to_the_end | stopped | interrupted
+type NoteNumber = Int where 1 <= it <= 2
+type Choice = Int where 0 <= it < 24
+
+data Step { listening: Listening, number: NoteNumber, choice: Choice }
+
+// One tab listens before each step, and the other never does.
+fn check_against_silence(screen: Screen, steps: [Step]) {
+  person = set_up(screen)
+  (tab, silent) = (open_muted(person, screen.address), open_muted(person, screen.address))
+  controls = screen.controls.split(';').list()
+  for Step { listening, number, choice } in steps {
+    listen_until(tab, number)
+    expect lit_note(tab) == tab.texts(css(".note-name"))[number - 1]
+    match listening {
+      :to_the_end => wait(10s)
+      :stopped => tab.click("Stop")
+      :interrupted => {}
+    }
+
+    control = controls[choice % controls.size]
+    if not use(silent, control) { return }
+    expect use(tab, control)
+    expect all_that_shows(tab, screen) == all_that_shows(silent, screen)
+  }
+}
+
+test "listening makes no difference to what any step does" (screen: Screen, steps: [Step; 5])
+    with scenarios, test_tabs {
+  set_time_limit(2m)
+  play(() => check_against_silence(screen, steps))
+}
+
+test "on every screen, each control stops Listen" with scenarios, test_tabs {
+  screen = Screen.all[each(0..Screen.all.size)]
+  count = screen.controls.split(';').list().size
+
+  // They go from last to first. The last is used twice, to choose what's already chosen.
+  steps = List.filled_by(count + 1, i => {
+    Step { listening: :interrupted, number: 2, choice: Choice(count - max(i, 1)) }
+  })
+
+  play(() => check_against_silence(screen, steps))
+}
+
+test "on every screen, the chosen note comes back when Listen ends or is stopped"
+    with scenarios, test_tabs {
+  screen = Screen.all[each(0..Screen.all.size)]
+  play(() => {
+    tab = open_muted(set_up(screen), screen.address)
+    before = all_that_shows(tab, screen)
+    listen_to_the_end(tab)
+    expect all_that_shows(tab, screen) == before
+    listen_until(tab, 2)
+    tab.click("Stop")
+    expect all_that_shows(tab, screen) == before
+  })
+}
