@@ -28,6 +28,7 @@ The game:
 
 The page:
 - A key or a finger that's tapped stays where it is on the screen.
+- Listening never changes which note gets a finger or a mark.
 
 ## Other rules
 - A melody has 4 to 24 notes, for one hand, and no rhythm. The right hand plays from F3 to C6, and the left from C2 to G4. There's one melody a day at most.
@@ -36,6 +37,7 @@ The page:
 - `Bb2-3` gives that note finger 3. A given finger is from 1 to 5, and is charged like any other. At least one note has to be left without one.
 - In the editor, buttons give a finger to the chosen note, or put a break after it, and take either away again. That's the last note unless the teacher picks another. Removing a note removes its finger and the break after it.
 - The editor's staff is on one line at every width, and slides sideways to the chosen note.
+- On every screen, Listen shows each note as it sounds, and then the chosen note again. Choosing a note, a finger or a mark, rubbing out, or changing the notes stops it, and acts as if it had never started.
 - A pupil finds each given finger filled in, and drawn differently from their own, in the review too. They can look at its note, but a finger that's chosen there goes to the next note that's theirs to choose, and rubbing out goes to the one before. If there's no such note, nothing changes.
 - An entry that differs from a given finger is refused, naming the first such note, and any earlier entry stands.
 - A reach is five distances, in half steps: between each two neighboring fingers, and from the thumb to the little finger. The thumb and little finger reach just what was recorded for them. Any other two reach as far as the gaps between them add up to, but never further than the whole hand. It's used for both hands.

@@ -253,9 +253,12 @@ test "Listen steps through the melody until it's stopped" with scenarios, test_t
     tab = ann.open_tab("/")
     tab.click("Listen")
     wait(1s)
-    tab.click("Stop")
-    wait(5s)
     expect tab.texts(css(".note[aria-current] .note-name")) == ["G4"]
+    tab.click("Stop")
+    for _ in 0..10 {
+      expect tab.texts(css(".note[aria-current] .note-name")) == ["C4"]
+      wait(400ms)
+    }
   })
 }
 

@@ -96,6 +96,31 @@ test "after Listen, the editor marks the last note or the one that was picked"
   })
 }
 
+test "typing other notes stops Listen" with scenarios, test_tabs {
+  play(() => {
+    tab = open_muted(signed_in("teacher"), "/plan/2027-03-01")
+    tab.type("Notes", scale)
+    listen_until(tab, 6)
+    tab.type("Or start from", "Pachelbel's bass")
+    expect tab.is_visible("Listen")
+    listen_until(tab, 6)
+    tab.type("Notes", "C3 D3")
+    expect tab.is_visible("Listen") and lit_note(tab) == "D3"
+  })
+}
+
+test "Listen plays on when a classmate hands in" with scenarios, test_tabs {
+  play(() => {
+    (ann, bo) = (enrolled("Ann"), enrolled("Bo"))
+    set_melody(march(1), scale)
+    tab = open_muted(ann, "/")
+    listen_until(tab, 1)
+    enter(bo, [1, 2, 3, 1, 2, 3, 4, 5])
+    wait(2s)
+    expect tab.is_visible("1 pupil has handed in so far.") and tab.is_visible("Stop")
+  })
+}
+
 // ## Every screen
 
 // The controls are those that choose a note, a finger or a mark, or rub out. Each is a label, a key
@@ -164,7 +189,10 @@ fn check_against_silence(screen: Screen, steps: [Step]) {
   }
 }
 
-test "listening makes no difference to what any step does" (screen: Screen, steps: [Step; 5])
+// These give fingers and marks. A day's results need Chromium, which is too slow to draw steps for.
+type MarkingScreen = Screen where it is :puzzle | :a_try | :editor
+
+test "listening makes no difference to what any step does" (screen: MarkingScreen, steps: [Step; 5])
     with scenarios, test_tabs {
   set_time_limit(2m)
   play(() => check_against_silence(screen, steps))

@@ -6,7 +6,7 @@ import ../../share/reach { Finger }
 import ../../src/days { OwnEntry }
 import ./finger_picker { FingerPicker }
 import ./keyboard { Keyboard }
-import ./piano { Listen }
+import ./piano { Listen, place_in }
 import ./staff { FingerChip, Staff }
 import ./wording
 
@@ -37,7 +37,7 @@ fn free_before(melody: Melody, at: Int) -> Int? {
   Int(try melody.notes[..at].find_last_where(note => note.given is none))
 }
 
-pub fn first_free(melody: Melody) -> Int {
+fn first_free(melody: Melody) -> Int {
   free_from(melody, 0) else panic("a melody leaves a finger to choose")
 }
 
@@ -46,34 +46,36 @@ pub fn first_free(melody: Melody) -> Int {
 pub view Chooser(
   melody: Melody,
   fingers: List<Finger?>,
-  edit selected: Int,
+  place: place_in,
   on.set: (Int, Finger?),
   toolbar: view(),
   children: view(),
 ) {
   var listener = shortcuts.Listener()
-  live at = min(@selected, melody.notes.size - 1)
+  live at = place.picked else first_free(melody)
+  live shown = place.sounding else @at
   live ends = keyboard.ends_around(melody.notes)
 
   task keep_note_in_view {
-    restart on @at
+    restart on @shown
 
-    Window.scroll_into_view("note-{@at}")
+    Window.scroll_into_view("note-{@shown}")
   }
 
   fn run(shortcut: Shortcut) {
+    place.stop()
     match shortcut {
       :choose(finger) => {
         position = free_from(melody, @at) else return
         on.set((position, some(finger)))
         piano.sound(melody.notes[position])
-        @selected = free_from(melody, position + 1) else position
+        place.pick(free_from(melody, position + 1) else position)
       }
-      :back => @selected = max(@at - 1, 0)
-      :forward => @selected = @at + 1
+      :back => place.pick(max(@at - 1, 0))
+      :forward => place.pick(min(@at + 1, melody.notes.size - 1))
       :clear => {
         if fingers[@at] is none or melody.notes[@at].given is not none {
-          @selected = free_before(melody, @at) else return
+          place.pick(free_before(melody, @at) else return)
         }
 
         on.set((@at, none))
@@ -91,12 +93,12 @@ pub view Chooser(
         <Staff
           hand={melody.hand}
           notes={melody.notes}
-          selected={@at}
+          selected={@shown}
           class="one-line-if-small"
           tabindex="-1"
           autofocus
           style.--below="34px"
-          on.select={@selected = value}
+          on.select={place.pick(value)}
         >
           view below(position) {
             <FingerChip
@@ -111,14 +113,14 @@ pub view Chooser(
           <Keyboard
             low={@ends.0}
             high={@ends.1}
-            marks={keyboard.marks_for(melody.notes, @at, fingers)}
+            marks={keyboard.marks_for(melody.notes, @shown, fingers)}
           />
-          <figcaption>{wording.move_to(melody.notes, @at)}</figcaption>
+          <figcaption>{wording.move_to(melody.notes, @shown)}</figcaption>
         </figure>
-        <FingerPicker hand={melody.hand} chosen={fingers[@at]} on.pick={run(:choose(value))}/>
+        <FingerPicker hand={melody.hand} chosen={fingers[@shown]} on.pick={run(:choose(value))}/>
       </div>
       <div class="row toolbar">
-        <Listen notes={melody.notes} on.note={@selected = value}/>
+        <Listen place={place}/>
         <button class="ghost" on.click={run(:clear)}><Icon name={icons.eraser}/>"Rub out"</button>
         toolbar()
       </div>

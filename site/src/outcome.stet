@@ -48,7 +48,7 @@ pub view OutcomeView(me: Me, date: Date, melody: Melody, outcome: Outcome) {
 }
 
 view MelodyAlone(melody: Melody, until: Moment) {
-  var selected: Int? = none
+  live place = piano.place_in(melody.notes)
 
   <p class="alert">
     "This day's fingerings are hidden, because a puzzle that's open now has the same moves. They return when it ends, on {locale.date_time(until)}, unless another like it is open then."
@@ -57,10 +57,10 @@ view MelodyAlone(melody: Melody, until: Moment) {
     <Staff
       hand={melody.hand}
       notes={melody.notes}
-      selected={@selected}
-      on.select={@selected = value}
+      selected={@place.sounding else @place.picked}
+      on.select={@place.pick(value)}
     />
-    <div class="row toolbar"><Listen notes={melody.notes} on.note={@selected = value}/></div>
+    <div class="row toolbar"><Listen place={@place}/></div>
   </div>
 }
 

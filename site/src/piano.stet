@@ -27,26 +27,57 @@ pub fn sound(note: Note) {
 
 const beat = 450ms
 
-// `on.note` hears the position of each note as it's played.
-pub view Listen(notes: List<Note>, on.note: Int) {
+// A screen's place in a melody. The note that was picked is kept apart from the one that's
+// sounding, so that Listen can't change it. Act on `picked`, and draw `sounding` if there is one.
+pub helper place_in(notes: List<Note>) {
+  var choice: Int? = none
+  var position: Int? = none
+  pub live picked = @choice
+  pub live sounding: Int? = if @position is some(at) and at < notes.size { at } else { none }
+  pub live can_listen = not notes.is_empty()
+
   action play() {
     skip if running
 
     for at, note in copy notes {
-      await on.note(at)
+      @position = at
       sound(note)
       await sleep(beat)
       if note.has_break_after { await sleep(beat) }
     }
+
+    @position = none
   }
+
+  task stop_for_other_notes {
+    restart on notes
+
+    stop()
+  }
+
+  pub fn listen() { play() }
+
+  pub fn stop() {
+    play.stop()
+    @position = none
+  }
+
+  pub fn pick(at: Int?) {
+    stop()
+    @choice = at
+  }
+}
+
+pub view Listen(place: place_in) {
+  live is_playing = place.sounding is not none
 
   <div class="row">
     <button
       type="button"
-      disabled={notes.is_empty()}
-      on.click={if play.running { play.stop() } else { play() }}
+      disabled={not place.can_listen}
+      on.click={if @is_playing { place.stop() } else { place.listen() }}
     >
-      if play.running {
+      if @is_playing {
         <Icon name={icons.square}/>"Stop"
       } else {
         <Icon name={icons.play}/>"Listen"

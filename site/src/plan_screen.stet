@@ -87,19 +87,21 @@ view SongbookPicker(on.pick: Tune) {
 
 // The notes can be typed or played in, and the staff shows them either way.
 view NotesField(hand: Hand, edit text: Draft<Text>) {
-  var selected: Int? = none
   var uses_flats = false
   live reading = read_so_far(hand, @text.text())
   live notes = @reading.notes
-  live at = min(@selected else @notes.size, @notes.size - 1)
+  live place = piano.place_in(@notes)
+  live at = min(@place.picked else @notes.size, @notes.size - 1)
+  live shown = @place.sounding else @at
 
   fn add(pressed: Note) {
     note = if @uses_flats { pressed.with_flat() } else { pressed }
     @text.set("{@text.text().trim()} {music.write_notes([note])}".trim())
-    @selected = none
+    @place.pick(none)
   }
 
   fn remove_last() {
+    @place.stop()
     var words = music.split_notes(@text.text())
     while words.last() == music.break_sign { _ = words.pop() }
     _ = words.pop()
@@ -107,19 +109,20 @@ view NotesField(hand: Hand, edit text: Draft<Text>) {
   }
 
   fn replace_note(note: Note) {
+    @place.stop()
     var changed = copy @notes
     changed[@at] = note
     @text.set("{music.write_notes(changed)} {@reading.unread}".trim())
   }
 
-  <SlidingStaff notes={@notes} shown={@at}>
+  <SlidingStaff notes={@notes} shown={@shown}>
     <Staff
       hand={hand}
       notes={@notes}
-      selected={@at}
+      selected={@shown}
       class="one-line"
       style.--below="34px"
-      on.select={@selected = value}
+      on.select={@place.pick(value)}
     />
   </SlidingStaff>
   <MarkPicker at={@at} note={@notes.get(@at)} on.mark={replace_note(value)}/>
@@ -127,13 +130,13 @@ view NotesField(hand: Hand, edit text: Draft<Text>) {
     <Keyboard
       low={hand.lowest.degree()}
       high={hand.highest.degree()}
-      marks={keyboard.marks_for(@notes, @at)}
+      marks={keyboard.marks_for(@notes, @shown)}
       style.min-width="38rem"
       on.press={add(value)}
     />
   </div>
   <div class="row">
-    <Listen notes={@notes} on.note={@selected = value}/>
+    <Listen place={@place}/>
     <button type="button" on.click={remove_last()}>
       <Icon name={icons.delete}/>"Remove last note"
     </button>

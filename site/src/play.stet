@@ -6,6 +6,7 @@ import ../../share/reach { Finger, Reach }
 import ../../src/days { OwnEntry, Shown }
 import ../../src/entries { Terms }
 import ./chooser { Chooser }
+import ./piano
 import ./price_list { PriceList, ReachList }
 
 data Unsent { melody: Melody, fingers: List<Finger?> }
@@ -20,7 +21,7 @@ fn fingers_to_show(date: Date, melody: Melody, entry: OwnEntry?) -> List<Finger?
 }
 
 pub view Play(date: Date, puzzle: Shown, reach: Reach, entry: OwnEntry?) {
-  var selected = chooser.first_free(puzzle.melody)
+  live place = piano.place_in(puzzle.melody.notes)
   live fingers = fingers_to_show(date, puzzle.melody, entry)
 
   fn set_finger(position: Int, finger: Finger?) {
@@ -32,7 +33,7 @@ pub view Play(date: Date, puzzle: Shown, reach: Reach, entry: OwnEntry?) {
   <Chooser
     melody={puzzle.melody}
     fingers={@fingers}
-    selected={edit @selected}
+    place={@place}
     on.set={set_finger(value.0, value.1)}
   >
     view toolbar() {

@@ -10,9 +10,10 @@ import ./price_list { PriceList }
 import ./staff { Staff }
 
 pub view Preview(date: Date, puzzle: Shown) {
-  var selected = 0
   live handed_in = Server.entries.handed_in(date)
   live notes = puzzle.melody.notes
+  live place = piano.place_in(@notes)
+  live selected = @place.sounding else @place.picked else 0
   live ends = keyboard.ends_around(@notes)
 
   <div class="stack">
@@ -21,11 +22,11 @@ pub view Preview(date: Date, puzzle: Shown) {
         hand={puzzle.melody.hand}
         notes={@notes}
         selected={@selected}
-        on.select={@selected = value}
+        on.select={@place.pick(value)}
       />
       <Keyboard low={@ends.0} high={@ends.1} marks={keyboard.marks_for(@notes, @selected)}/>
       <div class="row toolbar">
-        <Listen notes={@notes} on.note={@selected = value}/>
+        <Listen place={@place}/>
         if @handed_in is some(ids) {
           if ids.is_empty() {
             <a class="button end" href="/plan/{date}">"Change the melody"</a>

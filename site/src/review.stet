@@ -12,8 +12,10 @@ type Version = played | easiest
 
 // `whose` is "Your" or a possessive, such as "Ann's".
 pub view ReviewView(melody: Melody, review: Review, whose: Str) {
-  var selected = review.played?.charges.first()?.at else 0
   var version = if review.played is none { Version.easiest } else { Version.played }
+  live place = piano.place_in(melody.notes)
+  live first_charged: Int = review.played?.charges.first()?.at else 0
+  live selected = @place.sounding else @place.picked else @first_charged
   live shown = if @version is :played and review.played is some(played) {
     played
   } else {
@@ -25,7 +27,8 @@ pub view ReviewView(melody: Melody, review: Review, whose: Str) {
   live ends = keyboard.ends_around(melody.notes)
 
   fn show(which: Version, at: Int) {
-    (@version, @selected) = (which, at)
+    @version = which
+    @place.pick(at)
     Window.scroll_into_view("review-keys")
   }
 
@@ -40,7 +43,7 @@ pub view ReviewView(melody: Melody, review: Review, whose: Str) {
       notes={melody.notes}
       selected={@selected}
       style.--below={if review.played is none { "34px" } else { "90px" }}
-      on.select={@selected = value}
+      on.select={@place.pick(value)}
     >
       view below(at) {
         <Comparison review={review} at={at} is_given={melody.notes[at].given is not none}/>
@@ -53,7 +56,7 @@ pub view ReviewView(melody: Melody, review: Review, whose: Str) {
       </figure>
     </tabs.Panel>
     <div class="row toolbar">
-      <Listen notes={melody.notes} on.note={@selected = value}/>
+      <Listen place={@place}/>
       <tabs.Tabs
         id="versions"
         class="end"
