@@ -6,6 +6,7 @@ import ../share/costs { usual_costs }
 import ../share/reach { HandSize }
 import ./account { joined, signed_in }
 import ./main { play }
+import ./marks { chips }
 import ./people { enrolled, measure }
 import ./planning { march, set_melody }
 import ./studio { change_settings }
@@ -220,6 +221,47 @@ test "each day shows the fingers that were last chosen for it" (visits: [Visit; 
       tab.click(if i % 2 == 0 { "The day after" } else { "The day before" })
       expect tab.texts(css(".finger-chip")) == List.filled(4, chosen[(i + 1) % 2])
     }
+  })
+}
+
+// Bo has handed in 1 2 3 4 4, and this is his first device, with the last note chosen.
+fn open_first_device(bo: TestClient) -> BrowserTab {
+  set_melody(march(1), "C4 D4 E4 F4 G4")
+  enter(bo, [1, 2, 3, 4, 4])
+  tab = bo.open_tab("/")
+  tab.click("Mute")
+  tab.click("Note 5, G4")
+  tab
+}
+
+fn enter_elsewhere(pupil: TestClient, fingers: List<Finger>) {
+  enter(pupil, fingers)
+  wait(5s)
+}
+
+fn says_handed_in(tab: BrowserTab) -> Bool { status(tab).starts_with("Handed in.") }
+
+test "a finger that's changed back doesn't hide a newer entry" with scenarios, test_tabs {
+  play(() => {
+    bo = enrolled("Bo")
+    tab = open_first_device(bo)
+    choose(tab, [3, 4])
+    enter_elsewhere(bo, [2, 2, 3, 4, 4])
+    expect chips(tab) == "22344" and says_handed_in(tab) and tab.is_disabled("Hand in")
+  })
+}
+
+test "a change is kept until another device hands the same in" with scenarios, test_tabs {
+  play(() => {
+    bo = enrolled("Bo")
+    tab = open_first_device(bo)
+    choose(tab, [3])
+    enter_elsewhere(bo, [2, 2, 3, 4, 4])
+    expect chips(tab) == "12343" and status(tab) == "Your changes aren't handed in yet."
+    enter_elsewhere(bo, [1, 2, 3, 4, 3])
+    expect says_handed_in(tab)
+    enter_elsewhere(bo, [1, 2, 3, 4, 5])
+    expect chips(tab) == "12345" and says_handed_in(tab)
   })
 }
 
