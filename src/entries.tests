@@ -265,6 +265,82 @@ test "a change is kept until another device hands the same in" with scenarios, t
   })
 }
 
+// There are few, so that a change often meets an entry.
+type LastFinger = Int where 3 <= it <= 5
+
+type Move = tap(LastFinger) | rub_out | hand_in_here | hand_in_elsewhere(LastFinger) | look_away
+
+test "a screen follows the last entry just when it has no changes of its own" (moves: [Move; 10])
+    with scenarios, test_tabs {
+  set_time_limit(2m)
+  play(() => {
+    bo = enrolled("Bo")
+    tab = open_first_device(bo)
+    for move in moves {
+      (before, said_handed_in) = (chips(tab), says_handed_in(tab))
+      var wanted = copy before
+      match move {
+        :tap(finger) => {
+          choose(tab, [finger])
+          wanted = "1234{finger}"
+        }
+        :rub_out => {
+          if before == "1234_" { continue }
+          tab.click("Rub out")
+          wanted = "1234_"
+        }
+        :hand_in_here => {
+          // The first press is refused if an entry has come from elsewhere.
+          for _ in 0..2 {
+            if tab.is_enabled("Hand in") { tab.click("Hand in") }
+            wait(1s)
+          }
+
+          expect says_handed_in(tab) or before == "1234_"
+        }
+        :hand_in_elsewhere(finger) => {
+          enter_elsewhere(bo, [1, 2, 3, 4, Finger(finger)])
+          if said_handed_in { wanted = "1234{finger}" }
+        }
+        :look_away => {
+          for target in ["Scoring", "Today", "Note 5, G4"] { tab.click(target) }
+        }
+      }
+
+      entry = (entry_of(bo) else never).map(finger => "{finger}").join("")
+      expect chips(tab) == wanted and says_handed_in(tab) == (wanted == entry)
+    }
+  })
+}
+
+test "a finger that's changed back while an entry is on its way isn't called handed in"
+    with scenarios, test_tabs {
+  play(() => {
+    bo = enrolled("Bo")
+    tab = open_first_device(bo)
+    choose(tab, [3])
+    tab.set_network(:late_reply(3s), only: "/_calls/entries/hand_in")
+    tab.click("Hand in")
+    choose(tab, [4])
+    expect entry_of(bo) == [1, 2, 3, 4, 3]
+    for _ in 0..10 {
+      expect chips(tab) == "12344" and status(tab) == "Your changes aren't handed in yet."
+      wait(1s)
+    }
+  })
+}
+
+test "a first finger that's rubbed out again doesn't hide an entry" with scenarios, test_tabs {
+  play(() => {
+    bo = enrolled("Bo")
+    set_melody(march(1))
+    tab = bo.open_tab("/")
+    for target in ["Mute", "Finger 2", "Rub out"] { tab.click(target) }
+    enter_elsewhere(bo, [1, 2, 3, 5])
+    expect chips(tab) == "1235" and says_handed_in(tab)
+  })
+}
+
 test "the staff and the keyboard draw each note in its place" with scenarios, test_tabs {
   play(() => {
     ann = enrolled("ann")
