@@ -29,6 +29,7 @@ The game:
 The page:
 - A key or a finger that's tapped stays where it is on the screen.
 - Listening never changes which note gets a finger or a mark.
+- A pupil is never misled about what they've handed in.
 
 ## Other rules
 - A melody has 4 to 24 notes, for one hand, and no rhythm. The right hand plays from F3 to C6, and the left from C2 to G4. There's one melody a day at most.
@@ -56,6 +57,7 @@ The page:
 - A day earns 10 stars for matching the cheapest fingering, one fewer for each point over it, and at least 1 for handing in. The standings go by stars, over the last 7 days, the last 30, or all time. A period begins 7 or 30 days before the studio's today, and has every marked day since. Tied pupils are listed by name, ignoring case and accents, there and on a day's board.
 - A pupil who missed a day can still see the cheapest fingering for their present reach, once it's over, unless its fingerings are hidden.
 - Fingers that haven't been handed in are kept while a pupil looks at other screens, but not through a reload. A try's aren't kept at all.
+- Fingers that match a pupil's entry aren't changes, however they came to match, so that screen follows any newer entry from another device. A screen whose fingers differ keeps them. None says "Handed in" while an entry of its own is on its way.
 - "Try another fingering" is on every review that a pupil sees, and is always for their own hand. Each try starts from their entry, or from just the given fingers if they missed the day. They choose, rub out and listen as in the puzzle, and go back to the review that they came from. The screen says that a try earns no stars.
 - Once every note of a try has a finger, it shows its awkward moves, its total, the pupil's easiest total and how far over that it is. No costs show while a note has none, or while the server's answer is on its way.
 - A try is scored afresh, its easiest total too. So it can differ from a result that was saved by the first release, which held the thumb and little finger to the sum of the gaps.

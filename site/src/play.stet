@@ -54,7 +54,14 @@ pub view Play(date: Date, puzzle: Shown, reach: Reach, entry: OwnEntry?) {
 view HandIn(date: Date, puzzle: Shown, reach: Reach, entry: OwnEntry?, fingers: List<Finger?>) {
   live chosen = fingers.filter_map(finger => finger)
   live missing = fingers.size - @chosen.size
-  live is_saved = entry == OwnEntry { fingers: @chosen, reach }
+
+  // While an entry is on its way, `entry` is the one that it replaces.
+  live is_saved = entry == OwnEntry { fingers: @chosen, reach } and not hand_in.running
+  live unchanged = Unsent {
+    melody: puzzle.melody,
+    fingers: chooser.starting_fingers(puzzle.melody, entry),
+  }
+
   live decision = calls.deciding_on(Terms {
     melody: puzzle.melody,
     costs: puzzle.costs,
@@ -72,13 +79,20 @@ view HandIn(date: Date, puzzle: Shown, reach: Reach, entry: OwnEntry?, fingers: 
     if @unsent.get(date)?.fingers == sent { _ = @unsent.swap_remove(date) }
   }
 
+  // Fingers that match the entry aren't changes. If they were kept, they'd hide a newer one.
+  task forget_what_matches {
+    run while @unsent.get(date) == @unchanged and not hand_in.running
+
+    _ = @unsent.swap_remove(date)
+  }
+
   <div class="row end">
     <p role="status" class.success={@is_saved}>
       if @is_saved {
         "Handed in. You can change it until the day ends."
       } else if @missing > 0 {
         "{@missing.with_noun("note", "notes")} to go."
-      } else if entry is some(earlier) and earlier.fingers == @chosen {
+      } else if entry is some(earlier) and earlier.fingers == @chosen and earlier.reach != reach {
         "Your reach has been measured again. Hand in to be scored with the new one."
       } else if entry is not none {
         "Your changes aren't handed in yet."
