@@ -29,7 +29,7 @@ The game:
 The page:
 - A key or a finger that's tapped stays where it is on the screen.
 - Listening never changes which note gets a finger or a mark.
-- A pupil is never misled about what they've handed in.
+- A pupil is never misled about what they've handed in, or which costs apply.
 
 ## Other rules
 - A melody has 4 to 24 notes, for one hand, and no rhythm. The right hand plays from F3 to C6, and the left from C2 to G4. There's one melody a day at most.
@@ -50,6 +50,7 @@ The page:
 - Each cost is a whole number from 0 to 20. A finger change costs 1 in a new studio. In one that was saved before there was such a cost, it's 0 on every day until the teacher sets it.
 - Where several fingerings are cheapest, all count as perfect, and the one that's shown is the one that keeps closest to a finger for each white key. A move across a break has no say in that.
 - A day runs from midnight to midnight in the studio's time zone, which is UTC until a teacher sets it. New costs or a new zone apply to each day that isn't over and has no entries yet.
+- Scoring lists the present costs. Above them it names and links to each open day whose costs differ, for the teacher too. A puzzle calls its costs today's only if it's today's.
 - A zone that would at once end a day with a melody is refused, even if that day hasn't begun, and no costs are saved with it. The message names the first such day.
 - A day with an entry keeps its deadline in a new zone, so more than one day can be open. Today names and links to each of the others, for the teacher too.
 - A pupil may hand in again until the day ends, and the last entry counts. It's scored with the reach that they had when they handed it in.

@@ -45,7 +45,7 @@ export query show(user: User, db: State, now: Now, wanted: Date?) -> Day {
   Day { date, today, puzzle: shown, entry }
 }
 
-pub data OpenDay { key date: Date, title: Text }
+pub data OpenDay { key date: Date, title: Text, costs: Costs }
 
 export query all_open(user: User, db: State, now: Now) -> List<OpenDay> {
   claim if succeeds {
@@ -58,8 +58,13 @@ export query all_open(user: User, db: State, now: Now) -> List<OpenDay> {
     every day in result { db.puzzles.row(day.date)?.title == day.title }
   }
 
+  claim if succeeds {
+    every day in result { db.puzzles.row(day.date)?.costs == day.costs }
+  }
+
   access.check_in_studio(db, user)
-  db.open_days(now).map(((date, puzzle)) => OpenDay { date, title: puzzle.title })
+  db.open_days(now)
+    .map(((date, puzzle)) => OpenDay { date, title: puzzle.title, costs: puzzle.costs })
 }
 
 pub fn phase_of(puzzle: Puzzle, now: Moment) -> Phase {

@@ -65,7 +65,14 @@ view Unmarked(me: Me, day: Day) {
         <p class="empty">"This day is over, and its entries are locked."</p>
       } else if me.reach is some(reach) {
         // If the teacher changes the melody, the pupil starts afresh.
-        <Play date={day.date} puzzle={puzzle} reach={reach} entry={day.entry} key={puzzle.melody}/>
+        <Play
+          date={day.date}
+          is_today={day.date == day.today}
+          puzzle={puzzle}
+          reach={reach}
+          entry={day.entry}
+          key={puzzle.melody}
+        />
       } else {
         <Preview date={day.date} puzzle={puzzle}/>
       }

@@ -20,7 +20,7 @@ fn fingers_to_show(date: Date, melody: Melody, entry: OwnEntry?) -> List<Finger?
   chooser.starting_fingers(melody, entry)
 }
 
-pub view Play(date: Date, puzzle: Shown, reach: Reach, entry: OwnEntry?) {
+pub view Play(date: Date, is_today: Bool, puzzle: Shown, reach: Reach, entry: OwnEntry?) {
   live place = piano.place_in(puzzle.melody.notes)
   live fingers = fingers_to_show(date, puzzle.melody, entry)
 
@@ -47,7 +47,7 @@ pub view Play(date: Date, puzzle: Shown, reach: Reach, entry: OwnEntry?) {
         key={entry is some(saved) and saved.reach != reach}
       />
     }
-    <Hints date={date} puzzle={puzzle} reach={reach}/>
+    <Hints date={date} is_today={is_today} puzzle={puzzle} reach={reach}/>
   </Chooser>
 }
 
@@ -106,7 +106,7 @@ view HandIn(date: Date, puzzle: Shown, reach: Reach, entry: OwnEntry?, fingers: 
   </div>
 }
 
-view Hints(date: Date, puzzle: Shown, reach: Reach) {
+view Hints(date: Date, is_today: Bool, puzzle: Shown, reach: Reach) {
   live count = Server.entries.count(date)
 
   <div class="columns">
@@ -128,7 +128,12 @@ view Hints(date: Date, puzzle: Shown, reach: Reach) {
         <p class="muted">"{so_far.with_noun("pupil has", "pupils have")} handed in so far."</p>
       }
     </div>
-    <div class="card stack"><h2>"Today's costs"</h2><PriceList costs={puzzle.costs}/></div>
+    <div class="card stack">
+      <h2>
+        if is_today { "Today's costs" } else { "This day's costs" }
+      </h2>
+      <PriceList costs={puzzle.costs}/>
+    </div>
     <div class="card stack"><h2>"Your reach"</h2><ReachList reach={reach}/></div>
   </div>
 }

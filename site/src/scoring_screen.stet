@@ -6,6 +6,7 @@ import widgets/combobox
 import widgets/toasts
 import ../../share/costs { Cost }
 import ../../src/account
+import ../../src/days
 import ../../src/studio { Settings }
 import ./layout { Shell }
 import ./price_list { Item, PriceList, ReachList }
@@ -13,6 +14,7 @@ import ./price_list { Item, PriceList, ReachList }
 view ScoringScreen() at "/scoring" in Shell {
   live me = await Server.account.me()
   live settings = await Server.studio.settings()
+  live open_days = await Server.days.all_open()
 
   <title>"Scoring"</title>
   <main class="flow">
@@ -20,6 +22,15 @@ view ScoringScreen() at "/scoring" in Shell {
       <h1>"Scoring"</h1>
       <p>"Every awkward move has a cost, and the easiest fingering is the one that costs least."</p>
     </hgroup>
+    for day in @open_days if day.costs != @settings.costs {
+      <p class="alert warning">
+        <span>
+          "The puzzle for "
+          <a href="/days/{day.date}">{locale.date(day.date, :long)}</a>
+          " keeps its own costs, which differ from those below."
+        </span>
+      </p>
+    }
     <div class="with-aside">
       if @me.role is :teacher {
         <SettingsForm settings={@settings}/>
