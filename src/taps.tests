@@ -1,9 +1,11 @@
 // A key or a finger that's tapped has to stay where it is. These scenes run in Chromium.
 import test_tabs { BoundingBox, BrowserTab, css }
-import server/scenarios
+import server/scenarios { wait }
 import ../share/music
 import ./account { signed_in }
 import ./main { play }
+import ./marks { chips }
+import ./people { enrolled }
 import ./planning { march, set_melody }
 
 // Taps a spot of the window, whatever is there by now. It's low in the box, below any black key.
@@ -123,5 +125,55 @@ test "at every width, the keys and fingers are in the same place whatever the no
     for layout in layouts {
       for i, box in layout { expect box == layouts[0][i] }
     }
+  })
+}
+
+// ## The puzzle and a try
+
+fn open_chooser(notes: Str, is_try: Bool) -> BrowserTab {
+  ann = enrolled("Ann")
+  set_melody(march(1), notes)
+  if is_try { wait(24h) }
+  ann.open_tab(if is_try { "/days/2027-03-01?trying=true" } else { "/" })
+}
+
+// The part of the window that no bar covers.
+fn between_bars(tab: BrowserTab, width: Int, height: Int) -> BoundingBox {
+  (bar, links) = (tab.bounding_box(css(".shell > header")), tab.bounding_box(css("nav")))
+  top = bar.y + bar.height
+  bottom = if links.y > top { links.y } else { F64(height) }
+  BoundingBox { x: 0.0, y: top, width: F64(width), height: bottom - top }
+}
+
+fn check_in_sight(tab: BrowserTab, clear: BoundingBox) {
+  fingers = tab.bounding_boxes(css(".finger"))
+  note = tab.bounding_boxes(css(".note[aria-current] :is(ellipse, .note-name)"))
+  frame = tab.bounding_box(staff_frame())
+  expect fingers.size == 5 and fingers.all(box => is_inside(box, clear))
+  expect note.size == 2 and note.all(box => is_inside(box, clear) and is_inside(box, frame))
+  expect not tab.overflows_horizontally(css("html"))
+}
+
+const sizes = [(667, 375), (844, 390), (900, 600), (768, 650), (390, 844), (1280, 800)]
+
+test "after one scroll, a pupil sees each note and taps its finger without aiming afresh"
+    with scenarios, test_tabs {
+  set_time_limit(2m)
+  (width, height) = sizes[each(0..sizes.size)]
+  is_try = each(false, true)
+  play(() => {
+    tab = open_chooser("C4 D4 E4 F4 G4 A4 B4 C5 ".repeat(3), is_try)
+    tab.resize(width, height)
+    clear = between_bars(tab, width, height)
+    scroll_until(tab, staff_frame(), clear.y + 4.0)
+    spots = tab.bounding_boxes(css(".finger"))
+    for _ in 0..3 {
+      for finger in [1, 2, 3, 1, 2, 3, 4, 5] {
+        check_in_sight(tab, clear)
+        tap_at(tab, spots[finger - 1])
+      }
+    }
+
+    expect chips(tab) == "12312345".repeat(3)
   })
 }
