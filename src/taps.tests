@@ -177,3 +177,42 @@ test "after one scroll, a pupil sees each note and taps its finger without aimin
     expect chips(tab) == "12312345".repeat(3)
   })
 }
+
+// The longest staff, with the highest and lowest notes, and the longest bill.
+const longest: Text = "F#3 / C6 / ".repeat(11) + "F#3 / C6"
+
+test "at any size and scroll position, no tap moves the hand" with scenarios, test_tabs {
+  set_time_limit(2m)
+  (width, is_try) = (each(320, 568, 667, 844, 1280), each(false, true))
+  play(() => {
+    tab = open_chooser(longest, is_try)
+    for height in [320, 600, 844, 1400] {
+      tab.resize(width, height)
+      for top in [-40, height / 2, height - 100] {
+        // With every finger chosen, rubbing out takes a try's costs off the page.
+        tab.fire_event(css("#note-0"), "click")
+        for _ in 0..24 { tab.fire_event("Finger 1", "click") }
+        tab.fire_event(css("#note-11"), "click")
+        scroll_until(tab, css(".hand"), F64(top))
+        for target in ["Rub out", "Finger 2", "Finger 5", "Key C4"] {
+          press_in_place(tab, target, ".finger, .keyboard")
+        }
+      }
+    }
+  })
+}
+
+test "each note of the longest staff can be seen with the hand" with scenarios, test_tabs {
+  set_time_limit(2m)
+  (width, height) = sizes[each(0..sizes.size)]
+  play(() => {
+    tab = open_chooser(longest, false)
+    tab.resize(width, height)
+    clear = between_bars(tab, width, height)
+    scroll_until(tab, staff_frame(), clear.y + 4.0)
+    for _ in 0..24 {
+      check_in_sight(tab, clear)
+      press_in_place(tab, "Finger 1", ".finger")
+    }
+  })
+}
