@@ -71,5 +71,7 @@ The page:
 - People may share a name. The teacher's list marks each who does, ignoring case, accents and spare spaces, and counts teachers and those who are invited or disabled.
 - A title or a name that's too wide for its place wraps, even in the middle of a word.
 - From 768 pixels wide, no board, standings or top bar scrolls sideways. At 390 pixels, the standings and a day's board give each pupil two lines: place, name and stars, and then the rest.
+- In a small window, the staff of a puzzle or a try is on one line, and slides sideways to the chosen note. In a low one, the keyboard and hand are beside it. At 667 by 375, 844 by 390, 900 by 600, 768 by 650, 390 by 844 and 1280 by 800, one scroll shows all five fingers and the chosen note, clear of the bars.
+- Tapping a finger or Rub out never scrolls the page. Typing, Listen and pressing a try's cost do, if their note is out of sight.
 - From 390 pixels wide, a review's four figures are in one row, or in two rows of two.
 - A pupil who is disabled keeps their results, and an entry that they had handed in is still scored.

@@ -34,11 +34,12 @@ fieldset[name=code] { display: contents }
 figure { display: grid; gap: 0.5rem; margin: 0; text-align: center }
 .toolbar { padding-top: 1rem; border-top: 1px solid var(--border) }
 .play { outline: none }
+html:has(.play) { scroll-padding-block: 3.5rem }  /* for the bars, which would cover a note */
 .back-link + h1 { margin-top: 0.75rem }
 .register li { align-items: center }
 .with-aside .pairs { grid-template-columns: repeat(auto-fit, minmax(min(17rem, 100%), 1fr)) }
 .scrolls { overflow-x: auto }
-.page-prop { position: absolute; width: 1px; height: 100dvh; visibility: hidden }
+.page-prop { position: absolute; margin: 0; width: 1px; height: 100dvh; visibility: hidden }
 html:has(.page-prop) { overflow-y: scroll }  /* A scroll bar that came and went would move the keys too. */
 .eyebrow { font-size: 0.8rem; font-weight: 600; letter-spacing: 0.06em; text-transform: uppercase; color: var(--primary-text) }
 .back-link { display: inline-flex; align-items: center; gap: 0.25rem; justify-self: start; text-decoration: none }

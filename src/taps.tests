@@ -186,12 +186,12 @@ test "at any size and scroll position, no tap moves the hand" with scenarios, te
   (width, is_try) = (each(320, 568, 667, 844, 1280), each(false, true))
   play(() => {
     tab = open_chooser(longest, is_try)
+
+    // With every finger chosen, rubbing out takes a try's costs off the page.
+    for _ in 0..24 { tab.fire_event("Finger 1", "click") }
     for height in [320, 600, 844, 1400] {
       tab.resize(width, height)
       for top in [-40, height / 2, height - 100] {
-        // With every finger chosen, rubbing out takes a try's costs off the page.
-        tab.fire_event(css("#note-0"), "click")
-        for _ in 0..24 { tab.fire_event("Finger 1", "click") }
         tab.fire_event(css("#note-11"), "click")
         scroll_until(tab, css(".hand"), F64(top))
         for target in ["Rub out", "Finger 2", "Finger 5", "Key C4"] {
@@ -213,6 +213,33 @@ test "each note of the longest staff can be seen with the hand" with scenarios, 
     for _ in 0..24 {
       check_in_sight(tab, clear)
       press_in_place(tab, "Finger 1", ".finger")
+    }
+
+    // The note stays in sight when the device is turned.
+    tab.resize(height, width)
+    expect is_inside(tab.bounding_box(css("#note-23 .note-name")), tab.bounding_box(staff_frame()))
+  })
+}
+
+test "Listen, typing and a try's costs each bring their note into sight" with scenarios, test_tabs {
+  play(() => {
+    tab = open_chooser(longest, true)
+    for _ in 0..24 { tab.press("1") }
+    (width, height) = each((667, 375), (844, 390))
+    tab.resize(width, height)
+    clear = between_bars(tab, width, height)
+    for way in 0..3 {
+      scroll_until(tab, css(".bill"), 100.0)
+      match way {
+        0 => tab.press("right")  // The last note is high, where the top bar could cover it.
+        1 => tab.click(css(".bill li:first-child button"))
+        else => {
+          tab.fire_event("Listen", "click")
+          wait(9s)
+        }
+      }
+
+      check_in_sight(tab, clear)
     }
   })
 }

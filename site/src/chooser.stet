@@ -6,8 +6,9 @@ import ../../share/reach { Finger }
 import ../../src/days { OwnEntry }
 import ./finger_picker { FingerPicker }
 import ./keyboard { Keyboard }
+import ./layout { PageProp }
 import ./piano { Listen, place_in }
-import ./staff { FingerChip, Staff }
+import ./staff { FingerChip, SlidingStaff, Staff }
 import ./wording
 
 type Shortcut = choose(Finger) | back | forward | clear
@@ -56,10 +57,11 @@ pub view Chooser(
   live shown = place.sounding else @at
   live ends = keyboard.ends_around(melody.notes)
 
-  task keep_note_in_view {
-    restart on @shown
+  // Only Listen and typing scroll the page. A tap mustn't, or the next one would miss.
+  task show_sounding_note {
+    restart on place.sounding
 
-    Window.scroll_into_view("note-{@shown}")
+    if place.sounding is some(position) { Window.scroll_into_view("note-{position}") }
   }
 
   fn run(shortcut: Shortcut) {
@@ -86,10 +88,13 @@ pub view Chooser(
   <div
     class="stack play"
     tabindex="-1"
-    on.keydown={if @listener.press(event, commands) is some(shortcut) { run(shortcut) }}
+    on.keydown={
+      run(@listener.press(event, commands) else return)
+      Window.scroll_into_view("note-{@at}")
+    }
   >
-    <div class="card stack">
-      <div class="scrolls">
+    <div class="card stack chooser">
+      <SlidingStaff notes={melody.notes} shown={@shown}>
         <Staff
           hand={melody.hand}
           notes={melody.notes}
@@ -107,7 +112,7 @@ pub view Chooser(
             />
           }
         </Staff>
-      </div>
+      </SlidingStaff>
       <div class="instrument">
         <figure>
           <Keyboard
@@ -126,5 +131,6 @@ pub view Chooser(
       </div>
     </div>
     children()
+    <PageProp/>
   </div>
 }

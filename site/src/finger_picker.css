@@ -47,7 +47,7 @@
   font-size: 0.8rem;
 }
 
-@media (width < 40rem) {
+@media (width < 40rem), (width < 58rem) and (height < 44rem), (height < 30rem) {
   .hand { grid-template-rows: 5rem 2.2rem }
   .finger-1 { height: 5.2rem }
   .finger-2, .finger-4 { height: 4.3rem }

@@ -80,7 +80,7 @@ text { font-size: 17px; text-anchor: end }
 .staff.one-line { grid-template-columns: none; grid-auto-flow: column; min-width: min-content }
 .scrolls:has(> .one-line) { overflow-x: scroll; scrollbar-width: thin; scrollbar-color: var(--muted-foreground) transparent }
 
-/* On a phone this keeps the staff, the keyboard and the hand on one screen. */
-@media (width < 40rem) {
+/* In a small window, this keeps the staff, the keyboard and the hand on one screen. */
+@media (width < 40rem), (height <= 50rem), (width < 58rem) and (height < 60rem) {
   .staff.one-line-if-small { grid-template-columns: none; grid-auto-flow: column; min-width: min-content }
 }

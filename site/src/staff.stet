@@ -36,14 +36,18 @@ pub view Staff(
 
 // Goes around a staff that may be on one line, and slides it to the note at `shown`.
 pub view SlidingStaff(notes: List<Note>, shown: Int, children: view()) {
+  var window_width = 0  // It changes when a phone is turned.
+
   task follow {
-    restart on notes, shown
+    restart on notes, shown, @window_width
 
     await next_draw()
     slide_to(shown)
   }
 
-  <div class="scrolls">children()</div>
+  <div class="scrolls" on.mount={window.on_resize(_ => @window_width = Window.size().0)}>
+    children()
+  </div>
 }
 
 // The page is put back before it's drawn, since to scroll it would move what's being tapped.
