@@ -1,7 +1,7 @@
 # Notes
 
 ## Open questions
-- The ticket for tries lets a pupil try any day that's over, as often as they like. But a try of a day whose fingerings are hidden would score the open puzzle that's like it, and give away its easiest total. So such a day has no tries until its fingerings return. Is that what's wanted?
+None.
 
 ## Rules that always hold
 Who may see and do what:

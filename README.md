@@ -2,7 +2,13 @@
 
 A daily puzzle for a piano studio. The teacher records each pupil's reach, sets what awkward moves cost, and enters a short melody for each day. She can mark it as a book does, with breaks and given fingers, as in `Bb2-3 C3 D3 / F3 G3`. Pupils choose a finger for each note that has none. At midnight the entries lock, and each pupil sees their awkward moves beside the cheapest fingering for their own hand. They can then try other fingerings of that day, for no stars. The standings show who came closest. NOTES.md has the rules in full.
 
-A teacher may come back to a passage. While it's open, each finished day with an alike melody hides its fingerings, and from pupils its given fingers too, and it can't be tried. That has two limits: what a pupil remembers is theirs to use, and a melody with a note added, dropped or changed is a different melody, so it hides nothing, unless only its steps across breaks differ.
+A teacher may come back to a passage. While it's open, each finished day with an alike melody hides its fingerings, and from pupils its given fingers too, and it can't be tried. That has four limits:
+- What a pupil remembers is theirs to use.
+- A melody with a note added, dropped or changed is a different melody, so it hides nothing, unless only its steps across breaks differ.
+- A melody that's reversed, or moved to a key with other black keys, usually hides nothing.
+- A zone further west can close a day that has no entries until it begins again, and meanwhile it hides nothing.
+
+To run it:
 
     ADMIN_EMAIL=you@example.com ADMIN_PASSWORD='a long password' stet run --watch
 
@@ -38,7 +44,7 @@ Open http://127.0.0.1:8081 and sign in with those, as the teacher. The first scr
 **Secrets**
 - Until a day is marked, an entry is shown to nobody but its own pupil, and nobody is sent a score or the cheapest fingering for that day. The proof doesn't cover new code that writes the scoring out again, or that gives src/puzzles.stet another way to mark a day.
 - These replies, refusals included, are the same whatever a classmate has entered for a day that isn't marked: a day's puzzle, a square of the calendar, the count of entries, a day's results, a try, the standings, and whether an entry is accepted. For a pupil, they're also the same whatever a later day's melody is. Any other reply is only tested, and how long a reply takes isn't covered.
-- Today's list of open days has just those that are open, with their own titles.
+- The list of open days, which Today and Scoring use, has just those that are open, with their own titles and costs. Which of them Scoring names is only tested.
 - A day's screen is sent the melody that was saved, less any given fingers that are hidden as below.
 
 **Repeated melodies.** The same keys in the same hand are always alike, whatever their breaks and given fingers. Which other melodies are alike is only tested.
@@ -58,7 +64,7 @@ Two plain versions of the rules, which share no logic with the server, are compa
 - src/plain_scoring.tests checks a note's pitch and color, which the scoring and its proof share, the name and the note that each listed cost has, and that a free finger change isn't listed.
 - src/plain_studio.tests plays up to four days, with new reaches, costs and names, marked and repeated melodies, and crashes among them. It checks every board, review, try and list of standings, including the averages, the order of ties, which days are hidden, that a fair entry is accepted, and which note a refusal names.
 
-Other generated tests check which melodies are warned of as repeats, which days a period finds, which open days Today offers, how the editor splits typed notes, that marks are read back as they were written, that each phrase is fingered as it would be alone, that no key press changes a given finger, and that fingers are kept until they're handed in.
+Other generated tests check which melodies are warned of as repeats, which days a period finds, which open days Today offers, how the editor splits typed notes, that marks are read back as they were written, that each phrase is fingered as it would be alone, that no key press changes a given finger, and that fingers are kept until they're handed in. They also check that a screen with no changes follows an entry from another device, that Scoring lists or links to each open day's costs, that listening changes no later finger or mark, and that no press moves the editor's keys.
 
 Searches in src/access.tests find every route by themselves:
 - A visitor and a newcomer are refused by each route but those for accounts, and a pupil by each that's for teachers.
@@ -71,6 +77,8 @@ Examples cover the rest:
 - That a studio from before marks and finger changes opens as it was. src/upgrade.tests starts on a store which that release wrote.
 - Which of several cheapest fingerings is shown, and whose review is.
 - That the costs on show for a try are those of the fingers on show, even if an answer is late or lost, and which fingers a try starts from.
+- That a tap leaves the hand where it is, at 20 sizes of window, and that the hand and the chosen note are in sight together at six. Layout is only tested in Chromium.
+- That each way of choosing stops Listen, on all six screens that have it.
 - Everything that the page shows, including which names are marked as shared, that the widest titles and names fit at four widths, that a review's figures and a try of 24 notes fit at seven, and that the boards and the top bar fit at ten from 768 pixels up. No test hears the sound.
 
 `stet test` runs the tests, and `--scripts` also opens the built server in Chromium.
@@ -78,7 +86,7 @@ Examples cover the rest:
 ## Where things are
 - share/ has notes and their marks, reaches and costs, which both sides use.
 - src/ is the server. Start with scoring.stet and solver.stet, which is the dynamic programming. state.stet and puzzles.stet have the saved data, rules.stet how it may change, access.stet who may see it, marking.stet what happens at midnight, and tries.stet what a pupil can try afterward. privacy.stet and the files that end in _spec are only for proofs.
-- site/src/ is the page, with a file for each screen. play.stet is the puzzle, review.stet its answer, and trying.stet a try. The puzzle and a try share chooser.stet.
+- site/src/ is the page, with a file for each screen. play.stet is the puzzle, review.stet its answer, and trying.stet a try. The puzzle and a try share chooser.stet. piano.stet has Listen, and keeps each screen's chosen note.
 
 The page uses Stet's look, data tables, tabs, dialog, toasts, combobox, shortcuts, avatars and icons. Stet has no part for a staff, a keyboard or a hand. The calendar and a fingering's list of costs are plain lists and not data tables, since their order mustn't change.
 
