@@ -1,4 +1,4 @@
-// A melody on a staff. Each note is a button, and they wrap onto as many lines as they need.
+// A melody on a staff. Each note is a button, and they wrap unless a class keeps them on one line.
 import browser
 import ../../share/music { Accidental, Hand, Note }
 import ../../share/reach { Finger }
