@@ -10,8 +10,9 @@ import ../share/reach { Finger, HandSize }
 import ./account { joined, signed_in, UserName }
 import ./entries { enter, entry_call, Terms }
 import ./main { play }
+import ./melodies { arpeggio }
 import ./people { enrolled, id_of, invited, measure }
-import ./planning { arpeggio, march, set_melody, Tune }
+import ./planning { march, set_melody, Tune }
 import ./days
 import ./reset
 import ./results

@@ -5,6 +5,7 @@ import ./entries { enter }
 import ./main { play }
 import ./people { enrolled }
 import ./planning { march, set_melody }
+import ./screens { choose }
 import ./studio { change_settings }
 
 test "Today leads to an earlier day for as long as that's open too" with scenarios, test_tabs {
@@ -20,7 +21,7 @@ test "Today leads to an earlier day for as long as that's open too" with scenari
     expect tab.texts(css("h1")) == ["Steps"]
     expect tab.texts(css(".also-open span")) == ["“Arpeggio”, for Mar 1, 2027, is still open."]
     tab.click(css(".also-open"))
-    for finger in [1, 2, 4, 5] { tab.click("Finger {finger}") }
+    choose(tab, [1, 2, 4, 5])
     tab.click("Hand in")
     expect bo.send(Server.days.show(march(1))).entry?.fingers == [1, 2, 4, 5]
 

@@ -6,9 +6,9 @@ import ../share/costs { usual_costs }
 import ../share/reach { HandSize }
 import ./account { joined, signed_in }
 import ./main { play }
-import ./marks { chips }
 import ./people { enrolled, measure }
 import ./planning { march, set_melody }
+import ./screens { chips, choose, lit_note, open_muted, says_handed_in, status, type_keys }
 import ./studio { change_settings }
 import ./days
 
@@ -147,12 +147,6 @@ test "an entry is saved once, even if the server crashes or its disk fails" with
 
 // ## Through the page
 
-fn choose(tab: BrowserTab, fingers: [Int]) {
-  for finger in fingers { tab.click("Finger {finger}") }
-}
-
-fn status(tab: BrowserTab) -> Text { tab.texts(css(".toolbar [role=status]")).join("") }
-
 test "a pupil chooses fingers on the hand, hands in, and changes their mind"
     with scenarios, test_tabs {
   play(() => {
@@ -166,7 +160,7 @@ test "a pupil chooses fingers on the hand, hands in, and changes their mind"
     expect tab.texts(css("[aria-label='Key G4'].previous .key-mark")) == ["4"]
     expect tab.texts(css("[aria-label='Key C5'].current .key-mark")) == ["5"]
     tab.click("Hand in")
-    expect status(tab).starts_with("Handed in.") and entry_of(ann) == [1, 2, 4, 5]
+    expect says_handed_in(tab) and entry_of(ann) == [1, 2, 4, 5]
 
     tab.click("Note 3, G4")
     choose(tab, [3])
@@ -208,8 +202,7 @@ test "each day shows the fingers that were last chosen for it" (visits: [Visit; 
   set_time_limit(2m)
   play(() => {
     open_two_days()
-    tab = enrolled("ann").open_tab("/days/2027-03-01")
-    tab.click("Mute")  // Sound needs a real browser, which is slower.
+    tab = open_muted(enrolled("ann"), "/days/2027-03-01")
     var chosen: List<Text> = ["", ""]
     for i, visit in visits {
       if visit.finger is some(finger) {
@@ -224,12 +217,11 @@ test "each day shows the fingers that were last chosen for it" (visits: [Visit; 
   })
 }
 
-// Bo has handed in 1 2 3 4 4, and this is his first device, with the last note chosen.
-fn open_first_device(bo: TestClient) -> BrowserTab {
+// Bo hands in 1 2 3 4 4, and then opens the puzzle and picks its last note.
+fn return_to_last_note(bo: TestClient) -> BrowserTab {
   set_melody(march(1), "C4 D4 E4 F4 G4")
   enter(bo, [1, 2, 3, 4, 4])
-  tab = bo.open_tab("/")
-  tab.click("Mute")
+  tab = open_muted(bo, "/")
   tab.click("Note 5, G4")
   tab
 }
@@ -239,12 +231,10 @@ fn enter_elsewhere(pupil: TestClient, fingers: List<Finger>) {
   wait(5s)
 }
 
-fn says_handed_in(tab: BrowserTab) -> Bool { status(tab).starts_with("Handed in.") }
-
 test "a finger that's changed back doesn't hide a newer entry" with scenarios, test_tabs {
   play(() => {
     bo = enrolled("Bo")
-    tab = open_first_device(bo)
+    tab = return_to_last_note(bo)
     choose(tab, [3, 4])
     enter_elsewhere(bo, [2, 2, 3, 4, 4])
     expect chips(tab) == "22344" and says_handed_in(tab) and tab.is_disabled("Hand in")
@@ -254,7 +244,7 @@ test "a finger that's changed back doesn't hide a newer entry" with scenarios, t
 test "a change is kept until another device hands the same in" with scenarios, test_tabs {
   play(() => {
     bo = enrolled("Bo")
-    tab = open_first_device(bo)
+    tab = return_to_last_note(bo)
     choose(tab, [3])
     enter_elsewhere(bo, [2, 2, 3, 4, 4])
     expect chips(tab) == "12343" and status(tab) == "Your changes aren't handed in yet."
@@ -275,7 +265,7 @@ test "a screen follows the last entry just when it has no changes of its own" (m
   set_time_limit(2m)
   play(() => {
     bo = enrolled("Bo")
-    tab = open_first_device(bo)
+    tab = return_to_last_note(bo)
     for move in moves {
       (before, said_handed_in) = (chips(tab), says_handed_in(tab))
       var wanted = copy before
@@ -317,7 +307,7 @@ test "a finger that's changed back while an entry is on its way isn't called han
     with scenarios, test_tabs {
   play(() => {
     bo = enrolled("Bo")
-    tab = open_first_device(bo)
+    tab = return_to_last_note(bo)
     choose(tab, [3])
     tab.set_network(:late_reply(3s), only: "/_calls/entries/hand_in")
     tab.click("Hand in")
@@ -334,8 +324,8 @@ test "a first finger that's rubbed out again doesn't hide an entry" with scenari
   play(() => {
     bo = enrolled("Bo")
     set_melody(march(1))
-    tab = bo.open_tab("/")
-    for target in ["Mute", "Finger 2", "Rub out"] { tab.click(target) }
+    tab = open_muted(bo, "/")
+    for target in ["Finger 2", "Rub out"] { tab.click(target) }
     enter_elsewhere(bo, [1, 2, 3, 5])
     expect chips(tab) == "1235" and says_handed_in(tab)
   })
@@ -371,10 +361,10 @@ test "Listen steps through the melody until it's stopped" with scenarios, test_t
     tab = ann.open_tab("/")
     tab.click("Listen")
     wait(1s)
-    expect tab.texts(css(".note[aria-current] .note-name")) == ["G4"]
+    expect lit_note(tab) == "G4"
     tab.click("Stop")
     for _ in 0..10 {
-      expect tab.texts(css(".note[aria-current] .note-name")) == ["C4"]
+      expect lit_note(tab) == "C4"
       wait(400ms)
     }
   })
@@ -385,10 +375,7 @@ test "a pupil can play with the keys alone, and hand in twice running" with scen
     ann = enrolled("ann")
     set_melody(march(1))
     tab = ann.open_tab("/")
-    for key in ["2", "left", "left", "1", "4", "backspace", "2", "6", "3", "5", "right"] {
-      tab.press(key)
-    }
-
+    type_keys(tab, "2 left left 1 4 backspace 2 6 3 5 right")
     tab.click("Hand in")
     expect entry_of(ann) == [1, 2, 3, 5]
     tab.press("4")
@@ -406,7 +393,7 @@ test "an entry gets through, whatever the network does" with scenarios, test_tab
     tab.set_network(each(:lost_request(1), :lost_reply(1), :repeat(5s)))
     tab.click("Hand in")
     wait(45s)
-    expect status(tab).starts_with("Handed in.") and entry_of(ann) == [1, 2, 3, 5]
+    expect says_handed_in(tab) and entry_of(ann) == [1, 2, 3, 5]
   })
 }
 
@@ -427,7 +414,7 @@ test "a pupil's screen follows a new melody, and a new reach" with scenarios, te
     expect becomes_true(5s, () => status(tab).starts_with("Your reach has been measured again."))
     wait(1s)  // The page ignores a click on a button that has only just appeared under the pointer.
     tab.click("Hand in")
-    expect status(tab).starts_with("Handed in.")
+    expect says_handed_in(tab)
     expect ann.send(Server.days.show(none)).entry?.reach == HandSize.large.reach
   })
 }

@@ -6,11 +6,12 @@ import ../share/reach { Finger }
 import ./account { joined, signed_in, UserName }
 import ./entries { enter }
 import ./main { play }
+import ./melodies { fullest_melody }
 import ./people { enrolled }
 import ./planning { march, set_melody, Title }
 import ./results { play_first_day }
+import ./screens { open_try }
 import ./studio { change_settings }
-import ./tries { open_try }
 
 test "a title that's one long word stays inside a phone's screen" with scenarios, test_tabs {
   play(() => {
@@ -171,7 +172,7 @@ test "a try of 24 notes doesn't make the page scroll sideways" with scenarios, t
     ann = enrolled("Ann")
 
     // The first has the widest keyboard and the longest bill, and the second the longest staff.
-    set_melody(march(1), each("F#3 Bb5 ".repeat(12), "F#4-1 / ".repeat(23) + "G4"))
+    set_melody(march(1), each("F#3 Bb5 ".repeat(12), fullest_melody))
     enter(ann, List.filled(24, Finger(1)))
     wait(15h)
     tab = open_try(ann)

@@ -4,24 +4,12 @@ import server/scenarios { TestClient, wait }
 import ./account { signed_in }
 import ./entries { enter }
 import ./main { play }
-import ./marks { chips }
+import ./melodies { c_major_scale }
 import ./people { enrolled }
 import ./planning { march, set_melody }
+import ./screens { chips, choose, lit_note, open_muted }
 
-const scale = "C4 D4 E4 F4 G4 A4 B4 C5"
 const beat = 450ms
-
-fn open_muted(person: TestClient, address: Str) -> BrowserTab {
-  tab = person.open_tab(address)
-  tab.click("Mute")  // Sound needs a real browser, which is slower.
-  tab
-}
-
-fn lit_note(tab: BrowserTab) -> Text { tab.texts(css(".note[aria-current] .note-name")).join(" ") }
-
-fn choose(tab: BrowserTab, fingers: [Int]) {
-  for finger in fingers { tab.click("Finger {finger}") }
-}
 
 // Leaves it playing, halfway through the note with this number.
 fn listen_until(tab: BrowserTab, number: Int) {
@@ -36,7 +24,7 @@ fn listen_to_the_end(tab: BrowserTab) {
 
 test "a pupil who listens first starts from the first note" with scenarios, test_tabs {
   play(() => {
-    set_melody(march(1), scale)
+    set_melody(march(1), c_major_scale)
     tab = open_muted(enrolled("Ann"), "/")
     listen_to_the_end(tab)
     choose(tab, [1, 2, 3, 1, 2, 3, 4, 5])
@@ -47,7 +35,7 @@ test "a pupil who listens first starts from the first note" with scenarios, test
 test "a pupil keeps their place if they stop Listen, or choose while it plays"
     with scenarios, test_tabs {
   play(() => {
-    set_melody(march(1), scale)
+    set_melody(march(1), c_major_scale)
     tab = open_muted(enrolled("Bo"), "/")
     choose(tab, [1, 2, 3])
     listen_until(tab, 6)
@@ -68,7 +56,7 @@ test "a pupil keeps their place if they stop Listen, or choose while it plays"
 test "a try keeps its place through Listen" with scenarios, test_tabs {
   play(() => {
     ann = enrolled("Ann")
-    set_melody(march(1), scale)
+    set_melody(march(1), c_major_scale)
     enter(ann, [1, 2, 3, 4, 5, 5, 5, 5])
     wait(24h)
     tab = open_muted(ann, "/days/2027-03-01?trying=true")
@@ -99,7 +87,7 @@ test "after Listen, the editor marks the last note or the one that was picked"
 test "typing other notes stops Listen" with scenarios, test_tabs {
   play(() => {
     tab = open_muted(signed_in("teacher"), "/plan/2027-03-01")
-    tab.type("Notes", scale)
+    tab.type("Notes", c_major_scale)
     listen_until(tab, 6)
     tab.type("Or start from", "Pachelbel's bass")
     expect tab.is_visible("Listen")
@@ -112,7 +100,7 @@ test "typing other notes stops Listen" with scenarios, test_tabs {
 test "Listen plays on when a classmate hands in" with scenarios, test_tabs {
   play(() => {
     (ann, bo) = (enrolled("Ann"), enrolled("Bo"))
-    set_melody(march(1), scale)
+    set_melody(march(1), c_major_scale)
     tab = open_muted(ann, "/")
     listen_until(tab, 1)
     enter(bo, [1, 2, 3, 1, 2, 3, 4, 5])

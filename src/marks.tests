@@ -7,10 +7,12 @@ import ./account { signed_in }
 import ./days
 import ./entries { enter, entry_of }
 import ./main { play }
+import ./melodies { b_flat_scale, fullest_melody, fur_elise }
 import ./people { enrolled }
 import ./plain_scoring { melody_of }
 import ./planning { march, set_melody }
 import ./results { own_review, stars_on }
+import ./screens { chips, lit_note, open_muted, type_keys }
 
 // ## Breaks
 
@@ -32,10 +34,10 @@ test "every staff shows a break, which takes no finger" with scenarios, test_tab
     tab.close()
 
     // The review, and then the melody alone while it's open again.
-    for chips in [8, 0] {
+    for chip_count in [8, 0] {
       wait(24h)
       later = ann.open_tab("/days/2027-03-01")
-      expect has_one_break_after(later, 2) and later.count(css(".finger-chip")) == chips
+      expect has_one_break_after(later, 2) and later.count(css(".finger-chip")) == chip_count
       later.close()
     }
   })
@@ -45,12 +47,11 @@ test "Listen pauses at a break" with scenarios, test_tabs {
   play(() => {
     ann = enrolled("Ann")
     set_melody(march(1), "C4 D4 / F4 G4")
-    tab = ann.open_tab("/")
-    tab.click("Mute")
+    tab = open_muted(ann, "/")
     tab.click("Listen")
     wait(200ms)
     for name in ["C4", "D4", "D4", "F4", "G4"] {
-      expect tab.texts(css(".note[aria-current] .note-name")) == [name]
+      expect lit_note(tab) == name
       wait(450ms)
     }
   })
@@ -68,8 +69,6 @@ test "Remove last note takes a note, and the break after it" with scenarios, tes
 }
 
 // ## Given fingers
-
-pub const b_flat_scale = "Bb2-3 C3 D3 Eb3-4 F3 G3 A3 Bb3"
 
 test "an entry and the easiest fingering both keep the given fingers" with scenarios {
   play(() => {
@@ -103,14 +102,10 @@ test "a stretch between given fingers is charged, but costs no stars" with scena
   })
 }
 
-pub fn chips(tab: BrowserTab) -> Text {
-  tab.texts(css(".finger-chip")).map(it => if it.is_empty() { "_" } else { it }).join("")
-}
-
-fn open_to_play(notes: Str, hand: Hand = :right) -> BrowserTab {
+// Sets the puzzle, and has Ann ready to type its fingers.
+fn start_typing(notes: Str, hand: Hand = :right) -> BrowserTab {
   set_melody(march(1), notes, hand: hand)
-  tab = enrolled("Ann").open_tab("/days/2027-03-01")
-  tab.click("Mute")  // Sound needs a real browser, which is slower.
+  tab = open_muted(enrolled("Ann"), "/days/2027-03-01")
   tab.focus(css(".staff"))
   tab
 }
@@ -118,10 +113,10 @@ fn open_to_play(notes: Str, hand: Hand = :right) -> BrowserTab {
 test "a pupil finds given fingers filled in, and sees which they were in the review"
     with scenarios, test_tabs {
   play(() => {
-    tab = open_to_play(b_flat_scale, hand: :left)
+    tab = start_typing(b_flat_scale, hand: :left)
     expect chips(tab) == "3__4____" and tab.is_visible("6 notes to go.")
-    expect tab.texts(css(".note[aria-current] .note-name")) == ["C3"]
-    for key in ["2", "1", "3", "2", "1", "3"] { tab.press(key) }
+    expect lit_note(tab) == "C3"
+    type_keys(tab, "2 1 3 2 1 3")
     expect tab.texts(css(".finger-chip.given")) == ["3", "4"] and tab.count(css(".chosen")) == 6
     tab.click("Hand in")
     expect entry_of(signed_in("Ann")) == [3, 2, 1, 4, 3, 2, 1, 3]
@@ -143,7 +138,7 @@ test "a pupil finds given fingers filled in, and sees which they were in the rev
 test "choosing and rubbing out pass over given fingers, from whichever note"
     with scenarios, test_tabs {
   play(() => {
-    tab = open_to_play("C4-1 D4 E4-3 F4-4 G4 A4-5")
+    tab = start_typing("C4-1 D4 E4-3 F4-4 G4 A4-5")
     for (presses, shown) in [
       ("backspace", "1_34_5"),
       ("2 1", "123415"),
@@ -156,7 +151,7 @@ test "choosing and rubbing out pass over given fingers, from whichever note"
       ("backspace", "1534_5"),
       ("left backspace", "1_34_5"),
     ] {
-      for key in presses.words() { tab.press(key) }
+      type_keys(tab, presses)
       expect chips(tab) == shown
     }
   })
@@ -171,7 +166,7 @@ test "no run of keys changes a given finger" (notes: [Note; 5], presses: [Key; 1
   set_time_limit(2m)
   play(() => {
     melody = melody_of(:right, notes, is_marked_up: true)
-    tab = open_to_play(music.write_notes(melody.notes))
+    tab = start_typing(music.write_notes(melody.notes))
     given = melody.notes.filter_map(note => note.given).map(finger => "{finger}")
     for key in presses {
       tab.press(keys[key])
@@ -203,13 +198,11 @@ test "a melody whose marks are wrong is refused with a reason, and nothing is sa
   })
 }
 
-const most_marks: Text = "F#4-1 / ".repeat(23) + "G4"
-
 test "a melody can have every mark that fits, and they're fixed by the first entry" with scenarios {
   play(() => {
     (ann, teacher) = (enrolled("Ann"), signed_in("teacher"))
-    set_melody(march(1), most_marks)
-    expect teacher.send(Server.planning.plan(march(1))).tune?.notes == most_marks
+    set_melody(march(1), fullest_melody)
+    expect teacher.send(Server.planning.plan(march(1))).tune?.notes == fullest_melody
     enter(ann, List.filled(24, Finger(1)))
     set_melody(march(2), "C4-1 D4 E4 F4")
     expect ann.send(Server.days.show(march(2))).puzzle is none
@@ -228,8 +221,7 @@ test "a melody can have every mark that fits, and they're fixed by the first ent
 test "the teacher adds and removes both marks without typing" with scenarios, test_tabs {
   play(() => {
     teacher = signed_in("teacher")
-    tab = teacher.open_tab("/plan/2027-03-02")
-    tab.click("Mute")
+    tab = open_muted(teacher, "/plan/2027-03-02")
     tab.type("Title", "Phrases")
     expect tab.is_disabled("Give finger 1") and tab.is_disabled("Add a break after it")
     for target in [
@@ -274,7 +266,7 @@ test "two of the well-known tunes come with their marks" with scenarios, test_ta
   play(() => {
     tab = signed_in("teacher").open_tab("/plan/2027-03-02")
     tab.type("Or start from", "Für Elise")
-    expect tab.value("Notes") == "E5 D#5 E5 D#5 E5 B4 D5 C5 A4 / C4 E4 A4 B4 / E4 G#4 B4 C5"
+    expect tab.value("Notes") == fur_elise
     expect tab.is_visible("17 of 24 notes")
     tab.type("Or start from", "B flat major scale")
     expect tab.value("Notes") == b_flat_scale and tab.value("Hand") == "left"

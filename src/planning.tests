@@ -4,6 +4,7 @@ import ../share/costs { Costs, usual_costs }
 import ../share/music { Note }
 import ./account { joined, sign_in_by_form, signed_in }
 import ./main { play }
+import ./melodies { arpeggio }
 import ./people { enrolled }
 import ./plain_scoring { are_scored_alike, melody_of }
 import ./studio { change_settings }
@@ -11,8 +12,6 @@ import ./days
 
 // A scene starts on the first of March 2027, just after 09:00 UTC.
 pub fn march(day: Int) -> Date { Date.of(2027, 3, day) else panic("March has no such day") }
-
-pub const arpeggio = "C4 E4 G4 C5"
 
 pub fn set_melody(
   date: Date,

@@ -6,6 +6,7 @@ import ./account { signed_in }
 import ./days
 import ./entries { enter }
 import ./main { play }
+import ./melodies { c_major_scale }
 import ./people { enrolled }
 import ./planning { march, set_melody }
 import ./results { Outcome }
@@ -15,7 +16,7 @@ import ./studio { change_settings }
 // The first and third of March have the same scale. Ann hands in on the first, and Bo doesn't.
 fn repeat_the_scale() -> (TestClient, TestClient) {
   (ann, bo) = (enrolled("Ann"), enrolled("Bo"))
-  for day in [1, 3] { set_melody(march(day), "C4 D4 E4 F4 G4 A4 B4 C5") }
+  for day in [1, 3] { set_melody(march(day), c_major_scale) }
   enter(ann, [1, 2, 3, 1, 2, 3, 4, 5])
   (ann, bo)
 }

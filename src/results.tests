@@ -6,6 +6,7 @@ import ../share/reach { HandSize }
 import ./account { joined, signed_in }
 import ./entries { enter, entry_call }
 import ./main { play }
+import ./melodies { fur_elise }
 import ./people { enrolled, measure }
 import ./planning { march, set_melody }
 import ./studio { change_settings }
@@ -188,7 +189,7 @@ test "a finger change has its own day's price, and isn't listed at 0" with scena
 test "Für Elise is scored in its three phrases" with scenarios {
   play(() => {
     (ann, bo) = (enrolled("Ann"), enrolled("Bo", :small))
-    set_melody(march(1), "E5 D#5 E5 D#5 E5 B4 D5 C5 A4 / C4 E4 A4 B4 / E4 G#4 B4 C5")
+    set_melody(march(1), fur_elise)
     for pupil in [copy ann, copy bo] {
       enter(pupil, [5, 4, 5, 4, 5, 2, 4, 3, 1, 1, 2, 4, 5, 1, 2, 4, 5])
     }

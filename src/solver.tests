@@ -1,6 +1,7 @@
 import ../share/costs { Costs }
 import ../share/music { Hand, Melody, Note }
 import ../share/reach { Reach }
+import ./melodies { arpeggio }
 import ./plain_scoring { melody_of, with_given_fingers, with_marks }
 import ./scoring { exercise }
 
@@ -18,7 +19,6 @@ test "a scale gets its usual fingering" {
 }
 
 test "the same melody can be free for a large hand, and not for a small one" {
-  arpeggio = "C4 E4 G4 C5"
   expect least_cost(exercise(arpeggio, :large)) == 0
 
   // With 1 2 3 5, each of the last two moves is a half step too far.

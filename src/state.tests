@@ -2,6 +2,7 @@
 // would notice if a rule were weakened or removed.
 import ../share/music { Melody }
 import ../share/reach { HandSize }
+import ./melodies { arpeggio }
 import ./scoring { Exercise }
 
 const large_hand = Pupil { reach: HandSize.large.reach }
@@ -11,7 +12,7 @@ const tuesday = Date { year: 2027, month: 3, day: 2 }
 const midnight = tuesday.start_of_day()
 const noon = midnight - 12h
 
-fn puzzle_for(date: Date, notes: Str = "C4 E4 G4 C5") -> Puzzle {
+fn puzzle_for(date: Date, notes: Str = arpeggio) -> Puzzle {
   melody = Melody.read(:right, notes) catch _ { never }
   opens = date.start_of_day()
   Puzzle("Arpeggio", melody, usual_costs, opens, opens + 24h)
@@ -137,7 +138,7 @@ fn result_for(
   fingers: List<Finger> = [1, 2, 3, 5],
   best: List<Finger> = [1, 2, 3, 5],
   size: HandSize = :small,
-  notes: Str = "C4 E4 G4 C5",
+  notes: Str = arpeggio,
   costs: Costs = usual_costs,
 ) -> Result {
   melody = Melody.read(:right, notes) catch _ { never }

@@ -6,6 +6,7 @@ import ./account { joined, signed_in }
 import ./days
 import ./entries { enter }
 import ./main { play }
+import ./melodies { c_major_scale }
 import ./people { enrolled }
 import ./planning { march, set_melody }
 
@@ -120,7 +121,7 @@ test "a zone that only shortens today is accepted" with scenarios {
 const new_costs = Costs { ..usual_costs, crossing: 9, lift: 1 }
 
 fn set_two_days() {
-  set_melody(march(1), "C4 D4 E4 F4 G4 A4 B4 C5")
+  set_melody(march(1), c_major_scale)
   set_melody(march(2), "C4 G4 A4 B4")
 }
 

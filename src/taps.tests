@@ -4,9 +4,10 @@ import server/scenarios { wait }
 import ../share/music
 import ./account { signed_in }
 import ./main { play }
-import ./marks { chips }
+import ./melodies { c_major_scale }
 import ./people { enrolled }
 import ./planning { march, set_melody }
+import ./screens { chips }
 
 // Taps a spot of the window, whatever is there by now. It's low in the box, below any black key.
 fn tap_at(tab: BrowserTab, box: BoundingBox) {
@@ -162,7 +163,7 @@ test "after one scroll, a pupil sees each note and taps its finger without aimin
   (width, height) = sizes[each(0..sizes.size)]
   is_try = each(false, true)
   play(() => {
-    tab = open_chooser("C4 D4 E4 F4 G4 A4 B4 C5 ".repeat(3), is_try)
+    tab = open_chooser("{c_major_scale} ".repeat(3), is_try)
     tab.resize(width, height)
     clear = between_bars(tab, width, height)
     scroll_until(tab, staff_frame(), clear.y + 4.0)

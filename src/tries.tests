@@ -5,14 +5,13 @@ import ../share/reach { HandSize }
 import ./account { joined, signed_in }
 import ./entries { enter }
 import ./main { play }
-import ./marks { b_flat_scale, chips }
+import ./melodies { b_flat_scale, c_major_scale }
 import ./people { enrolled, measure }
 import ./planning { march, set_melody }
 import ./results { own_review, stars_on }
+import ./screens { chips, choose, open_muted, open_try, status, type_keys }
 import ./standings
 import ./studio { change_settings }
-
-const c_scale = "C4 D4 E4 F4 G4 A4 B4 C5"
 
 fn try_out(person: TestClient, fingers: List<Finger>, day: Int = 1) -> Try {
   person.send(Server.tries.score(march(day), fingers))
@@ -104,22 +103,6 @@ test "while a day's melody is open again, every try of it gets the same refusal"
 
 // ## Through the page
 
-fn open_review(person: TestClient) -> BrowserTab {
-  tab = person.open_tab("/days/2027-03-01")
-  tab.click("Mute")  // Sound needs a real browser, which is slower.
-  tab
-}
-
-pub fn open_try(pupil: TestClient) -> BrowserTab {
-  tab = open_review(pupil)
-  tab.click("Try another fingering")
-  tab
-}
-
-fn type_keys(tab: BrowserTab, keys: Str) {
-  for key in keys.words() { tab.press(key) }
-}
-
 fn moves(tab: BrowserTab) -> List<Text> {
   (reasons, places, costs) =
     (tab.texts(css(".reason")), tab.texts(css(".bill small")), tab.texts(css(".bill li .cost")))
@@ -129,15 +112,13 @@ fn moves(tab: BrowserTab) -> List<Text> {
 // The total, the easiest, and how far over that it is.
 fn figures(tab: BrowserTab) -> List<Text> { tab.texts(css(".stats dt + dd")) }
 
-fn status(tab: BrowserTab) -> Text { tab.texts(css(".toolbar [role=status]")).join("") }
-
 fn shows_no_costs(tab: BrowserTab) -> Bool { tab.count(css(".stats, .bill")) == 0 }
 
 test "a try starts from the pupil's entry, follows each change, and earns nothing"
     with scenarios, test_tabs {
   play(() => {
     ann = enrolled("Ann")
-    set_melody(march(1), c_scale)
+    set_melody(march(1), c_major_scale)
     enter(ann, [1, 2, 3, 4, 5, 5, 5, 5])
     wait(24h)
     tab = open_try(ann)
@@ -152,7 +133,7 @@ test "a try starts from the pupil's entry, follows each change, and earns nothin
     expect moves(tab) == ["Note 6: Lift 5"]
 
     tab.click("Note 5, G4")
-    for finger in 1..=4 { tab.click("Finger {finger}") }
+    choose(tab, [1, 2, 3, 4])
     expect chips(tab) == "12341234" and figures(tab) == ["2", "2", "Perfect"]
     expect moves(tab) == ["Note 5: Thumb crossing 2"] and tab.texts(css(".total .cost")) == ["2"]
 
@@ -173,7 +154,7 @@ test "a pupil who missed the day starts from just the given fingers" with scenar
     wait(14h + 59m)
 
     // These were never handed in, so they're no part of a try.
-    tab = open_review(bo)
+    tab = open_muted(bo, "/days/2027-03-01")
     tab.click("Finger 5")
     expect becomes_true(70s, () => tab.is_visible("Try another fingering"))
     wait(1s)  // The page ignores a click on a button that has only just appeared.
@@ -211,7 +192,7 @@ test "a try from a classmate's review is for the pupil's own hand" with scenario
     enter(ann, [1, 3, 4, 5])
     enter(bo, [1, 2, 3, 4])
     wait(24h)
-    tab = open_review(ann)
+    tab = open_muted(ann, "/days/2027-03-01")
     tab.click("Bo's fingering")
     expect figures(tab)[0] == "6"
     tab.click("Try another fingering")
