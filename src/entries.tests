@@ -9,7 +9,7 @@ import ./account { joined, signed_in }
 import ./main { play }
 import ./people { enrolled, measure }
 import ./planning { march, set_melody }
-import ./screens { choose, lit_note, says_handed_in, status, type_keys }
+import ./screens { choose, says_handed_in, status, type_keys }
 import ./studio { change_settings }
 import ./days
 
@@ -172,22 +172,6 @@ test "a pupil chooses fingers on the hand, hands in, and changes their mind"
     tab.reload()
     expect tab.texts(css(".finger-chip")) == ["1", "2", "3", "5"]
     expect tab.is_visible("1 pupil has handed in so far.")
-  })
-}
-
-test "Listen steps through the melody until it's stopped" with scenarios, test_tabs {
-  play(() => {
-    ann = enrolled("ann")
-    set_melody(march(1))
-    tab = ann.open_tab("/")
-    tab.click("Listen")
-    wait(1s)
-    expect lit_note(tab) == "G4"
-    tab.click("Stop")
-    for _ in 0..10 {
-      expect lit_note(tab) == "C4"
-      wait(400ms)
-    }
   })
 }
 

@@ -4,6 +4,7 @@ import test_tabs { BoundingBox, BrowserTab, css }
 import server/scenarios { TestClient, wait }
 import ../share/reach { Finger }
 import ./account { joined, signed_in, UserName }
+import ./boxes { right_of }
 import ./entries { enter }
 import ./main { play }
 import ./melodies { fullest_melody }
@@ -97,8 +98,6 @@ test "the widest titles and names fit on every screen that shows one" with scena
     check_all_fit(office, width)
   })
 }
-
-fn right_of(box: BoundingBox) -> F64 { box.x + box.width }
 
 // A table stops being cards at 769, and the style sheet has steps at 928 and 1152.
 test "from 768 pixels up, no board, standings or top bar scrolls sideways"

@@ -2,12 +2,13 @@
 import test_tabs { BrowserTab, css }
 import server/scenarios { TestClient, wait }
 import ./account { signed_in }
+import ./boxes { between_bars, check_in_sight, scroll_until }
 import ./entries { enter }
 import ./main { play }
-import ./melodies { c_major_scale }
+import ./melodies { c_major_scale, longest_melody }
 import ./people { enrolled }
 import ./planning { march, set_melody }
-import ./screens { chips, choose, lit_note, open_muted }
+import ./screens { chips, choose, lit_note, open_muted, type_keys }
 
 const beat = 450ms
 
@@ -20,6 +21,36 @@ fn listen_until(tab: BrowserTab, number: Int) {
 fn listen_to_the_end(tab: BrowserTab) {
   tab.click("Listen")
   wait(10s)
+}
+
+test "Listen steps through the melody until it's stopped" with scenarios, test_tabs {
+  play(() => {
+    ann = enrolled("ann")
+    set_melody(march(1))
+    tab = ann.open_tab("/")
+    tab.click("Listen")
+    wait(1s)
+    expect lit_note(tab) == "G4"
+    tab.click("Stop")
+    for _ in 0..10 {
+      expect lit_note(tab) == "C4"
+      wait(400ms)
+    }
+  })
+}
+
+test "Listen pauses at a break" with scenarios, test_tabs {
+  play(() => {
+    ann = enrolled("Ann")
+    set_melody(march(1), "C4 D4 / F4 G4")
+    tab = open_muted(ann, "/")
+    tab.click("Listen")
+    wait(200ms)
+    for name in ["C4", "D4", "D4", "F4", "G4"] {
+      expect lit_note(tab) == name
+      wait(450ms)
+    }
+  })
 }
 
 test "a pupil who listens first starts from the first note" with scenarios, test_tabs {
@@ -106,6 +137,23 @@ test "Listen plays on when a classmate hands in" with scenarios, test_tabs {
     enter(bo, [1, 2, 3, 1, 2, 3, 4, 5])
     wait(2s)
     expect tab.is_visible("1 pupil has handed in so far.") and tab.is_visible("Stop")
+  })
+}
+
+test "Listen brings its note into sight" with scenarios, test_tabs {
+  play(() => {
+    ann = enrolled("Ann")
+    set_melody(march(1), longest_melody)
+    wait(24h)
+    tab = ann.open_tab("/days/2027-03-01?trying=true")
+    type_keys(tab, "1 ".repeat(24))
+    (width, height) = each((667, 375), (844, 390))
+    tab.resize(width, height)
+    clear = between_bars(tab, width, height)
+    scroll_until(tab, css(".bill"), 100.0)
+    tab.fire_event("Listen", "click")  // A click would scroll to the button first.
+    wait(9s)
+    check_in_sight(tab, clear)
   })
 }
 

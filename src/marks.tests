@@ -43,20 +43,6 @@ test "every staff shows a break, which takes no finger" with scenarios, test_tab
   })
 }
 
-test "Listen pauses at a break" with scenarios, test_tabs {
-  play(() => {
-    ann = enrolled("Ann")
-    set_melody(march(1), "C4 D4 / F4 G4")
-    tab = open_muted(ann, "/")
-    tab.click("Listen")
-    wait(200ms)
-    for name in ["C4", "D4", "D4", "F4", "G4"] {
-      expect lit_note(tab) == name
-      wait(450ms)
-    }
-  })
-}
-
 test "Remove last note takes a note, and the break after it" with scenarios, test_tabs {
   play(() => {
     tab = signed_in("teacher").open_tab("/plan/2027-03-02")

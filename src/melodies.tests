@@ -10,3 +10,6 @@ pub const fur_elise = "E5 D#5 E5 D#5 E5 B4 D5 C5 A4 / C4 E4 A4 B4 / E4 G#4 B4 C5
 
 // This has as many notes, breaks and given fingers as a melody can.
 pub const fullest_melody: Text = "F#4-1 / ".repeat(23) + "G4"
+
+// This has the longest staff, with the highest and lowest notes, and the longest bill.
+pub const longest_melody: Text = "F#3 / C6 / ".repeat(11) + "F#3 / C6"

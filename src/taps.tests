@@ -3,8 +3,9 @@ import test_tabs { BoundingBox, BrowserTab, css }
 import server/scenarios { wait }
 import ../share/music
 import ./account { signed_in }
+import ./boxes { between_bars, check_in_sight, is_inside, scroll_until, staff_frame }
 import ./main { play }
-import ./melodies { c_major_scale }
+import ./melodies { c_major_scale, longest_melody }
 import ./people { enrolled }
 import ./planning { march, set_melody }
 import ./screens { chips }
@@ -16,20 +17,6 @@ fn tap_at(tab: BrowserTab, box: BoundingBox) {
   tab.pointer_down()
   tab.pointer_up()
 }
-
-// Scrolls the page until the target's top is this far down the window, or as near as it goes.
-fn scroll_until(tab: BrowserTab, target: Str, top: F64) {
-  tab.scroll_by(css(".shell > header"), 0.0, tab.bounding_box(target).y - top)
-}
-
-fn is_inside(box: BoundingBox, frame: BoundingBox) -> Bool {
-  frame.x <= box.x
-    and box.x + box.width <= frame.x + frame.width
-    and frame.y <= box.y
-    and box.y + box.height <= frame.y + frame.height
-}
-
-fn staff_frame() -> Text { css(".scrolls:has(.staff)") }
 
 // ## The editor
 
@@ -138,23 +125,6 @@ fn open_chooser(notes: Str, is_try: Bool) -> BrowserTab {
   ann.open_tab(if is_try { "/days/2027-03-01?trying=true" } else { "/" })
 }
 
-// The part of the window that no bar covers.
-fn between_bars(tab: BrowserTab, width: Int, height: Int) -> BoundingBox {
-  (bar, links) = (tab.bounding_box(css(".shell > header")), tab.bounding_box(css("nav")))
-  top = bar.y + bar.height
-  bottom = if links.y > top { links.y } else { F64(height) }
-  BoundingBox { x: 0.0, y: top, width: F64(width), height: bottom - top }
-}
-
-fn check_in_sight(tab: BrowserTab, clear: BoundingBox) {
-  fingers = tab.bounding_boxes(css(".finger"))
-  note = tab.bounding_boxes(css(".note[aria-current] :is(ellipse, .note-name)"))
-  frame = tab.bounding_box(staff_frame())
-  expect fingers.size == 5 and fingers.all(box => is_inside(box, clear))
-  expect note.size == 2 and note.all(box => is_inside(box, clear) and is_inside(box, frame))
-  expect not tab.overflows_horizontally(css("html"))
-}
-
 const sizes = [(667, 375), (844, 390), (900, 600), (768, 650), (390, 844), (1280, 800)]
 
 test "after one scroll, a pupil sees each note and taps its finger without aiming afresh"
@@ -179,14 +149,11 @@ test "after one scroll, a pupil sees each note and taps its finger without aimin
   })
 }
 
-// The longest staff, with the highest and lowest notes, and the longest bill.
-const longest: Text = "F#3 / C6 / ".repeat(11) + "F#3 / C6"
-
 test "at any size and scroll position, no tap moves the hand" with scenarios, test_tabs {
   set_time_limit(2m)
   (width, is_try) = (each(320, 568, 667, 844, 1280), each(false, true))
   play(() => {
-    tab = open_chooser(longest, is_try)
+    tab = open_chooser(longest_melody, is_try)
 
     // With every finger chosen, rubbing out takes a try's costs off the page.
     for _ in 0..24 { tab.fire_event("Finger 1", "click") }
@@ -207,7 +174,7 @@ test "each note of the longest staff can be seen with the hand" with scenarios, 
   set_time_limit(2m)
   (width, height) = sizes[each(0..sizes.size)]
   play(() => {
-    tab = open_chooser(longest, false)
+    tab = open_chooser(longest_melody, false)
     tab.resize(width, height)
     clear = between_bars(tab, width, height)
     scroll_until(tab, staff_frame(), clear.y + 4.0)
@@ -222,25 +189,19 @@ test "each note of the longest staff can be seen with the hand" with scenarios, 
   })
 }
 
-test "Listen, typing and a try's costs each bring their note into sight" with scenarios, test_tabs {
+test "typing and a try's costs each bring their note into sight" with scenarios, test_tabs {
   play(() => {
-    tab = open_chooser(longest, true)
+    tab = open_chooser(longest_melody, true)
     for _ in 0..24 { tab.press("1") }
     (width, height) = each((667, 375), (844, 390))
     tab.resize(width, height)
     clear = between_bars(tab, width, height)
-    for way in 0..3 {
-      scroll_until(tab, css(".bill"), 100.0)
-      match way {
-        0 => tab.press("right")  // The last note is high, where the top bar could cover it.
-        1 => tab.click(css(".bill li:first-child button"))
-        else => {
-          tab.fire_event("Listen", "click")
-          wait(9s)
-        }
-      }
+    scroll_until(tab, css(".bill"), 100.0)
+    tab.press("right")  // The last note is high, where the top bar could cover it.
+    check_in_sight(tab, clear)
 
-      check_in_sight(tab, clear)
-    }
+    scroll_until(tab, css(".bill"), 100.0)
+    tab.click(css(".bill li:first-child button"))
+    check_in_sight(tab, clear)
   })
 }
