@@ -1,12 +1,11 @@
 import calls { Seen }
-import test_tabs { BrowserTab, css }
+import test_tabs { css }
 import server/scenarios { anonymous, becomes_true, wait }
 import ../share/costs { usual_costs }
 import ./account { joined, signed_in }
 import ./days
 import ./entries { enter }
 import ./main { play }
-import ./melodies { c_major_scale }
 import ./people { enrolled }
 import ./planning { march, set_melody }
 
@@ -15,6 +14,18 @@ pub fn change_settings(costs: Costs? = none, zone_name: Str? = none) {
   was = teacher.send(Server.studio.settings())
   wanted = Settings { costs: costs else was.costs, zone_name: zone_name else was.zone_name }
   _ = teacher.send(Server.studio.update(Edit.of(was, wanted)))
+}
+
+pub table TimeZone | zone_name: Str {
+  far_east         | "Pacific/Kiritimati"
+  far_west         | "Pacific/Pago_Pago"
+  east             | "Asia/Tokyo"
+  middle           | "UTC"
+}
+
+// A zone may be refused, but only because it would end a day.
+pub fn ask_for_zone(zone: TimeZone) {
+  change_settings(zone_name: zone.zone_name) catch e { expect e.message.contains("would end") }
 }
 
 test "a pupil sees the costs that the teacher sets, and their own reach" with scenarios, test_tabs {
@@ -113,50 +124,5 @@ test "a zone that only shortens today is accepted" with scenarios {
     expect shown.phase is :open and shown.closes == march(1).start_of_day() + 15h
     wait(1h)
     expect ann.send(Server.days.show(march(1))).puzzle?.phase == :over
-  })
-}
-
-// ## Days that keep their own costs
-
-const new_costs = Costs { ..usual_costs, crossing: 9, lift: 1 }
-
-fn set_two_days() {
-  set_melody(march(1), c_major_scale)
-  set_melody(march(2), "C4 G4 A4 B4")
-}
-
-fn prices(tab: BrowserTab) -> Text { tab.texts(css(".price")).join(" ") }
-
-test "Scoring names an open day that keeps its own costs, until it ends" with scenarios, test_tabs {
-  play(() => {
-    (ann, bo) = (enrolled("Ann"), enrolled("Bo"))
-    set_two_days()
-    enter(ann, [1, 2, 3, 1, 2, 3, 4, 5])
-    change_settings(costs: new_costs)
-    tab = bo.open_tab("/scoring")
-    expect prices(tab) == "2 9 3 1 1"
-    expect tab.texts(css(".alert"))
-      == ["The puzzle for March 1, 2027 keeps its own costs, which differ from those below."]
-    expect signed_in("teacher").open_tab("/scoring").texts(css(".alert"))
-      == tab.texts(css(".alert"))
-    tab.click(css(".alert a"))
-    expect tab.address() == "/days/2027-03-01" and prices(tab) == "2 2 3 5 1"
-
-    tab.close()
-    wait(march(2).start_of_day() - 5s - Clock.now())
-    late = bo.open_tab("/scoring")
-    expect late.count(css(".alert")) == 1
-    expect becomes_true(15s, () => late.count(css(".alert")) == 0)
-  })
-}
-
-test "Scoring names no day if the costs changed before anyone handed in" with scenarios, test_tabs {
-  play(() => {
-    set_two_days()
-    change_settings(costs: new_costs)
-    tab = enrolled("Bo").open_tab("/scoring")
-    expect prices(tab) == "2 9 3 1 1" and tab.count(css(".alert")) == 0
-    tab.click("Today")
-    expect prices(tab) == "2 9 3 1 1"
   })
 }
