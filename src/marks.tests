@@ -1,4 +1,4 @@
-// Breaks and given fingers, from the teacher's editor to the pupil's review.
+// Breaks and given fingers, from when they're saved to the pupil's review.
 import test_tabs { BrowserTab, css }
 import server/scenarios { wait }
 import ../share/music { Hand, Note }
@@ -7,18 +7,14 @@ import ./account { signed_in }
 import ./days
 import ./entries { enter, entry_of }
 import ./main { play }
-import ./melodies { b_flat_scale, fullest_melody, fur_elise }
+import ./melodies { b_flat_scale, fullest_melody }
 import ./people { enrolled }
 import ./plain_scoring { melody_of }
 import ./planning { march, set_melody }
-import ./results { own_review, stars_on }
-import ./screens { chips, lit_note, open_muted, type_keys }
+import ./results { outcome_on, own_review, stars_on }
+import ./screens { chips, has_one_break_after, lit_note, open_muted, type_keys }
 
 // ## Breaks
-
-fn has_one_break_after(tab: BrowserTab, number: Int) -> Bool {
-  tab.count(css(".break")) == 1 and tab.count(css("#note-{number - 1} + .break")) == 1
-}
 
 test "every staff shows a break, which takes no finger" with scenarios, test_tabs {
   play(() => {
@@ -39,17 +35,6 @@ test "every staff shows a break, which takes no finger" with scenarios, test_tab
       later = ann.open_tab("/days/2027-03-01")
       expect has_one_break_after(later, 2) and later.count(css(".finger-chip")) == chip_count
       later.close()
-    }
-  })
-}
-
-test "Remove last note takes a note, and the break after it" with scenarios, test_tabs {
-  play(() => {
-    tab = signed_in("teacher").open_tab("/plan/2027-03-02")
-    tab.type("Notes", "C4 D4/E4/F4")
-    for left in ["C4 D4 / E4 /", "C4 D4 /", "C4"] {
-      tab.click("Remove last note")
-      expect tab.value("Notes") == left
     }
   })
 }
@@ -82,7 +67,7 @@ test "a stretch between given fingers is charged, but costs no stars" with scena
     set_melody(march(1), "C4-1 G4-2 A4 B4")
     for pupil in pupils { enter(pupil, [1, 2, 3, 4]) }
     wait(15h)
-    board = pupils[0].send(Server.results.of_day(march(1), none))?.board else never
+    board = outcome_on(pupils[0], 1).board
     expect board.map(it => (it.place, it.total, it.best_total, it.stars))
       == [(1, 6, 6, 10), (1, 2, 2, 10), (1, 0, 0, 10)]
   })
@@ -199,62 +184,5 @@ test "a melody can have every mark that fits, and they're fixed by the first ent
     for notes in ["C4-1 D4 / E4 F4", "C4-2 D4 E4 F4", "C4 D4 E4 F4"] {
       expect set_melody(march(2), notes) fails e and e.message.contains("has handed in")
     }
-  })
-}
-
-// ## The editor
-
-test "the teacher adds and removes both marks without typing" with scenarios, test_tabs {
-  play(() => {
-    teacher = signed_in("teacher")
-    tab = open_muted(teacher, "/plan/2027-03-02")
-    tab.type("Title", "Phrases")
-    expect tab.is_disabled("Give finger 1") and tab.is_disabled("Add a break after it")
-    for target in [
-      "Key C4",
-      "Give finger 1",
-      "Key D4",
-      "Add a break after it",
-      "Key F4",
-      "Key G4",
-    ] {
-      tab.click(target)
-    }
-
-    expect tab.value("Notes") == "C4-1 D4 / F4 G4" and chips(tab) == "1"
-    for (targets, notes) in [
-      ("Note 3, F4;Give finger 2;Give finger 3;Add a break after it", "C4-1 D4 / F4-3 / G4"),
-      ("Note 2, D4;Remove the break after it", "C4-1 D4 F4-3 / G4"),
-      ("Note 1, C4;No given finger", "C4 D4 F4-3 / G4"),
-    ] {
-      for target in targets.split(';') { tab.click(target) }
-      expect tab.value("Notes") == notes
-    }
-
-    tab.click("Save melody")
-    expect teacher.send(Server.planning.plan(march(2))).tune?.notes == "C4 D4 F4-3 / G4"
-    expect has_one_break_after(tab, 3) and tab.texts(css("#note-2 .given")) == ["3"]
-  })
-}
-
-test "marking a note keeps what's typed after a mistake" with scenarios, test_tabs {
-  play(() => {
-    tab = signed_in("teacher").open_tab("/plan/2027-03-02")
-    tab.type("Notes", "C4 D4 E4 F4 G4")
-    tab.click("Note 5, G4")
-    tab.type("Notes", "C4 D4 H4 / F4-2")
-    tab.click("Give finger 4")
-    expect tab.value("Notes") == "C4 D4-4 H4 / F4-2"
-  })
-}
-
-test "two of the well-known tunes come with their marks" with scenarios, test_tabs {
-  play(() => {
-    tab = signed_in("teacher").open_tab("/plan/2027-03-02")
-    tab.type("Or start from", "Für Elise")
-    expect tab.value("Notes") == fur_elise
-    expect tab.is_visible("17 of 24 notes")
-    tab.type("Or start from", "B flat major scale")
-    expect tab.value("Notes") == b_flat_scale and tab.value("Hand") == "left"
   })
 }

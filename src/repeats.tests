@@ -9,7 +9,7 @@ import ./main { play }
 import ./melodies { c_major_scale }
 import ./people { enrolled }
 import ./planning { march, set_melody }
-import ./results { Outcome }
+import ./results { outcome_on }
 import ./standings
 import ./studio { change_settings }
 
@@ -21,30 +21,27 @@ fn repeat_the_scale() -> (TestClient, TestClient) {
   (ann, bo)
 }
 
-fn outcome(person: TestClient, day: Int, pupil_id: Text? = none) -> Outcome {
-  person.send(Server.results.of_day(march(day), pupil_id)) else panic("the day isn't marked")
-}
-
 test "a day's fingerings are hidden from everyone while its melody is open again" with scenarios {
   play(() => {
     ((ann, bo), teacher) = (repeat_the_scale(), signed_in("teacher"))
     ann_id = copy ann.send(Server.account.me()).id
     wait(24h)
-    for pupil in [copy ann, copy bo] { expect outcome(pupil, 1).review?.best.total == 2 }
+    for pupil in [copy ann, copy bo] { expect outcome_on(pupil, 1).review?.best.total == 2 }
 
     wait(24h)
     for person in [copy ann, copy bo, copy teacher] {
-      expect outcome(person, 1).review is none and outcome(person, 1, ann_id).review is none
+      expect outcome_on(person, 1).review is none and outcome_on(person, 1, ann_id).review is none
       expect person.send(Server.days.show(march(1))).entry is none
-      expect outcome(person, 1).board.map(it => (it.place, it.name, it.stars)) == [(1, "Ann", 10)]
+      expect outcome_on(person, 1).board.map(it => (it.place, it.name, it.stars))
+        == [(1, "Ann", 10)]
       expect person.send(Server.standings.list(:week)).map(it => (it.place, it.name, it.stars))
         == [(1, "Ann", 10)]
     }
 
     wait(24h)
-    expect outcome(teacher, 1).review?.played?.fingers == [1, 2, 3, 1, 2, 3, 4, 5]
+    expect outcome_on(teacher, 1).review?.played?.fingers == [1, 2, 3, 1, 2, 3, 4, 5]
     for day in [1, 3] {
-      for pupil in [copy ann, copy bo] { expect outcome(pupil, day).review?.best.total == 2 }
+      for pupil in [copy ann, copy bo] { expect outcome_on(pupil, day).review?.best.total == 2 }
     }
   })
 }
@@ -55,9 +52,9 @@ test "fingerings return at once if the open day's melody stops being alike" with
     set_melody(march(1), "C4 D4 E4 F4 G4")
     set_melody(march(2), "G4 A4 B4 C5 D5")
     wait(24h)
-    expect outcome(ann, 1).review is none
+    expect outcome_on(ann, 1).review is none
     set_melody(march(2), "G4 A4 B4 C5 E5")
-    expect outcome(ann, 1).review?.best.fingers == [1, 2, 3, 4, 5]
+    expect outcome_on(ann, 1).review?.best.fingers == [1, 2, 3, 4, 5]
   })
 }
 
@@ -73,13 +70,13 @@ test "of two alike days that are open together, the first is hidden from when it
     expect ann.send(Server.days.show(march(1))).entry?.fingers == [1, 2, 3, 5]
 
     wait(8h)
-    expect ann.send(Server.days.show(march(1))).entry is none and outcome(ann, 1).review is none
-    expect outcome(ann, 1).hidden_until == march(2).start_of_day() + 15h
+    expect ann.send(Server.days.show(march(1))).entry is none and outcome_on(ann, 1).review is none
+    expect outcome_on(ann, 1).hidden_until == march(2).start_of_day() + 15h
     expect ann.send(Server.days.show(march(2))).entry?.fingers == [1, 2, 4, 5]
 
     wait(15h)
     expect ann.send(Server.days.show(march(1))).entry?.fingers == [1, 2, 3, 5]
-    expect outcome(ann, 1).review?.played?.fingers == [1, 2, 3, 5]
+    expect outcome_on(ann, 1).review?.played?.fingers == [1, 2, 3, 5]
   })
 }
 
@@ -98,17 +95,17 @@ test "marks don't stop a repeat from hiding a day, and its given fingers are hid
     set_melody(march(2), second)
 
     wait(24h)
-    expect notes_on(teacher, 1) == first and outcome(teacher, 1).review is none
+    expect notes_on(teacher, 1) == first and outcome_on(teacher, 1).review is none
     for pupil in [copy ann, copy bo] {
       expect notes_on(pupil, 1) == "C4 D4 E4 / G4 A4 B4" and notes_on(pupil, 2) == second
       expect pupil.send(Server.days.show(march(1))).entry is none
-      expect outcome(pupil, 1).review is none and outcome(pupil, 1).board.size == 1
+      expect outcome_on(pupil, 1).review is none and outcome_on(pupil, 1).board.size == 1
     }
 
     set_melody(march(2), "C4 D4 E4 C5-2 D5 F5")
     expect ann.send(Server.days.show(march(1))).entry?.fingers == [1, 2, 3, 1, 2, 3]
     for pupil in [copy ann, copy bo] {
-      expect notes_on(pupil, 1) == first and outcome(pupil, 1).review is not none
+      expect notes_on(pupil, 1) == first and outcome_on(pupil, 1).review is not none
     }
   })
 }

@@ -157,13 +157,17 @@ test "asking for someone who didn't play gives the pupil's own review" with scen
   })
 }
 
+pub fn outcome_on(person: TestClient, day: Int, pupil_id: Text? = none) -> Outcome {
+  person.send(Server.results.of_day(march(day), pupil_id)) else panic("the day isn't marked")
+}
+
 // A day's review of the pupil's own fingering.
 pub fn own_review(pupil: TestClient, day: Int = 1) -> Review {
-  pupil.send(Server.results.of_day(march(day), none))?.review else panic("there's no review")
+  outcome_on(pupil, day).review else panic("there's no review")
 }
 
 pub fn stars_on(pupil: TestClient, day: Int = 1) -> List<Int> {
-  (pupil.send(Server.results.of_day(march(day), none)) else never).board.map(it => it.stars)
+  outcome_on(pupil, day).board.map(it => it.stars)
 }
 
 test "a finger change has its own day's price, and isn't listed at 0" with scenarios, test_tabs {

@@ -34,6 +34,10 @@ pub fn lit_note(tab: BrowserTab) -> Text {
   tab.texts(css(".note[aria-current] .note-name")).join(" ")
 }
 
+pub fn has_one_break_after(tab: BrowserTab, number: Int) -> Bool {
+  tab.count(css(".break")) == 1 and tab.count(css("#note-{number - 1} + .break")) == 1
+}
+
 pub fn status(tab: BrowserTab) -> Text { tab.texts(css(".toolbar [role=status]")).join("") }
 
 pub fn says_handed_in(tab: BrowserTab) -> Bool { status(tab).starts_with("Handed in.") }

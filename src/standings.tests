@@ -8,7 +8,7 @@ import ./main { play }
 import ./people { enrolled, measure }
 import ./planning { march, set_melody }
 import ./reset
-import ./results { play_first_day }
+import ./results { outcome_on, play_first_day }
 import ./state { Result }
 import ./studio { change_settings }
 
@@ -126,7 +126,7 @@ test "tied pupils are listed by name, whatever its case or accents" with scenari
     listed = if each(true, false) {
       teacher.send(Server.standings.list(:ever)).map(it => it.name)
     } else {
-      (teacher.send(Server.results.of_day(march(1), none)) else never).board.map(it => it.name)
+      outcome_on(teacher, 1).board.map(it => it.name)
     }
 
     expect listed == ["ann", "Bo", "Émile", "Zoe"]
