@@ -146,6 +146,22 @@ test "marking a note keeps what's typed after a mistake" with scenarios, test_ta
   })
 }
 
+test "the buttons go to the last note once one is played in, or the picked one has gone"
+    with scenarios, test_tabs {
+  play(() => {
+    tab = open_muted(signed_in("teacher"), "/plan/2027-03-01")
+    tab.type("Notes", "C4 D4 E4 F4")
+    for target in ["Note 2, D4", "Key G4", "Give finger 5"] { tab.click(target) }
+    expect tab.value("Notes") == "C4 D4 E4 F4 G4-5"
+    for target in ["Note 5, G4", "Remove last note", "Give finger 4"] { tab.click(target) }
+    expect tab.value("Notes") == "C4 D4 E4 F4-4"
+
+    tab.type("Notes", "C4 D4 H4 F4")
+    tab.click("Remove last note")
+    expect tab.value("Notes") == "C4 D4 H4" and tab.texts(css(".note-name")) == ["C4", "D4"]
+  })
+}
+
 test "two of the well-known tunes come with their marks" with scenarios, test_tabs {
   play(() => {
     tab = signed_in("teacher").open_tab("/plan/2027-03-02")

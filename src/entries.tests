@@ -7,9 +7,9 @@ import ../share/costs { usual_costs }
 import ../share/reach { HandSize }
 import ./account { joined, signed_in }
 import ./main { play }
-import ./people { enrolled, measure }
+import ./people { enrolled, id_of, measure }
 import ./planning { march, set_melody }
-import ./screens { choose, says_handed_in, status, type_keys }
+import ./screens { choose, open_muted, says_handed_in, status, type_keys }
 import ./studio { change_settings }
 import ./days
 
@@ -237,5 +237,56 @@ test "a pupil is stopped once if the costs change while they're choosing"
     expect tab.has_text(css("body"), "has changed since") and entry_of(ann) is none
     tab.click("Hand in")
     expect entry_of(ann) == [1, 2, 3, 5]
+  })
+}
+
+test "a new reach that the status line has told of doesn't stop the next press"
+    with scenarios, test_tabs {
+  play(() => {
+    ann = enrolled("Ann")
+    set_melody(march(1), "C4 D4 E4 F4")
+    enter(ann, [1, 2, 3, 4])
+    tab = open_muted(ann, "/")
+    measure(ann, HandSize.large.reach)
+    told = "Your reach has been measured again. Hand in to be scored with the new one."
+    expect becomes_true(5s, () => status(tab) == told)
+    wait(1s)  // The page ignores a click on a button that has only just moved.
+    choose(tab, [2])
+    expect status(tab) == "Your changes aren't handed in yet."
+    tab.click("Hand in")
+    expect says_handed_in(tab) and entry_of(ann) == [2, 2, 3, 4]
+  })
+}
+
+test "a pupil with no entry is stopped once if their reach changes" with scenarios, test_tabs {
+  play(() => {
+    ann = enrolled("Ann")
+    set_melody(march(1))
+    tab = open_muted(ann, "/")
+    choose(tab, [1, 2, 3, 5])
+    measure(ann, HandSize.large.reach)
+    wait(5s)
+    tab.click("Hand in")
+    expect tab.has_text(css("body"), "has changed since") and entry_of(ann) is none
+    tab.click("Hand in")
+    expect entry_of(ann) == [1, 2, 3, 5]
+  })
+}
+
+test "a pupil who is made a teacher keeps their entry, but can't change it or try the day"
+    with scenarios, test_tabs {
+  play(() => {
+    (ann, teacher) = (enrolled("Ann"), signed_in("teacher"))
+    set_melody(march(1), "C4 D4 E4 F4")
+    enter(ann, [1, 2, 3, 4])
+    second = entry_call(ann, [2, 3, 4, 5])
+    teacher.send(Server.people.set_role(id_of(teacher, "Ann"), :teacher))
+    expect signed_in("Ann").send(second) fails e and e.message == "Teachers don't hand in entries."
+
+    wait(24h)
+    tab = signed_in("Ann").open_tab("/days/2027-03-01")
+    expect tab.texts(css("tbody :is(.place, .name, .stars)")) == ["1", "Ann", "10"]
+    expect tab.texts(css(".finger-chip.played")) == ["1", "2", "3", "4"]
+    expect not tab.is_visible("Try another fingering")
   })
 }

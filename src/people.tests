@@ -29,7 +29,7 @@ pub fn measure(pupil: TestClient, reach: Reach) {
 
 pub fn id_of(staff: TestClient, name: Str) -> Text {
   everyone = staff.send(Server.people.list())
-  copy (everyone.first_where(it => it.email == "{name.lower_ascii()}@example.com")
+  copy (everyone.first_where(it => it.email.equals_no_case_ascii("{name}@example.com"))
     else panic("not listed")).id
 }
 

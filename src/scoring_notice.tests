@@ -54,6 +54,19 @@ test "Scoring names no day if the costs changed before anyone handed in" with sc
   })
 }
 
+test "the notice goes, with no reload, when the costs are set back" with scenarios, test_tabs {
+  play(() => {
+    set_melody(march(1), "C4 D4 E4 F4")
+    enter(enrolled("Ann"), [1, 2, 3, 4])
+    change_settings(costs: Costs { ..usual_costs, lift: 1 })
+    tab = enrolled("Bo").open_tab("/scoring")
+    expect prices(tab) == "2 2 3 1 1" and tab.texts(css(".alert a")) == ["March 1, 2027"]
+    change_settings(costs: usual_costs)
+    expect becomes_true(5s, () => prices(tab) == "2 2 3 5 1")
+    expect tab.count(css(".alert")) == 0
+  })
+}
+
 test "with two days open, Scoring names both, and only one has today's costs"
     with scenarios, test_tabs {
   play(() => {

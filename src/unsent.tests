@@ -1,13 +1,34 @@
 // When the fingers that a pupil hasn't handed in are kept, and when they're dropped.
 import test_tabs { BrowserTab, css }
-import server/scenarios { TestClient, wait }
+import server/scenarios { TestClient, becomes_true, wait }
 import ../share/reach { Finger }
 import ./entries { enter, entry_of }
 import ./main { play }
 import ./people { enrolled }
 import ./planning { march, set_melody }
-import ./screens { chips, choose, open_muted, says_handed_in, status }
+import ./screens { chips, choose, lit_note, open_muted, says_handed_in, status }
 import ./studio { change_settings }
+
+test "fingers are kept through a new title, but not through a reload or new notes"
+    with scenarios, test_tabs {
+  play(() => {
+    set_melody(march(1), "C4 D4 E4 F4")
+    tab = open_muted(enrolled("Ann"), "/")
+    choose(tab, [1, 2])
+    set_melody(march(1), "C4 D4 E4 F4", title: "Steps")
+    expect becomes_true(5s, () => tab.texts(css("h1")) == ["Steps"])
+    expect chips(tab) == "12__" and lit_note(tab) == "E4"
+
+    tab.reload()
+    expect chips(tab) == "____" and lit_note(tab) == "C4"
+
+    tab.click("Mute")
+    choose(tab, [1, 2])
+    set_melody(march(1), "C4-1 D4 E4 F4", title: "Steps")
+    expect becomes_true(5s, () => chips(tab) == "1___")
+    expect lit_note(tab) == "D4" and status(tab) == "3 notes to go."
+  })
+}
 
 // Bo's entry fixes the first day's deadline, so a move to the east opens the second beside it.
 fn open_two_days() {
