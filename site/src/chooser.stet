@@ -5,9 +5,10 @@ import ../../share/music { Melody }
 import ../../share/reach { Finger }
 import ../../src/days { OwnEntry }
 import ./finger_picker { FingerPicker }
-import ./keyboard { Keyboard }
+import ./keyboard { MelodyKeyboard }
 import ./layout { PageProp }
-import ./piano { Listen, place_in }
+import ./note_cursor { cursor_in }
+import ./piano { Listen }
 import ./staff { FingerChip, SlidingStaff, Staff }
 import ./wording
 
@@ -38,49 +39,42 @@ fn free_before(melody: Melody, at: Int) -> Int? {
   Int(try melody.notes[..at].find_last_where(note => note.given is none))
 }
 
-fn first_free(melody: Melody) -> Int {
-  free_from(melody, 0) else panic("a melody leaves a finger to choose")
-}
-
 // `on.set` hears a note's position and its new finger, which is none if it was rubbed out. The keys
 // also work from the children, which go below.
 pub view Chooser(
   melody: Melody,
   fingers: List<Finger?>,
-  place: place_in,
+  cursor: cursor_in,
   on.set: (Int, Finger?),
   toolbar: view(),
   children: view(),
 ) {
   var listener = shortcuts.Listener()
-  live at = place.picked else first_free(melody)
-  live shown = place.sounding else @at
-  live ends = keyboard.ends_around(melody.notes)
 
   // Only Listen and typing scroll the page. A tap mustn't, or the next one would miss.
   task show_sounding_note {
-    restart on place.sounding
+    restart on cursor.sounding
 
-    if place.sounding is some(position) { Window.scroll_into_view("note-{position}") }
+    if cursor.sounding is some(position) { Window.scroll_into_view("note-{position}") }
   }
 
   fn run(shortcut: Shortcut) {
-    place.stop()
+    cursor.stop()
     match shortcut {
       :choose(finger) => {
-        position = free_from(melody, @at) else return
+        position = free_from(melody, cursor.chosen) else return
         on.set((position, some(finger)))
         piano.sound(melody.notes[position])
-        place.pick(free_from(melody, position + 1) else position)
+        cursor.pick(free_from(melody, position + 1) else position)
       }
-      :back => place.pick(max(@at - 1, 0))
-      :forward => place.pick(min(@at + 1, melody.notes.size - 1))
+      :back => cursor.pick(max(cursor.chosen - 1, 0))
+      :forward => cursor.pick(min(cursor.chosen + 1, melody.notes.size - 1))
       :clear => {
-        if fingers[@at] is none or melody.notes[@at].given is not none {
-          place.pick(free_before(melody, @at) else return)
+        if fingers[cursor.chosen] is none or melody.notes[cursor.chosen].given is not none {
+          cursor.pick(free_before(melody, cursor.chosen) else return)
         }
 
-        on.set((@at, none))
+        on.set((cursor.chosen, none))
       }
     }
   }
@@ -90,20 +84,19 @@ pub view Chooser(
     tabindex="-1"
     on.keydown={
       run(@listener.press(event, commands) else return)
-      Window.scroll_into_view("note-{@at}")
+      Window.scroll_into_view("note-{cursor.chosen}")
     }
   >
     <div class="card stack chooser">
-      <SlidingStaff notes={melody.notes} shown={@shown}>
+      <SlidingStaff notes={melody.notes} shown={cursor.shown}>
         <Staff
           hand={melody.hand}
           notes={melody.notes}
-          selected={@shown}
+          cursor={cursor}
           class="one-line-if-small"
           tabindex="-1"
           autofocus
           style.--below="34px"
-          on.select={place.pick(value)}
         >
           view below(position) {
             <FingerChip
@@ -115,17 +108,17 @@ pub view Chooser(
       </SlidingStaff>
       <div class="instrument">
         <figure>
-          <Keyboard
-            low={@ends.0}
-            high={@ends.1}
-            marks={keyboard.marks_for(melody.notes, @shown, fingers)}
-          />
-          <figcaption>{wording.move_to(melody.notes, @shown)}</figcaption>
+          <MelodyKeyboard notes={melody.notes} at={cursor.shown} fingers={fingers}/>
+          <figcaption>{wording.move_to(melody.notes, cursor.shown)}</figcaption>
         </figure>
-        <FingerPicker hand={melody.hand} chosen={fingers[@shown]} on.pick={run(:choose(value))}/>
+        <FingerPicker
+          hand={melody.hand}
+          chosen={fingers[cursor.shown]}
+          on.pick={run(:choose(value))}
+        />
       </div>
       <div class="row toolbar">
-        <Listen place={place}/>
+        <Listen cursor={cursor}/>
         <button class="ghost" on.click={run(:clear)}><Icon name={icons.eraser}/>"Rub out"</button>
         toolbar()
       </div>

@@ -52,6 +52,13 @@ pub view Keyboard(low: Int, high: Int, marks: [Mark], on.press: Note, ...div) {
   </div>
 }
 
+// The keys around a melody, marked as `marks_for` says.
+pub view MelodyKeyboard(notes: [Note], at: Int, fingers: [Finger?] = []) {
+  live ends = ends_around(notes)
+
+  <Keyboard low={@ends.0} high={@ends.1} marks={marks_for(notes, at, fingers)}/>
+}
+
 // Shades each key of a melody, and picks out the note at `at` and the one before it. `fingers` has
 // what to write on those two, by position.
 pub fn marks_for(notes: [Note], at: Int, fingers: [Finger?] = []) -> List<Mark> {
@@ -66,7 +73,7 @@ pub fn marks_for(notes: [Note], at: Int, fingers: [Finger?] = []) -> List<Mark> 
 }
 
 // The ends of a keyboard that has all of these notes, and a little room on each side.
-pub fn ends_around(notes: [Note]) -> (Int, Int) {
+fn ends_around(notes: [Note]) -> (Int, Int) {
   degrees = notes.map(note => note.degree())
   (low, high) = (degrees.min() else panic("no notes"), degrees.max() else panic("no notes"))
   room = max(1, (12 - (high - low)) / 2)

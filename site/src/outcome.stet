@@ -6,6 +6,7 @@ import extra/data_table
 import ../../share/music { Melody }
 import ../../src/account { Me }
 import ../../src/results { Outcome, Placing, Review }
+import ./note_cursor { cursor_in }
 import ./piano { Listen }
 import ./review { ReviewView }
 import ./scores { Placed, StarRow, Stars }
@@ -48,19 +49,14 @@ pub view OutcomeView(me: Me, date: Date, melody: Melody, outcome: Outcome) {
 }
 
 view MelodyAlone(melody: Melody, until: Moment) {
-  live place = piano.place_in(melody.notes)
+  live cursor = cursor_in(melody.notes, :nowhere)
 
   <p class="alert">
     "This day's fingerings are hidden, because a puzzle that's open now has the same moves. They return when it ends, on {locale.date_time(until)}, unless another like it is open then."
   </p>
   <div class="card stack">
-    <Staff
-      hand={melody.hand}
-      notes={melody.notes}
-      selected={@place.sounding else @place.picked}
-      on.select={@place.pick(value)}
-    />
-    <div class="row toolbar"><Listen place={@place}/></div>
+    <Staff hand={melody.hand} notes={melody.notes} cursor={@cursor}/>
+    <div class="row toolbar"><Listen cursor={@cursor}/></div>
   </div>
 }
 

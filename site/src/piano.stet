@@ -1,7 +1,8 @@
-// The sound of a note, and playing a melody through.
+// The sound of a note, and the buttons that play a melody through and mute it.
 import browser
 import icons { Icon }
 import ../../share/music { Note }
+import ./note_cursor { cursor_in }
 
 pub var is_muted = false
 
@@ -25,57 +26,14 @@ pub fn sound(note: Note) {
   tone.stop(now + 1.2)
 }
 
-const beat = 450ms
-
-// A screen's place in a melody. The note that was picked is kept apart from the one that's
-// sounding, so that Listen can't change it. Act on `picked`, and draw `sounding` if there is one.
-pub helper place_in(notes: List<Note>) {
-  var choice: Int? = none
-  var position: Int? = none
-  pub live picked = @choice
-  pub live sounding: Int? = if @position is some(at) and at < notes.size { at } else { none }
-  pub live can_listen = not notes.is_empty()
-
-  action play() {
-    skip if running
-
-    for at, note in copy notes {
-      @position = at
-      sound(note)
-      await sleep(beat)
-      if note.has_break_after { await sleep(beat) }
-    }
-
-    @position = none
-  }
-
-  task stop_for_other_notes {
-    restart on notes
-
-    stop()
-  }
-
-  pub fn listen() { play() }
-
-  pub fn stop() {
-    play.stop()
-    @position = none
-  }
-
-  pub fn pick(at: Int?) {
-    stop()
-    @choice = at
-  }
-}
-
-pub view Listen(place: place_in) {
-  live is_playing = place.sounding is not none
+pub view Listen(cursor: cursor_in) {
+  live is_playing = cursor.sounding is not none
 
   <div class="row">
     <button
       type="button"
-      disabled={not place.can_listen}
-      on.click={if @is_playing { place.stop() } else { place.listen() }}
+      disabled={not cursor.can_listen}
+      on.click={if @is_playing { cursor.stop() } else { cursor.listen() }}
     >
       if @is_playing {
         <Icon name={icons.square}/>"Stop"

@@ -12,6 +12,7 @@ import ../../share/reach { Finger }
 import ../../src/planning { Tune }
 import ./keyboard { Keyboard, Mark }
 import ./layout { BackLink, Field, PageProp, Shell }
+import ./note_cursor { cursor_in }
 import ./piano { Listen }
 import ./songbook
 import ./staff { SlidingStaff, Staff }
@@ -90,18 +91,16 @@ view NotesField(hand: Hand, edit text: Draft<Text>) {
   var uses_flats = false
   live reading = read_so_far(hand, @text.text())
   live notes = @reading.notes
-  live place = piano.place_in(@notes)
-  live at = min(@place.picked else @notes.size, @notes.size - 1)
-  live shown = @place.sounding else @at
+  live cursor = cursor_in(@notes, :last)
 
   fn add(pressed: Note) {
     note = if @uses_flats { pressed.with_flat() } else { pressed }
     @text.set("{@text.text().trim()} {music.write_notes([note])}".trim())
-    @place.pick(none)
+    @cursor.pick(none)
   }
 
   fn remove_last() {
-    @place.stop()
+    @cursor.stop()
     var words = music.split_notes(@text.text())
     while words.last() == music.break_sign { _ = words.pop() }
     _ = words.pop()
@@ -109,34 +108,27 @@ view NotesField(hand: Hand, edit text: Draft<Text>) {
   }
 
   fn replace_note(note: Note) {
-    @place.stop()
+    @cursor.stop()
     var changed = copy @notes
-    changed[@at] = note
+    changed[@cursor.chosen] = note
     @text.set("{music.write_notes(changed)} {@reading.unread}".trim())
   }
 
-  <SlidingStaff notes={@notes} shown={@shown}>
-    <Staff
-      hand={hand}
-      notes={@notes}
-      selected={@shown}
-      class="one-line"
-      style.--below="34px"
-      on.select={@place.pick(value)}
-    />
+  <SlidingStaff notes={@notes} shown={@cursor.shown}>
+    <Staff hand={hand} notes={@notes} cursor={@cursor} class="one-line" style.--below="34px"/>
   </SlidingStaff>
-  <MarkPicker at={@at} note={@notes.get(@at)} on.mark={replace_note(value)}/>
+  <MarkPicker at={@cursor.chosen} note={@notes.get(@cursor.chosen)} on.mark={replace_note(value)}/>
   <div class="scrolls">
     <Keyboard
       low={hand.lowest.degree()}
       high={hand.highest.degree()}
-      marks={keyboard.marks_for(@notes, @shown)}
+      marks={keyboard.marks_for(@notes, @cursor.shown)}
       style.min-width="38rem"
       on.press={add(value)}
     />
   </div>
   <div class="row">
-    <Listen place={@place}/>
+    <Listen cursor={@cursor}/>
     <button type="button" on.click={remove_last()}>
       <Icon name={icons.delete}/>"Remove last note"
     </button>

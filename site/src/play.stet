@@ -6,7 +6,7 @@ import ../../share/reach { Finger, Reach }
 import ../../src/days { OwnEntry, Shown }
 import ../../src/entries { Terms }
 import ./chooser { Chooser }
-import ./piano
+import ./note_cursor { cursor_in }
 import ./price_list { PriceList, ReachList }
 
 data Unsent { melody: Melody, fingers: List<Finger?> }
@@ -21,7 +21,7 @@ fn fingers_to_show(date: Date, melody: Melody, entry: OwnEntry?) -> List<Finger?
 }
 
 pub view Play(date: Date, is_today: Bool, puzzle: Shown, reach: Reach, entry: OwnEntry?) {
-  live place = piano.place_in(puzzle.melody.notes)
+  live cursor = cursor_in(puzzle.melody.notes, :first_free)
   live fingers = fingers_to_show(date, puzzle.melody, entry)
 
   fn set_finger(position: Int, finger: Finger?) {
@@ -33,7 +33,7 @@ pub view Play(date: Date, is_today: Bool, puzzle: Shown, reach: Reach, entry: Ow
   <Chooser
     melody={puzzle.melody}
     fingers={@fingers}
-    place={@place}
+    cursor={@cursor}
     on.set={set_finger(value.0, value.1)}
   >
     view toolbar() {

@@ -4,7 +4,8 @@ import time { Date }
 import ../../src/days { Shown }
 import ../../src/entries
 import ../../src/people { Person }
-import ./keyboard { Keyboard }
+import ./keyboard { MelodyKeyboard }
+import ./note_cursor { cursor_in }
 import ./piano { Listen }
 import ./price_list { PriceList }
 import ./staff { Staff }
@@ -12,21 +13,14 @@ import ./staff { Staff }
 pub view Preview(date: Date, puzzle: Shown) {
   live handed_in = Server.entries.handed_in(date)
   live notes = puzzle.melody.notes
-  live place = piano.place_in(@notes)
-  live selected = @place.sounding else @place.picked else 0
-  live ends = keyboard.ends_around(@notes)
+  live cursor = cursor_in(@notes, :at(0))
 
   <div class="stack">
     <div class="card stack">
-      <Staff
-        hand={puzzle.melody.hand}
-        notes={@notes}
-        selected={@selected}
-        on.select={@place.pick(value)}
-      />
-      <Keyboard low={@ends.0} high={@ends.1} marks={keyboard.marks_for(@notes, @selected)}/>
+      <Staff hand={puzzle.melody.hand} notes={@notes} cursor={@cursor}/>
+      <MelodyKeyboard notes={@notes} at={@cursor.shown}/>
       <div class="row toolbar">
-        <Listen place={@place}/>
+        <Listen cursor={@cursor}/>
         if @handed_in is some(ids) {
           if ids.is_empty() {
             <a class="button end" href="/plan/{date}">"Change the melody"</a>

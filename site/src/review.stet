@@ -3,7 +3,8 @@ import widgets/tabs
 import ../../share/costs { Charge, Scored }
 import ../../share/music { Melody }
 import ../../src/results { Review }
-import ./keyboard { Keyboard }
+import ./keyboard { MelodyKeyboard }
+import ./note_cursor { cursor_in }
 import ./piano { Listen }
 import ./staff { FingerChip, Staff }
 import ./wording
@@ -13,22 +14,19 @@ type Version = played | easiest
 // `whose` is "Your" or a possessive, such as "Ann's".
 pub view ReviewView(melody: Melody, review: Review, whose: Str) {
   var version = if review.played is none { Version.easiest } else { Version.played }
-  live place = piano.place_in(melody.notes)
   live first_charged: Int = review.played?.charges.first()?.at else 0
-  live selected = @place.sounding else @place.picked else @first_charged
-  live shown = if @version is :played and review.played is some(played) {
+  live cursor = cursor_in(melody.notes, :at(@first_charged))
+  live on_keys = if @version is :played and review.played is some(played) {
     played
   } else {
     review.best
   }
 
-  live marks =
-    keyboard.marks_for(melody.notes, @selected, @shown.fingers.map(finger => some(finger)))
-  live ends = keyboard.ends_around(melody.notes)
+  live fingers = @on_keys.fingers.map(finger => some(finger))
 
   fn show(which: Version, at: Int) {
     @version = which
-    @place.pick(at)
+    @cursor.pick(at)
     Window.scroll_into_view("review-keys")
   }
 
@@ -41,9 +39,8 @@ pub view ReviewView(melody: Melody, review: Review, whose: Str) {
     <Staff
       hand={melody.hand}
       notes={melody.notes}
-      selected={@selected}
+      cursor={@cursor}
       style.--below={if review.played is none { "34px" } else { "90px" }}
-      on.select={@place.pick(value)}
     >
       view below(at) {
         <Comparison review={review} at={at} is_given={melody.notes[at].given is not none}/>
@@ -51,12 +48,12 @@ pub view ReviewView(melody: Melody, review: Review, whose: Str) {
     </Staff>
     <tabs.Panel id="versions">
       <figure id="review-keys">
-        <Keyboard low={@ends.0} high={@ends.1} marks={@marks}/>
-        <figcaption>{wording.move_to(melody.notes, @selected)}</figcaption>
+        <MelodyKeyboard notes={melody.notes} at={@cursor.shown} fingers={@fingers}/>
+        <figcaption>{wording.move_to(melody.notes, @cursor.shown)}</figcaption>
       </figure>
     </tabs.Panel>
     <div class="row toolbar">
-      <Listen place={@place}/>
+      <Listen cursor={@cursor}/>
       <tabs.Tabs
         id="versions"
         class="end"

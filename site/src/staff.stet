@@ -2,13 +2,13 @@
 import browser
 import ../../share/music { Accidental, Hand, Note }
 import ../../share/reach { Finger }
+import ./note_cursor { cursor_in }
 
 // `below` draws what goes under the note at a position, which by default is its given finger.
 pub view Staff(
   hand: Hand,
   notes: [Note],
-  selected: Int? = none,
-  on.select: Int,
+  cursor: cursor_in,
   below: view(Int) = view(at) {
     if notes.get(at)?.given is some(finger) { <FingerChip finger={finger} is_given={true}/> }
   },
@@ -22,8 +22,8 @@ pub view Staff(
         class="plain note"
         aria-label="Note {at + 1}, {note.name()}"
         aria-describedby="below-{at}"
-        aria-current={if selected == at { "true" }}
-        on.click={on.select(at)}
+        aria-current={if cursor.shown == at { "true" }}
+        on.click={cursor.pick(at)}
       >
         <NoteGlyph height={height_on_staff(hand, note)} sign={sign_before(notes, at)}/>
         <span class="note-name">{note.name()}</span>

@@ -6,21 +6,26 @@ import ../../src/days { OwnEntry }
 import ../../src/tries { Try }
 import ./chooser { Chooser }
 import ./layout { BackLink }
-import ./piano
+import ./note_cursor { cursor_in }
 import ./review { Bill }
 import ./wording
 
 // `entry` is the pupil's own, and `reviewed` is whose review they came from.
 pub view TryView(date: Date, melody: Melody, entry: OwnEntry?, reviewed: Str) {
   var fingers = chooser.starting_fingers(melody, entry)
-  live place = piano.place_in(melody.notes)
+  live cursor = cursor_in(melody.notes, :first_free)
   live chosen = @fingers.filter_map(finger => finger)
   live missing = @fingers.size - @chosen.size
 
   <div class="stack">
     <BackLink href="/days/{date}?pupil={reviewed}" label="Back to the review"/>
     <p class="alert">"This is just a try. It earns no stars, isn't saved, and only you see it."</p>
-    <Chooser melody={melody} fingers={@fingers} place={@place} on.set={@fingers[value.0] = value.1}>
+    <Chooser
+      melody={melody}
+      fingers={@fingers}
+      cursor={@cursor}
+      on.set={@fingers[value.0] = value.1}
+    >
       view toolbar() {
         <p class="end" role="status">
           if @missing > 0 {
@@ -37,7 +42,7 @@ pub view TryView(date: Date, melody: Melody, entry: OwnEntry?, reviewed: Str) {
             melody={melody}
             fingers={@chosen}
             on.show={
-              @place.pick(value)
+              @cursor.pick(value)
               Window.scroll_into_view("note-{value}")
             }
           />
