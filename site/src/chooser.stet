@@ -3,7 +3,6 @@ import icons { Icon }
 import widgets/shortcuts { Command }
 import ../../share/music { Melody }
 import ../../share/reach { Finger }
-import ../../src/days { OwnEntry }
 import ./finger_picker { FingerPicker }
 import ./keyboard { MelodyKeyboard }
 import ./layout { PageProp }
@@ -24,11 +23,6 @@ const commands: List<Command<Shortcut>> = [
   Command { id: :forward, label: "Next note", keys: "right" },
   Command { id: :clear, label: "Rub out", keys: "backspace" },
 ]
-
-pub fn starting_fingers(melody: Melody, entry: OwnEntry?) -> List<Finger?> {
-  if entry is some(saved) { return saved.fingers.map(finger => some(finger)) }
-  melody.notes.map(note => note.given)
-}
 
 // These find the nearest note whose finger is the pupil's to choose.
 fn free_from(melody: Melody, at: Int) -> Int? {

@@ -6,6 +6,7 @@ import ../../share/reach { Finger, Reach }
 import ../../src/days { OwnEntry, Shown }
 import ../../src/entries { Terms }
 import ./chooser { Chooser }
+import ./fingering
 import ./note_cursor { cursor_in }
 import ./price_list { PriceList, ReachList }
 
@@ -17,7 +18,7 @@ var unsent = Map<Date, Unsent>()
 
 fn fingers_to_show(date: Date, melody: Melody, entry: OwnEntry?) -> List<Finger?> {
   if @unsent.get(date) is some(work) and work.melody == melody { return work.fingers }
-  chooser.starting_fingers(melody, entry)
+  fingering.starting_from(melody, entry)
 }
 
 pub view Play(date: Date, is_today: Bool, puzzle: Shown, reach: Reach, entry: OwnEntry?) {
@@ -52,14 +53,13 @@ pub view Play(date: Date, is_today: Bool, puzzle: Shown, reach: Reach, entry: Ow
 }
 
 view HandIn(date: Date, puzzle: Shown, reach: Reach, entry: OwnEntry?, fingers: List<Finger?>) {
-  live chosen = fingers.filter_map(finger => finger)
-  live missing = fingers.size - @chosen.size
+  live completed = fingering.completed(fingers)
 
   // While an entry is on its way, `entry` is the one that it replaces.
-  live is_saved = entry == OwnEntry { fingers: @chosen, reach } and not hand_in.running
+  live is_saved = entry is some(saved) and saved.fingers == @completed and saved.reach == reach and not hand_in.running
   live unchanged = Unsent {
     melody: puzzle.melody,
-    fingers: chooser.starting_fingers(puzzle.melody, entry),
+    fingers: fingering.starting_from(puzzle.melody, entry),
   }
 
   live decision = calls.deciding_on(Terms {
@@ -72,8 +72,9 @@ view HandIn(date: Date, puzzle: Shown, reach: Reach, entry: OwnEntry?, fingers: 
   action hand_in() {
     skip if running
 
+    chosen = @completed else return
     sent = copy fingers
-    await Server.entries.hand_in(date, @decision.seen, @chosen)
+    await Server.entries.hand_in(date, @decision.seen, chosen)
 
     // They may have changed a finger while it was on its way.
     if @unsent.get(date)?.fingers == sent { _ = @unsent.swap_remove(date) }
@@ -90,9 +91,9 @@ view HandIn(date: Date, puzzle: Shown, reach: Reach, entry: OwnEntry?, fingers: 
     <p role="status" class.success={@is_saved}>
       if @is_saved {
         "Handed in. You can change it until the day ends."
-      } else if @missing > 0 {
-        "{@missing.with_noun("note", "notes")} to go."
-      } else if entry is some(earlier) and earlier.fingers == @chosen and earlier.reach != reach {
+      } else if @completed is none {
+        {fingering.notes_to_go(fingers)}
+      } else if entry is some(earlier) and earlier.fingers == @completed and earlier.reach != reach {
         "Your reach has been measured again. Hand in to be scored with the new one."
       } else if entry is not none {
         "Your changes aren't handed in yet."
@@ -100,7 +101,7 @@ view HandIn(date: Date, puzzle: Shown, reach: Reach, entry: OwnEntry?, fingers: 
         "Ready to hand in."
       }
     </p>
-    <button class="primary" disabled={@missing > 0 or @is_saved} on.click={hand_in()}>
+    <button class="primary" disabled={@completed is none or @is_saved} on.click={hand_in()}>
       "Hand in"
     </button>
   </div>

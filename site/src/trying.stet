@@ -5,6 +5,7 @@ import ../../share/reach { Finger }
 import ../../src/days { OwnEntry }
 import ../../src/tries { Try }
 import ./chooser { Chooser }
+import ./fingering
 import ./layout { BackLink }
 import ./note_cursor { cursor_in }
 import ./review { Bill }
@@ -12,10 +13,9 @@ import ./wording
 
 // `entry` is the pupil's own, and `reviewed` is whose review they came from.
 pub view TryView(date: Date, melody: Melody, entry: OwnEntry?, reviewed: Str) {
-  var fingers = chooser.starting_fingers(melody, entry)
+  var fingers = fingering.starting_from(melody, entry)
   live cursor = cursor_in(melody.notes, :first_free)
-  live chosen = @fingers.filter_map(finger => finger)
-  live missing = @fingers.size - @chosen.size
+  live completed = fingering.completed(@fingers)
 
   <div class="stack">
     <BackLink href="/days/{date}?pupil={reviewed}" label="Back to the review"/>
@@ -28,19 +28,19 @@ pub view TryView(date: Date, melody: Melody, entry: OwnEntry?, reviewed: Str) {
     >
       view toolbar() {
         <p class="end" role="status">
-          if @missing > 0 {
-            "{@missing.with_noun("note", "notes")} to go."
+          if @completed is none {
+            {fingering.notes_to_go(@fingers)}
           } else {
             "Change any finger, and the costs follow."
           }
         </p>
       }
       <div class="stack try-costs" aria-live="polite">
-        if @missing == 0 {
+        if @completed is some(chosen) {
           <TryCosts
             date={date}
             melody={melody}
-            fingers={@chosen}
+            fingers={chosen}
             on.show={
               @cursor.pick(value)
               Window.scroll_into_view("note-{value}")
