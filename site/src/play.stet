@@ -1,7 +1,6 @@
 // Where a pupil chooses a finger for each note, and hands the result in.
 import calls
 import time { Date }
-import ../../share/music { Melody }
 import ../../share/reach { Finger, Reach }
 import ../../src/days { OwnEntry, Shown }
 import ../../src/entries { Terms }
@@ -9,59 +8,48 @@ import ./chooser { Chooser }
 import ./fingering
 import ./note_cursor { cursor_in }
 import ./price_list { PriceList, ReachList }
-
-data Unsent { melody: Melody, fingers: List<Finger?> }
-
-// This is outside the view, so that a look at another screen doesn't lose it. It goes by day,
-// since two can be open after a change of time zone.
-var unsent = Map<Date, Unsent>()
-
-fn fingers_to_show(date: Date, melody: Melody, entry: OwnEntry?) -> List<Finger?> {
-  if @unsent.get(date) is some(work) and work.melody == melody { return work.fingers }
-  fingering.starting_from(melody, entry)
-}
+import ./unsent { unsent_for }
 
 pub view Play(date: Date, is_today: Bool, puzzle: Shown, reach: Reach, entry: OwnEntry?) {
   live cursor = cursor_in(puzzle.melody.notes, :first_free)
-  live fingers = fingers_to_show(date, puzzle.melody, entry)
-
-  fn set_finger(position: Int, finger: Finger?) {
-    var changed = copy @fingers
-    changed[position] = finger
-    @unsent[date] = Unsent { melody: puzzle.melody, fingers: changed }
-  }
+  live work = unsent_for(date, puzzle.melody, entry)
+  live is_remeasured = entry is some(saved) and saved.reach != reach
 
   <Chooser
     melody={puzzle.melody}
-    fingers={@fingers}
+    fingers={@work.fingers}
     cursor={@cursor}
-    on.set={set_finger(value.0, value.1)}
+    on.set={@work.set_finger(value.0, value.1)}
   >
     view toolbar() {
-      // A change to the terms stops the next press, unless the status line has already told of it.
-      <HandIn
-        date={date}
-        puzzle={puzzle}
-        reach={reach}
-        entry={entry}
-        fingers={@fingers}
-        key={entry is some(saved) and saved.reach != reach}
-      />
+      // HandIn stops the first press after the terms change, in case the pupil hasn't noticed. But
+      // if their entry has an old reach, its status line has told them. A view starts over when its
+      // key changes, so this gives them a new HandIn, which has seen no change and stops nothing.
+      <HandIn puzzle={puzzle} reach={reach} entry={entry} work={@work} key={@is_remeasured}/>
     }
     <Hints date={date} is_today={is_today} puzzle={puzzle} reach={reach}/>
   </Chooser>
 }
 
-view HandIn(date: Date, puzzle: Shown, reach: Reach, entry: OwnEntry?, fingers: List<Finger?>) {
-  live completed = fingering.completed(fingers)
+type Progress = unfinished | ready | handed_in | changed | remeasured
 
-  // While an entry is on its way, `entry` is the one that it replaces.
-  live is_saved = entry is some(saved) and saved.fingers == @completed and saved.reach == reach and not hand_in.running
-  live unchanged = Unsent {
-    melody: puzzle.melody,
-    fingers: fingering.starting_from(puzzle.melody, entry),
-  }
+fn progress_of(
+  fingers: [Finger?],
+  entry: OwnEntry?,
+  reach: Reach,
+  is_on_its_way: Bool,
+) -> Progress {
+  chosen = fingering.completed(fingers) else return :unfinished
+  saved = entry else return :ready
+  if saved.fingers != chosen { return :changed }
+  if saved.reach != reach { return :remeasured }
 
+  // The entry that's on its way will replace the one that these match.
+  if is_on_its_way { :changed } else { :handed_in }
+}
+
+view HandIn(puzzle: Shown, reach: Reach, entry: OwnEntry?, work: unsent_for) {
+  live progress = progress_of(work.fingers, entry, reach, work.is_on_its_way)
   live decision = calls.deciding_on(Terms {
     melody: puzzle.melody,
     costs: puzzle.costs,
@@ -69,39 +57,21 @@ view HandIn(date: Date, puzzle: Shown, reach: Reach, entry: OwnEntry?, fingers: 
     earlier: entry?.fingers,
   })
 
-  action hand_in() {
-    skip if running
-
-    chosen = @completed else return
-    sent = copy fingers
-    await Server.entries.hand_in(date, @decision.seen, chosen)
-
-    // They may have changed a finger while it was on its way.
-    if @unsent.get(date)?.fingers == sent { _ = @unsent.swap_remove(date) }
-  }
-
-  // Fingers that match the entry aren't changes. If they were kept, they'd hide a newer one.
-  task forget_what_matches {
-    run while @unsent.get(date) == @unchanged and not hand_in.running
-
-    _ = @unsent.swap_remove(date)
-  }
-
   <div class="row end">
-    <p role="status" class.success={@is_saved}>
-      if @is_saved {
-        "Handed in. You can change it until the day ends."
-      } else if @completed is none {
-        {fingering.notes_to_go(fingers)}
-      } else if entry is some(earlier) and earlier.fingers == @completed and earlier.reach != reach {
-        "Your reach has been measured again. Hand in to be scored with the new one."
-      } else if entry is not none {
-        "Your changes aren't handed in yet."
-      } else {
-        "Ready to hand in."
+    <p role="status" class.success={@progress is :handed_in}>
+      match @progress {
+        :unfinished => "{fingering.notes_to_go(work.fingers)}"
+        :ready => "Ready to hand in."
+        :handed_in => "Handed in. You can change it until the day ends."
+        :changed => "Your changes aren't handed in yet."
+        :remeasured => "Your reach has been measured again. Hand in to be scored with the new one."
       }
     </p>
-    <button class="primary" disabled={@completed is none or @is_saved} on.click={hand_in()}>
+    <button
+      class="primary"
+      disabled={@progress is :unfinished | :handed_in}
+      on.click={work.hand_in(@decision.seen)}
+    >
       "Hand in"
     </button>
   </div>
