@@ -39,8 +39,6 @@ html:has(.play) { scroll-padding-block: 3.5rem }  /* for the bars, which would c
 .register li { align-items: center }
 .with-aside .pairs { grid-template-columns: repeat(auto-fit, minmax(min(17rem, 100%), 1fr)) }
 .scrolls { overflow-x: auto }
-.page-prop { position: absolute; margin: 0; width: 1px; height: 100dvh; visibility: hidden }
-html:has(.page-prop) { overflow-y: scroll }  /* A scroll bar that came and went would move the keys too. */
 .eyebrow { font-size: 0.8rem; font-weight: 600; letter-spacing: 0.06em; text-transform: uppercase; color: var(--primary-text) }
 .back-link { display: inline-flex; align-items: center; gap: 0.25rem; justify-self: start; text-decoration: none }
 

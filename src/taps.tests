@@ -8,7 +8,7 @@ import ./main { play }
 import ./melodies { c_major_scale, longest_melody }
 import ./people { enrolled }
 import ./planning { march, set_melody }
-import ./screens { chips }
+import ./screens { chips, type_keys }
 
 // Taps a spot of the window, whatever is there by now. It's low in the box, below any black key.
 fn tap_at(tab: BrowserTab, box: BoundingBox) {
@@ -170,6 +170,18 @@ test "at any size and scroll position, no tap moves the hand" with scenarios, te
   })
 }
 
+test "the hand stays put when a try's costs go at a typed key" with scenarios, test_tabs {
+  play(() => {
+    tab = open_chooser(c_major_scale, true)
+    type_keys(tab, "1 ".repeat(8))
+    scroll_until(tab, staff_frame(), 60.0)
+    before = tab.bounding_boxes(css(".finger"))
+    expect tab.count(css(".bill")) == 1
+    tab.press("backspace")
+    expect tab.count(css(".bill")) == 0 and tab.bounding_boxes(css(".finger")) == before
+  })
+}
+
 test "each note of the longest staff can be seen with the hand" with scenarios, test_tabs {
   set_time_limit(2m)
   (width, height) = sizes[each(0..sizes.size)]
@@ -192,7 +204,7 @@ test "each note of the longest staff can be seen with the hand" with scenarios, 
 test "typing and a try's costs each bring their note into sight" with scenarios, test_tabs {
   play(() => {
     tab = open_chooser(longest_melody, true)
-    for _ in 0..24 { tab.press("1") }
+    type_keys(tab, "1 ".repeat(24))
     (width, height) = each((667, 375), (844, 390))
     tab.resize(width, height)
     clear = between_bars(tab, width, height)

@@ -1,14 +1,15 @@
-// The staff, keyboard and hand on which a pupil chooses a finger for each note.
+// The staff, keyboard and hand on which a pupil chooses a finger for each note. steady.css lays
+// them out in a small window.
 import icons { Icon }
 import widgets/shortcuts { Command }
 import ../../share/music { Melody }
 import ../../share/reach { Finger }
 import ./finger_picker { FingerPicker }
 import ./keyboard { MelodyKeyboard }
-import ./layout { PageProp }
 import ./note_cursor { cursor_in }
 import ./piano { Listen }
-import ./staff { FingerChip, SlidingStaff, Staff }
+import ./staff { FingerChip }
+import ./steady { ScrollSpacer, SlidingStaff }
 import ./wording
 
 type Shortcut = choose(Finger) | back | forward | clear
@@ -82,23 +83,20 @@ pub view Chooser(
     }
   >
     <div class="card stack chooser">
-      <SlidingStaff notes={melody.notes} shown={cursor.shown}>
-        <Staff
-          hand={melody.hand}
-          notes={melody.notes}
-          cursor={cursor}
-          class="one-line-if-small"
-          tabindex="-1"
-          autofocus
-          style.--below="34px"
-        >
-          view below(position) {
-            <FingerChip
-              finger={fingers.get(position) else none}
-              is_given={melody.notes.get(position)?.given is not none}
-            />
-          }
-        </Staff>
+      <SlidingStaff
+        hand={melody.hand}
+        notes={melody.notes}
+        cursor={cursor}
+        may_wrap={true}
+        tabindex="-1"
+        autofocus
+      >
+        view below(position) {
+          <FingerChip
+            finger={fingers.get(position) else none}
+            is_given={melody.notes.get(position)?.given is not none}
+          />
+        }
       </SlidingStaff>
       <div class="instrument">
         <figure>
@@ -118,6 +116,6 @@ pub view Chooser(
       </div>
     </div>
     children()
-    <PageProp/>
+    <ScrollSpacer/>
   </div>
 }

@@ -1,4 +1,4 @@
-/* The left hand is the right one drawn from right to left. */
+/* The left hand is the right one drawn from right to left. steady.css shortens it in a small window. */
 .hand {
   --skin: color-mix(in srgb, var(--primary-text) 17%, var(--card));
   --tilt: -24deg;
@@ -45,12 +45,4 @@
   border-radius: 0 0 2.2rem 2.2rem;
   background: var(--skin);
   font-size: 0.8rem;
-}
-
-@media (width < 40rem), (width < 58rem) and (height < 44rem), (height < 30rem) {
-  .hand { grid-template-rows: 5rem 2.2rem }
-  .finger-1 { height: 5.2rem }
-  .finger-2, .finger-4 { height: 4.3rem }
-  .finger-3 { height: 5rem }
-  .finger-5 { height: 3.3rem }
 }

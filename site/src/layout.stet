@@ -1,6 +1,5 @@
 // What the screens share.
 import avatar { Avatar }
-import browser
 import icons { Icon }
 import router
 import widgets/dialog
@@ -62,19 +61,6 @@ view NavLink(section: Str, children: view()) {
   <a href={href} aria-current={if @is_current { "page" }}>
     children()
   </a>
-}
-
-// If a tap makes the page shorter while it's scrolled to its end, everything slides down. So this
-// keeps the page long enough to reach the foot of the window, as that was at the last tap.
-pub view PageProp() {
-  var scrolled = 0.0
-
-  fn watch() {
-    document.on_click(_ => @scrolled = window.scroll_y, capture: true)
-    window.on_resize(_ => @scrolled = 0.0)
-  }
-
-  <div class="page-prop" style.top="{@scrolled}px" on.mount={watch()}></div>
 }
 
 pub view BackLink(href: Href, label: Str) {

@@ -11,11 +11,11 @@ import ../../share/music { Hand, max_notes, Note }
 import ../../share/reach { Finger }
 import ../../src/planning { Tune }
 import ./keyboard { Keyboard, Mark }
-import ./layout { BackLink, Field, PageProp, Shell }
+import ./layout { BackLink, Field, Shell }
 import ./note_cursor { cursor_in }
 import ./piano { Listen }
 import ./songbook
-import ./staff { SlidingStaff, Staff }
+import ./steady { ScrollSpacer, SlidingStaff }
 
 view PlanScreen(date: Date) at "/plan/{date}" in Shell {
   live plan = await Server.planning.plan(date)
@@ -30,7 +30,7 @@ view PlanScreen(date: Date) at "/plan/{date}" in Shell {
       <TuneForm date={date} saved={@plan.tune}/>
     }
   </main>
-  <PageProp/>
+  <ScrollSpacer/>
 }
 
 view TuneForm(date: Date, saved: Tune?) {
@@ -114,9 +114,7 @@ view NotesField(hand: Hand, edit text: Draft<Text>) {
     @text.set("{music.write_notes(changed)} {@reading.unread}".trim())
   }
 
-  <SlidingStaff notes={@notes} shown={@cursor.shown}>
-    <Staff hand={hand} notes={@notes} cursor={@cursor} class="one-line" style.--below="34px"/>
-  </SlidingStaff>
+  <SlidingStaff hand={hand} notes={@notes} cursor={@cursor}/>
   <MarkPicker at={@cursor.chosen} note={@notes.get(@cursor.chosen)} on.mark={replace_note(value)}/>
   <div class="scrolls">
     <Keyboard

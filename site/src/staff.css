@@ -75,12 +75,3 @@ text { font-size: 17px; text-anchor: end }
 .finger-chip.awkward { background: var(--primary); color: var(--primary-foreground) }
 .finger-chip.easiest:not(.given) { border: 2px solid var(--easiest); background: var(--card); color: var(--easiest) }
 .note[aria-current] .finger-chip:not(.chosen, .given) { border-color: var(--primary-text) }
-
-/* This one's height mustn't depend on its notes, so it always has room for a scroll bar. */
-.staff.one-line { grid-template-columns: none; grid-auto-flow: column; min-width: min-content }
-.scrolls:has(> .one-line) { overflow-x: scroll; scrollbar-width: thin; scrollbar-color: var(--muted-foreground) transparent }
-
-/* In a small window, this keeps the staff, the keyboard and the hand on one screen. */
-@media (width < 40rem), (height <= 50rem), (width < 58rem) and (height < 60rem) {
-  .staff.one-line-if-small { grid-template-columns: none; grid-auto-flow: column; min-width: min-content }
-}

@@ -1,5 +1,4 @@
-// A melody on a staff. Each note is a button, and they wrap unless a class keeps them on one line.
-import browser
+// A melody on a staff. Each note is a button, and they wrap unless it's a SlidingStaff.
 import ../../share/music { Accidental, Hand, Note }
 import ../../share/reach { Finger }
 import ./note_cursor { cursor_in }
@@ -9,9 +8,7 @@ pub view Staff(
   hand: Hand,
   notes: [Note],
   cursor: cursor_in,
-  below: view(Int) = view(at) {
-    if notes.get(at)?.given is some(finger) { <FingerChip finger={finger} is_given={true}/> }
-  },
+  below: view(Int) = view(at) { <GivenFinger notes={notes} at={at}/> },
   ...div,
 ) {
   <div class="staff {hand.name}" role="group" aria-label="Melody" ...>
@@ -34,28 +31,8 @@ pub view Staff(
   </div>
 }
 
-// Goes around a staff that may be on one line, and slides it to the note at `shown`.
-pub view SlidingStaff(notes: List<Note>, shown: Int, children: view()) {
-  var window_width = 0  // It changes when a phone is turned.
-
-  task follow {
-    restart on notes, shown, @window_width
-
-    await next_draw()
-    slide_to(shown)
-  }
-
-  <div class="scrolls" on.mount={window.on_resize(_ => @window_width = Window.size().0)}>
-    children()
-  </div>
-}
-
-// The page is put back before it's drawn, since to scroll it would move what's being tapped.
-fn slide_to(at: Int) {
-  note = document.get_element_by_id("note-{at}") else return
-  (left, top) = (window.scroll_x, window.scroll_y)
-  note.scroll_into_view(block: :nearest, inline: :nearest)
-  window.scroll_to(left, top)
+pub view GivenFinger(notes: [Note], at: Int) {
+  if notes.get(at)?.given is some(finger) { <FingerChip finger={finger} is_given={true}/> }
 }
 
 // A finger's number, to go under a note.
