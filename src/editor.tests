@@ -102,7 +102,7 @@ test "Remove last note takes a note, and the break after it" with scenarios, tes
   })
 }
 
-test "the teacher adds and removes both marks without typing" with scenarios, test_tabs {
+test "the teacher adds and removes both annotations without typing" with scenarios, test_tabs {
   play(() => {
     teacher = signed_in("teacher")
     tab = open_muted(teacher, "/plan/2027-03-02")
@@ -135,7 +135,7 @@ test "the teacher adds and removes both marks without typing" with scenarios, te
   })
 }
 
-test "marking a note keeps what's typed after a mistake" with scenarios, test_tabs {
+test "annotating a note keeps what's typed after a mistake" with scenarios, test_tabs {
   play(() => {
     tab = signed_in("teacher").open_tab("/plan/2027-03-02")
     tab.type("Notes", "C4 D4 E4 F4 G4")
@@ -162,7 +162,7 @@ test "the buttons go to the last note once one is played in, or the picked one h
   })
 }
 
-test "two of the well-known tunes come with their marks" with scenarios, test_tabs {
+test "two of the well-known tunes come with their annotations" with scenarios, test_tabs {
   play(() => {
     tab = signed_in("teacher").open_tab("/plan/2027-03-02")
     tab.type("Or start from", "Für Elise")

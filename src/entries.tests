@@ -158,8 +158,8 @@ test "a pupil chooses fingers on the hand, hands in, and changes their mind"
     choose(tab, [1, 2, 4])
     expect status(tab) == "1 note to go." and tab.is_disabled("Hand in")
     choose(tab, [5])
-    expect tab.texts(css("[aria-label='Key G4'].previous .key-mark")) == ["4"]
-    expect tab.texts(css("[aria-label='Key C5'].current .key-mark")) == ["5"]
+    expect tab.texts(css("[aria-label='Key G4'].previous .key-label")) == ["4"]
+    expect tab.texts(css("[aria-label='Key C5'].current .key-label")) == ["5"]
     tab.click("Hand in")
     expect says_handed_in(tab) and entry_of(ann) == [1, 2, 4, 5]
 

@@ -98,7 +98,7 @@ test "a try keeps its place through Listen" with scenarios, test_tabs {
   })
 }
 
-test "after Listen, the editor marks the last note or the one that was picked"
+test "after Listen, the editor annotates the last note or the one that was picked"
     with scenarios, test_tabs {
   play(() => {
     tab = open_muted(signed_in("teacher"), "/plan/2027-03-01")
@@ -159,8 +159,8 @@ test "Listen brings its note into sight" with scenarios, test_tabs {
 
 // ## Every screen
 
-// The controls are those that choose a note, a finger or a mark, or rub out. Each is a label, a key
-// or a selector.
+// The controls are those that choose a note, a finger or a break, or rub out. Each is a label, a
+// key or a selector.
 table Screen | address: Str                   | controls: Str {
   puzzle     | "/days/2027-03-03"             | "Finger 1;2;Rub out;backspace;left;right;#note-2;#note-5"
   a_try      | "/days/2027-03-01?trying=true" | "Finger 1;2;Rub out;left;#note-3;.bill li:first-child button"
@@ -225,10 +225,11 @@ fn check_against_silence(screen: Screen, steps: [Step]) {
   }
 }
 
-// These give fingers and marks. A day's results need Chromium, which is too slow to draw steps for.
-type MarkingScreen = Screen where it is :puzzle | :a_try | :editor
+// These give fingers and breaks. A day's results need Chromium, which is too slow to draw steps
+// for.
+type EditingScreen = Screen where it is :puzzle | :a_try | :editor
 
-test "listening makes no difference to what any step does" (screen: MarkingScreen, steps: [Step; 5])
+test "listening makes no difference to what any step does" (screen: EditingScreen, steps: [Step; 5])
     with scenarios, test_tabs {
   set_time_limit(2m)
   play(() => check_against_silence(screen, steps))

@@ -27,7 +27,7 @@ fn rename_by_form(office: BrowserTab, name: Str, new_name: Str) {
   office.click("Save name")
 }
 
-fn marked_names(office: BrowserTab) -> List<Text> {
+fn flagged_names(office: BrowserTab) -> List<Text> {
   office.visit("/pupils")
   office.texts(css("tr:has(.shared-name) .name")).sorted()
 }
@@ -42,9 +42,9 @@ test "a corrected name is on past boards, and ties are listed by it" with scenar
     wait(24h)
     office = signed_in("teacher").open_tab("/standings")
     expect office.texts(css("tbody .stars")) == ["10", "10"]
-    expect marked_names(office) == ["Emma", "émma"]
+    expect flagged_names(office) == ["Emma", "émma"]
     rename_by_form(office, "Emma", "Zoe B")
-    expect marked_names(office).is_empty()
+    expect flagged_names(office).is_empty()
     for address in ["/days/2027-03-01", "/standings"] {
       office.visit(address)
       expect office.texts(css("tbody :is(.place, .name, .stars)"))
@@ -114,7 +114,7 @@ test "if two teachers change a name at once, one of them is refused" with scenar
   })
 }
 
-test "the teacher's list marks just the people whose names read alike" with scenarios, test_tabs {
+test "the teacher's list flags just the people whose names read alike" with scenarios, test_tabs {
   play(() => {
     teacher = signed_in("teacher")
     alike: List<UserName> = [
@@ -131,7 +131,7 @@ test "the teacher's list marks just the people whose names read alike" with scen
       teacher.send(Server.people.invite(name, "p{i}@example.com", :pupil))
     }
 
-    expect marked_names(teacher.open_tab("/")) == [
+    expect flagged_names(teacher.open_tab("/")) == [
       "TEACHER",
       "Teacher",
       "Zoe B",

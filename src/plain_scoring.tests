@@ -92,22 +92,22 @@ pub fn plain_least(given: Exercise) -> Int {
   least
 }
 
-// Keeps as many of the generated marks as a melody may have, or else none. They come so thickly
-// that they'd leave few moves to check.
-pub fn with_marks(notes: [Note], is_marked_up: Bool) -> List<Note> {
+// Keeps as many of the generated annotations as a melody may have, or else none. They come so
+// thickly that they'd leave few moves to check.
+pub fn with_annotations(notes: [Note], is_annotated: Bool) -> List<Note> {
   left_to_choose = notes.find_where(note => note.given is none) else 0
   List.filled_by(notes.size, at => Note {
     ..notes[at],
-    has_break_after: notes[at].has_break_after and is_marked_up and at < notes.size - 1,
-    given: if is_marked_up and at != left_to_choose { notes[at].given } else { none },
+    has_break_after: notes[at].has_break_after and is_annotated and at < notes.size - 1,
+    given: if is_annotated and at != left_to_choose { notes[at].given } else { none },
   })
 }
 
 // Moves each note to an octave where that hand can play it, however it's spelled.
-pub fn melody_of(hand: Hand, notes: [Note], is_marked_up: Bool = false) -> Melody {
+pub fn melody_of(hand: Hand, notes: [Note], is_annotated: Bool = false) -> Melody {
   Melody {
     hand,
-    notes: with_marks(notes, is_marked_up).map(note => {
+    notes: with_annotations(notes, is_annotated).map(note => {
       is_high = note.octave % 2 == 1
       match hand {
         :right => Note { ..note, octave: if is_high { 5 } else { 4 } }
@@ -124,9 +124,9 @@ test "each listed cost has the name, the note and the price that the plain versi
   playing: Playing,
   costs: Costs,
   reach: Reach,
-  is_marked_up: Bool,
+  is_annotated: Bool,
 ) {
-  given = Exercise { melody: melody_of(hand, playing.map(it => it.0), is_marked_up), costs, reach }
+  given = Exercise { melody: melody_of(hand, playing.map(it => it.0), is_annotated), costs, reach }
   fingers = playing.map(it => it.1)
   expect given.score(fingers).charges == plain_bill(given, fingers)
 }

@@ -30,8 +30,8 @@ type Step =
   | hand_in(Pupil, [Finger; 4])
   | measure(Pupil, HandSize)
   | reprice([Price; 5])
-  | set_melody(Hand, [Note; 4], is_marked_up: Bool)
-  | repeat_melody(u8, marks_from: [Note; 4]?)
+  | set_melody(Hand, [Note; 4], is_annotated: Bool)
+  | repeat_melody(u8, annotations_from: [Note; 4]?)
   | rename(Pupil, Pupil)
   | try_again(Pupil, u8, [Finger; 4])
   | crash
@@ -51,7 +51,7 @@ type Steps = List<Step> where it.size <= 6
 data Day {
   hand: Hand,
   notes: [Note; 4],
-  is_marked_up: Bool,
+  is_annotated: Bool,
   morning: [Finger; 4]?,
   steps: Steps,
   evening: [[Finger; 4]?; 4],
@@ -137,8 +137,8 @@ fn take_step(edit plain: Plain, step: Step) {
       change_settings(costs: plain.studio_costs)
       if not is_played { plain.day_costs = plain.studio_costs }
     }
-    :set_melody(hand, notes, is_marked_up) => {
-      melody = melody_of(hand, notes, is_marked_up)
+    :set_melody(hand, notes, is_annotated) => {
+      melody = melody_of(hand, notes, is_annotated)
       typed = music.write_notes(melody.notes)
       if is_played {
         expect set_melody(plain.today, typed, hand: hand) fails e and e.kind is :forbidden
@@ -147,17 +147,17 @@ fn take_step(edit plain: Plain, step: Step) {
         (plain.melody, plain.day_costs) = (melody, plain.studio_costs)
       }
     }
-    :repeat_melody(which, marks_from) => {
+    :repeat_melody(which, annotations_from) => {
       if plain.finished.is_empty() { return }
       Melody { hand, notes } = copy plain.finished[which % plain.finished.size].1
       var again = [notes[0], notes[1], notes[2], notes[3]]
-      if marks_from is some(others) {
+      if annotations_from is some(others) {
         for at, other in others {
           (again[at].given, again[at].has_break_after) = (other.given, other.has_break_after)
         }
       }
 
-      take_step(edit plain, :set_melody(hand, again, is_marked_up: true))
+      take_step(edit plain, :set_melody(hand, again, is_annotated: true))
     }
     :rename(pupil, namesake) => {
       // The new name sorts beside the namesake's, but is never the same as anyone's.
@@ -262,7 +262,7 @@ fn check_earlier_days(plain: Plain) {
 
 fn play_day(edit plain: Plain, day: Day) {
   date = plain.today
-  take_step(edit plain, :set_melody(day.hand, day.notes, day.is_marked_up))
+  take_step(edit plain, :set_melody(day.hand, day.notes, day.is_annotated))
   if day.morning is some(fingers) { take_step(edit plain, :hand_in(:ann, fingers)) }
   for step in day.steps { take_step(edit plain, step) }
   for at, pupil in Pupil.all {

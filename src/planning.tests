@@ -105,11 +105,11 @@ fn variations(melody: Melody) -> List<Text> {
 test "the teacher is warned of just those melodies that are scored like another day's" (
   hand: Hand,
   notes: [Note; 4],
-  is_marked_up: Bool,
+  is_annotated: Bool,
 ) with scenarios {
   set_time_limit(2m)
   play(() => {
-    (teacher, earlier) = (signed_in("teacher"), melody_of(hand, notes, is_marked_up))
+    (teacher, earlier) = (signed_in("teacher"), melody_of(hand, notes, is_annotated))
     set_melody(march(1), music.write_notes(earlier.notes), hand: hand)
     for typed in variations(earlier) {
       for other_hand in Hand.all {

@@ -84,7 +84,7 @@ fn notes_on(person: TestClient, day: Int) -> Text {
   music.write_notes(person.send(Server.days.show(march(day))).puzzle?.melody.notes else never)
 }
 
-test "marks don't stop a repeat from hiding a day, and its given fingers are hidden too"
+test "annotations don't stop a repeat from hiding a day, and its given fingers are hidden too"
     with scenarios {
   play(() => {
     (ann, bo, teacher) = (enrolled("Ann"), enrolled("Bo"), signed_in("teacher"))
@@ -141,7 +141,7 @@ test "a hidden day shows its melody and board, and says when its fingerings retu
     expect tab.has_text(css(".alert"), "They return when it ends, on Mar 4, 2027, 12:00")
     expect tab.texts(css(".note-name")) == ["C4", "D4", "E4", "F4", "G4", "A4", "B4", "C5"]
     expect tab.texts(css("tbody :is(.place, .name, .stars)")) == ["1", "Ann", "10"]
-    expect tab.count(css(".finger-chip, .key-mark, .bill, tbody a")) == 0
+    expect tab.count(css(".finger-chip, .key-label, .bill, tbody a")) == 0
     expect not tab.received_text().contains(`"fingers":[`)
   })
 }

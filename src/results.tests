@@ -251,15 +251,17 @@ test "a pupil's awkward moves are listed, and add up to their total" with scenar
     expect tab.texts(css(".easiest .cost")) == ["2", "2"]
     expect tab.texts(css(".stats dd")) == ["18", "2", "Reach: 5th", "+16", "Place 1 of 1", "1", ""]
 
-    expect tab.texts(css("[aria-label='Key F♯4'] .key-mark")) == ["1"]
+    expect tab.texts(css("[aria-label='Key F♯4'] .key-label")) == ["1"]
     tab.click("Easiest")
-    expect tab.texts(css("[aria-label='Key F♯4'] .key-mark")) == ["3"]
+    expect tab.texts(css("[aria-label='Key F♯4'] .key-label")) == ["3"]
 
     // Pressing a cost shows that move on the keyboard, in the fingering that it belongs to.
     tab.click(css(".played li:last-child button"))
-    expect tab.texts(css(".key-mark")) == ["2", "2"] and tab.is_visible("G4 to A4, up 2 half steps")
+    expect tab.texts(css(".key-label")) == ["2", "2"]
+      and tab.is_visible("G4 to A4, up 2 half steps")
     tab.click(css(".easiest li button"))
-    expect tab.texts(css(".key-mark")) == ["3", "1"] and tab.is_visible("F♯4 to G4, up 1 half step")
+    expect tab.texts(css(".key-label")) == ["3", "1"]
+      and tab.is_visible("F♯4 to G4, up 1 half step")
   })
 }
 

@@ -47,7 +47,7 @@ fn Shape.matches(self, other: Shape) -> Bool {
 
 // A break matches any step, so two melodies that are each like a third may not be alike.
 pub fn are_alike(one: Melody, other: Melody) -> Bool {
-  // No mark can pass the same keys off as another melody.
+  // No break or given finger can pass the same keys off as another melody.
   claim if have_same_keys(one, other) { result }
 
   size = one.notes.size

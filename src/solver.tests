@@ -2,7 +2,7 @@ import ../share/costs { Costs }
 import ../share/music { Hand, Melody, Note }
 import ../share/reach { Reach }
 import ./melodies { arpeggio }
-import ./plain_scoring { melody_of, with_given_fingers, with_marks }
+import ./plain_scoring { melody_of, with_given_fingers, with_annotations }
 import ./scoring { exercise }
 
 fn least_cost(given: Exercise) -> Int { given.score(cheapest(given)).total }
@@ -47,12 +47,17 @@ test "it costs no more than trying every fingering does" (
   drawn: [Note; 5],
   costs: Costs,
   reach: Reach,
-  is_marked_up: Bool,
+  is_annotated: Bool,
 ) {
   octave = if hand is :right { 4 } else { 2 }
   notes = drawn.map(note => Note { ..note, octave: octave + note.octave % 2 })
   if not notes.all(note => hand.can_play(note)) { return }
-  given = Exercise { melody: Melody { hand, notes: with_marks(notes, is_marked_up) }, costs, reach }
+  given = Exercise {
+    melody: Melody { hand, notes: with_annotations(notes, is_annotated) },
+    costs,
+    reach,
+  }
+
   expect least_cost(given) == least_cost_by_trying_all(given)
   expect with_given_fingers(given.melody, cheapest(given)) == cheapest(given)
 }

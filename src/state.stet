@@ -139,11 +139,11 @@ pub State is saved_state.Stored {
     )
     proved require kept_every_entry
 
-    kept_marks = tx.keeps_rule(
+    kept_bills = tx.keeps_rule(
       "a result is its entry's bill for that day, beside the cheapest for the same reach",
       rules.results_match_entries(before, after),
     )
-    proved require kept_marks
+    proved require kept_bills
 
     kept_names = tx.keeps_rule(
       "only a teacher can change a name, or set someone else's",

@@ -39,7 +39,7 @@
 
 .key-name { font-size: 0.7rem; color: #4d433e }
 
-.key-mark {
+.key-label {
   display: grid;
   flex: none;
   place-items: center;
@@ -53,7 +53,7 @@
   font-weight: 700;
 }
 
-.current .key-mark { border-color: #fff; background: #7d1b33; color: #fff }
+.current .key-label { border-color: #fff; background: #7d1b33; color: #fff }
 
 @media (width < 40rem) {
   .keyboard { height: 7.5rem }

@@ -1,18 +1,18 @@
-// A stretch of piano keyboard. Its keys sound when they're pressed, and some can be marked.
+// A stretch of piano keyboard. Its keys sound when they're pressed, and some can be shaded.
 import ../../share/music { Letter, Note, Octave }
 import ../../share/reach { Finger }
 import ./piano
 
 pub type Emphasis = used | previous | current
 
-// `label` is drawn on the key. If a key has several marks, the last one wins.
-pub data Mark { pitch: Int, emphasis: Emphasis, label: Text = "" }
+// `label` is drawn on the key. If a key has several shades, the last one wins.
+pub data Shade { pitch: Int, emphasis: Emphasis, label: Text = "" }
 
 // `place` counts white keys from the left edge to the key's middle.
 data Key { note: Note, place: F64 }
 
 // `low` and `high` are the degrees of the white keys at each end.
-pub view Keyboard(low: Int, high: Int, marks: [Mark], on.press: Note, ...div) {
+pub view Keyboard(low: Int, high: Int, shades: [Shade], on.press: Note, ...div) {
   live white_width = 100.0 / F64(high - low + 1)
 
   <div
@@ -23,16 +23,16 @@ pub view Keyboard(low: Int, high: Int, marks: [Mark], on.press: Note, ...div) {
     ...
   >
     for Key { note, place } in keys_between(low, high) key note.pitch() {
-      mark = marks.last_where(it => it.pitch == note.pitch())
+      shade = shades.last_where(it => it.pitch == note.pitch())
       width = if note.is_black() { @white_width * 0.62 } else { @white_width }
       <button
         type="button"
         tabindex="-1"
         class="plain key"
         class.black={note.is_black()}
-        class.used={mark?.emphasis == :used}
-        class.previous={mark?.emphasis == :previous}
-        class.current={mark?.emphasis == :current}
+        class.used={shade?.emphasis == :used}
+        class.previous={shade?.emphasis == :previous}
+        class.current={shade?.emphasis == :current}
         aria-label="Key {note.name()}"
         style.left="{place * @white_width - width / 2.0}%"
         style.width="{width}%"
@@ -41,7 +41,9 @@ pub view Keyboard(low: Int, high: Int, marks: [Mark], on.press: Note, ...div) {
           on.press(note)
         }
       >
-        if mark is some(it) and not it.label.is_empty() { <span class="key-mark">{it.label}</span> }
+        if shade is some(it) and not it.label.is_empty() {
+          <span class="key-label">{it.label}</span>
+        }
         if not note.is_black() {
           <span class="key-name">
             if note.letter is :c { {note.name()} } else { {note.letter.label} }
@@ -52,24 +54,24 @@ pub view Keyboard(low: Int, high: Int, marks: [Mark], on.press: Note, ...div) {
   </div>
 }
 
-// The keys around a melody, marked as `marks_for` says.
+// The keys around a melody, shaded as `shades_for` says.
 pub view MelodyKeyboard(notes: [Note], at: Int, fingers: [Finger?] = []) {
   live ends = ends_around(notes)
 
-  <Keyboard low={@ends.0} high={@ends.1} marks={marks_for(notes, at, fingers)}/>
+  <Keyboard low={@ends.0} high={@ends.1} shades={shades_for(notes, at, fingers)}/>
 }
 
 // Shades each key of a melody, and picks out the note at `at` and the one before it. `fingers` has
 // what to write on those two, by position.
-pub fn marks_for(notes: [Note], at: Int, fingers: [Finger?] = []) -> List<Mark> {
-  var marks = notes.map(note => Mark { pitch: note.pitch(), emphasis: :used })
+pub fn shades_for(notes: [Note], at: Int, fingers: [Finger?] = []) -> List<Shade> {
+  var shades = notes.map(note => Shade { pitch: note.pitch(), emphasis: :used })
   for (position, emphasis) in [(at - 1, Emphasis.previous), (at, Emphasis.current)] {
     note = notes.get(position) else continue
     label = if fingers.get(position) is some(some(finger)) { "{finger}" } else { "" }
-    marks.push(Mark { pitch: note.pitch(), emphasis, label })
+    shades.push(Shade { pitch: note.pitch(), emphasis, label })
   }
 
-  marks
+  shades
 }
 
 // The ends of a keyboard that has all of these notes, and a little room on each side.

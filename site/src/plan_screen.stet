@@ -10,7 +10,7 @@ import widgets/toasts
 import ../../share/music { Hand, max_notes, Note }
 import ../../share/reach { Finger }
 import ../../src/planning { Tune }
-import ./keyboard { Keyboard, Mark }
+import ./keyboard { Keyboard }
 import ./layout { BackLink, Field, Shell }
 import ./note_cursor { cursor_in }
 import ./piano { Listen }
@@ -115,12 +115,16 @@ view NotesField(hand: Hand, edit text: Draft<Text>) {
   }
 
   <SlidingStaff hand={hand} notes={@notes} cursor={@cursor}/>
-  <MarkPicker at={@cursor.chosen} note={@notes.get(@cursor.chosen)} on.mark={replace_note(value)}/>
+  <AnnotationPicker
+    at={@cursor.chosen}
+    note={@notes.get(@cursor.chosen)}
+    on.annotate={replace_note(value)}
+  />
   <div class="scrolls">
     <Keyboard
       low={hand.lowest.degree()}
       high={hand.highest.degree()}
-      marks={keyboard.marks_for(@notes, @cursor.shown)}
+      shades={keyboard.shades_for(@notes, @cursor.shown)}
       style.min-width="38rem"
       on.press={add(value)}
     />
@@ -149,21 +153,21 @@ view NotesField(hand: Hand, edit text: Draft<Text>) {
   </div>
 }
 
-// `on.mark` hears the note with its new marks. With no note it stays in place, but is disabled, so
-// that the keys below don't move as the first is played.
-view MarkPicker(at: Int, note: Note?, on.mark: Note) {
+// `on.annotate` hears the note with its new finger or break. With no note the row is still there,
+// but disabled, so that the keys below don't move as the first is played.
+view AnnotationPicker(at: Int, note: Note?, on.annotate: Note) {
   fn give(finger: Finger?) {
-    if note is some(was) { on.mark(Note { ..was, given: finger }) }
+    if note is some(was) { on.annotate(Note { ..was, given: finger }) }
   }
 
   fn toggle_break() {
     if note is some(was) {
-      on.mark(Note { ..was, has_break_after: not was.has_break_after })
+      on.annotate(Note { ..was, has_break_after: not was.has_break_after })
     }
   }
 
   <div class="row">
-    <span class="marked-note">
+    <span class="annotated-note">
       if note is some(shown) { "Finger for note {at + 1}, {shown.name()}" } else { "Finger" }
     </span>
     <div class="segmented" role="group" aria-label="Given finger">

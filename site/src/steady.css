@@ -10,7 +10,7 @@
 .scrolls:not(.may-wrap) { overflow-x: scroll; scrollbar-width: thin; scrollbar-color: var(--muted-foreground) transparent }
 
 /* If these were as wide as their words, a press could make the editor's row of buttons wrap. */
-:global(.marked-note) { flex: none; width: 11.5em; white-space: nowrap }
+:global(.annotated-note) { flex: none; width: 11.5em; white-space: nowrap }
 :global(.break-button) { flex: none; width: 14em; white-space: nowrap }
 
 /* The caption of a pupil's keyboard changes with each note. */
@@ -42,7 +42,7 @@
   :global(.chooser .instrument) { grid-template-columns: minmax(0, 1fr); gap: 0.25rem }
   :global(.chooser figure) { gap: 0 }
   :global(.chooser .keyboard) { height: 5rem }
-  :global(.chooser .key-mark) { z-index: 2 }
+  :global(.chooser .key-label) { z-index: 2 }
 }
 
 /* The hand is shorter in a low window, and on a phone, which is under 40rem wide. */

@@ -17,14 +17,14 @@ pub view Welcome() {
       <p class="lead">
         "One short melody a day. Choose a finger for every note, and see how close you came to the easiest fingering for your own hand."
       </p>
-      <Keyboard low={28} high={37} marks={chord_marks()}/>
+      <Keyboard low={28} high={37} shades={chord_shades()}/>
     </div>
     <SignInForm/>
   </main>
 }
 
-fn chord_marks() -> List<keyboard.Mark> {
-  [0, 1, 2].map(i => keyboard.Mark {
+fn chord_shades() -> List<keyboard.Shade> {
+  [0, 1, 2].map(i => keyboard.Shade {
     pitch: chord[i].pitch(),
     emphasis: :current,
     label: "{2 * i + 1}",

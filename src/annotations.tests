@@ -1,4 +1,4 @@
-// Breaks and given fingers, from when they're saved to the pupil's review.
+// A melody's annotations, which are its breaks and given fingers, from saving them to the review.
 import test_tabs { BrowserTab, css }
 import server/scenarios { wait }
 import ../share/music { Hand, Note }
@@ -136,7 +136,7 @@ test "no run of keys changes a given finger" (notes: [Note; 5], presses: [Key; 1
     with scenarios, test_tabs {
   set_time_limit(2m)
   play(() => {
-    melody = melody_of(:right, notes, is_marked_up: true)
+    melody = melody_of(:right, notes, is_annotated: true)
     tab = start_typing(music.write_notes(melody.notes))
     given = melody.notes.filter_map(note => note.given).map(finger => "{finger}")
     for key in presses {
@@ -148,7 +148,7 @@ test "no run of keys changes a given finger" (notes: [Note; 5], presses: [Key; 1
 
 // ## Saving them
 
-test "a melody whose marks are wrong is refused with a reason, and nothing is saved"
+test "a melody whose annotations are wrong is refused with a reason, and nothing is saved"
     with scenarios {
   play(() => {
     for (notes, reason) in [
@@ -169,7 +169,8 @@ test "a melody whose marks are wrong is refused with a reason, and nothing is sa
   })
 }
 
-test "a melody can have every mark that fits, and they're fixed by the first entry" with scenarios {
+test "a melody can have every annotation that fits, and they're fixed by the first entry"
+    with scenarios {
   play(() => {
     (ann, teacher) = (enrolled("Ann"), signed_in("teacher"))
     set_melody(march(1), fullest_melody)
