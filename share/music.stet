@@ -20,7 +20,7 @@ pub table Accidental | shift: Int | sign: Str | typed: Str {
 
 pub type Octave = Int where 0 <= it <= 8
 
-// A note keeps its spelling, since F♯ and G♭ share a key but not a place on the staff. A break is
+// A note keeps its spelling, since F♯ and G♭ share a key but not a line of the staff. A break is
 // a rest or a phrase's end, which the hand moves freely across. `given` is the finger that
 // the teacher has written in.
 pub data Note {

@@ -5,7 +5,7 @@ import ./main { play }
 import ./people { enrolled }
 import ./planning { march, set_melody }
 
-test "the staff and the keyboard draw each note in its place" with scenarios, test_tabs {
+test "the staff and the keyboard draw each note where it belongs" with scenarios, test_tabs {
   play(() => {
     ann = enrolled("ann")
     set_melody(march(1), "D3 Bb2 C4 F#3", hand: :left)

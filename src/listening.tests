@@ -63,7 +63,7 @@ test "a pupil who listens first starts from the first note" with scenarios, test
   })
 }
 
-test "a pupil keeps their place if they stop Listen, or choose while it plays"
+test "a pupil keeps their note if they stop Listen, or choose while it plays"
     with scenarios, test_tabs {
   play(() => {
     set_melody(march(1), c_major_scale)
@@ -84,7 +84,7 @@ test "a pupil keeps their place if they stop Listen, or choose while it plays"
   })
 }
 
-test "a try keeps its place through Listen" with scenarios, test_tabs {
+test "a try keeps its chosen note through Listen" with scenarios, test_tabs {
   play(() => {
     ann = enrolled("Ann")
     set_melody(march(1), c_major_scale)

@@ -23,8 +23,8 @@ fn reach_between(reach: Reach, low: Int, high: Int) -> Int {
   min(gaps[low - 1..high - 1].sum(), reach.span)
 }
 
-fn move_charges(given: Exercise, at: Size, from: Int, to: Int) -> List<Charge> {
-  (notes, costs, reach) = (given.melody.notes, given.costs, given.reach)
+fn move_charges(exercise: Exercise, at: Size, from: Int, to: Int) -> List<Charge> {
+  (notes, costs, reach) = (exercise.melody.notes, exercise.costs, exercise.reach)
   rise = key_of(notes[at]) - key_of(notes[at - 1])
   if rise == 0 {
     if from == to or costs.finger_change == 0 { return [] }
@@ -33,7 +33,7 @@ fn move_charges(given: Exercise, at: Size, from: Int, to: Int) -> List<Charge> {
 
   // The right hand's fingers count up the keyboard, and the left hand's count down it.
   (on_lower_key, on_higher_key) = if rise > 0 { (from, to) } else { (to, from) }
-  is_in_order = match given.melody.hand {
+  is_in_order = match exercise.melody.hand {
     :right => on_lower_key < on_higher_key
     :left => on_lower_key > on_higher_key
   }
@@ -56,23 +56,23 @@ fn move_charges(given: Exercise, at: Size, from: Int, to: Int) -> List<Charge> {
   charges
 }
 
-pub fn plain_bill(given: Exercise, fingers: [Finger]) -> List<Charge> {
+pub fn plain_bill(exercise: Exercise, fingers: [Finger]) -> List<Charge> {
   var charges = List<Charge>()
-  for at, note in given.melody.notes {
-    if at > 0 and not given.melody.notes[at - 1].has_break_after {
-      charges.append(move_charges(given, at, fingers[at - 1], fingers[at]))
+  for at, note in exercise.melody.notes {
+    if at > 0 and not exercise.melody.notes[at - 1].has_break_after {
+      charges.append(move_charges(exercise, at, fingers[at - 1], fingers[at]))
     }
 
     if fingers[at] == 1 and key_names[key_of(note) % 12] == "" {
-      charges.push(Charge { at, reason: :black_thumb, cost: given.costs.black_thumb })
+      charges.push(Charge { at, reason: :black_thumb, cost: exercise.costs.black_thumb })
     }
   }
 
   charges
 }
 
-pub fn plain_total(given: Exercise, fingers: [Finger]) -> Int {
-  plain_bill(given, fingers).sum(charge => charge.cost)
+pub fn plain_total(exercise: Exercise, fingers: [Finger]) -> Int {
+  plain_bill(exercise, fingers).sum(charge => charge.cost)
 }
 
 pub fn with_given_fingers(melody: Melody, chosen: [Finger]) -> List<Finger> {
@@ -80,13 +80,13 @@ pub fn with_given_fingers(melody: Melody, chosen: [Finger]) -> List<Finger> {
 }
 
 // Tries every fingering that keeps the given fingers, so keep the melody short.
-pub fn plain_least(given: Exercise) -> Int {
-  size = given.melody.notes.size
+pub fn plain_least(exercise: Exercise) -> Int {
+  size = exercise.melody.notes.size
   var least = Int.max_value()
   for code in 0..Int(5).pow(size) {
     fingers = List.filled_by(size, at => Finger.of(code / Int(5).pow(at) % 5 + 1) else never)
-    if with_given_fingers(given.melody, fingers) != fingers { continue }
-    least = min(least, plain_total(given, fingers))
+    if with_given_fingers(exercise.melody, fingers) != fingers { continue }
+    least = min(least, plain_total(exercise, fingers))
   }
 
   least
@@ -126,9 +126,14 @@ test "each listed cost has the name, the note and the price that the plain versi
   reach: Reach,
   is_annotated: Bool,
 ) {
-  given = Exercise { melody: melody_of(hand, playing.map(it => it.0), is_annotated), costs, reach }
+  exercise = Exercise {
+    melody: melody_of(hand, playing.map(it => it.0), is_annotated),
+    costs,
+    reach,
+  }
+
   fingers = playing.map(it => it.1)
-  expect given.score(fingers).charges == plain_bill(given, fingers)
+  expect exercise.score(fingers).charges == plain_bill(exercise, fingers)
 }
 
 test "every move between two keys is charged as the plain version says" (reach: Reach) {
@@ -141,10 +146,11 @@ test "every move between two keys is charged as the plain version says" (reach: 
         note,
         Note { letter: :d, octave: 4 },
       ])
-      given = Exercise { melody, costs: prices, reach }
+      exercise = Exercise { melody, costs: prices, reach }
       for code in 0..25 {
         (from, to) = (Finger.of(code / 5 + 1) else never, Finger.of(code % 5 + 1) else never)
-        expect given.score([from, to, from, to]).charges == plain_bill(given, [from, to, from, to])
+        expect exercise.score([from, to, from, to]).charges
+          == plain_bill(exercise, [from, to, from, to])
       }
     }
   }

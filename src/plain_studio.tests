@@ -63,7 +63,7 @@ type Days = List<Day> where 1 <= it.size <= 4
 
 // ## The plain version
 
-data Handed { date: Date, pupil: Pupil, given: Exercise, fingers: List<Finger>, over: Int }
+data Handed { date: Date, pupil: Pupil, exercise: Exercise, fingers: List<Finger>, over: Int }
 
 data Plain {
   today: Date,
@@ -92,7 +92,7 @@ fn placed(lines: [(Int, Text)]) -> List<Text> {
 
 fn Plain.board(self, date: Date) -> List<Text> {
   placed(@on(date).map(it => {
-    total = plain_total(it.given, it.fingers)
+    total = plain_total(it.exercise, it.fingers)
     (-it.over, "{@names[Int(it.pupil)]} {total} {total - it.over} {it.over} {stars_for(it.over)}")
   }))
 }
@@ -116,7 +116,7 @@ fn take_step(edit plain: Plain, step: Step) {
   is_played = not plain.on(plain.today).is_empty()
   match step {
     :hand_in(pupil, chosen) => {
-      (date, given) = (plain.today, plain.exercise_for(pupil))
+      (date, exercise) = (plain.today, plain.exercise_for(pupil))
       fingers = with_given_fingers(plain.melody, chosen)
       if [0, 1, 2, 3].first_where(at => chosen[at] != fingers[at]) is some(wrong) {
         expect enter(signed_in(pupil.name), chosen.map(it => it)) fails e
@@ -124,9 +124,9 @@ fn take_step(edit plain: Plain, step: Step) {
       }
 
       enter(signed_in(pupil.name), fingers)
-      over = plain_total(given, fingers) - plain_least(given)
+      over = plain_total(exercise, fingers) - plain_least(exercise)
       plain.handed.retain(it => it.date != date or it.pupil != pupil)
-      plain.handed.push(Handed { date, pupil, given, fingers, over })
+      plain.handed.push(Handed { date, pupil, exercise, fingers, over })
     }
     :measure(pupil, size) => {
       measure(signed_in(pupil.name), size.reach)
@@ -214,10 +214,10 @@ fn check_try(plain: Plain, pupil: Pupil, day: (Date, Melody, Costs), chosen: [Fi
   }
 
   handed = plain.on(date).first_where(it => it.pupil == pupil)
-  given = handed?.given else Exercise { melody, costs, reach: plain.reaches[Int(pupil)] }
+  exercise = handed?.exercise else Exercise { melody, costs, reach: plain.reaches[Int(pupil)] }
   tried = client.send(Server.tries.score(date, fingers))
-  expect tried.scored.fingers == fingers and tried.scored.charges == plain_bill(given, fingers)
-  expect tried.reach == given.reach and tried.best_total == plain_least(given)
+  expect tried.scored.fingers == fingers and tried.scored.charges == plain_bill(exercise, fingers)
+  expect tried.reach == exercise.reach and tried.best_total == plain_least(exercise)
 }
 
 // `date` is the day that has just been played.
@@ -228,13 +228,13 @@ fn check_day(plain: Plain, date: Date) {
 
     shown = review else panic("every pupil has a review")
     handed = plain.on(date).first_where(it => it.pupil == pupil)
-    given = handed?.given else plain.exercise_for(pupil)
-    expect shown.name == plain.names[Int(pupil)] and shown.reach == given.reach
+    exercise = handed?.exercise else plain.exercise_for(pupil)
+    expect shown.name == plain.names[Int(pupil)] and shown.reach == exercise.reach
     expect shown.played?.fingers == handed?.fingers
-    expect shown.played?.charges == handed.map(it => plain_bill(given, it.fingers))
-    expect shown.best.charges == plain_bill(given, shown.best.fingers)
-    expect shown.best.total == plain_least(given)
-    expect shown.best.fingers == with_given_fingers(given.melody, shown.best.fingers)
+    expect shown.played?.charges == handed.map(it => plain_bill(exercise, it.fingers))
+    expect shown.best.charges == plain_bill(exercise, shown.best.fingers)
+    expect shown.best.total == plain_least(exercise)
+    expect shown.best.fingers == with_given_fingers(exercise.melody, shown.best.fingers)
   }
 }
 

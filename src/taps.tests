@@ -47,7 +47,7 @@ const editor_controls: [Str] = [
 ]
 
 // Unlike a click, this doesn't scroll to the control first, so any move is the page's doing.
-fn press_in_place(tab: BrowserTab, target: Str, watched: Str) {
+fn press_without_scrolling(tab: BrowserTab, target: Str, watched: Str) {
   if not tab.is_visible(target) or tab.is_disabled(target) { return }
   before = tab.bounding_boxes(css(watched))
   tab.fire_event(target, "click")
@@ -63,7 +63,7 @@ test "the keys stay put when a warning goes from the end of the page" with scena
     tab.resize(390, 844)
     scroll_until(tab, css(".keyboard"), 0.0)
     expect tab.count(css(".alert")) == 1
-    press_in_place(tab, "Key C4", keys_and_fingers)
+    press_without_scrolling(tab, "Key C4", keys_and_fingers)
     expect tab.count(css(".alert")) == 0
   })
 }
@@ -87,13 +87,13 @@ test "no press in the editor moves the keys or the fingers" (
     tab.resize(width, 800)
     scroll_until(tab, css(".keyboard"), F64(top))
     for control in presses {
-      press_in_place(tab, editor_controls[control], keys_and_fingers)
+      press_without_scrolling(tab, editor_controls[control], keys_and_fingers)
     }
   })
 }
 
 // A line that wraps moves the keys only within a narrow band of widths, which a draw would miss.
-test "at every width, the keys and fingers are in the same place whatever the notes are"
+test "at every width, the keys and fingers stay put whatever the notes are"
     with scenarios, test_tabs {
   set_time_limit(2m)
   play(() => {
@@ -163,7 +163,7 @@ test "at any size and scroll position, no tap moves the hand" with scenarios, te
         tab.fire_event(css("#note-11"), "click")
         scroll_until(tab, css(".hand"), F64(top))
         for target in ["Rub out", "Finger 2", "Finger 5", "Key C4"] {
-          press_in_place(tab, target, ".finger, .keyboard")
+          press_without_scrolling(tab, target, ".finger, .keyboard")
         }
       }
     }
@@ -192,7 +192,7 @@ test "each note of the longest staff can be seen with the hand" with scenarios, 
     scroll_until(tab, staff_frame(), clear.y + 4.0)
     for _ in 0..24 {
       check_in_sight(tab, clear)
-      press_in_place(tab, "Finger 1", ".finger")
+      press_without_scrolling(tab, "Finger 1", ".finger")
     }
 
     // The note stays in sight when the device is turned.

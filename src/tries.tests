@@ -104,9 +104,9 @@ test "while a day's melody is open again, every try of it gets the same refusal"
 // ## Through the page
 
 fn moves(tab: BrowserTab) -> List<Text> {
-  (reasons, places, costs) =
+  (reasons, details, costs) =
     (tab.texts(css(".reason")), tab.texts(css(".bill small")), tab.texts(css(".bill li .cost")))
-  List.filled_by(reasons.size, i => "{places[i].cut(':').0}: {reasons[i]} {costs[i]}")
+  List.filled_by(reasons.size, i => "{details[i].cut(':').0}: {reasons[i]} {costs[i]}")
 }
 
 // The total, the easiest, and how far over that it is.

@@ -8,8 +8,8 @@ pub type Emphasis = used | previous | current
 // `label` is drawn on the key. If a key has several shades, the last one wins.
 pub data Shade { pitch: Int, emphasis: Emphasis, label: Text = "" }
 
-// `place` counts white keys from the left edge to the key's middle.
-data Key { note: Note, place: F64 }
+// `offset` counts white keys from the left edge to the key's middle.
+data Key { note: Note, offset: F64 }
 
 // `low` and `high` are the degrees of the white keys at each end.
 pub view Keyboard(low: Int, high: Int, shades: [Shade], on.press: Note, ...div) {
@@ -22,7 +22,7 @@ pub view Keyboard(low: Int, high: Int, shades: [Shade], on.press: Note, ...div) 
     style.max-width="{(high - low + 1) * 60}px"
     ...
   >
-    for Key { note, place } in keys_between(low, high) key note.pitch() {
+    for Key { note, offset } in keys_between(low, high) key note.pitch() {
       shade = shades.last_where(it => it.pitch == note.pitch())
       width = if note.is_black() { @white_width * 0.62 } else { @white_width }
       <button
@@ -34,7 +34,7 @@ pub view Keyboard(low: Int, high: Int, shades: [Shade], on.press: Note, ...div) 
         class.previous={shade?.emphasis == :previous}
         class.current={shade?.emphasis == :current}
         aria-label="Key {note.name()}"
-        style.left="{place * @white_width - width / 2.0}%"
+        style.left="{offset * @white_width - width / 2.0}%"
         style.width="{width}%"
         on.click={
           piano.sound(note)
@@ -86,10 +86,10 @@ fn keys_between(low: Int, high: Int) -> List<Key> {
   var keys = List<Key>()
   for degree in low..=high {
     white = Note { letter: Letter.all[degree % 7], octave: Octave(degree / 7) }
-    keys.push(Key { note: white, place: F64(degree - low) + 0.5 })
+    keys.push(Key { note: white, offset: F64(degree - low) + 0.5 })
     sharp = Note { ..white, accidental: :sharp }
     if sharp.is_black() and degree < high {
-      keys.push(Key { note: sharp, place: F64(degree - low + 1) })
+      keys.push(Key { note: sharp, offset: F64(degree - low + 1) })
     }
   }
 
@@ -99,7 +99,7 @@ fn keys_between(low: Int, high: Int) -> List<Key> {
 test "the black keys are between the right white ones" {
   keys = keys_between(26, 31)
   expect keys.map(it => it.note.name()) == ["A3", "A♯3", "B3", "C4", "C♯4", "D4", "D♯4", "E4", "F4"]
-  expect keys.map(it => it.place) == [0.5, 1.0, 1.5, 2.5, 3.0, 3.5, 4.0, 4.5, 5.5]
+  expect keys.map(it => it.offset) == [0.5, 1.0, 1.5, 2.5, 3.0, 3.5, 4.0, 4.5, 5.5]
 }
 
 test "the keyboard has every note's key, however it's spelled" {

@@ -126,7 +126,7 @@ pub view Bill(title: Str, melody: Melody, scored: Scored, on.show: Int, ...div) 
           <button class="plain" on.click={on.show(charge.at)}>
             <span>
               <span class="reason">{name_of(charge)}</span>
-              <small>{place_of(charge, melody, scored)}</small>
+              <small>{where_charged(charge, melody, scored)}</small>
             </span>
             <span class="cost">"{charge.cost}"</span>
           </button>
@@ -147,7 +147,7 @@ fn name_of(charge: Charge) -> Text {
   }
 }
 
-fn place_of(charge: Charge, melody: Melody, scored: Scored) -> Text {
+fn where_charged(charge: Charge, melody: Melody, scored: Scored) -> Text {
   (at, notes, fingers) = (charge.at, melody.notes, scored.fingers)
   if charge.reason is :black_thumb { return "Note {at + 1}: {notes[at].name()}" }
   "Note {at + 1}: {notes[at - 1].name()} to {notes[at].name()}, finger {fingers[at - 1]} to {fingers[at]}"
