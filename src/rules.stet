@@ -118,26 +118,29 @@ pub fn results_match_entries(before: State, after: State) -> Bool {
   })
 }
 
-// Any of the cheapest fingerings will do.
+// This doesn't ask the puzzle for its exercise, as the marking does, so a slip there would show.
 pub fn is_fair(marked: Result, entry: Entry, puzzle: Puzzle) -> Bool {
-  spec played = Exercise { melody: puzzle.melody, costs: puzzle.costs, reach: entry.reach }
+  own = Exercise { melody: puzzle.melody, costs: puzzle.costs, reach: entry.reach }
+  marked.reach == entry.reach and has_right_bills(marked, entry.fingers, own)
+}
+
+// Any of the cheapest fingerings will do.
+fn has_right_bills(marked: Result, fingers: List<Finger>, own: Exercise) -> Bool {
   claim if result {
-    is_fingering_of(puzzle.melody, entry.fingers)
-      and is_fingering_of(puzzle.melody, marked.best.fingers)
-      and leaves_breaks_free(puzzle.melody, marked.played)
-      and leaves_breaks_free(puzzle.melody, marked.best)
-      and marked.played.total == cost_of(played, entry.fingers)
-      and marked.best.total == cost_of(played, marked.best.fingers)
+    is_fingering_of(own.melody, fingers)
+      and is_fingering_of(own.melody, marked.best.fingers)
+      and leaves_breaks_free(own.melody, marked.played)
+      and leaves_breaks_free(own.melody, marked.best)
+      and marked.played.total == cost_of(own, fingers)
+      and marked.best.total == cost_of(own, marked.best.fingers)
       and every other: List<Finger> {
-        if is_fingering_of(puzzle.melody, other) { marked.best.total <= cost_of(played, other) }
+        if is_fingering_of(own.melody, other) { marked.best.total <= cost_of(own, other) }
       }
   }
 
-  own = Exercise { melody: puzzle.melody, costs: puzzle.costs, reach: entry.reach }
-  marked.reach == entry.reach
-    and fits(puzzle.melody, entry.fingers)
-    and fits(puzzle.melody, marked.best.fingers)
-    and marked.played == own.score(entry.fingers)
+  fits(own.melody, fingers)
+    and fits(own.melody, marked.best.fingers)
+    and marked.played == own.score(fingers)
     and marked.best == own.score(marked.best.fingers)
     and marked.best.total == own.score(solver.cheapest(own)).total
 }
