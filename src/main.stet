@@ -32,16 +32,18 @@ claim never uses private_rows.read_as except [
 ]
 
 // Nothing else can find a cheapest fingering, or score one. The job waits until the day is over,
-// `look_back` needs a puzzle that's marked, and the rules only check what the job saves.
+// the two that come afterward need a puzzle that's marked, and the rules only check what the job
+// saves.
 claim never uses solver.cheapest except [
   marking.mark_days_as_they_end,
-  marking.look_back,
+  marking.cheapest_afterward,
   state.State.rules,
 ]
 
 claim never uses scoring.Exercise.charges_at except [
   marking.mark_days_as_they_end,
-  marking.look_back,
+  marking.score_afterward,
+  marking.cheapest_afterward,
   state.State.rules,
 ]
 

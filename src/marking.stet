@@ -80,20 +80,30 @@ fn mark(puzzle: Puzzle, entry: Entry) -> Result {
   }
 }
 
-// Scores the chosen fingering of a day that's over, or if there's none, the cheapest.
-pub fn look_back(puzzle: Puzzle, reach: Reach, chosen: List<Finger>? = none) -> Scored {
+// ## Looking back
+// Queries may call these two, since each needs a puzzle that has been marked.
+
+pub fn score_afterward(puzzle: Puzzle, reach: Reach, fingers: List<Finger>) -> Scored {
   proved require puzzle.is_marked
-  proved require if chosen is some(fingers) { is_fingering_of(puzzle.melody, fingers) }
+  proved require is_fingering_of(puzzle.melody, fingers)
+  spec own = Exercise { melody: puzzle.melody, costs: puzzle.costs, reach }
+  claim result.fingers == fingers
+  claim leaves_breaks_free(puzzle.melody, result)
+  claim result.total == cost_of(own, fingers)
+
+  puzzle.exercise_for(reach).score(fingers)
+}
+
+pub fn cheapest_afterward(puzzle: Puzzle, reach: Reach) -> Scored {
+  proved require puzzle.is_marked
   spec own = Exercise { melody: puzzle.melody, costs: puzzle.costs, reach }
   claim is_fingering_of(puzzle.melody, result.fingers)
   claim leaves_breaks_free(puzzle.melody, result)
   claim result.total == cost_of(own, result.fingers)
-  claim if chosen is none {
-    every other: List<Finger> {
-      if is_fingering_of(puzzle.melody, other) { result.total <= cost_of(own, other) }
-    }
+  claim every other: List<Finger> {
+    if is_fingering_of(puzzle.melody, other) { result.total <= cost_of(own, other) }
   }
 
   exercise = puzzle.exercise_for(reach)
-  exercise.score(chosen else solver.cheapest(exercise))
+  exercise.score(solver.cheapest(exercise))
 }

@@ -122,7 +122,7 @@ fn review_of_missed_day(db: State, user: User, puzzle: Puzzle) -> Review? {
   proved require puzzle.is_marked
 
   reach = try access.own_reach(db, user)
-  best = marking.look_back(puzzle, reach)
+  best = marking.cheapest_afterward(puzzle, reach)
   Review { pupil_id: user.id, name: account.name_of(db, user.id), reach, played: none, best }
 }
 

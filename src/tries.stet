@@ -24,7 +24,7 @@ export query score(user: User, db: State, now: Now, date: Date, fingers: List<Fi
   entries.check_fingers(puzzle.melody, fingers)
   Try {
     reach,
-    scored: marking.look_back(puzzle, reach, chosen: fingers),
-    best_total: marking.look_back(puzzle, reach).total,
+    scored: marking.score_afterward(puzzle, reach, fingers),
+    best_total: marking.cheapest_afterward(puzzle, reach).total,
   }
 }
