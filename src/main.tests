@@ -2,10 +2,11 @@
 import server/scenarios
 import ./account { joined }  // so that stet eval has it
 
-// Starts the server and runs a scene. Put any settings that the server needs here, as in "LIMIT=5".
+// Starts the server on an empty disk, and runs a scene.
 pub fn play(scene: fn()) { play_on([], scene) }
 
-// The same, on a disk that starts with these files.
+// The same, on a disk that starts with these files. Put any settings that the server needs here, as
+// in "LIMIT=5".
 pub fn play_on(files: [(Str, [u8])], scene: fn()) {
   settings: [Str] = [
     "ADMIN_EMAIL=teacher@example.com",
