@@ -35,7 +35,7 @@ None.
 ### Melodies
 - A melody has 4 to 24 notes, for one hand, and no rhythm. The right hand plays from F3 to C6, and the left from C2 to G4. There's one melody a day at most.
 - A break is a rest or a phrase's end, typed as `/` between two notes, with or without spaces. It isn't a note, and can't be first, last or beside another. Every staff shows it, and Listen pauses there for as long as a note takes.
-- `Bb2-3` gives that note finger 3. A given finger is from 1 to 5, and at least one note has to be left without one.
+- A given finger is typed after a dash, and is from 1 to 5. At least one note has to be left without one.
 - In the editor, buttons give a finger to the chosen note, or put a break after it, and take either away again. That's the last note unless the teacher picks another. Removing a note removes its finger and the break after it.
 
 ### Reach and costs
@@ -66,17 +66,16 @@ None.
 
 ### Repeated melodies
 - Two melodies are alike if they have the same steps and the same black keys, however they're spelled, in another octave or key, or mirrored for the other hand. Their given fingers and breaks make no difference, and nor does the step across a break that either has. A teacher may set one that's like another day's, and is warned that fingerings will be hidden.
-- A hidden day still shows its notes, its breaks and its board, with the totals, and its stars still count. It offers no try, and one that's on the screen closes.
+- A hidden day shows its notes and breaks as well as its board, and its stars count. It offers no try, and one that's on the screen closes.
 - Its fingerings return as soon as no alike day is open. It says that this will be when the last alike day that's open now ends, by the reader's clock. A later day's melody hides nothing, and doesn't change that time, since it's still a secret.
 
-### Places and stars
-- A day's places go by how far each entry was over its own cheapest fingering. Ties share a place, as in 1, 1, 3.
+### Stars and places
 - A day earns 10 stars for matching the cheapest fingering, one fewer for each point over it, and at least 1 for handing in.
-- The standings go by stars, over the last 7 days, the last 30, or all time. A period begins 7 or 30 days before the studio's today, and has every marked day since.
-- Tied pupils are listed by name, ignoring case and accents, in the standings and on a day's board.
+- The standings go by stars, over the last 7 days, the last 30, or all time. A period counts back from the studio's today, and has every marked day since it began.
+- Tied pupils share a place, as in 1, 1, 3, and are listed by name, ignoring case and accents, in the standings and on a day's board.
 
 ### Names
-- A name has up to 100 characters, and isn't blank. A new one shows everywhere, on past boards too, and ties are listed by it.
+- A name has up to 100 characters, and isn't blank. A new one shows everywhere, and ties are listed by it.
 - People may share a name. The teacher's list flags each who does, ignoring case, accents and spare spaces, and counts teachers and those who are invited or disabled.
 
 ### Layout
